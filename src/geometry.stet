@@ -1,0 +1,94 @@
+// The square grid and its rigid motions. x runs right and y runs down, as in a drawing.
+
+// A corner of the grid, a vector, or the square whose top left corner is there.
+pub data Point { x: Int, y: Int }
+
+pub const origin = Point { x: 0, y: 0 }
+
+// Right, down, left and up. Each is a quarter turn clockwise from the one before.
+pub const directions = [
+  Point { x: 1, y: 0 },
+  Point { x: 0, y: 1 },
+  Point { x: -1, y: 0 },
+  Point { x: 0, y: -1 },
+]
+
+pub fn Point.new(x: Int, y: Int) -> Point { Point { x, y } }
+pub fn Point.plus(self, other: Point) -> Point { Point(@x + other.x, @y + other.y) }
+pub fn Point.minus(self, other: Point) -> Point { Point(@x - other.x, @y - other.y) }
+pub fn Point.times(self, factor: Int) -> Point { Point(@x * factor, @y * factor) }
+
+// A rectangle of squares.
+pub data Bounds { corner: Point, width: Int, height: Int }
+
+pub fn Bounds.around(squares: [Point]) -> Bounds {
+  require squares.size > 0
+
+  var low = squares[0], high = squares[0]
+  for square in squares {
+    low = Point(min(low.x, square.x), min(low.y, square.y))
+    high = Point(max(high.x, square.x), max(high.y, square.y))
+  }
+
+  Bounds { corner: low, width: high.x - low.x + 1, height: high.y - low.y + 1 }
+}
+
+pub type Turns = Int where 0 <= it <= 3
+
+// A flip from top to bottom if it's mirrored, and then some quarter turns clockwise.
+pub data Orientation { turns: Turns, is_mirrored: Bool = false }
+
+pub const upright = Orientation { turns: 0 }
+
+pub fn Orientation.apply(self, vector: Point) -> Point {
+  x = vector.x
+  y = if @is_mirrored { -vector.y } else { vector.y }
+  match @turns {
+    0 => Point(x, y)
+    1 => Point(-y, x)
+    2 => Point(-x, -y)
+    else => Point(y, -x)
+  }
+}
+
+pub fn Orientation.after(self, first: Orientation) -> Orientation {
+  turns = if @is_mirrored { @turns + 4 - first.turns } else { @turns + first.turns }
+  Orientation { turns: turns % 4, is_mirrored: @is_mirrored != first.is_mirrored }
+}
+
+// Whether a copy may be a mirror image.
+pub type Mirrors = forbidden | allowed
+
+pub fn Mirrors.permits(self, orientation: Orientation) -> Bool {
+  self == :allowed or not orientation.is_mirrored
+}
+
+// The first is always upright.
+pub fn Mirrors.orientations(self) -> List<Orientation> {
+  count = if self == :allowed { 8 } else { 4 }
+  List.filled_by(count, i => Orientation { turns: i % 4, is_mirrored: i >= 4 })
+}
+
+// Where a copy lies: the shape is oriented about the origin, and then slid by the offset.
+pub data Move { orientation: Orientation, offset: Point }
+
+pub const unmoved = Move { orientation: upright, offset: origin }
+
+// Returns the move with this orientation that takes one corner of the grid to another.
+pub fn Move.taking(from: Point, to: Point, orientation: Orientation) -> Move {
+  Move { orientation, offset: to.minus(orientation.apply(from)) }
+}
+
+pub fn Move.corner(self, corner: Point) -> Point { @orientation.apply(corner).plus(@offset) }
+
+pub fn Move.square(self, square: Point) -> Point {
+  first = @corner(square)
+  opposite = @corner(square.plus(Point(1, 1)))
+  Point(min(first.x, opposite.x), min(first.y, opposite.y))
+}
+
+pub fn Move.after(self, first: Move) -> Move {
+  Move { orientation: @orientation.after(first.orientation), offset: @corner(first.offset) }
+}
+
+pub fn Move.slid(self, vector: Point) -> Move { Move { ..self, offset: @offset.plus(vector) } }

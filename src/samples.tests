@@ -1,0 +1,19 @@
+// Shapes for the other tests.
+import ./geometry { Point, directions, origin }
+import ./notation
+import ./shape { Shape }
+
+pub fn drawn(text: Str) -> Shape { notation.read_shapes(text)[0] }
+
+// Grows a shape from generated bytes. Each picks a square and a direction, and adds the first
+// empty square that way. Every polyomino can be grown like this.
+pub fn grown(choices: [u8]) -> Shape {
+  var squares: List<Point> = [origin]
+  for choice in choices {
+    var square = squares[squares.size - 1 - Int(choice / 4) % squares.size]
+    while squares.has(square) { square = square.plus(directions[choice % 4]) }
+    squares.push(square)
+  }
+
+  Shape.new(squares)
+}

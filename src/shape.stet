@@ -1,0 +1,71 @@
+// Polyominoes: squares that are joined edge to edge.
+import ./geometry { Bounds, Mirrors, Move, Point, directions, origin }
+
+// Its squares are in reading order, and its bounding box starts at the origin.
+pub type Shape {
+  pub readonly squares: List<Point>,
+  pub readonly width: Int,
+  pub readonly height: Int,
+}
+
+pub table Flaw | message: Str {
+  empty        | "the shape has no squares"
+  in_pieces    | "the shape's squares aren't all joined edge to edge"
+}
+
+// The squares may be anywhere and in any order.
+pub fn Shape.new(take squares: List<Point>) -> Shape {
+  if squares.is_empty() { fail Flaw.empty }
+  shape = normalized(squares)
+  if not shape.is_connected() { fail Flaw.in_pieces }
+  shape
+}
+
+fn normalized(take squares: List<Point>) -> Shape {
+  bounds = Bounds.around(squares)
+  for edit square in squares { square = square.minus(bounds.corner) }
+  squares.sort_by(square => (square.y, square.x))
+  squares.dedup()
+  Shape { squares, width: bounds.width, height: bounds.height }
+}
+
+fn Shape.is_connected(self) -> Bool {
+  var is_reached = List.filled(@squares.size, false), pending: List<Int> = [0]
+  is_reached[0] = true
+  while pending.pop() is some(at) {
+    for direction in directions {
+      if @find(@squares[at].plus(direction)) is some(next) and not is_reached[next] {
+        is_reached[next] = true
+        pending.push(next)
+      }
+    }
+  }
+
+  not is_reached.has(false)
+}
+
+fn Shape.find(self, square: Point) -> Int? {
+  at = @squares.partition_point(other => (other.y, other.x) < (square.y, square.x))
+  if at < @squares.size and @squares[at] == square { at } else { none }
+}
+
+pub fn Shape.has(self, square: Point) -> Bool { @find(square) is not none }
+
+// Returns the squares that a copy covers.
+pub fn Shape.placed(self, move: Move) -> List<Point> { @squares.map(square => move.square(square)) }
+
+// One way that a shape can lie, and the move that lays it that way.
+pub data Pose { shape: Shape, move: Move }
+
+// Returns the poses that look different, starting with the shape as it is.
+pub fn Shape.poses(self, mirrors: Mirrors) -> List<Pose> {
+  var poses = List<Pose>()
+  for orientation in mirrors.orientations() {
+    squares = @placed(Move { orientation, offset: origin })
+    move = Move { orientation, offset: origin.minus(Bounds.around(squares).corner) }
+    shape = normalized(squares)
+    if poses.all(pose => pose.shape != shape) { poses.push(Pose { shape, move }) }
+  }
+
+  poses
+}

@@ -1,0 +1,20 @@
+import ./samples { drawn, grown }
+
+test "squares may come in any order, from anywhere, and twice" {
+  expect Shape.new([Point(-4, 8), Point(-5, 7), Point(-4, 7), Point(-4, 8)]) == drawn("##/.#")
+}
+
+test "a symmetric shape has fewer poses" {
+  (text, turned, mirrored) =
+    each(("##/##", 1, 1), ("##./.##", 2, 4), ("###/.#.", 4, 4), ("###/#", 4, 8))
+  expect drawn(text).poses(:forbidden).size == turned
+  expect drawn(text).poses(:allowed).size == mirrored
+}
+
+test "a pose's move lays the shape on the pose" (choices: List<u8>, mirrors: Mirrors) {
+  shape = grown(choices)
+  expect shape.poses(mirrors)[0] == Pose { shape, move: geometry.unmoved }
+  for pose in shape.poses(mirrors) {
+    expect Set.of(shape.placed(pose.move)) == Set.of(pose.shape.squares)
+  }
+}
