@@ -1,5 +1,6 @@
 // Shapes for the other tests.
-import ./geometry { Point, directions, origin }
+import ./census
+import ./geometry { Mirrors, Point, directions, origin }
 import ./notation
 import ./shape { Shape }
 
@@ -16,4 +17,10 @@ pub fn grown(choices: [u8]) -> Shape {
   }
 
   Shape.new(squares)
+}
+
+pub fn all_shapes(size: census.SquareCount, mirrors: Mirrors) -> List<Shape> {
+  var shapes = List<Shape>()
+  census.each_shape(size, mirrors, shape => shapes.push(shape))
+  shapes
 }
