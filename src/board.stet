@@ -1,0 +1,45 @@
+// Wraparound boards. The floor is paved with copies of a board like a brick wall: in rows, each
+// slid `shift` squares right of the one above. Every repeating pattern has a board of this kind.
+import ./geometry { Orientation, Point, origin }
+
+pub data Board { width: Int, height: Int, shift: Int } where 0 <= shift < width and height > 0
+
+pub fn Board.area(self) -> Int { @width * @height }
+
+// Returns the board's cell that a square of the floor wraps around to. Cells are numbered column
+// by column, so a step to the right adds the height to any cell's number, modulo the area.
+pub fn Board.cell(self, square: Point) -> Int {
+  claim 0 <= result < @width * @height
+
+  rows_down = square.y.floor_div(@height)
+  column = (square.x - rows_down * @shift).floor_mod(@width)
+  column * @height + (square.y - rows_down * @height)
+}
+
+pub fn Board.square(self, cell: Int) -> Point { Point(cell / @height, cell % @height) }
+
+// Returns the smallest board of a pattern that repeats by each of the vectors, or none if they all
+// lie on one line. It's their Hermite normal form.
+pub fn Board.repeating_by(vectors: [Point]) -> Board? {
+  var width = 0, down = origin
+  for vector in vectors {
+    // Euclid's algorithm on the y's leaves one of the two vectors level.
+    var level = vector
+    while level.y != 0 {
+      (down, level) = (level, down.minus(level.times(down.y / level.y)))
+    }
+
+    width = width.gcd(level.x.abs())
+  }
+
+  if width == 0 or down.y == 0 { return none }
+  if down.y < 0 { down = down.times(-1) }
+  Board { width, height: down.y, shift: down.x.floor_mod(width) }
+}
+
+// Returns the board of the same pattern, after the whole floor is turned or flipped.
+pub fn Board.oriented(self, orientation: Orientation) -> Board {
+  across = orientation.apply(Point(@width, 0))
+  down = orientation.apply(Point(@shift, @height))
+  Board.repeating_by([across, down]) else panic("turning a board keeps its area")
+}

@@ -1,0 +1,28 @@
+test "a board's squares and cells correspond, and repeat like bricks" (x: i8, y: i8) {
+  board = Board { width: 5, height: 3, shift: 2 }
+  cell = board.cell(Point(x, y))
+  expect board.cell(board.square(cell)) == cell
+  expect board.cell(Point(x, y).plus(Point(5, 0))) == cell
+  expect board.cell(Point(x, y).plus(Point(2, 3))) == cell
+  expect board.cell(Point(x, y).plus(Point(1, 0))) == (cell + 3) % 15
+}
+
+test "two vectors make a board as large as their parallelogram" (a: i8, b: i8, c: i8, d: i8) {
+  (first, second) = (Point(a, b), Point(c, d))
+  area = (first.x * second.y - first.y * second.x).abs()
+  board = Board.repeating_by([first.plus(second), first.times(3), second]) else {
+    expect area == 0
+    return
+  }
+
+  expect board.area() == area
+  expect board.cell(first) == 0 and board.cell(second) == 0
+}
+
+test "a board turns and flips" {
+  board = Board { width: 5, height: 1, shift: 2 }
+  expect board.oriented(Orientation { turns: 1 }) == board
+  expect board.oriented(Orientation { turns: 0, is_mirrored: true }) == Board { ..board, shift: 3 }
+  expect Board { width: 4, height: 3, shift: 0 }.oriented(Orientation { turns: 1 })
+    == Board { width: 3, height: 4, shift: 0 }
+}

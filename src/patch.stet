@@ -1,0 +1,47 @@
+// Repeating patches, which are the evidence that a shape tiles. The searches only propose copies,
+// and nothing becomes a Patch without passing the check here.
+import ./board { Board }
+import ./geometry { Mirrors, Move, Point }
+import ./shape { Shape }
+
+pub type Patch { pub readonly board: Board, pub readonly copies: List<Move> }
+
+pub fn Patch.checked(shape: Shape, mirrors: Mirrors, board: Board, copies: [Move]) -> Patch? {
+  claim if result is some(patch) {
+    is_covered_once(patch.board, squares_of(shape, patch.copies))
+  }
+
+  claim if result is some(patch) and mirrors == :forbidden {
+    every move in patch.copies { not move.orientation.is_mirrored }
+  }
+
+  if not copies.all(move => mirrors.permits(move.orientation)) { return none }
+  if not covers_once(board, squares_of(shape, copies)) { return none }
+  Patch { board, copies }
+}
+
+fn squares_of(shape: Shape, copies: [Move]) -> List<Point> {
+  copies.flat_map(move => shape.placed(move))
+}
+
+// There's no gap and no overlap.
+spec fn is_covered_once(board: Board, squares: [Point]) -> Bool {
+  every cell in 0..board.width * board.height {
+    squares.count(square => board.cell(square) == cell) == 1
+  }
+}
+
+fn covers_once(board: Board, squares: [Point]) -> Bool {
+  claim result == is_covered_once(board, squares)
+
+  var layers = List.filled(board.area(), 0)
+  for at, square in squares {
+    invariant every cell in 0..layers.size {
+      layers[cell] == squares[..at].count(earlier => board.cell(earlier) == cell)
+    }
+
+    layers[board.cell(square)] += 1
+  }
+
+  layers.all(count => count == 1)
+}
