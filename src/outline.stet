@@ -1,0 +1,35 @@
+// Walks around a shape to make its boundary word.
+import ./geometry { Point, directions }
+import ./shape { Shape }
+import ./word { Step, Word }
+
+pub type Outline { pub readonly word: Word, corners: List<Point> }
+
+// For each heading, the square that's ahead of a corner and on the right.
+const ahead_right = [Point(0, 0), Point(-1, 0), Point(-1, -1), Point(0, -1)]
+
+// Goes clockwise from the shape's first corner. A shape with a hole has no single outline.
+pub fn Outline.of(shape: Shape) -> Outline? {
+  start = shape.squares[0]
+  var steps = List<Step>(), corners = List<Point>(), corner = start, heading = 0, enclosed = 0
+  loop {
+    steps.push(heading)
+    corners.push(corner)
+    enclosed += corner.x * directions[heading].y
+    corner = corner.plus(directions[heading])
+    if corner == start { break }
+
+    // Left comes first, so the walk stays out of a hole that's only sealed by two corners.
+    left = (heading + 3) % 4
+    if shape.has(corner.plus(ahead_right[left])) {
+      heading = left
+    } else if not shape.has(corner.plus(ahead_right[heading])) {
+      heading = (heading + 1) % 4
+    }
+  }
+
+  if enclosed != shape.squares.size { return none }
+  Outline { word: Word.new(steps), corners }
+}
+
+pub fn Outline.corner(self, position: Size) -> Point { @corners[position % @corners.size] }
