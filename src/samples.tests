@@ -1,8 +1,11 @@
 // Shapes for the other tests.
+import ./budget { Budget }
 import ./census
 import ./geometry { Mirrors, Point, directions, origin }
 import ./notation
 import ./shape { Shape }
+
+pub const ample = Budget { steps_left: 1 << 40 }
 
 pub fn drawn(text: Str) -> Shape { notation.read_shapes(text)[0] }
 

@@ -1,0 +1,25 @@
+import ./samples { all_shapes, ample, drawn, grown }
+
+fn criterion_of(shape: Shape, mirrors: Mirrors) -> Criterion? {
+  outline = try Outline.of(shape)
+  find_match(shape, outline, mirrors, ample)?.criterion
+}
+
+test "the counts are those in Joseph Myers's tables of polyomino tilings" {
+  (size, by_slides, by_half_turns) = each((5, 9, 3), (6, 24, 11), (7, 41, 60), (8, 121, 199))
+  found = all_shapes(size, :allowed).filter_map(shape => criterion_of(shape, :allowed))
+  expect found.count(criterion => criterion == :slides) == by_slides
+  expect found.count(criterion => criterion == :half_turns) == by_half_turns
+}
+
+test "it doesn't matter how a shape is turned or flipped" (choices: List<u8>, mirrors: Mirrors) {
+  shape = grown(choices)
+  expected = criterion_of(shape, mirrors)
+  for pose in shape.poses(:allowed) { expect criterion_of(pose.shape, mirrors) == expected }
+}
+
+test "it stops when its steps run out" {
+  shape = drawn("###/#.#")
+  outline = Outline.of(shape) else panic("it has no hole")
+  expect find_match(shape, outline, :allowed, Budget { steps_left: 100 }) fails budget.OutOfSteps {}
+}
