@@ -1,7 +1,7 @@
 // Ways to cut an outline into matching stretches that guarantee a tiling. They're listed in
 // Langerman and Winslow, "A quasilinear-time algorithm for tiling the plane isohedrally with a
-// polyomino". In the comments, Â is the stretch A walked backward, and P and Q are palindromes,
-// which a half turn leaves unchanged. A stretch may be empty.
+// polyomino". In the comments, Â is the stretch A walked backward, f(A) and g(A) are mirror images
+// of it, and P and Q are palindromes, which a half turn leaves unchanged. A stretch may be empty.
 import ./budget { Budget }
 import ./geometry { Mirrors, Move, Orientation, Turns }
 import ./outline { Outline }
@@ -9,9 +9,12 @@ import ./patch { Patch }
 import ./shape { Shape }
 import ./symmetry
 
-pub table Criterion | title: Str   | needs_mirrors: Bool {
-  slides            | "slides"     | false
-  half_turns        | "half turns" | false
+pub table Criterion    | title: Str             | needs_mirrors: Bool {
+  slides               | "slides"               | false
+  half_turns           | "half turns"           | false
+  quarter_turns        | "quarter turns"        | false
+  flips                | "flips"                | true
+  flips_and_half_turns | "flips and half turns" | true
 }
 
 pub data Match { criterion: Criterion, patch: Patch }
@@ -53,6 +56,9 @@ fn Matcher.find(edit self, criterion: Criterion) -> List<Move>? {
       moves = match criterion {
         :slides => @by_slides(first)
         :half_turns => @by_half_turns(first)
+        :quarter_turns => @by_quarter_turns(first)
+        :flips => @by_flips(first) else @by_crossed_flips(first)
+        :flips_and_half_turns => @by_flip_and_half_turns(first) else @by_square_flips(first)
       }
 
       if moves is not none { return moves }
@@ -90,10 +96,70 @@ fn Matcher.by_slides(edit self, near: Stretch) -> List<Move>? {
 
 // P Q A P' Q' Â, which is Conway's criterion.
 fn Matcher.by_half_turns(edit self, near: Stretch) -> List<Move>? {
-  near_cut = try @cut_into_palindromes(near)
+  near_cut = try @cut_after_palindrome(near, 0)
   far = try @far_side(near)
-  far_cut = try @cut_into_palindromes(far)
+  far_cut = try @cut_after_palindrome(far, 0)
   @half_turns(near, near_cut) + @half_turns(far, far_cut)
+}
+
+// V P V', where a quarter turn about the middle of V or V' takes one of its halves to the other.
+fn Matcher.by_quarter_turns(edit self, first: Stretch) -> List<Move>? {
+  if not @is_folded(first, 1) { return none }
+  end = first.start + @size
+  cut = try @cut_after_palindrome(Stretch(first.end(), @size - first.size), 1)
+  [@turn(first.end(), first.start, 1), @turn(end, cut, 1)]
+}
+
+// B f(B) A C f(C) Â
+fn Matcher.by_flips(edit self, near: Stretch) -> List<Move>? {
+  near_flip = try @flip_between_halves(near)
+  [near_flip, try @flip_between_halves(try @far_side(near))]
+}
+
+// B C A f(C) f(B) Â
+fn Matcher.by_crossed_flips(edit self, near: Stretch) -> List<Move>? {
+  if near.size > @size / 2 { return none }
+  far = try @far_side(near)
+  if far.size != near.size { return none }
+  for b in 1..=near.size {
+    flip = @flip(Stretch(near.start, b), far.end() - b) else continue
+    if @is_reflected(Stretch(near.start + b, near.size - b), far.start, flip.orientation.turns) {
+      return [flip, @slide(near.start, near.end())]
+    }
+  }
+
+  none
+}
+
+// B f(B) A P Q Â
+fn Matcher.by_flip_and_half_turns(edit self, near: Stretch) -> List<Move>? {
+  flip = try @flip_between_halves(near)
+  far = try @far_side(near)
+  cut = try @cut_after_palindrome(far, 0)
+  @half_turns(far, cut) + [flip]
+}
+
+// P B Q D f(B) g(D), where the mirrors f and g are square to each other. The first stretch is P B.
+fn Matcher.by_square_flips(edit self, first: Stretch) -> List<Move>? {
+  q_start = first.end() % @size
+  for i in 0..@palindromes[first.start].size {
+    p_size = @palindromes[first.start][i]
+    if p_size >= first.size { break }
+    b = Stretch(first.start + p_size, first.size - p_size)
+    for j in 0..@palindromes[q_start].size {
+      @budget.spend(1)
+      q_size = @palindromes[q_start][j]
+      rest = @size - p_size - q_size - 2 * b.size
+      if rest <= 0 { break }
+      if rest % 2 != 0 { continue }
+      d = Stretch(b.end() + q_size, rest / 2)
+      f = @flip(b, d.end()) else continue
+      g = @flip(d, d.end() + b.size) else continue
+      if f.orientation.after(g.orientation).turns == 2 { return [f, g] }
+    }
+  }
+
+  none
 }
 
 // Reads the outline as `near A far Â`, so that copies slide together into an endless strip with
@@ -107,13 +173,13 @@ fn Matcher.far_side(edit self, near: Stretch) -> Stretch? {
   Stretch(near.end() + shared, rest - 2 * shared)
 }
 
-// Returns a position that cuts a stretch into two palindromes.
-fn Matcher.cut_into_palindromes(edit self, stretch: Stretch) -> Size? {
+// Returns a position that cuts a stretch into a palindrome and a part that's folded by `turns`.
+fn Matcher.cut_after_palindrome(edit self, stretch: Stretch, turns: Turns) -> Size? {
   row = stretch.start % @size
   for i in 0..@palindromes[row].size {
     size = @palindromes[row][i]
     if size > stretch.size { break }
-    if @is_folded(Stretch(stretch.start + size, stretch.size - size), 0) {
+    if @is_folded(Stretch(stretch.start + size, stretch.size - size), turns) {
       return stretch.start + size
     }
   }
@@ -122,7 +188,7 @@ fn Matcher.cut_into_palindromes(edit self, stretch: Stretch) -> Size? {
 }
 
 // Says whether the second half of a stretch has the first half's steps, turned and in reverse
-// order.
+// order. With no turns, that's a palindrome.
 fn Matcher.is_folded(edit self, stretch: Stretch, turns: Turns) -> Bool {
   @is_retraced(stretch.start, stretch.end(), stretch.size.ceil_div(2), turns)
 }
@@ -131,6 +197,24 @@ fn Matcher.is_retraced(edit self, start: Size, end: Size, size: Size, turns: Tur
   matched = @outline.word.retraced_size(start, end, turns, size)
   @budget.spend(steps_per_comparison + matched / 4)
   matched == size
+}
+
+fn Matcher.is_reflected(edit self, from: Stretch, to: Size, turns: Turns) -> Bool {
+  @budget.spend(steps_per_comparison + from.size / 32)
+  @outline.word.is_reflected(from.start, to, from.size, turns)
+}
+
+// Returns the move that flips a stretch onto the one at `to`. Their first steps settle the mirror.
+fn Matcher.flip(edit self, from: Stretch, to: Size) -> Move? {
+  turns = (@outline.word.step(from.start) + @outline.word.step(to)) % 4
+  if not @is_reflected(from, to, turns) { return none }
+  mirror = Orientation { turns, is_mirrored: true }
+  Move.taking(@outline.corner(from.start), @outline.corner(to), mirror)
+}
+
+fn Matcher.flip_between_halves(edit self, side: Stretch) -> Move? {
+  if side.size % 2 != 0 { return none }
+  @flip(Stretch(side.start, side.size / 2), side.start + side.size / 2)
 }
 
 fn Matcher.half_turns(self, side: Stretch, cut: Size) -> List<Move> {

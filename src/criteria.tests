@@ -6,10 +6,12 @@ fn criterion_of(shape: Shape, mirrors: Mirrors) -> Criterion? {
 }
 
 test "the counts are those in Joseph Myers's tables of polyomino tilings" {
-  (size, by_slides, by_half_turns) = each((5, 9, 3), (6, 24, 11), (7, 41, 60), (8, 121, 199))
+  (size, by_slides, by_half_turns, others) =
+    each((5, 9, 3, 0), (6, 24, 11, 0), (7, 41, 60, 3), (8, 121, 199, 22), (9, 213, 748, 80))
   found = all_shapes(size, :allowed).filter_map(shape => criterion_of(shape, :allowed))
   expect found.count(criterion => criterion == :slides) == by_slides
   expect found.count(criterion => criterion == :half_turns) == by_half_turns
+  expect found.size == by_slides + by_half_turns + others
 }
 
 test "it doesn't matter how a shape is turned or flipped" (choices: List<u8>, mirrors: Mirrors) {
@@ -22,4 +24,13 @@ test "it stops when its steps run out" {
   shape = drawn("###/#.#")
   outline = Outline.of(shape) else panic("it has no hole")
   expect find_match(shape, outline, :allowed, Budget { steps_left: 100 }) fails budget.OutOfSteps {}
+}
+
+// Enlarging keeps a tiling, and makes the stretches longer than a machine word.
+test "each criterion matches on a long outline" {
+  criterion = each(Criterion.all)
+  small = all_shapes(9, :allowed).first_where(shape => criterion_of(shape, :allowed) == criterion)
+    else panic("no shape needs it")
+  expect criterion_of(samples.enlarged(small, 11), :allowed) == criterion
+  expect (criterion_of(small, :forbidden) is none) == criterion.needs_mirrors
 }

@@ -27,3 +27,8 @@ pub fn all_shapes(size: census.SquareCount, mirrors: Mirrors) -> List<Shape> {
   census.each_shape(size, mirrors, shape => shapes.push(shape))
   shapes
 }
+
+pub fn enlarged(shape: Shape, scale: Int) -> Shape {
+  block = List.filled_by(scale * scale, i => Point(i % scale, i / scale))
+  Shape.new(shape.squares.flat_map(square => block.map(part => square.times(scale).plus(part))))
+}
