@@ -1,6 +1,6 @@
 // Wraparound boards. The floor is paved with copies of a board like a brick wall: in rows, each
 // slid `shift` squares right of the one above. Every repeating pattern has a board of this kind.
-import ./geometry { Orientation, Point, origin }
+import ./geometry { Point, origin }
 
 pub data Board { width: Int, height: Int, shift: Int } where 0 <= shift < width and height > 0
 
@@ -35,11 +35,4 @@ pub fn Board.repeating_by(vectors: [Point]) -> Board? {
   if width == 0 or down.y == 0 { return none }
   if down.y < 0 { down = down.times(-1) }
   Board { width, height: down.y, shift: down.x.floor_mod(width) }
-}
-
-// Returns the board of the same pattern, after the whole floor is turned or flipped.
-pub fn Board.oriented(self, orientation: Orientation) -> Board {
-  across = orientation.apply(Point(@width, 0))
-  down = orientation.apply(Point(@shift, @height))
-  Board.repeating_by([across, down]) else panic("turning a board keeps its area")
 }

@@ -18,11 +18,3 @@ test "two vectors make a board as large as their parallelogram" (a: i8, b: i8, c
   expect board.area() == area
   expect board.cell(first) == 0 and board.cell(second) == 0
 }
-
-test "a board turns and flips" {
-  board = Board { width: 5, height: 1, shift: 2 }
-  expect board.oriented(Orientation { turns: 1 }) == board
-  expect board.oriented(Orientation { turns: 0, is_mirrored: true }) == Board { ..board, shift: 3 }
-  expect Board { width: 4, height: 3, shift: 0 }.oriented(Orientation { turns: 1 })
-    == Board { width: 3, height: 4, shift: 0 }
-}

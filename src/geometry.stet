@@ -13,6 +13,18 @@ pub const directions = [
   Point { x: 0, y: -1 },
 ]
 
+// The steps from a square to those that touch it, by an edge or a corner.
+pub const touching = [
+  Point(-1, -1),
+  Point(0, -1),
+  Point(1, -1),
+  Point(-1, 0),
+  Point(1, 0),
+  Point(-1, 1),
+  Point(0, 1),
+  Point(1, 1),
+]
+
 pub fn Point.new(x: Int, y: Int) -> Point { Point { x, y } }
 pub fn Point.plus(self, other: Point) -> Point { Point(@x + other.x, @y + other.y) }
 pub fn Point.minus(self, other: Point) -> Point { Point(@x - other.x, @y - other.y) }

@@ -54,17 +54,34 @@ pub fn Shape.has(self, square: Point) -> Bool { @find(square) is not none }
 // Returns the squares that a copy covers.
 pub fn Shape.placed(self, move: Move) -> List<Point> { @squares.map(square => move.square(square)) }
 
-// One way that a shape can lie, and the move that lays it that way.
-pub data Pose { shape: Shape, move: Move }
+// Returns the other squares that touch the shape, by an edge or a corner.
+fn Shape.halo(self) -> List<Point> {
+  var halo = List<Point>()
+  for square in @squares {
+    for step in geometry.touching {
+      if not @has(square.plus(step)) { halo.push(square.plus(step)) }
+    }
+  }
+
+  halo.sort_by(square => (square.y, square.x))
+  halo.dedup()
+  halo
+}
+
+// One way that a shape can lie, the squares that touch it then, and the move that lays it so.
+pub data Pose { shape: Shape, halo: List<Point>, move: Move }
 
 // Returns the poses that look different, starting with the shape as it is.
 pub fn Shape.poses(self, mirrors: Mirrors) -> List<Pose> {
+  halo = @halo()
   var poses = List<Pose>()
   for orientation in mirrors.orientations() {
     squares = @placed(Move { orientation, offset: origin })
     move = Move { orientation, offset: origin.minus(Bounds.around(squares).corner) }
     shape = normalized(squares)
-    if poses.all(pose => pose.shape != shape) { poses.push(Pose { shape, move }) }
+    if poses.all(pose => pose.shape != shape) {
+      poses.push(Pose { shape, halo: halo.map(square => move.square(square)), move })
+    }
   }
 
   poses

@@ -13,8 +13,14 @@ test "a symmetric shape has fewer poses" {
 
 test "a pose's move lays the shape on the pose" (choices: List<u8>, mirrors: Mirrors) {
   shape = grown(choices)
-  expect shape.poses(mirrors)[0] == Pose { shape, move: geometry.unmoved }
+  expect shape.poses(mirrors)[0] == Pose { shape, halo: shape.halo(), move: geometry.unmoved }
   for pose in shape.poses(mirrors) {
     expect Set.of(shape.placed(pose.move)) == Set.of(pose.shape.squares)
+    expect Set.of(pose.halo) == Set.of(pose.shape.halo())
   }
+}
+
+test "a halo has the corners and the holes" {
+  expect drawn("#").halo().size == 8
+  expect drawn("###/#.#/###").halo().size == 17
 }
