@@ -1,0 +1,30 @@
+import ./geometry { Orientation }
+import ./samples { drawn }
+
+fn at(square: Point, ring: Size) -> Member { Member { move: unmoved.slid(square), ring } }
+fn one_ring() -> List<Member> { touching.map(step => at(step, 1)) + [center] }
+
+fn is_surround(mirrors: Mirrors, depth: Size, members: [Member]) -> Bool {
+  Surround.checked(drawn("#"), mirrors, depth, members) is not none
+}
+
+test "eight squares make one ring around a square, and not two" {
+  expect is_surround(:forbidden, 1, one_ring())
+  expect not is_surround(:forbidden, 2, one_ring())
+}
+
+test "a missing copy, an overlap or a copy from too far out is refused" {
+  expect not is_surround(:allowed, 1, one_ring() + [at(Point(1, 1), 1)])
+  expect not is_surround(:allowed, 1, one_ring()[1..] + [at(touching[0], 2)])
+
+  var members = one_ring()
+  _ = members.remove(each(0..9))
+  expect not is_surround(:allowed, 1, members)
+}
+
+test "a mirror image is refused unless it's allowed" {
+  var members = one_ring()
+  members[0].move.orientation = Orientation { turns: 1, is_mirrored: true }
+  expect is_surround(:allowed, 1, members)
+  expect not is_surround(:forbidden, 1, members)
+}
