@@ -1,0 +1,72 @@
+import ./criteria
+import ./geometry { Move, origin, touching }
+import ./outline { Outline }
+import ./samples { all_shapes, ample, drawn }
+
+// The plain version finishes each ring before it starts the next, and tries every way to do so.
+fn plain_can_surround(copies: [List<Point>], covered: Set<Point>, depth: Int) -> Bool {
+  if depth == 0 { return true }
+  around = Set.of(covered.keys().flat_map(square => touching.map(step => square.plus(step))))
+  options = around.difference(covered).map(target => {
+    over = copies.flat_map(
+      squares => squares.map(handle => squares.map(square => square.minus(handle).plus(target)))
+    )
+    (target, over)
+  })
+
+  plain_can_finish(copies, covered, options, depth)
+}
+
+// The options are the squares that the ring has to cover, each with the copies over it.
+fn plain_can_finish(
+  copies: [List<Point>],
+  covered: Set<Point>,
+  options: [(Point, List<List<Point>>)],
+  depth: Int,
+) -> Bool {
+  var open = List<(Point, List<List<Point>>)>()
+  for (target, over) in options {
+    if covered.has(target) { continue }
+    fitting = over.filter(squares => not squares.any(square => covered.has(square)))
+    if fitting.is_empty() { return false }
+    open.push((target, fitting))
+  }
+
+  hardest =
+    open.min_by(option => option.1.size) else return plain_can_surround(copies, covered, depth - 1)
+  hardest.1.any(squares => plain_can_finish(copies, covered.union(Set.of(squares)), open, depth))
+}
+
+fn can_surround(shape: Shape, mirrors: Mirrors, depth: Size) -> Bool {
+  var budget = ample
+  find_surround(shape, mirrors, depth, edit budget) is not none
+}
+
+fn is_matched(shape: Shape, mirrors: Mirrors) -> Bool {
+  Outline.of(shape) is some(outline)
+    and criteria.find_match(shape, outline, mirrors, ample) is not none
+}
+
+test "it's exhausted just when the plain version is" {
+  set_time_limit(120s)
+  (mirrors, depth) = (each(Mirrors.all), each(1, 2))
+  shape = each(all_shapes(7, :allowed).filter(shape => not is_matched(shape, mirrors)))
+  copies = shape.poses(mirrors).map(pose => pose.shape.squares)
+  expect can_surround(shape, mirrors, depth)
+    == plain_can_surround(copies, Set.of(shape.squares), depth)
+}
+
+test "it's never exhausted on a shape that tiles" {
+  (mirrors, depth) = (each(Mirrors.all), each(1..=3))
+  for shape in all_shapes(each(1..=7), :allowed) {
+    if is_matched(shape, mirrors) { expect can_surround(shape, mirrors, depth) }
+  }
+}
+
+test "a hole can't be filled" { expect not can_surround(drawn("##./#.#/###"), :allowed, 1) }
+
+test "running out of steps is never taken for exhaustion" (steps: u16) {
+  var small = Budget { steps_left: 2 * Int(steps) }
+  found = find_surround(drawn("###/#.#"), :allowed, 2, edit small) catch _ { return }
+  expect found is not none
+}
