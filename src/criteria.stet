@@ -123,7 +123,8 @@ fn Matcher.by_crossed_flips(edit self, near: Stretch) -> List<Move>? {
   if far.size != near.size { return none }
   for b in 1..=near.size {
     flip = @flip(Stretch(near.start, b), far.end() - b) else continue
-    if @is_reflected(Stretch(near.start + b, near.size - b), far.start, flip.orientation.turns) {
+    c = Stretch(near.start + b, near.size - b)
+    if @flip_by(c, far.start, flip.orientation.turns) is not none {
       return [flip, @slide(near.start, near.end())]
     }
   }
@@ -150,12 +151,12 @@ fn Matcher.by_square_flips(edit self, first: Stretch) -> List<Move>? {
       @budget.spend(1)
       q_size = @palindromes[q_start][j]
       rest = @size - p_size - q_size - 2 * b.size
-      if rest <= 0 { break }
+      if rest < 0 { break }
       if rest % 2 != 0 { continue }
       d = Stretch(b.end() + q_size, rest / 2)
       f = @flip(b, d.end()) else continue
-      g = @flip(d, d.end() + b.size) else continue
-      if f.orientation.after(g.orientation).turns == 2 { return [f, g] }
+      g = @flip_by(d, d.end() + b.size, (f.orientation.turns + 2) % 4) else continue
+      return [f, g]
     }
   }
 
@@ -199,15 +200,14 @@ fn Matcher.is_retraced(edit self, start: Size, end: Size, size: Size, turns: Tur
   matched == size
 }
 
-fn Matcher.is_reflected(edit self, from: Stretch, to: Size, turns: Turns) -> Bool {
-  @budget.spend(steps_per_comparison + from.size / 32)
-  @outline.word.is_reflected(from.start, to, from.size, turns)
-}
-
 // Returns the move that flips a stretch onto the one at `to`. Their first steps settle the mirror.
 fn Matcher.flip(edit self, from: Stretch, to: Size) -> Move? {
-  turns = (@outline.word.step(from.start) + @outline.word.step(to)) % 4
-  if not @is_reflected(from, to, turns) { return none }
+  @flip_by(from, to, (@outline.word.step(from.start) + @outline.word.step(to)) % 4)
+}
+
+fn Matcher.flip_by(edit self, from: Stretch, to: Size, turns: Turns) -> Move? {
+  @budget.spend(steps_per_comparison + from.size / 32)
+  if not @outline.word.is_reflected(from.start, to, from.size, turns) { return none }
   mirror = Orientation { turns, is_mirrored: true }
   Move.taking(@outline.corner(from.start), @outline.corner(to), mirror)
 }

@@ -34,3 +34,7 @@ test "each criterion matches on a long outline" {
   expect criterion_of(samples.enlarged(small, 11), :allowed) == criterion
   expect (criterion_of(small, :forbidden) is none) == criterion.needs_mirrors
 }
+
+test "an outline that's only P B Q f(B) is matched" {
+  expect criterion_of(drawn(".##../..#.#/#####/.##../..#.."), :allowed) == :flips_and_half_turns
+}
