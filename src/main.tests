@@ -11,3 +11,48 @@ test "list counts a mirror image as another shape, unless mirrors are allowed" w
     expect run_command("list 0").exit_code == 2
   })
 }
+
+test "screen prints a line for each shape, and then the totals" with scenarios {
+  input = "##\n#\n\n...#./.####/##.../#....\n#####/#...#\n###/#.#/###\n"
+  with_tool(() => {
+    scenarios.write_file("shapes", input)
+    result = run_command(each("screen -m", "screen -m -", "-m screen shapes"), input: input)
+    expect result.stdout.lines() == [
+      "##/#.\ttiles by slides, in a patch of 1 copy",
+      "...#./.####/##.../#....\ttiles by packing, in a patch of 4 copies",
+      "#####/#...#\tcannot tile: it takes 1 ring and no more",
+      "###/#.#/###\tcannot tile: no ring fits",
+    ]
+    expect result.stderr
+      == "4 screened: 2 can tile (1 by outline, 1 by packing), 2 cannot, 0 undecided\n"
+    expect result.exit_code == 0
+  })
+}
+
+fn answer(options: Str, shape: Str) -> Text {
+  run_command("screen {options}", input: shape).stdout.trim_prefix(shape).trim()
+}
+
+test "the options reach the searches" with scenarios {
+  with_tool(() => {
+    expect answer("", "#####/#..#.").starts_with("cannot tile")
+    expect answer("--mirrors", "#####/#..#.")
+      == "tiles by flips and half turns, in a patch of 4 copies"
+    expect answer("-m --copies 3 --rings 2", "...#./.####/##.../#....")
+      == "undecided: found 2 rings, and no patch of up to 3 copies"
+    expect answer("--effort 0", "###/#.#/###") == "undecided: found 0 rings (out of effort)"
+  })
+}
+
+test "bad input is refused before anything is printed" with scenarios {
+  with_tool(() => {
+    expect run_command("screen", input: "#/\n#.#/") == CommandResult {
+      exit_code: 2,
+      stderr: "tiles: line 2: the shape's squares aren't all joined edge to edge\n",
+    }
+
+    expect run_command("screen x")
+      == CommandResult { exit_code: 2, stderr: "tiles: \"x\": no such file or folder\n" }
+    expect run_command("screen --rings -1").exit_code == 2
+  })
+}

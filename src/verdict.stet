@@ -1,0 +1,79 @@
+// Runs the three searches on a shape, and decides what they show.
+import ./budget { Budget, OutOfSteps }
+import ./criteria { Criterion }
+import ./geometry { Mirrors }
+import ./outline { Outline }
+import ./patch { Patch }
+import ./rings
+import ./shape { Shape }
+import ./surround { Surround }
+import ./torus
+
+// Each of the three searches gets the whole budget, so that none can starve another.
+pub data Limits { copies: Size, rings: Size, budget: Budget }
+
+pub type Verdict =
+  | tiles_by_outline(Patch, Criterion)
+  | tiles_by_board(Patch)
+  | cannot_tile(Surround)  // There's no way to make one more ring than this has.
+  | undecided(Progress)
+
+// No board of up to `copies` copies can be filled.
+pub data Progress { copies: Size = 0, deepest: Surround, ran_out_of_steps: Bool = false }
+
+// Nearly all shapes that don't tile are stopped by their first few rings, which is far quicker than
+// trying every board. So a first round has these limits, and few shapes reach the second.
+const quick_copies = 2
+const quick_rings = 3
+
+pub fn decide(shape: Shape, mirrors: Mirrors, limits: Limits) -> Verdict {
+  claim if result is :cannot_tile(deepest) {
+    rings.find_surround(shape, mirrors, deepest.depth + 1, _) returned none
+  }
+
+  var progress = Progress { deepest: Surround.bare() }
+  outline = Outline.of(shape)
+  if outline is some(traced) {
+    found = criteria.find_match(shape, traced, mirrors, limits.budget) catch OutOfSteps {} {
+      progress.ran_out_of_steps = true
+      none
+    }
+
+    if found is some(matched) { return :tiles_by_outline(matched.patch, matched.criterion) }
+  }
+
+  var board_budget = limits.budget, ring_budget = limits.budget
+  quick = (min(quick_copies, limits.copies), min(quick_rings, limits.rings))
+  for (max_copies, max_rings) in [quick, (limits.copies, limits.rings)] {
+    while progress.copies < max_copies {
+      found = torus.find_patch(
+        shape,
+        mirrors,
+        progress.copies + 1,
+        edit board_budget,
+      ) catch OutOfSteps {} {
+        progress.ran_out_of_steps = true
+        break
+      }
+
+      if found is some(patch) { return :tiles_by_board(patch) }
+      progress.copies += 1
+    }
+
+    while progress.deepest.depth < max_rings {
+      found = rings.find_surround(
+        shape,
+        mirrors,
+        progress.deepest.depth + 1,
+        edit ring_budget,
+      ) catch OutOfSteps {} {
+        progress.ran_out_of_steps = true
+        break
+      }
+
+      progress.deepest = found else return :cannot_tile(progress.deepest)
+    }
+  }
+
+  :undecided(progress)
+}

@@ -1,0 +1,93 @@
+import ./samples { all_shapes, ample, drawn, grown }
+
+const generous = Limits { copies: 8, rings: 4, budget: ample }
+
+// It's the smallest shape that tiles, but in no pattern where all its copies play the same part.
+const needs_board = "...#./.####/##.../#...."
+
+fn patch_of(verdict: Verdict) -> Patch? {
+  match verdict {
+    :tiles_by_outline(patch, _) | :tiles_by_board(patch) => patch
+    :cannot_tile(_) | :undecided(_) => none
+  }
+}
+
+fn final_depth(verdict: Verdict) -> Int? {
+  if verdict is :cannot_tile(deepest) { deepest.depth } else { none }
+}
+
+// The counts are from Kaplan, "Heesch numbers of unmarked polyforms", plus the shapes with holes.
+test "the shapes that can't tile take as many rings as they're known to" {
+  set_time_limit(120s)
+  (size, expected) = each((7, [1, 3, 0]), (8, [6, 19, 1]), (9, [73, 157, 5]))
+  var counts = [0, 0, 0]
+  for shape in all_shapes(size, :allowed) {
+    verdict = decide(shape, :allowed, generous)
+    if patch_of(verdict) is none {
+      counts[final_depth(verdict) else panic("it's undecided")] += 1
+    }
+  }
+
+  expect counts == expected
+}
+
+test "a shape is undecided if its board is too large to try" {
+  expect decide(drawn(needs_board), :allowed, Limits { ..generous, copies: 4 })
+    is :tiles_by_board(_)
+  rings = each(0, 2, 4)
+  :undecided(progress) = decide(drawn(needs_board), :allowed, Limits {
+    copies: 3,
+    rings,
+    budget: ample,
+  }) else panic("it was decided")
+
+  expect progress.copies == 3 and progress.deepest.depth == rings and not progress.ran_out_of_steps
+}
+
+test "one ring that fits says nothing about the next" {
+  shape = drawn("#####/#...#")
+  expect decide(shape, :allowed, Limits { ..generous, rings: 1 }) is :undecided(_)
+  expect final_depth(decide(shape, :allowed, Limits { ..generous, rings: 2 })) == 1
+}
+
+test "tight limits can leave a shape undecided, but never change its verdict" (
+  choices: [u8; 9],
+  mirrors: Mirrors,
+  copies: u8,
+  rings: u8,
+  steps: u16,
+) {
+  shape = grown(choices)
+  limits = Limits {
+    copies: copies % 9,
+    rings: rings % 5,
+    budget: Budget { steps_left: 10 * Int(steps) },
+  }
+
+  hurried = decide(shape, mirrors, limits)
+  if hurried is :undecided(progress) {
+    expect progress.ran_out_of_steps
+      or (progress.copies == limits.copies and progress.deepest.depth == limits.rings)
+  } else {
+    expect final_depth(hurried) == final_depth(decide(shape, mirrors, generous))
+  }
+}
+
+test "no shape has both a patch and an exhausted ring search" (choices: [u8; 9], mirrors: Mirrors) {
+  shape = grown(choices)
+  var budget = ample
+  if patch_of(decide(shape, mirrors, Limits { copies: 4, rings: 0, budget })) is not none {
+    expect rings.find_surround(shape, mirrors, 3, edit budget) is not none
+  }
+}
+
+test "it doesn't matter how a shape is drawn" (choices: [u8; 10], mirrors: Mirrors) {
+  verdicts = grown(choices).poses(:allowed).map(pose => decide(pose.shape, mirrors, generous))
+  for verdict in verdicts { expect final_depth(verdict) == final_depth(verdicts[0]) }
+}
+
+test "a shape that needs its mirror image can't tile without it" {
+  shape = drawn("#####/#..#.")
+  expect patch_of(decide(shape, :allowed, generous)) is not none
+  expect decide(shape, :forbidden, generous) is :cannot_tile(_)
+}
