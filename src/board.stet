@@ -18,6 +18,13 @@ pub fn Board.cell(self, square: Point) -> Int {
 
 pub fn Board.square(self, cell: Int) -> Point { Point(cell / @height, cell % @height) }
 
+// Steps down from one of the board's own squares to another.
+pub fn Board.below(self, square: Point) -> Point {
+  if square.y + 1 < @height { return Point(square.x, square.y + 1) }
+  x = square.x - @shift
+  Point(if x < 0 { x + @width } else { x }, 0)
+}
+
 // Returns the smallest board of a pattern that repeats by each of the vectors, or none if they all
 // lie on one line. It's their Hermite normal form.
 pub fn Board.repeating_by(vectors: [Point]) -> Board? {

@@ -5,6 +5,7 @@ test "a board's squares and cells correspond, and repeat like bricks" (x: i8, y:
   expect board.cell(Point(x, y).plus(Point(5, 0))) == cell
   expect board.cell(Point(x, y).plus(Point(2, 3))) == cell
   expect board.cell(Point(x, y).plus(Point(1, 0))) == (cell + 3) % 15
+  expect board.below(board.square(cell)) == board.square(board.cell(Point(x, y).plus(Point(0, 1))))
 }
 
 test "two vectors make a board as large as their parallelogram" (a: i8, b: i8, c: i8, d: i8) {

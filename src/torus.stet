@@ -5,7 +5,7 @@
 // try 64 copies.
 import ./board { Board }
 import ./budget { Budget }
-import ./geometry { Mirrors, Move, Point }
+import ./geometry { Mirrors, Move, Point, origin }
 import ./packing { Floor }
 import ./patch { Patch }
 import ./shape { Pose, Shape }
@@ -13,13 +13,14 @@ import ./shape { Pose, Shape }
 // Tries every board that has room for exactly that many copies.
 pub fn find_patch(shape: Shape, mirrors: Mirrors, copy_count: Int, edit budget: Budget) -> Patch? {
   poses = shape.poses(mirrors)
+  overlay = overlay_of(poses)
   area = copy_count * shape.squares.size
   for height in 1..=area {
     if area % height != 0 { continue }
     width = area / height
     for shift in 0..width {
       board = Board { width, height, shift }
-      copies = pack(poses, board, edit budget) else continue
+      copies = pack(poses, overlay, board, edit budget) else continue
       return Patch.checked(shape, mirrors, board, copies) else panic("a full board is a patch")
     }
   }
@@ -29,12 +30,11 @@ pub fn find_patch(shape: Shape, mirrors: Mirrors, copy_count: Int, edit budget: 
 
 // Any pattern can be turned and slid until one of its copies is in the first pose at cell 0. That
 // may give it another board, but one of the same area.
-fn pack(poses: [Pose], board: Board, edit budget: Budget) -> List<Move>? {
-  budget.spend(
-    board.height * (2 * board.area() + steps_per_wrap * poses.size * poses[0].shape.squares.size)
-  )
-  var torus = Torus.new(poses, board)
-  if torus.fits[0] & 1 == 0 { return none }
+fn pack(poses: [Pose], overlay: Overlay, board: Board, edit budget: Budget) -> List<Move>? {
+  budget.spend(steps_per_wrap * board.height * (board.area() + overlay.size))
+  covering = Covering.new(overlay, board)
+  if covering.tangled_poses & 1 != 0 { return none }
+  var torus = Torus.new(poses, board, covering)
   torus.lay(0)
   if packing.search(edit torus, edit budget) == :exhausted { return none }
   torus.laid.map(laid => poses[laid.bit % 8].move.slid(board.square(laid.bit / 8)))
@@ -42,15 +42,50 @@ fn pack(poses: [Pose], board: Board, edit budget: Budget) -> List<Move>? {
 
 const steps_per_wrap = 8  // Finding a square's cell takes two divisions.
 
+// All the poses, laid over each other: each square that any of them has, with a bit for each one.
+type Overlay = Map<Point, u8>
+
+fn overlay_of(poses: [Pose]) -> Overlay {
+  var overlay = Map<Point, u8>()
+  for i, pose in poses {
+    for square in pose.shape.squares { overlay.get_or_insert(square, 0) |= u8(1 << i) }
+  }
+
+  overlay
+}
+
 // For each cell of the first column, a bitboard of the copies that cover it. Each is stored twice
 // over, so that another column's is just a slice of it.
-type Covering { area: Size, by_row: List<List<u8>> }
+type Covering {
+  area: Size,
+  height: Size,
+  bytes: List<u8>,
+  tangled_poses: u8,  // those that wrap around onto themselves
+}
+
+fn Covering.new(overlay: Overlay, board: Board) -> Covering {
+  area = board.area()
+  var bytes = List.filled(2 * area * board.height + 8, u8(0)), tangled_poses = u8(0)
+  for square, poses in overlay {
+    // Most boards fail at once, so it pays to walk down the column without dividing.
+    var corner = board.square(board.cell(origin.minus(square)))
+    for y in 0..board.height {
+      at = 2 * area * y + corner.x * board.height + corner.y
+      tangled_poses |= bytes[at] & poses
+      bytes[at] |= poses
+      bytes[at + area] |= poses
+      corner = board.below(corner)
+    }
+  }
+
+  Covering { area, height: board.height, bytes, tangled_poses }
+}
 
 // The result is padded to whole words, with bits that mean nothing.
 inline fn Covering.of(self, cell: Int) -> [u8] {
-  y = cell % @by_row.size
-  start = @area - (cell - y)
-  @by_row[y][start..start + @area.round_up(8)]
+  y = cell % @height
+  start = 2 * @area * y + @area - (cell - y)
+  @bytes[start..start + @area.round_up(8)]
 }
 
 data Laid { bit: Int, needed_before: Size }
@@ -70,31 +105,16 @@ type Torus {
   is_needed: List<Bool>,
 }
 
-fn Torus.new(poses: [Pose], board: Board) -> Torus {
+fn Torus.new(poses: [Pose], board: Board, take covering: Covering) -> Torus {
   area = board.area()
-  var by_row = List<List<u8>>(), usable_poses = u8((1 << poses.size) - 1)
-  for y in 0..board.height {
-    var bytes = List.filled(2 * area + 8, u8(0))
-    for i, pose in poses {
-      pose_bit = u8(1 << i)
-      for square in pose.shape.squares {
-        cell = board.cell(Point(0, y).minus(square))
-        usable_poses &= ~(bytes[cell] & pose_bit)  // A pose mustn't wrap around onto itself.
-        bytes[cell] |= pose_bit
-        bytes[cell + area] |= pose_bit
-      }
-    }
-
-    by_row.push(bytes)
-  }
-
+  usable_poses = u8((1 << poses.size) - 1) & ~covering.tangled_poses
   var fits = List.filled(area.ceil_div(8), u64(0))
   for cell in 0..area { fits[cell / 8] |= u64(usable_poses) << (8 * (cell % 8)) }
   Torus {
     poses,
     board,
     word_count: fits.size,
-    covering: Covering { area, by_row },
+    covering,
     fits,
     covered: List.filled(area, false),
     is_needed: List.filled(area, false),
