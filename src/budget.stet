@@ -10,3 +10,9 @@ pub inline fn Budget.spend(edit self, steps: Size) {
   if steps > @steps_left { fail OutOfSteps {} }
   @steps_left -= steps
 }
+
+// The product may be too large to work out, as for the area around a very long shape.
+pub fn Budget.spend_on_each(edit self, count: Size, steps: Size) {
+  if i128(count) * i128(steps) > i128(@steps_left) { fail OutOfSteps {} }
+  @steps_left -= count * steps
+}

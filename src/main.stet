@@ -13,10 +13,10 @@ import ./verdict { Limits, Verdict }
 
 // Tests whether copies of a shape made of squares can cover an endless floor.
 data Options {
-  mirrors: Bool,          // allow mirror images of the shape
-  copies: Size = 32,      // pack wraparound boards with up to this many copies
-  rings: Size = 5,        // build up to this many rings
-  effort: Effort = 2000,  // stop each search on a shape after this many million steps
+  mirrors: Bool,            // allow mirror images of the shape
+  copies: Size = 32,        // pack wraparound boards with up to this many copies
+  rings: Size = 5,          // build up to this many rings
+  effort: Effort = 10_000,  // stop each search on a shape after this many million steps
   command: Command,
 }
 

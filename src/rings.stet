@@ -24,7 +24,7 @@ pub fn find_surround(
   // Each ring reaches at most one shape's length further out, and the last one's stamps one more.
   margin = (depth + 1) * max(shape.width, shape.height)
   side = 2 * margin + 1
-  budget.spend(steps_per_cell * side * side)
+  budget.spend_on_each(side, steps_per_cell * side)
 
   poses = shape.poses(mirrors)
   var plane = Plane.new(poses, side, u32(depth), edit budget)
@@ -40,7 +40,7 @@ pub fn find_surround(
 }
 
 // It's more than a cell takes to set up, so that a budget limits memory as well as time.
-const steps_per_cell = 64
+const steps_per_cell = 512
 
 type Ring = u32
 
@@ -69,7 +69,7 @@ fn Plane.new(poses: [Pose], side: Int, depth: Ring, edit budget: Budget) -> Plan
   covering = stamp.covering(bodies)
   var footprints = List<Footprint>()
   for i, body in take bodies {
-    budget.spend(body.size * covering.size)
+    budget.spend_on_each(body.size, covering.size)
     overlapping = stamp.swept(covering, body)
     footprints.push(Footprint { body, halo: offsets(poses[i].halo, side), overlapping })
   }

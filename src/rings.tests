@@ -65,8 +65,12 @@ test "it's never exhausted on a shape that tiles" {
 
 test "a hole can't be filled" { expect not can_surround(drawn("##./#.#/###"), :allowed, 1) }
 
-test "running out of steps is never taken for exhaustion" (steps: u16) {
-  var small = Budget { steps_left: 2 * Int(steps) }
-  found = find_surround(drawn("###/#.#"), :allowed, 2, edit small) catch _ { return }
-  expect found is not none
+test "running out of steps is never taken for exhaustion" {
+  shape = drawn(each("###/#.#", "#####/#...#"))
+  var enough = ample
+  _ = find_surround(shape, :allowed, 2, edit enough)
+  needed = ample.steps_left - enough.steps_left
+
+  var short = Budget { steps_left: each(0, needed / 2, needed - 1000, needed - 1) }
+  expect find_surround(shape, :allowed, 2, edit short) fails budget.OutOfSteps {}
 }

@@ -31,7 +31,7 @@ pub fn find_patch(shape: Shape, mirrors: Mirrors, copy_count: Int, edit budget: 
 // Any pattern can be turned and slid until one of its copies is in the first pose at cell 0. That
 // may give it another board, but one of the same area.
 fn pack(poses: [Pose], overlay: Overlay, board: Board, edit budget: Budget) -> List<Move>? {
-  budget.spend(steps_per_wrap * board.height * (board.area() + overlay.size))
+  budget.spend_on_each(board.height, steps_per_wrap * (board.area() + overlay.size))
   covering = Covering.new(overlay, board)
   if covering.tangled_poses & 1 != 0 { return none }
   var torus = Torus.new(poses, board, covering)

@@ -61,7 +61,7 @@ test "tight limits can leave a shape undecided, but never change its verdict" (
   limits = Limits {
     copies: copies % 9,
     rings: rings % 5,
-    budget: Budget { steps_left: 10 * Int(steps) },
+    budget: Budget { steps_left: 100 * Int(steps) },
   }
 
   hurried = decide(shape, mirrors, limits)

@@ -1,5 +1,32 @@
 #!/bin/sh
-# Runs the built program, $PROGRAM, on every shape of a size.
+# Runs the built program, $PROGRAM, on every shape of a size, and on some very large shapes.
 set -eu
 
-test "$("$PROGRAM" list 12 --mirrors | sort -u | wc -l)" -eq 63600
+expect() {
+  test "$1" = "$2" || { echo "expected '$2', but got '$1'"; exit 1; }
+}
+
+# The counts are from Myers's tables of tilings and Kaplan's of Heesch numbers.
+"$PROGRAM" list 12 --mirrors | "$PROGRAM" screen --mirrors > out 2> totals
+expect "$(cat totals)" \
+  "63600 screened: 23449 can tile (23227 by outline, 222 by packing), 40151 cannot, 0 undecided"
+expect "$(cut -f1 out | sort -u | grep -c .)" 63600
+expect "$(grep -c 'by slides' out)" 2712
+expect "$(grep -c 'by half turns' out)" 17193
+expect "$(grep -c 'takes 1 ring' out)" 18038
+expect "$(grep -c 'takes 2 rings' out)" 41
+
+# A verdict doesn't depend on the other shapes, even where the effort runs out.
+"$PROGRAM" list 10 > shapes
+"$PROGRAM" screen --effort 1 shapes 2> totals | sort > forward
+sort -r shapes | "$PROGRAM" screen --effort 1 2> totals | sort > backward
+grep -q 'out of effort' forward
+cmp forward backward
+
+row() { head -c "$1" /dev/zero | tr '\0' '#'; }
+answer() { "$PROGRAM" screen "$@" 2> totals | cut -f2; }
+
+expect "$(row 10000 | answer)" "tiles by slides, in a patch of 1 copy"
+expect "$({ row 500; echo '/#.#/###'; } | answer)" "cannot tile: no ring fits"
+expect "$({ row 3000000; echo '/#.#/###'; } | answer --effort 100)" \
+  "undecided: found 0 rings (out of effort)"
