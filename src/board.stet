@@ -43,3 +43,14 @@ pub fn Board.repeating_by(vectors: [Point]) -> Board? {
   if down.y < 0 { down = down.times(-1) }
   Board { width, height: down.y, shift: down.x.floor_mod(width) }
 }
+
+// Returns the two shortest vectors that the pattern repeats by, which Gauss's reduction finds.
+pub fn Board.shortest_repeats(self) -> (Point, Point) {
+  var short = Point(@width, 0), long = Point(@shift, @height)
+  loop {
+    nearest = (2 * short.dot(long) + short.dot(short)).floor_div(2 * short.dot(short))
+    long = long.minus(short.times(nearest))
+    if long.dot(long) >= short.dot(short) { return (short, long) }
+    (short, long) = (long, short)
+  }
+}

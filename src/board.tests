@@ -19,3 +19,10 @@ test "two vectors make a board as large as their parallelogram" (a: i8, b: i8, c
   expect board.area() == area
   expect board.cell(first) == 0 and board.cell(second) == 0
 }
+
+test "a board's shortest repeats give the same board" (shift: u8, rest: u8, height: u8) {
+  board = Board { width: Int(shift) + rest + 1, height: Int(height) + 1, shift }
+  (short, long) = board.shortest_repeats()
+  expect Board.repeating_by([short, long]) == board
+  expect 2 * short.dot(long).abs() <= short.dot(short) <= long.dot(long)
+}

@@ -29,6 +29,7 @@ pub fn Point.new(x: Int, y: Int) -> Point { Point { x, y } }
 pub fn Point.plus(self, other: Point) -> Point { Point(@x + other.x, @y + other.y) }
 pub fn Point.minus(self, other: Point) -> Point { Point(@x - other.x, @y - other.y) }
 pub fn Point.times(self, factor: Int) -> Point { Point(@x * factor, @y * factor) }
+pub fn Point.dot(self, other: Point) -> Int { @x * other.x + @y * other.y }
 
 // A rectangle of squares.
 pub data Bounds { corner: Point, width: Int, height: Int }

@@ -12,6 +12,8 @@ import ./shape { Shape }
 import ./verdict { Limits, Verdict }
 
 // Tests whether copies of a shape made of squares can cover an endless floor.
+// Draw shapes with # for a square and . for an empty place, and put a blank line
+// between them. Or write each on one line, with / between its rows.
 data Options {
   mirrors: Bool,            // allow mirror images of the shape
   copies: Size = 32,        // pack wraparound boards with up to this many copies
@@ -23,6 +25,7 @@ data Options {
 type Effort = Int where 0 <= it <= 1_000_000_000
 
 type Command =
+  | draw(file: cli.FileOrDash?)        // test each shape, and draw its patch or its rings
   | screen(file: cli.FileOrDash?)      // test each shape, and print a line about it
   | list(squares: census.SquareCount)  // print every shape that has this many squares
 
@@ -53,6 +56,13 @@ fn each_verdict(shapes: [Shape], options: Options, visit: fn(Shape, Verdict)) {
   }
 }
 
+fn draw(shapes: [Shape], options: Options) {
+  each_verdict(shapes, options, (shape, verdict) => {
+    Console.print("{notation.one_line(shape)}  {report.summary(verdict)}")
+    Console.print(report.evidence(shape, verdict))
+  })
+}
+
 fn screen(shapes: [Shape], options: Options) {
   var tally = report.Tally {}
   each_verdict(shapes, options, (shape, verdict) => {
@@ -65,6 +75,7 @@ fn screen(shapes: [Shape], options: Options) {
 
 fn run(options: Options) {
   match options.command {
+    :draw(file) => draw(read_shapes(file), options)
     :screen(file) => screen(read_shapes(file), options)
     :list(squares) => census.each_shape(
       squares,

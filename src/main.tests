@@ -56,3 +56,20 @@ test "bad input is refused before anything is printed" with scenarios {
     expect run_command("screen --rings -1").exit_code == 2
   })
 }
+
+test "draw shows a repeating patch" with scenarios {
+  with_tool(() => {
+    drawing = run_command("draw", input: "#").stdout
+    expect drawing.starts_with("#/  tiles by slides, in a patch of 1 copy\n┌───┬───┬")
+    expect drawing.ends_with("┘\nThe shaded patch repeats every 1 right, and every 1 down.\n\n")
+  })
+}
+
+test "draw shows the deepest surround, whether or not the shape is decided" with scenarios {
+  with_tool(() => {
+    one_ring = run_command("draw -m", input: "#####/#...#").stdout
+    expect one_ring.contains("░") and not one_ring.contains("▒")
+    two_rings = run_command("draw -m --copies 0 --rings 2", input: "...#./.####/##.../#....").stdout
+    expect two_rings.contains("undecided: found 2 rings\n") and two_rings.contains("▒")
+  })
+}

@@ -1,4 +1,7 @@
-// Verdicts in words.
+// Verdicts in words and pictures.
+import ./geometry { Point }
+import ./picture
+import ./shape { Shape }
 import ./verdict { Verdict }
 
 pub fn summary(verdict: Verdict) -> Text {
@@ -16,6 +19,29 @@ pub fn summary(verdict: Verdict) -> Text {
     }
   }
 }
+
+// Returns the repeating patch or the deepest surround, in whole lines.
+pub fn evidence(shape: Shape, verdict: Verdict) -> Text {
+  match verdict {
+    :tiles_by_outline(patch, _) | :tiles_by_board(patch) => {
+      (first, second) = patch.board.shortest_repeats()
+      picture.of_patch(shape, patch)
+        + "The shaded patch repeats every {repeat(first)}, and every {repeat(second)}.\n"
+    }
+    :cannot_tile(deepest) => picture.of_surround(shape, deepest)
+    :undecided(progress) => picture.of_surround(shape, progress.deepest)
+  }
+}
+
+// A pattern repeats both ways along a vector, so this never has to say "left".
+fn repeat(vector: Point) -> Text {
+  if vector.x == 0 { return "{vector.y.abs()} down" }
+  if vector.y == 0 { return "{vector.x.abs()} right" }
+  slope = if vector.x.sign() == vector.y.sign() { "down" } else { "up" }
+  "{vector.x.abs()} right and {vector.y.abs()} {slope}"
+}
+
+expect repeat(Point(-3, 1)) == "3 right and 1 up" and repeat(Point(-3, -1)) == "3 right and 1 down"
 
 fn copies(count: Int) -> Text { count.with_noun("copy", "copies") }
 fn rings(count: Int) -> Text { count.with_noun("ring", "rings") }
