@@ -11,6 +11,11 @@ pub fn Board.area(self) -> Int { @width * @height }
 pub fn Board.cell(self, square: Point) -> Int {
   claim 0 <= result < @width * @height
 
+  // The square is a whole number of boards away from the cell's own.
+  claim (square.y - result % @height) % @height == 0
+  claim (square.x - result / @height - (square.y - result % @height) / @height * @shift) % @width
+    == 0
+
   rows_down = square.y.floor_div(@height)
   column = (square.x - rows_down * @shift).floor_mod(@width)
   column * @height + (square.y - rows_down * @height)

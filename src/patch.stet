@@ -6,14 +6,13 @@ import ./shape { Shape }
 
 pub type Patch { pub readonly board: Board, pub readonly copies: List<Move> }
 
-pub fn Patch.checked(shape: Shape, mirrors: Mirrors, board: Board, copies: [Move]) -> Patch? {
-  claim if result is some(patch) {
-    is_covered_once(patch.board, squares_of(shape, patch.copies))
-  }
+pub spec fn Patch.is_sound(self, shape: Shape, mirrors: Mirrors) -> Bool {
+  is_covered_once(@board, squares_of(shape, @copies))
+    and (mirrors == :allowed or every move in @copies { not move.orientation.is_mirrored })
+}
 
-  claim if result is some(patch) and mirrors == :forbidden {
-    every move in patch.copies { not move.orientation.is_mirrored }
-  }
+pub fn Patch.checked(shape: Shape, mirrors: Mirrors, board: Board, copies: [Move]) -> Patch? {
+  claim if result is some(patch) { patch.is_sound(shape, mirrors) }
 
   if not copies.all(move => mirrors.permits(move.orientation)) { return none }
   if not covers_once(board, squares_of(shape, copies)) { return none }

@@ -12,6 +12,14 @@ pub type Surround { pub readonly depth: Size, pub readonly members: List<Member>
 
 pub fn Surround.bare() -> Surround { Surround { depth: 0, members: [center] } }
 
+pub spec fn Surround.is_sound(self, shape: Shape, mirrors: Mirrors) -> Bool {
+  @members.has(center)
+    and has_no_overlap(pieces_of(shape, @members))
+    and is_closed(pieces_of(shape, @members), @depth)
+    and (mirrors == :allowed
+      or every member in @members { not member.move.orientation.is_mirrored })
+}
+
 pub fn Surround.checked(
   shape: Shape,
   mirrors: Mirrors,
@@ -19,13 +27,7 @@ pub fn Surround.checked(
   members: [Member],
 ) -> Surround? {
   claim if result is some(surround) {
-    surround.members.has(center)
-      and has_no_overlap(pieces_of(shape, surround.members))
-      and is_closed(pieces_of(shape, surround.members), surround.depth)
-  }
-
-  claim if result is some(surround) and mirrors == :forbidden {
-    every member in surround.members { not member.move.orientation.is_mirrored }
+    surround.depth == depth and surround.is_sound(shape, mirrors)
   }
 
   if not members.has(center) { return none }

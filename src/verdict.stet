@@ -27,6 +27,10 @@ const quick_copies = 2
 const quick_rings = 3
 
 pub fn decide(shape: Shape, mirrors: Mirrors, limits: Limits) -> Verdict {
+  claim if result is :tiles_by_outline(patch, _) { patch.is_sound(shape, mirrors) }
+  claim if result is :tiles_by_board(patch) { patch.is_sound(shape, mirrors) }
+  claim if result is :undecided(progress) { is_real(progress.deepest, shape, mirrors) }
+  claim if result is :cannot_tile(deepest) { is_real(deepest, shape, mirrors) }
   claim if result is :cannot_tile(deepest) {
     rings.find_surround(shape, mirrors, deepest.depth + 1, _) returned none
   }
@@ -76,4 +80,8 @@ pub fn decide(shape: Shape, mirrors: Mirrors, limits: Limits) -> Verdict {
   }
 
   :undecided(progress)
+}
+
+spec fn is_real(deepest: Surround, shape: Shape, mirrors: Mirrors) -> Bool {
+  deepest == Surround.bare() or deepest.is_sound(shape, mirrors)
 }
