@@ -10,3 +10,12 @@
 3. No copy is a mirror image unless I allowed mirror images.
 4. A surround is real: its copies don't overlap, and each ring closes all the way around what's inside it.
 5. The same shape and options get the same answer, on any machine and whatever is screened beside it.
+
+## Other rules
+- A shape's squares have to be joined edge to edge. It may have holes, and then goes through the ring search like any other.
+- A line with a slash is a whole shape, so a shape of one row is written `###/` in a list.
+- One bad shape refuses the whole input, with its line number, before any verdict is printed.
+- The exit code is 0 whatever the verdicts are, and 2 for bad input or a bad option.
+- Verdicts come in the input's order. `screen` puts a tab between a shape and its verdict, and prints its totals on standard error.
+- A patch isn't always the smallest there is, and `--copies` doesn't limit one that's found from the outline.
+- `list` takes 1 to 20 squares. It lists a shape and its mirror image as two, unless mirrors are allowed.
