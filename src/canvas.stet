@@ -1,6 +1,5 @@
 // Draws tiles with box-drawing characters. The outlines run through the middle of characters, so
 // a square is four wide and two high, which leaves room for shading inside it.
-import arrays
 import ./geometry { Bounds, Point }
 
 const columns_per_square = 4
@@ -49,7 +48,7 @@ fn Canvas.symbol(self, corner: Point, column: Int, row: Int) -> Str {
   top = corner.y + (row - 1).floor_div(rows_per_square)
   bottom = corner.y + row / rows_per_square
   clockwise = [Point(left, top), Point(right, top), Point(right, bottom), Point(left, bottom)]
-  tiles = arrays.map(clockwise, square => @tile(square))
+  tiles = clockwise.map(square => @tile(square))
 
   var arms = 0
   for i in 0..4 { arms |= Int(tiles[i] != tiles[(i + 1) % 4]) << i }
