@@ -1,15 +1,17 @@
 // The command line. Only this module reads or prints anything.
 import cli
+import cores
 import io
-import parallel
 import system
 import ./budget { Budget }
 import ./census
 import ./geometry { Mirrors }
+import ./intake { Intake }
 import ./notation
-import ./report
-import ./shape { Shape }
-import ./verdict { Limits, Verdict }
+import ./report { Tally }
+import ./stock { Stock }
+import ./survey { Style }
+import ./verdict { Limits }
 
 // Tests whether copies of a shape made of squares can cover an endless floor.
 // Draw shapes with # for a square and . for an empty place, and put a blank line
@@ -39,44 +41,61 @@ fn Options.limits(self) -> Limits {
   Limits { copies: @copies, rings: @rings, budget: Budget { steps_left: @effort * 1_000_000 } }
 }
 
-fn read_shapes(file: cli.FileOrDash?) -> List<Shape> {
-  reader = io.reader_or_stdin(file?.path())
-  notation.read_shapes(reader.read_all().utf8_lossy())
-}
+const piece_size = 32 * 1024
 
-// It's large so that the other cores have work while one is on a stubborn shape.
-const batch_size = 16_384
+// Returns the next piece of the input that ends between two shapes.
+fn next_piece(edit reader: io.Reader) -> List<u8>? {
+  var wanted = piece_size
+  loop {
+    available = reader.fill(wanted)
+    if available == 0 { return none }
+    text = reader.buffered()
+    cut = if available < wanted { available } else { intake.last_cut(text[..wanted]) }
+    if cut is some(size) {
+      piece = copy text[..size]
+      reader.skip(size)
+      return piece
+    }
 
-// Decides on all cores, and visits the shapes in order.
-fn each_verdict(shapes: [Shape], options: Options, visit: fn(Shape, Verdict)) {
-  (mirrors, limits) = (options.mirror_rule(), options.limits())
-  for batch in shapes.chunks(batch_size) {
-    verdicts = parallel.map(batch, shape => verdict.decide(shape, mirrors, limits))
-    for i, shape in batch { visit(shape, verdicts[i]) }
+    wanted *= 2
   }
 }
 
-fn draw(shapes: [Shape], options: Options) {
-  each_verdict(shapes, options, (shape, verdict) => {
-    Console.print("{notation.one_line(shape)}  {report.summary(verdict)}")
-    Console.print(report.evidence(shape, verdict))
-  })
+fn read_shapes(file: cli.FileOrDash?) -> Stock {
+  var reader = io.reader_or_stdin(file?.path())
+  _ = reader.fill(intake.max_marks_size)
+  reader.skip(intake.marks_size(reader.buffered()))
+  (whole, _) = cores.fold_stream(
+    reader,
+    next_piece,
+    :in_order,
+    Intake.new(),
+    Intake.of,
+    (edit earlier, take later) => earlier.append(later),
+  )
+
+  whole.finish()
 }
 
-fn screen(shapes: [Shape], options: Options) {
-  var tally = report.Tally {}
-  each_verdict(shapes, options, (shape, verdict) => {
-    Console.print("{notation.one_line(shape)}\t{report.summary(verdict)}")
-    tally.add(verdict)
-  })
-
-  io.print_error(tally.summary())
+// Decides on all cores, and prints in the input's order.
+fn print_verdicts(shapes: Stock, style: Style, options: Options) -> Tally {
+  (mirrors, limits) = (options.mirror_rule(), options.limits())
+  cores.fold(
+    shapes.batches(style.batch_size),
+    :in_order,
+    Tally {},
+    batch => survey.page(shapes, batch, style, mirrors, limits),
+    (edit tally, take page) => {
+      Stdout.write(page.text)
+      tally.add_all(page.tally)
+    },
+  )
 }
 
 fn run(options: Options) {
   match options.command {
-    :draw(file) => draw(read_shapes(file), options)
-    :screen(file) => screen(read_shapes(file), options)
+    :draw(file) => _ = print_verdicts(read_shapes(file), :pictures, options)
+    :screen(file) => io.print_error(print_verdicts(read_shapes(file), :lines, options).summary())
     :list(squares) => census.each_shape(
       squares,
       options.mirror_rule(),

@@ -73,3 +73,17 @@ test "draw shows the deepest surround, whether or not the shape is decided" with
     expect two_rings.contains("undecided: found 2 rings\n") and two_rings.contains("▒")
   })
 }
+
+test "a byte order mark is ignored at the start of the input, and nowhere else" with scenarios {
+  with_tool(() => {
+    expect run_command("screen", input: "\u{feff}##\r\n#\r\n").stdout.starts_with("##/#.\ttiles")
+    expect run_command("screen", input: "#/\n\u{feff}#/\n").exit_code == 2
+  })
+}
+
+test "a mistake far into a long input names its line, and nothing is printed" with scenarios {
+  with_tool(() => {
+    expect run_command("screen", input: "##\n#\n\n#/\n".repeat(10_000) + "/\nx\n")
+      == CommandResult { exit_code: 2, stderr: "tiles: line 40001: the shape has no squares\n" }
+  })
+}

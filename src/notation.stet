@@ -6,7 +6,8 @@ import ./shape { Shape }
 pub data Mistake { line_number: Int, message: Text }
 
 pub fn read_shapes(text: Str) -> List<Shape> {
-  lines = text.trim_prefix("\u{feff}").lines()
+  var lines = text.split('\n').list()
+  for edit line in lines[..lines.size - 1] { line = line.trim_suffix("\r") }
   var shapes = List<Shape>(), at = 0
   while at < lines.size {
     first = at

@@ -4,7 +4,7 @@ fn reread(text: Str) -> List<Text> { read_shapes(text).map(shape => one_line(sha
 
 test "drawings and one-line shapes can be mixed" {
   expect reread("\n  #\n ###\n\n\n##/#\n###/\n....\n.#\n.#") == [".#./###", "##/#.", "###/", "#/#"]
-  expect reread("\u{feff}##\r\n#\r\n \r\n#\r\n") == ["##/#.", "#/"]
+  expect reread("##\r\n#\r\n \r\n#\r\n") == ["##/#.", "#/"]
   expect reread("\n \n").is_empty()
 }
 

@@ -57,6 +57,13 @@ pub fn Tally.add(edit self, verdict: Verdict) {
   }
 }
 
+pub fn Tally.add_all(edit self, other: Tally) {
+  @by_outline += other.by_outline
+  @by_board += other.by_board
+  @cannot_tile += other.cannot_tile
+  @undecided += other.undecided
+}
+
 pub fn Tally.summary(self) -> Text {
   tiles = @by_outline + @by_board
   total = tiles + @cannot_tile + @undecided

@@ -21,6 +21,11 @@ pub fn Shape.new(take squares: List<Point>) -> Shape {
   shape
 }
 
+// For squares that are known to be joined, in reading order, and in a box at the origin.
+pub fn Shape.already_joined(take squares: List<Point>, width: Int, height: Int) -> Shape {
+  Shape { squares, width, height }
+}
+
 fn normalized(take squares: List<Point>) -> Shape {
   bounds = Bounds.around(squares)
   for edit square in squares { square = square.minus(bounds.corner) }
