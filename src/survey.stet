@@ -3,8 +3,9 @@ import ./geometry { Mirrors }
 import ./notation
 import ./report { Tally }
 import ./shape { Shape }
+import ./shortcut { Shortcut }
 import ./stock { Batch, Stock }
-import ./verdict { Limits }
+import ./verdict { Limits, Verdict }
 
 // A batch's text comes to some 50 KB.
 pub table Style | separator: Str | batch_size: Size {
@@ -14,25 +15,44 @@ pub table Style | separator: Str | batch_size: Size {
 
 pub data Page { text: List<u8> = [], tally: Tally = Tally {} }
 
-pub fn page(shapes: Stock, batch: Batch, style: Style, mirrors: Mirrors, limits: Limits) -> Page {
-  var page = Page {}
+pub simd fn page(
+  shapes: Stock,
+  batch: Batch,
+  style: Style,
+  mirrors: Mirrors,
+  limits: Limits,
+) -> Page {
+  var page = Page {}, quick = Shortcut.new()
   shapes.each_in(batch, entry => match entry {
     :small(bitmap) => {
       bitmap.add_line(edit page.text)
-      page.add_verdict(bitmap.shape(), style, mirrors, limits)
+      match take quick.decide(bitmap, mirrors, limits) {
+        some(found) if style == :lines => page.add_summary(found, style)
+        some(found) => {
+          shape = bitmap.shape()
+          page.add(shape, shortcut.with_usual_evidence(found, shape, mirrors, limits), style)
+        }
+        none => {
+          shape = bitmap.shape()
+          page.add(shape, verdict.decide(shape, mirrors, limits), style)
+        }
+      }
     }
     :large(shape) => {
       page.text.extend(notation.one_line(shape))
-      page.add_verdict(shape, style, mirrors, limits)
+      page.add(shape, verdict.decide(shape, mirrors, limits), style)
     }
   })
 
   page
 }
 
-fn Page.add_verdict(edit self, shape: Shape, style: Style, mirrors: Mirrors, limits: Limits) {
-  found = verdict.decide(shape, mirrors, limits)
+fn Page.add(edit self, shape: Shape, found: Verdict, style: Style) {
+  @add_summary(found, style)
+  if style == :pictures { @text.extend("{report.evidence(shape, found)}\n") }
+}
+
+fn Page.add_summary(edit self, found: Verdict, style: Style) {
   @tally.add(found)
   @text.extend("{style.separator}{report.summary(found)}\n")
-  if style == :pictures { @text.extend("{report.evidence(shape, found)}\n") }
 }

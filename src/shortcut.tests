@@ -1,0 +1,50 @@
+import ./report
+import ./samples { all_shapes, drawn, grown }
+
+const usual = Limits { copies: 32, rings: 5, budget: Budget { steps_left: min_steps } }
+
+// Returns whether the shortcut settled the shape.
+fn expect_same_as_plain(
+  edit quick: Shortcut,
+  shape: Shape,
+  mirrors: Mirrors,
+  limits: Limits,
+) -> Bool {
+  found = quick.decide(Bitmap.of(shape) else return false, mirrors, limits) else return false
+  plain = verdict.decide(shape, mirrors, limits)
+  expect report.summary(found) == report.summary(plain)
+  expect with_usual_evidence(found, shape, mirrors, limits) == plain
+  true
+}
+
+test "it gives the plain verdict on every shape of up to 9 squares" {
+  set_time_limit(120s)
+  var quick = Shortcut.new()
+  mirrors = each(Mirrors.all)
+  for shape in all_shapes(each(1..=9), :allowed) {
+    _ = expect_same_as_plain(edit quick, shape, mirrors, usual)
+  }
+}
+
+test "it gives the plain verdict, whatever the limits and the shape before" (
+  choices: [[u8; 70]; 2],
+  sizes: [u8; 2],
+  mirrors: [Mirrors; 2],
+  copies: u8,
+  rings: u8,
+) {
+  var quick = Shortcut.new()
+  limits = Limits { ..usual, copies: copies % 9, rings: rings % 5 }
+  for i in 0..2 {
+    size = if sizes[i] < 180 { 6 + sizes[i] % 9 } else { sizes[i] % 71 }
+    _ = expect_same_as_plain(edit quick, grown(choices[i][..size]), mirrors[i], limits)
+  }
+}
+
+test "it leaves a shape alone if the effort is less than usual" {
+  var quick = Shortcut.new()
+  shape = drawn("#####/#...#")
+  expect expect_same_as_plain(edit quick, shape, :allowed, usual)
+  hurried = Limits { ..usual, budget: Budget { steps_left: min_steps - 1 } }
+  expect not expect_same_as_plain(edit quick, shape, :allowed, hurried)
+}
