@@ -1,11 +1,13 @@
 // Quick ways to the verdict on a small shape. They give the verdict that verdict.decide would,
 // with evidence that passes the same checks, though it may be another patch or surround.
 import ./bitmap { Bitmap }
+import ./boundary
 import ./budget { Budget, OutOfSteps }
 import ./corona { Corona, Depth, Halos }
 import ./fits { Table }
 import ./geometry { Mirrors }
 import ./rings
+import ./symmetry
 import ./shape { Shape }
 import ./surround { Member, Surround }
 import ./verdict { Limits, Verdict }
@@ -15,6 +17,7 @@ type Searches<words> { table: Table<words> = Table.new(), corona: Corona<words> 
 
 // Its memory is used again for each shape, and nothing else carries over.
 pub type Shortcut {
+  matcher: boundary.Matcher = boundary.Matcher.new(),
   one: Searches<1> = Searches {},
   two: Searches<2> = Searches {},
   three: Searches<3> = Searches {},
@@ -40,6 +43,12 @@ pub simd fn Shortcut.decide(
 ) -> Verdict? {
   square_count = shape.square_count()
   if square_count > fits.max_squares or limits.budget.steps_left < min_steps { return none }
+  if @matcher.find(shape) is :matched(found) {
+    patch = symmetry.generated_patch(shape.shape(), mirrors, found.moves)
+      else panic("a match guarantees a tiling")
+    return :tiles_by_outline(patch, found.criterion)
+  }
+
   match fits.word_count(square_count, mirrors) {
     1 => @one.decide(shape, mirrors, limits)
     2 => @two.decide(shape, mirrors, limits)
