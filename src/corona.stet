@@ -89,8 +89,57 @@ pub inline fn Corona.surrounds(
   halos: Halos,
   edit budget: Budget,
 ) -> Bool {
+  if not @begin(edit table, depth, halos) { return false }
+  ending = @search(table, @hardest_of(0, table.halo.size), budget.steps_left)
+  budget.spend(budget.steps_left - @steps_left)
+  ending == covered
+}
+
+// Bans the neighbors that are in no surround of that depth, as far as a short search for each can
+// tell. Each ban holds around every copy, so it shortens the later searches. Returns their number.
+pub simd fn Corona.ban_neighbors(
+  edit self,
+  edit table: Table<words>,
+  depth: Depth,
+  steps_each: Size,
+) -> Size {
+  var ban_count = 0, tried = Set<(Int, Square)>()
+  for cell in copy table.halo {
+    for word in 0..words {
+      for bit in 0..64 {
+        if ((table.all[word] & ~table.entries[table.upright_entry_start(cell) + word]) >> bit) & 1
+            == 0 {
+          continue
+        }
+
+        neighbor = table.copy_at(cell, word, bit)
+        place = (neighbor.facing, table.placed(neighbor, Square(0, 0)))
+        if tried.has(place) { continue }
+        tried.add(place)
+        if not @begin(edit table, depth, :hard_cells) { return ban_count }
+
+        // The search starts from another entry for the cell, which only this neighbor fits.
+        at = @open[..table.halo.size].find_where(open => cell_of(open.need) == cell)
+          else panic("it's in the halo")
+        first = table.halo.size
+        @open[first] = Open { fits: [0; words], need: @open[at].need }
+        @open[first].fits[word] = u64(1) << bit
+        @steps_left = steps_each
+        if @cover_many(table, 0, first + 1, u64(first)) & (covered | out_of_steps) == 0 {
+          table.ban(neighbor)
+          ban_count += 1
+        }
+      }
+    }
+  }
+
+  ban_count
+}
+
+// Lays the shape itself, and returns false if that leaves a cell that nothing fits.
+inline fn Corona.begin(edit self, edit table: Table<words>, depth: Depth, halos: Halos) -> Bool {
   table.widen((2 * depth - 1) * table.span() + 1)
-  (@depth, @steps_left) = (depth, budget.steps_left)
+  @depth = depth
   hard_count = @list_halo(table) else return false
   @halo_size = if halos == :whole { table.halo.size } else { hard_count }
   for slot in 0..128 { @eases[slot] = 2 << 43 }
@@ -101,15 +150,13 @@ pub inline fn Corona.surrounds(
   @laid.clear()
   own = Copy { facing: 0, square: 0, cell: table.squares[0] }
   @laid.push(Laid { copy_of: own, view: table.view(own), ring: 0 })
-  hardest = @hardest_of(0, table.halo.size)
-  ending = if depth == 1 {
-    @cover_one(table, 0, table.halo.size, hardest)
-  } else {
-    @cover_many(table, 0, table.halo.size, hardest)
-  }
+  true
+}
 
-  budget.spend(budget.steps_left - @steps_left)
-  ending == covered
+inline fn Corona.search(edit self, table: Table<words>, hardest: Choice, steps: Size) -> Ending {
+  @steps_left = steps
+  if @depth == 1 { return @cover_one(table, 0, table.halo.size, hardest) }
+  @cover_many(table, 0, table.halo.size, hardest)
 }
 
 // Returns the copies of the last surround that was found.

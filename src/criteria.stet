@@ -19,9 +19,16 @@ pub table Criterion    | title: Str             | needs_mirrors: Bool {
 
 pub data Match { criterion: Criterion, patch: Patch }
 
-pub fn find_match(shape: Shape, outline: Outline, mirrors: Mirrors, budget: Budget) -> Match? {
+// The criteria before the first one are known not to match.
+pub fn find_match(
+  shape: Shape,
+  outline: Outline,
+  mirrors: Mirrors,
+  budget: Budget,
+  first: Criterion = :slides,
+) -> Match? {
   var matcher = Matcher { outline, size: outline.word.size, budget }
-  for criterion in Criterion.all {
+  for criterion in Criterion.all[Int(first)..] {
     if criterion.needs_mirrors and mirrors == :forbidden { continue }
     moves = matcher.find(criterion) else continue
     patch =

@@ -344,3 +344,31 @@ pub inline fn count<words>(fits: Fits<words>) -> Int {
   for word in 0..words { total += fits[word].count_ones() }
   total
 }
+
+// Where the mark of a covered cell goes when the table is turned.
+pub data Mark { word: Int, bit: u64 }
+
+pub inline fn Table.turned_covers(self, facing: Facing) -> Mark {
+  word = words - 1 - Int(@bases[facing].flip)
+  Mark { word, bit: @bases[facing].turned(word, covers) }
+}
+
+// Rules out a copy that touches the shape, and the shape as that copy sees it. It's for a pair that
+// is in no tiling. From then on the table is only good for finding tilings.
+pub fn Table.ban(edit self, neighbor: Copy) {
+  // Turning is undone by turning back, and a flip by itself.
+  back = if neighbor.facing < 4 { (4 - neighbor.facing) % 4 } else { neighbor.facing }
+  handle = @squares[neighbor.square]
+  step = faced(back, Int(@squares[0].x) - neighbor.cell.x, Int(@squares[0].y) - neighbor.cell.y)
+  for banned in [
+    neighbor,
+    Copy { facing: back, square: 0, cell: Square(step.x + handle.x, step.y + handle.y) },
+  ] {
+    for k, square in @squares {
+      at = @upright_entry_start(@placed(banned, square))
+        + ((k / 16) << @pairing)
+        + banned.facing / 4
+      @entries[at] |= u64(1) << (16 * (banned.facing % 4) + k % 16)
+    }
+  }
+}

@@ -4,16 +4,25 @@ import ./bitmap { Bitmap }
 import ./boundary
 import ./budget { Budget, OutOfSteps }
 import ./corona { Corona, Depth, Halos }
+import ./criteria { Criterion }
 import ./fits { Table }
 import ./geometry { Mirrors }
+import ./outline { Outline }
+import ./patch { Patch }
 import ./rings
 import ./symmetry
+import ./torus
 import ./shape { Shape }
 import ./surround { Member, Surround }
 import ./verdict { Limits, Verdict }
+import ./wraparound { Packer }
 
 // The searches for shapes whose fits take that many words.
-type Searches<words> { table: Table<words> = Table.new(), corona: Corona<words> = Corona.new() }
+type Searches<words> {
+  table: Table<words> = Table.new(),
+  corona: Corona<words> = Corona.new(),
+  packer: Packer<words> = Packer.new(),
+}
 
 // Its memory is used again for each shape, and nothing else carries over.
 pub type Shortcut {
@@ -43,33 +52,116 @@ pub simd fn Shortcut.decide(
 ) -> Verdict? {
   square_count = shape.square_count()
   if square_count > fits.max_squares or limits.budget.steps_left < min_steps { return none }
-  if @matcher.find(shape) is :matched(found) {
+  finding = @matcher.find(shape)
+  if finding is :matched(found) {
     patch = symmetry.generated_patch(shape.shape(), mirrors, found.moves)
       else panic("a match guarantees a tiling")
     return :tiles_by_outline(patch, found.criterion)
   }
 
+  first_criterion: Criterion = if finding is :too_long { :slides } else { :quarter_turns }
   match fits.word_count(square_count, mirrors) {
-    1 => @one.decide(shape, mirrors, limits)
-    2 => @two.decide(shape, mirrors, limits)
-    3 => @three.decide(shape, mirrors, limits)
-    4 => @four.decide(shape, mirrors, limits)
-    6 => @six.decide(shape, mirrors, limits)
-    else => @eight.decide(shape, mirrors, limits)
+    1 => @one.decide(shape, mirrors, limits, first_criterion)
+    2 => @two.decide(shape, mirrors, limits, first_criterion)
+    3 => @three.decide(shape, mirrors, limits, first_criterion)
+    4 => @four.decide(shape, mirrors, limits, first_criterion)
+    6 => @six.decide(shape, mirrors, limits, first_criterion)
+    else => @eight.decide(shape, mirrors, limits, first_criterion)
   } catch OutOfSteps {} {
     none
   }
 }
 
-simd fn Searches.decide(edit self, shape: Bitmap, mirrors: Mirrors, limits: Limits) -> Verdict? {
+simd fn Searches.decide(
+  edit self,
+  small: Bitmap,
+  mirrors: Mirrors,
+  limits: Limits,
+  first_criterion: Criterion,
+) -> Verdict? {
   var budget = Budget { steps_left: limits.budget.steps_left / steps_per_copy }
   if limits.rings < 1 { return none }
-  @table.load(shape, mirrors)
+  @table.load(small, mirrors)
   if not @surrounds(1, :whole, edit budget) { return :cannot_tile(Surround.bare()) }
   one_ring = @corona.members(@table)
   if limits.rings < 2 { return none }
-  if @surrounds(2, :hard_cells, edit budget) and @surrounds(2, :whole, edit budget) { return none }
-  :cannot_tile(checked(shape.shape(), mirrors, 1, one_ring))
+  shape = small.shape()
+  if @surrounds(2, :hard_cells, edit budget) {
+    if Outline.of(shape) is some(outline)
+        and criteria.find_match(shape, outline, mirrors, limits.budget, first_criterion)
+          is some(found) {
+      return :tiles_by_outline(found.patch, found.criterion)
+    }
+
+    if @surrounds(2, :whole, edit budget) {
+      return @decide_stubborn(shape, mirrors, limits, edit budget)
+    }
+  }
+
+  :cannot_tile(checked(shape, mirrors, 1, one_ring))
+}
+
+// Most shapes that take two rings tile in a patch of up to this many copies.
+const usual_copies = 4
+
+// Larger boards are only quick once the neighbors that can't be in a tiling are banned.
+const copies_without_bans = 8
+const steps_per_ban = 300
+
+// It's for a shape that matches no criterion, just after two rings were found.
+simd fn Searches.decide_stubborn(
+  edit self,
+  shape: Shape,
+  mirrors: Mirrors,
+  limits: Limits,
+  edit budget: Budget,
+) -> Verdict? {
+  two_rings = @corona.members(@table)
+  @packer.load(@table)
+  for copy_count in 1..=usual_copies {
+    if copy_count <= limits.copies
+        and @pack(shape, mirrors, copy_count, edit budget) is some(patch) {
+      return :tiles_by_board(patch)
+    }
+  }
+
+  if limits.rings >= 3 and not @surrounds(3, :hard_cells, edit budget) {
+    return :cannot_tile(checked(shape, mirrors, 2, two_rings))
+  }
+
+  for copy_count in usual_copies + 1..=limits.copies {
+    if copy_count == copies_without_bans + 1 {
+      for depth in 2..=3 {
+        while @corona.ban_neighbors(edit @table, depth, steps_per_ban) > 0 {}
+      }
+
+      if not @surrounds(1, :whole, edit budget) { break }
+      @packer.load(@table)
+    }
+
+    if @pack(shape, mirrors, copy_count, edit budget) is some(patch) {
+      return :tiles_by_board(patch)
+    }
+  }
+
+  var deepest = checked(shape, mirrors, 2, two_rings), ring_budget = limits.budget
+  while deepest.depth < limits.rings {
+    deepest = rings.find_surround(shape, mirrors, deepest.depth + 1, edit ring_budget)
+      else return :cannot_tile(deepest)
+  }
+
+  none
+}
+
+fn Searches.pack(
+  edit self,
+  shape: Shape,
+  mirrors: Mirrors,
+  copy_count: Int,
+  edit budget: Budget,
+) -> Patch? {
+  full = try @packer.fill(@table, copy_count, edit budget)
+  Patch.checked(shape, mirrors, full.board, full.copies) else panic("a full board is a patch")
 }
 
 inline fn Searches.surrounds(edit self, depth: Depth, halos: Halos, edit budget: Budget) -> Bool {
@@ -95,6 +187,12 @@ pub fn with_usual_evidence(
     }
 
     if usual is some(surround) { return :cannot_tile(surround) }
+  } else if found is :tiles_by_board(patch) {
+    usual = torus.find_patch(shape, mirrors, patch.copies.size, edit budget) catch OutOfSteps {} {
+      none
+    }
+
+    if usual is some(usual_patch) { return :tiles_by_board(usual_patch) }
   }
 
   found

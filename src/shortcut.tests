@@ -22,7 +22,7 @@ test "it gives the plain verdict on every shape of up to 9 squares" {
   var quick = Shortcut.new()
   mirrors = each(Mirrors.all)
   for shape in all_shapes(each(1..=9), :allowed) {
-    _ = expect_same_as_plain(edit quick, shape, mirrors, usual)
+    expect expect_same_as_plain(edit quick, shape, mirrors, usual)
   }
 }
 

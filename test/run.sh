@@ -16,6 +16,18 @@ expect "$(grep -c 'by half turns' out)" 17193
 expect "$(grep -c 'takes 1 ring' out)" 18038
 expect "$(grep -c 'takes 2 rings' out)" 41
 
+# These two need the bans, and the general search takes seconds to agree.
+expect "$(printf '##.##/####./####./..#..\n...###/..##../####../###.../.#....\n' |
+  "$PROGRAM" screen --mirrors 2> totals | cut -f2 | tr '\n' ';')" \
+  "tiles by packing, in a patch of 20 copies;cannot tile: it takes 3 rings and no more;"
+
+# Just below the default effort there are no shortcuts, and every byte has to be the same.
+for mirrors in "" --mirrors; do
+  "$PROGRAM" list 11 $mirrors > shapes
+  "$PROGRAM" draw $mirrors shapes | cksum > quick
+  "$PROGRAM" draw $mirrors --effort 9999 shapes | cksum | cmp - quick
+done
+
 # A verdict doesn't depend on the other shapes, even where the effort runs out.
 "$PROGRAM" list 10 > shapes
 "$PROGRAM" screen --effort 1 shapes 2> totals | sort > forward
