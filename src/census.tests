@@ -1,4 +1,13 @@
+import ./notation
 import ./samples { all_shapes }
+
+test "it lists what the plain version does, in the same order" {
+  (size, mirrors) = (each(1..=10), each(Mirrors.all))
+  var branches = Branches.new(size, mirrors), lines = List<u8>()
+  while branches.next() is some(branch) { lines.append(branch.lines()) }
+  expect lines.utf8()
+    == all_shapes(size, mirrors).map(shape => notation.one_line(shape) + "\n").join("")
+}
 
 // These are sequences A000105 and A000988 in the OEIS.
 test "it finds as many shapes as are known" {

@@ -92,15 +92,22 @@ fn print_verdicts(shapes: Stock, style: Style, options: Options) -> Tally {
   )
 }
 
+fn print_census(squares: census.SquareCount, mirrors: Mirrors) {
+  _ = cores.fold_stream(
+    census.Branches.new(squares, mirrors),
+    census.Branches.next,
+    :in_order,
+    0,
+    census.Census.lines,
+    (edit _, take lines) => Stdout.write(lines),
+  )
+}
+
 fn run(options: Options) {
   match options.command {
     :draw(file) => _ = print_verdicts(read_shapes(file), :pictures, options)
     :screen(file) => io.print_error(print_verdicts(read_shapes(file), :lines, options).summary())
-    :list(squares) => census.each_shape(
-      squares,
-      options.mirror_rule(),
-      shape => Console.print(notation.one_line(shape)),
-    )
+    :list(squares) => print_census(squares, options.mirror_rule())
   }
 }
 

@@ -3,6 +3,7 @@ import ./budget { Budget }
 import ./census
 import ./geometry { Mirrors, Point, directions, origin }
 import ./notation
+import ./plain_census
 import ./shape { Shape }
 
 pub const ample = Budget { steps_left: 1 << 40 }
@@ -24,7 +25,7 @@ pub fn grown(choices: [u8]) -> Shape {
 
 pub fn all_shapes(size: census.SquareCount, mirrors: Mirrors) -> List<Shape> {
   var shapes = List<Shape>()
-  census.each_shape(size, mirrors, shape => shapes.push(shape))
+  plain_census.each_shape(size, mirrors, shape => shapes.push(shape))
   shapes
 }
 
