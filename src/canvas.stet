@@ -2,11 +2,8 @@
 // a square is four wide and two high, which leaves room for shading inside it.
 import ./geometry { Bounds, Point }
 
-const columns_per_square = 4
-const rows_per_square = 2
-
 // The index has a bit for each arm: 1 for up, 2 for right, 4 for down and 8 for left.
-const junctions: [Str; 16] = [
+pub const junctions: [Str; 16] = [
   " ", "╵", "╶", "└", "╷", "│", "┌", "├", "╴", "┘", "─", "┴", "┐", "┤", "┬", "┼",
 ]
 
@@ -17,42 +14,66 @@ pub table Shade | symbol: Str {
   solid         | "█"
 }
 
-pub type Canvas { tile_at: Map<Point, Int>, shades: List<Shade> }
+// Squares of one tile have the same paint, and those of tiles that touch don't. The low bits are
+// the shade, and 0 is the bare floor.
+pub type Paint = Int
 
-pub fn Canvas.new() -> Canvas { Canvas { tile_at: Map(), shades: [] } }
+pub inline fn paint(tile: Int, shade: Shade) -> Paint { 4 * (tile + 1) + Int(shade) }
 
-pub fn Canvas.add_tile(edit self, squares: [Point], shade: Shade) {
-  for square in squares { @tile_at[square] = @shades.size }
-  @shades.push(shade)
+// Its rows have a bare square at each end, and there's a bare row above them and one below.
+pub type Canvas { bounds: Bounds, paints: List<Paint> }
+
+pub fn Canvas.new(bounds: Bounds) -> Canvas {
+  Canvas { bounds, paints: List.filled((bounds.width + 2) * (bounds.height + 2), 0) }
 }
 
-pub fn Canvas.drawing(self) -> Text {
-  bounds = Bounds.around(@tile_at.keys())
-  var drawing = ""
-  for row in 0..=rows_per_square * bounds.height {
-    var line = ""
-    for column in 0..=columns_per_square * bounds.width {
-      line.add(@symbol(bounds.corner, column, row))
-    }
+pub inline fn Canvas.set(edit self, square: Point, paint: Paint) {
+  at = square.minus(@bounds.corner)
+  @paints[(at.y + 1) * (@bounds.width + 2) + at.x + 1] = paint
+}
 
-    drawing.add("{line.trim_end()}\n")
+// The four characters from a square's left edge on, in UTF-8.
+data Run { head: u64, tail: u64, size: u8 }
+
+const max_run_size = 12
+
+// The index is the arms of the first character, and then the shade of what's below the right arm.
+const runs: List<Run> = List.filled_by(64, i => {
+  (arms, shade) = (i / 4, Shade.all[i % 4].symbol)
+  first = if arms == 0 { shade } else { junctions[arms] }
+  text = first + (if arms & 2 == 0 { shade } else { "─" }).repeat(3)
+  padded = concat([text, [u8(0); 16]])
+  Run { head: padded.load_le64(0), tail: padded.load_le64(8), size: u8(text.size) }
+})
+
+pub fn Canvas.draw(self, edit out: List<u8>) {
+  stride = @bounds.width + 2
+  for y in 0..=@bounds.height {
+    (above, below) = (@paints[y * stride..][..stride], @paints[(y + 1) * stride..][..stride])
+    add_line(edit out, above, below)
+    if y < @bounds.height { add_line(edit out, below, below) }
+  }
+}
+
+// Adds the line between two rows of squares, or through a row if they're the same one.
+inline fn add_line(edit out: List<u8>, above: [Paint], below: [Paint]) {
+  require above.size == below.size
+
+  var end = out.size
+  start = end
+  out.grow_by(max_run_size * above.size + 4, 0)
+  for x in 1..above.size {
+    arms = Int(above[x - 1] != above[x])
+      | (Int(above[x] != below[x]) << 1)
+      | (Int(below[x - 1] != below[x]) << 2)
+      | (Int(above[x - 1] != below[x - 1]) << 3)
+    run = runs[4 * arms + (below[x] & 3)]
+    out.store_le64(end, run.head)
+    out.store_le64(end + 8, run.tail)
+    end += run.size
   }
 
-  drawing
+  while end > start and out[end - 1] == ' ' { end -= 1 }
+  out[end] = '\n'
+  out.truncate(end + 1)
 }
-
-fn Canvas.symbol(self, corner: Point, column: Int, row: Int) -> Str {
-  // These are the squares under the character's four quarters, which may all be the same one.
-  left = corner.x + (column - 1).floor_div(columns_per_square)
-  right = corner.x + column / columns_per_square
-  top = corner.y + (row - 1).floor_div(rows_per_square)
-  bottom = corner.y + row / rows_per_square
-  clockwise = [Point(left, top), Point(right, top), Point(right, bottom), Point(left, bottom)]
-  tiles = clockwise.map(square => @tile(square))
-
-  var arms = 0
-  for i in 0..4 { arms |= Int(tiles[i] != tiles[(i + 1) % 4]) << i }
-  if arms == 0 and tiles[0] is some(tile) { @shades[tile].symbol } else { junctions[arms] }
-}
-
-fn Canvas.tile(self, square: Point) -> Int? { @tile_at.get(square) }

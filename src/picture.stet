@@ -1,14 +1,15 @@
 // Pictures of a repeating patch and of a surround. The shape as it was drawn is always solid.
 import ./board { Board }
-import ./canvas { Canvas, Shade }
+import ./canvas { Canvas, Shade, paint }
 import ./geometry { Bounds, Point, directions, origin }
 import ./patch { Patch }
 import ./shape { Shape }
 import ./surround { Surround }
 
-pub fn of_surround(shape: Shape, surround: Surround) -> Text {
-  var canvas = Canvas.new()
-  for member in surround.members {
+pub fn add_surround(edit out: List<u8>, shape: Shape, surround: Surround) {
+  squares = shape.all_placed(surround.members.map(member => member.move))
+  var canvas = Canvas.new(Bounds.around(squares))
+  for i, member in surround.members {
     shade: Shade = if member.ring == 0 {
       :solid
     } else if member.ring % 2 == 1 {
@@ -17,40 +18,56 @@ pub fn of_surround(shape: Shape, surround: Surround) -> Text {
       :medium
     }
 
-    canvas.add_tile(shape.placed(member.move), shade)
+    for square in squares[i * shape.squares.size..][..shape.squares.size] {
+      canvas.set(square, paint(i, shade))
+    }
   }
 
-  canvas.drawing()
+  canvas.draw(edit out)
 }
 
 // Draws a piece of the floor, with one patch shaded in the middle.
-pub fn of_patch(shape: Shape, patch: Patch) -> Text {
+pub fn add_patch(edit out: List<u8>, shape: Shape, patch: Patch) {
   pattern = Pattern.new(shape, patch)
   shaded = pattern.compact_patch()
-  view = view_around(Bounds.around(shaded.flat_map(tile => pattern.squares(tile))))
+  var shaded_squares = List<Point>()
+  shaded_squares.reserve(pattern.squares.size)
+  for tile in shaded {
+    for square in pattern.squares_of(tile.copy_index) {
+      shaded_squares.push(square.plus(tile.repeat))
+    }
+  }
 
-  var visible = Map<Tile, List<Point>>()
+  // A tile is numbered by where its first square is, in rows that are wide enough for them all.
+  view = view_around(Bounds.around(shaded_squares))
+  reach = max(shape.width, shape.height)
+  stride = view.width + 2 * reach
+  to_first = pattern.owners.map(owner => {
+    step = pattern.squares_of(owner.copy_index)[0].minus(owner.square)
+    (step.y + reach) * stride + step.x + reach
+  })
+
+  var canvas = Canvas.new(view)
+  (board, area) = (patch.board, patch.board.area())
+  var row_start = board.square(board.cell(view.corner))
   for y in 0..view.height {
+    var cell = row_start.x * board.height + row_start.y
     for x in 0..view.width {
-      square = view.corner.plus(Point(x, y))
-      visible.get_or_insert(pattern.tile_over(square), []).push(square)
+      canvas.set(view.corner.plus(Point(x, y)), paint(y * stride + x + to_first[cell], :blank))
+      cell += board.height
+      cell -= area * Int(cell >= area)
+    }
+
+    row_start = board.below(row_start)
+  }
+
+  for i, tile in shaded {
+    for square in pattern.squares_of(tile.copy_index) {
+      canvas.set(square.plus(tile.repeat), paint(-2 - i, if i == 0 { :solid } else { :light }))
     }
   }
 
-  var canvas = Canvas.new()
-  for tile, squares in visible {
-    shade: Shade = if tile == shaded[0] {
-      :solid
-    } else if shaded.has(tile) {
-      :light
-    } else {
-      :blank
-    }
-
-    canvas.add_tile(squares, shade)
-  }
-
-  canvas.drawing()
+  canvas.draw(edit out)
 }
 
 // These are in squares. The width fills a terminal of 80 columns.
@@ -58,7 +75,7 @@ const min_view_width = 19
 const min_view_height = 10
 const min_margin = 2
 
-fn view_around(patch: Bounds) -> Bounds {
+pub fn view_around(patch: Bounds) -> Bounds {
   width = max(patch.width + 2 * min_margin, min_view_width)
   height = max(patch.height + 2 * min_margin, min_view_height)
   margin = Point((width - patch.width) / 2, (height - patch.height) / 2)
@@ -68,43 +85,61 @@ fn view_around(patch: Bounds) -> Bounds {
 // A tile of the endless floor is one of the patch's copies, slid by one of the pattern's repeats.
 data Tile { copy_index: Int, repeat: Point }
 
+// The copy that covers a cell of the board, and with which square.
+data Owner { copy_index: Int, square: Point }
+
 type Pattern {
   board: Board,
-  copies: List<List<Point>>,
-  by_cell: Map<Int, (Int, Point)>,  // the copy that covers each cell, and with which square
+  copy_count: Size,
+  copy_size: Size,
+  squares: List<Point>,  // those of each copy in turn
+  owners: List<Owner>,
 }
 
 fn Pattern.new(shape: Shape, patch: Patch) -> Pattern {
-  copies = patch.copies.map(move => shape.placed(move))
-  var by_cell = Map<Int, (Int, Point)>()
-  for i, squares in copies {
-    for square in squares { by_cell[patch.board.cell(square)] = (i, square) }
+  (squares, copy_size) = (shape.all_placed(patch.copies), shape.squares.size)
+  var owners = List.filled(patch.board.area(), Owner { copy_index: 0, square: origin })
+  for copy_index in 0..patch.copies.size {
+    for square in squares[copy_index * copy_size..][..copy_size] {
+      owners[patch.board.cell(square)] = Owner { copy_index, square }
+    }
   }
 
-  Pattern { board: patch.board, copies, by_cell }
+  Pattern { board: patch.board, copy_count: patch.copies.size, copy_size, squares, owners }
 }
 
-fn Pattern.tile_over(self, square: Point) -> Tile {
-  (copy_index, original) = @by_cell.get(@board.cell(square)) else panic("a patch has no gap")
-  Tile { copy_index, repeat: square.minus(original) }
+inline fn Pattern.squares_of(self, copy_index: Int) -> [Point] {
+  @squares[copy_index * @copy_size..][..@copy_size]
 }
 
-fn Pattern.squares(self, tile: Tile) -> List<Point> {
-  @copies[tile.copy_index].map(square => square.plus(tile.repeat))
-}
+data Neighbor { tile: Tile, shared_edges: Int }
 
 // A board may be one long row, with its copies strung out along it. This picks a repeat of each so
 // that they huddle together, by adding the one that shares the most edges with those so far.
 fn Pattern.compact_patch(self) -> List<Tile> {
-  var tiles: List<Tile> = [Tile { copy_index: 0, repeat: origin }], shared_edges = Map<Tile, Int>()
-  loop {
-    for square in @squares(tiles[tiles.size - 1]) {
-      for direction in directions { shared_edges.increment(@tile_over(square.plus(direction))) }
+  var tiles: List<Tile> = [Tile { copy_index: 0, repeat: origin }], neighbors = List<Neighbor>()
+  var is_chosen = List.filled(@copy_count, false)
+  while tiles.size < @copy_count {
+    last = copy tiles[tiles.size - 1]
+    is_chosen[last.copy_index] = true
+    neighbors.retain(neighbor => neighbor.tile.copy_index != last.copy_index)
+    for square in @squares_of(last.copy_index) {
+      for direction in directions {
+        beside = square.plus(last.repeat).plus(direction)
+        owner = @owners[@board.cell(beside)]
+        if is_chosen[owner.copy_index] { continue }
+        tile = Tile { copy_index: owner.copy_index, repeat: beside.minus(owner.square) }
+        match neighbors.find_where(neighbor => neighbor.tile == tile) {
+          some(at) => neighbors[at].shared_edges += 1
+          none => neighbors.push(Neighbor { tile, shared_edges: 1 })
+        }
+      }
     }
 
-    shared_edges.retain((tile, _) => tiles.all(chosen => chosen.copy_index != tile.copy_index))
-    neighbors = shared_edges.entry_list()
-    closest = neighbors.max_by(entry => entry.value) else return tiles
-    tiles.push(closest.key)
+    closest =
+      neighbors.max_by(neighbor => neighbor.shared_edges) else panic("a patch's copies touch")
+    tiles.push(closest.tile)
   }
+
+  tiles
 }

@@ -1,6 +1,30 @@
 import ./geometry { Mirrors }
-import ./samples { ample, grown }
+import ./plain_picture
+import ./samples { ample, drawn, grown }
+import ./torus
 import ./verdict { Limits }
+
+// These return a picture, and expect the plain version to draw the same.
+fn of_patch(shape: Shape, patch: Patch) -> Text {
+  var drawing = List<u8>()
+  add_patch(edit drawing, shape, patch)
+  expect drawing.utf8() == plain_picture.of_patch(shape, patch)
+  drawing.utf8_lossy()
+}
+
+fn of_surround(shape: Shape, surround: Surround) -> Text {
+  var drawing = List<u8>()
+  add_surround(edit drawing, shape, surround)
+  expect drawing.utf8() == plain_picture.of_surround(shape, surround)
+  drawing.utf8_lossy()
+}
+
+test "patches of many copies are drawn as the plain version draws them" {
+  var budget = ample
+  shape = drawn(each("###/#..", "##./.##/..#", "...#./.####/##.../#...."))
+  patch = torus.find_patch(shape, :allowed, each(4, 8), edit budget) else panic("it tiles")
+  _ = of_patch(shape, patch)
+}
 
 // Reads a drawing back as a person would, and returns the squares inside each outline that has
 // one of the shadings.

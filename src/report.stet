@@ -4,32 +4,44 @@ import ./picture
 import ./shape { Shape }
 import ./verdict { Verdict }
 
-pub fn summary(verdict: Verdict) -> Text {
+pub fn add_summary(edit out: List<u8>, verdict: Verdict) {
   match verdict {
-    :tiles_by_outline(patch, criterion) =>
-      "tiles by {criterion.title}, in a patch of {copies(patch.copies.size)}"
-    :tiles_by_board(patch) => "tiles by packing, in a patch of {copies(patch.copies.size)}"
-    :cannot_tile(deepest) if deepest.depth == 0 => "cannot tile: no ring fits"
-    :cannot_tile(deepest) => "cannot tile: it takes {rings(deepest.depth)} and no more"
+    :tiles_by_outline(patch, criterion) => add_tiling(edit out, criterion.title, patch.copies.size)
+    :tiles_by_board(patch) => add_tiling(edit out, "packing", patch.copies.size)
+    :cannot_tile(deepest) => match deepest.depth {
+      0 => out.extend("cannot tile: no ring fits")
+      1 => out.extend("cannot tile: it takes 1 ring and no more")
+      else => out.extend("cannot tile: it takes {deepest.depth} rings and no more")
+    }
     :undecided(progress) => {
-      var text = "undecided: found {rings(progress.deepest.depth)}"
-      if progress.copies > 0 { text += ", and no patch of up to {copies(progress.copies)}" }
-      if progress.ran_out_of_steps { text += " (out of effort)" }
-      text
+      out.extend("undecided: found {progress.deepest.depth.with_noun("ring", "rings")}")
+      if progress.copies > 0 {
+        out.extend(", and no patch of up to {progress.copies.with_noun("copy", "copies")}")
+      }
+
+      if progress.ran_out_of_steps { out.extend(" (out of effort)") }
     }
   }
 }
 
-// Returns the repeating patch or the deepest surround, in whole lines.
-pub fn evidence(shape: Shape, verdict: Verdict) -> Text {
+fn add_tiling(edit out: List<u8>, method: Str, copy_count: Int) {
+  out.extend("tiles by ")
+  out.extend(method)
+  out.extend(", in a patch of ")
+  out.extend_number(copy_count, 10)
+  out.extend(if copy_count == 1 { " copy" } else { " copies" })
+}
+
+// Adds the repeating patch or the deepest surround, in whole lines.
+pub fn add_evidence(edit out: List<u8>, shape: Shape, verdict: Verdict) {
   match verdict {
     :tiles_by_outline(patch, _) | :tiles_by_board(patch) => {
       (first, second) = patch.board.shortest_repeats()
-      picture.of_patch(shape, patch)
-        + "The shaded patch repeats every {repeat(first)}, and every {repeat(second)}.\n"
+      picture.add_patch(edit out, shape, patch)
+      out.extend("The shaded patch repeats every {repeat(first)}, and every {repeat(second)}.\n")
     }
-    :cannot_tile(deepest) => picture.of_surround(shape, deepest)
-    :undecided(progress) => picture.of_surround(shape, progress.deepest)
+    :cannot_tile(deepest) => picture.add_surround(edit out, shape, deepest)
+    :undecided(progress) => picture.add_surround(edit out, shape, progress.deepest)
   }
 }
 
@@ -42,9 +54,6 @@ fn repeat(vector: Point) -> Text {
 }
 
 expect repeat(Point(-3, 1)) == "3 right and 1 up" and repeat(Point(-3, -1)) == "3 right and 1 down"
-
-fn copies(count: Int) -> Text { count.with_noun("copy", "copies") }
-fn rings(count: Int) -> Text { count.with_noun("ring", "rings") }
 
 pub data Tally { by_outline: Int = 0, by_board: Int = 0, cannot_tile: Int = 0, undecided: Int = 0 }
 

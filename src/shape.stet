@@ -59,6 +59,21 @@ pub fn Shape.has(self, square: Point) -> Bool { @find(square) is not none }
 // Returns the squares that a copy covers.
 pub fn Shape.placed(self, move: Move) -> List<Point> { @squares.map(square => move.square(square)) }
 
+// Returns the squares of each copy in turn.
+pub fn Shape.all_placed(self, moves: [Move]) -> List<Point> {
+  var squares = List<Point>()
+  squares.reserve(moves.size * @squares.size)
+  for move in moves {
+    first = move.square(origin)
+    (right, down) = (move.orientation.apply(Point(1, 0)), move.orientation.apply(Point(0, 1)))
+    for square in @squares {
+      squares.push(first.plus(right.times(square.x)).plus(down.times(square.y)))
+    }
+  }
+
+  squares
+}
+
 // Returns the other squares that touch the shape, by an edge or a corner.
 fn Shape.halo(self) -> List<Point> {
   var halo = List<Point>()

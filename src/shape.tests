@@ -1,3 +1,4 @@
+import ./geometry { Orientation }
 import ./samples { drawn, grown }
 
 test "squares may come in any order, from anywhere, and twice" {
@@ -18,6 +19,20 @@ test "a pose's move lays the shape on the pose" (choices: List<u8>, mirrors: Mir
     expect Set.of(shape.placed(pose.move)) == Set.of(pose.shape.squares)
     expect Set.of(pose.halo) == Set.of(pose.shape.halo())
   }
+}
+
+test "all the copies are placed as each one is" (
+  choices: List<u8>,
+  a: Orientation,
+  b: Orientation,
+  x: i8,
+) {
+  shape = grown(choices)
+  moves = [
+    Move { orientation: a, offset: Point(x, 3) },
+    Move { orientation: b, offset: Point(-2, x) },
+  ]
+  expect shape.all_placed(moves) == moves.flat_map(move => shape.placed(move))
 }
 
 test "a halo has the corners and the holes" {

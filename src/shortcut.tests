@@ -3,6 +3,12 @@ import ./samples { all_shapes, drawn, grown }
 
 const usual = Limits { copies: 32, rings: 5, budget: Budget { steps_left: min_steps } }
 
+fn summary(found: Verdict) -> List<u8> {
+  var line = List<u8>()
+  report.add_summary(edit line, found)
+  line
+}
+
 // Returns whether the shortcut settled the shape.
 fn expect_same_as_plain(
   edit quick: Shortcut,
@@ -12,7 +18,7 @@ fn expect_same_as_plain(
 ) -> Bool {
   found = quick.decide(Bitmap.of(shape) else return false, mirrors, limits) else return false
   plain = verdict.decide(shape, mirrors, limits)
-  expect report.summary(found) == report.summary(plain)
+  expect summary(found) == summary(plain)
   expect with_usual_evidence(found, shape, mirrors, limits) == plain
   true
 }

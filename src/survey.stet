@@ -49,10 +49,15 @@ pub simd fn page(
 
 fn Page.add(edit self, shape: Shape, found: Verdict, style: Style) {
   @add_summary(found, style)
-  if style == :pictures { @text.extend("{report.evidence(shape, found)}\n") }
+  if style == :pictures {
+    report.add_evidence(edit @text, shape, found)
+    @text.push('\n')
+  }
 }
 
 fn Page.add_summary(edit self, found: Verdict, style: Style) {
   @tally.add(found)
-  @text.extend("{style.separator}{report.summary(found)}\n")
+  @text.extend(style.separator)
+  report.add_summary(edit @text, found)
+  @text.push('\n')
 }
