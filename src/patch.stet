@@ -7,7 +7,7 @@ import ./shape { Shape }
 pub type Patch { pub readonly board: Board, pub readonly copies: List<Move> }
 
 pub spec fn Patch.is_sound(self, shape: Shape, mirrors: Mirrors) -> Bool {
-  is_covered_once(@board, squares_of(shape, @copies))
+  is_covered_once(@board, shape.all_placed(@copies))
     and (mirrors == :allowed or every move in @copies { not move.orientation.is_mirrored })
 }
 
@@ -15,12 +15,8 @@ pub fn Patch.checked(shape: Shape, mirrors: Mirrors, board: Board, copies: [Move
   claim if result is some(patch) { patch.is_sound(shape, mirrors) }
 
   if not copies.all(move => mirrors.permits(move.orientation)) { return none }
-  if not covers_once(board, squares_of(shape, copies)) { return none }
+  if not covers_once(board, shape.all_placed(copies)) { return none }
   Patch { board, copies }
-}
-
-fn squares_of(shape: Shape, copies: [Move]) -> List<Point> {
-  copies.flat_map(move => shape.placed(move))
 }
 
 // There's no gap and no overlap.

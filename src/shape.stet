@@ -63,15 +63,16 @@ pub fn Shape.placed(self, move: Move) -> List<Point> { @squares.map(square => mo
 pub fn Shape.all_placed(self, moves: [Move]) -> List<Point> {
   var squares = List<Point>()
   squares.reserve(moves.size * @squares.size)
-  for move in moves {
-    first = move.square(origin)
-    (right, down) = (move.orientation.apply(Point(1, 0)), move.orientation.apply(Point(0, 1)))
-    for square in @squares {
-      squares.push(first.plus(right.times(square.x)).plus(down.times(square.y)))
-    }
-  }
-
+  for move in moves { @each_placed(move, square => squares.push(square)) }
   squares
+}
+
+pub inline fn Shape.each_placed(self, move: Move, visit: fn(Point)) {
+  first = move.square(origin)
+  (right, down) = (move.orientation.apply(Point(1, 0)), move.orientation.apply(Point(0, 1)))
+  for square in @squares {
+    visit(first.plus(right.times(square.x)).plus(down.times(square.y)))
+  }
 }
 
 // Returns the other squares that touch the shape, by an edge or a corner.

@@ -1,6 +1,6 @@
 // A shape with rings of copies around it. The ring search only proposes copies, and nothing becomes
 // a Surround without passing the check here.
-import ./geometry { Mirrors, Move, Point, touching, unmoved }
+import ./geometry { Bounds, Mirrors, Move, Point, origin, touching, unmoved }
 import ./shape { Shape }
 
 // The shape itself is ring 0.
@@ -32,7 +32,7 @@ pub fn Surround.checked(
 
   if not members.has(center) { return none }
   if not members.all(member => mirrors.permits(member.move.orientation)) { return none }
-  if not forms_rings(pieces_of(shape, members), depth) { return none }
+  if not forms_rings(pieces_of(shape, members), depth, box_around(shape, members)) { return none }
   Surround { depth, members }
 }
 
@@ -40,8 +40,13 @@ pub fn Surround.checked(
 data Piece { square: Point, ring: Size }
 
 fn pieces_of(shape: Shape, members: [Member]) -> List<Piece> {
-  members.flat_map(member => shape.placed(member.move)
-    .map(square => Piece { square, ring: member.ring }))
+  var pieces = List<Piece>()
+  pieces.reserve(members.size * shape.squares.size)
+  for member in members {
+    shape.each_placed(member.move, square => pieces.push(Piece { square, ring: member.ring }))
+  }
+
+  pieces
 }
 
 spec fn has_no_overlap(pieces: [Piece]) -> Bool {
@@ -63,21 +68,39 @@ spec fn is_closed(pieces: [Piece], depth: Int) -> Bool {
   }
 }
 
-fn forms_rings(pieces: [Piece], depth: Size) -> Bool {
-  claim if result { has_no_overlap(pieces) and is_closed(pieces, depth) }
+// A box around the copies and the squares that touch them. The check is sound for any box, since it
+// looks at the piece that it finds in a slot.
+fn box_around(shape: Shape, members: [Member]) -> Bounds {
+  var low = origin, high = origin
+  for member in members {
+    for corner in [member.move.offset, member.move.corner(Point(shape.width, shape.height))] {
+      low = Point(min(low.x, corner.x), min(low.y, corner.y))
+      high = Point(max(high.x, corner.x), max(high.y, corner.y))
+    }
+  }
 
-  var index_of = Map<Point, Int>()
+  Bounds { corner: low.minus(Point(1, 1)), width: high.x - low.x + 2, height: high.y - low.y + 2 }
+}
+
+inline fn slot(box: Bounds, square: Point) -> Int {
+  (square.y - box.corner.y) * box.width + square.x - box.corner.x
+}
+
+fn forms_rings(pieces: [Piece], depth: Size, box: Bounds) -> Bool {
+  tested claim if result { has_no_overlap(pieces) and is_closed(pieces, depth) }
+
+  // Each slot has the position of its piece plus one, or 0 if it's empty.
+  var owners = List.filled(box.width * box.height, u32(0))
   for at, piece in pieces {
-    invariant every i in 0..at { index_of.get(pieces[i].square) == i }
-    invariant every square, i in index_of { 0 <= i < at and pieces[i].square == square }
-
-    if index_of.has(piece.square) { return false }
-    index_of[piece.square] = at
+    if owners[slot(box, piece.square)] != 0 { return false }
+    owners[slot(box, piece.square)] = u32(at + 1)
   }
 
   pieces.all(
     inner => inner.ring >= depth or touching.all(step => {
-      index_of.get(inner.square.plus(step)) is some(i) and pieces[i].ring <= inner.ring + 1
+      beside = inner.square.plus(step)
+      at = Int(owners[slot(box, beside)]) - 1
+      at >= 0 and pieces[at].square == beside and pieces[at].ring <= inner.ring + 1
     })
   )
 }
