@@ -55,7 +55,7 @@ fn Stretch.new(start: Size, size: Size) -> Stretch { Stretch { start, size } }
 fn Stretch.end(self) -> Size { @start + @size }
 
 // Returns the moves that take the shape to its neighbors.
-fn Matcher.find(edit self, criterion: Criterion) -> List<Move>? {
+simd fn Matcher.find(edit self, criterion: Criterion) -> List<Move>? {
   if criterion != :slides and @palindromes.is_empty() { @list_palindromes() }
   for start in 0..@size {
     for size in 1..@size {
@@ -173,7 +173,7 @@ fn Matcher.by_square_flips(edit self, first: Stretch) -> List<Move>? {
 // Reads the outline as `near A far Â`, so that copies slide together into an endless strip with
 // those two sides. Two neighbors in a strip share all that they can, so this returns none if A
 // could have started earlier.
-fn Matcher.far_side(edit self, near: Stretch) -> Stretch? {
+inline fn Matcher.far_side(edit self, near: Stretch) -> Stretch? {
   if @is_retraced(near.start, near.end(), 1, 2) { return none }
   rest = @size - near.size
   shared = @outline.word.retraced_size(near.end(), near.start + @size, 2, rest / 2)
@@ -182,7 +182,7 @@ fn Matcher.far_side(edit self, near: Stretch) -> Stretch? {
 }
 
 // Returns a position that cuts a stretch into a palindrome and a part that's folded by `turns`.
-fn Matcher.cut_after_palindrome(edit self, stretch: Stretch, turns: Turns) -> Size? {
+inline fn Matcher.cut_after_palindrome(edit self, stretch: Stretch, turns: Turns) -> Size? {
   row = stretch.start % @size
   for i in 0..@palindromes[row].size {
     size = @palindromes[row][i]
@@ -197,29 +197,29 @@ fn Matcher.cut_after_palindrome(edit self, stretch: Stretch, turns: Turns) -> Si
 
 // Says whether the second half of a stretch has the first half's steps, turned and in reverse
 // order. With no turns, that's a palindrome.
-fn Matcher.is_folded(edit self, stretch: Stretch, turns: Turns) -> Bool {
+inline fn Matcher.is_folded(edit self, stretch: Stretch, turns: Turns) -> Bool {
   @is_retraced(stretch.start, stretch.end(), stretch.size.ceil_div(2), turns)
 }
 
-fn Matcher.is_retraced(edit self, start: Size, end: Size, size: Size, turns: Turns) -> Bool {
+inline fn Matcher.is_retraced(edit self, start: Size, end: Size, size: Size, turns: Turns) -> Bool {
   matched = @outline.word.retraced_size(start, end, turns, size)
   @budget.spend(steps_per_comparison + matched / 4)
   matched == size
 }
 
 // Returns the move that flips a stretch onto the one at `to`. Their first steps settle the mirror.
-fn Matcher.flip(edit self, from: Stretch, to: Size) -> Move? {
+inline fn Matcher.flip(edit self, from: Stretch, to: Size) -> Move? {
   @flip_by(from, to, (@outline.word.step(from.start) + @outline.word.step(to)) % 4)
 }
 
-fn Matcher.flip_by(edit self, from: Stretch, to: Size, turns: Turns) -> Move? {
+inline fn Matcher.flip_by(edit self, from: Stretch, to: Size, turns: Turns) -> Move? {
   @budget.spend(steps_per_comparison + from.size / 32)
   if not @outline.word.is_reflected(from.start, to, from.size, turns) { return none }
   mirror = Orientation { turns, is_mirrored: true }
   Move.taking(@outline.corner(from.start), @outline.corner(to), mirror)
 }
 
-fn Matcher.flip_between_halves(edit self, side: Stretch) -> Move? {
+inline fn Matcher.flip_between_halves(edit self, side: Stretch) -> Move? {
   if side.size % 2 != 0 { return none }
   @flip(Stretch(side.start, side.size / 2), side.start + side.size / 2)
 }

@@ -101,11 +101,9 @@ simd fn Searches.decide(
   :cannot_tile(checked(shape, mirrors, 1, one_ring))
 }
 
-// Most shapes that take two rings tile in a patch of up to this many copies.
+// Most shapes that take two rings tile in a patch of up to this many copies. Larger boards are only
+// quick once the neighbors that can't be in a tiling are banned.
 const usual_copies = 4
-
-// Larger boards are only quick once the neighbors that can't be in a tiling are banned.
-const copies_without_bans = 8
 const steps_per_ban = 300
 
 // It's for a shape that matches no criterion, just after two rings were found.
@@ -125,20 +123,14 @@ simd fn Searches.decide_stubborn(
     }
   }
 
-  if limits.rings >= 3 and not @surrounds(3, :hard_cells, edit budget) {
+  if limits.rings >= 3
+      and not (@surrounds(3, :hard_cells, edit budget) and @surrounds(3, :whole, edit budget)) {
     return :cannot_tile(checked(shape, mirrors, 2, two_rings))
   }
 
   for copy_count in usual_copies + 1..=limits.copies {
-    if copy_count == copies_without_bans + 1 {
-      for depth in 2..=3 {
-        while @corona.ban_neighbors(edit @table, depth, steps_per_ban) > 0 {}
-      }
-
-      if not @surrounds(1, :whole, edit budget) { break }
-      @packer.load(@table)
-    }
-
+    if copy_count == usual_copies + 1 and not @survives_bans(2, edit budget) { break }
+    if copy_count == 2 * usual_copies + 1 and not @survives_bans(3, edit budget) { break }
     if @pack(shape, mirrors, copy_count, edit budget) is some(patch) {
       return :tiles_by_board(patch)
     }
@@ -151,6 +143,13 @@ simd fn Searches.decide_stubborn(
   }
 
   none
+}
+
+// Returns false if the neighbors that are left can't make a ring, so that no board can be filled.
+fn Searches.survives_bans(edit self, depth: Depth, edit budget: Budget) -> Bool {
+  while @corona.ban_neighbors(edit @table, depth, steps_per_ban) > 0 {}
+  @packer.load(@table)
+  @surrounds(1, :whole, edit budget)
 }
 
 fn Searches.pack(

@@ -32,7 +32,7 @@ pub fn Word.step(self, at: Size) -> Step { Int(window(@forward, at) & 3) }
 
 // Reads forward from start and backward from end, and counts how long each later step is the
 // earlier one turned by `turns`, up to the limit.
-pub fn Word.retraced_size(self, start: Size, end: Size, turns: Turns, limit: Size) -> Size {
+pub inline fn Word.retraced_size(self, start: Size, end: Size, turns: Turns, limit: Size) -> Size {
   for done in 0..limit by steps_per_word {
     earlier = turned(window(@forward, start + done), turns)
     difference = earlier ^ window(@backward, 2 * @size - end + done)
@@ -43,7 +43,7 @@ pub fn Word.retraced_size(self, start: Size, end: Size, turns: Turns, limit: Siz
 }
 
 // Says whether the stretch at `to` is the one at `from`, flipped and then turned by `turns`.
-pub fn Word.is_reflected(self, from: Size, to: Size, size: Size, turns: Turns) -> Bool {
+pub inline fn Word.is_reflected(self, from: Size, to: Size, size: Size, turns: Turns) -> Bool {
   for done in 0..size by steps_per_word {
     image = turned(flipped(window(@forward, from + done)), turns)
     difference = image ^ window(@forward, to + done)
