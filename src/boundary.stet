@@ -1,9 +1,11 @@
 // Matches a short outline by slides or half turns, which is how nine in ten shapes that tile do it.
 // It finds the match that criteria.stet would, but tries every start at once: a step's two bits are
 // in two words, and each test on a stretch is a word with a bit for each place that it could start.
+part suspects
+
 import ./bitmap { Bitmap }
-import ./criteria { Criterion }
-import ./geometry { Move, Orientation, Point, Turns }
+import ./criteria { Criterion, Suspect }
+import ./geometry { Mirrors, Move, Orientation, Point, Turns }
 
 pub const max_size = 64
 
@@ -26,8 +28,11 @@ pub type Finding = matched(Match) | unmatched | has_hole | too_long
 // For each size, where a stretch of that size passes some test.
 type BySize = [Starts; max_size + 1]
 
-// This is scratch space, which is kept so that it needn't be cleared for each shape.
+// What's known of the last outline. Entries for sizes that it doesn't have are left over.
 pub type Matcher {
+  outline: Boundary = Boundary { size: 4, all: 0, low: 0, high: 0, first: Point(0, 0) },
+  longest_palindrome: Int = 0,
+  longest_slid: Int = 0,
   reversing: BySize = [0; max_size + 1],  // its last step is the opposite of its first
   palindromes: BySize = [0; max_size + 1],
   sides: BySize = [0; max_size + 1],   // it's two palindromes
@@ -54,6 +59,7 @@ pub simd fn Matcher.find(edit self, shape: Bitmap) -> Finding {
   if pinches != 0 { return :has_hole }
   if size > max_size { return :too_long }
   outline = traced(ways_out, shape.rows[0].trailing_zeros(), size) else return :has_hole
+  @outline = outline
   for last in 0..size {
     @reversing[last + 1] = outline.all
       & ~(outline.low ^ outline.back(outline.low, last))
@@ -115,6 +121,7 @@ inline fn Matcher.by_slides(edit self, outline: Boundary) -> List<Move>? {
 
   if @slid[longest] == 0 { longest -= 1 }
   if @slid[longest] == 0 { longest -= 1 }
+  @longest_slid = longest
   var first = no_stretch
   for size in max(1, half - longest)..=min(half, 2 * longest) {
     is_maximal = ~@reversing[size] & ~outline.back(@reversing[size], half)
@@ -147,6 +154,7 @@ inline fn Matcher.by_half_turns(edit self, outline: Boundary) -> List<Move>? {
 
   if @palindromes[longest] == 0 { longest -= 1 }
   if @palindromes[longest] == 0 { longest -= 1 }
+  @longest_palindrome = longest
   @sides[..outline.size].fill(0)
   @sides[0] = outline.all
   for p in 1..=longest {
@@ -155,12 +163,7 @@ inline fn Matcher.by_half_turns(edit self, outline: Boundary) -> List<Move>? {
     }
   }
 
-  (@strips[0], @strips[1]) = (outline.all, outline.all)
-  for size in 2..outline.size {
-    reversing = @reversing[size]
-    @strips[size] = (reversing & outline.back(@strips[size - 2], 1)) | (~reversing & @sides[size])
-  }
-
+  outline.find_strips(@reversing, @sides, edit @strips)
   var first = no_stretch
   for size in 1..outline.size {
     starts = @sides[size] & ~@reversing[size] & outline.back(@strips[outline.size - size], size)
@@ -181,6 +184,14 @@ inline fn Matcher.by_half_turns(edit self, outline: Boundary) -> List<Move>? {
     outline.turn(far, far_cut, 2),
     outline.turn(far_cut, far + far_size, 2),
   ]
+}
+
+// Finds the stretches that are A, then one of the sides, and then Â, with A as long as can be.
+inline fn Boundary.find_strips(self, reversing: BySize, sides: BySize, edit strips: BySize) {
+  (strips[0], strips[1]) = (sides[0], sides[1])
+  for size in 2..@size {
+    strips[size] = (reversing[size] & @back(strips[size - 2], 1)) | (~reversing[size] & sides[size])
+  }
 }
 
 // Returns the first position that cuts a side into two palindromes.

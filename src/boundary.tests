@@ -19,21 +19,27 @@ fn expect_same_as_criteria(edit matcher: Matcher, shape: Shape) {
     expect symmetry.generated_patch(shape, :forbidden, quick.moves) == plain.patch
   } else {
     expect found is :unmatched
+    for mirrors in Mirrors.all {
+      expect criteria.first_match(shape, outline, mirrors, ample, matcher.suspects(mirrors))
+        == criteria.find_match(shape, outline, mirrors, ample)
+    }
   }
 }
 
-test "it finds the general matcher's patch for every pose of up to 8 squares" {
+test "it finds the general matcher's patch for every pose of up to 9 squares" {
+  set_time_limit(120s)
   var matcher = Matcher.new()
-  for shape in all_shapes(each(1..=8), :allowed) {
+  for shape in all_shapes(each(1..=9), :allowed) {
     for pose in shape.poses(:allowed) { expect_same_as_criteria(edit matcher, pose.shape) }
   }
 }
 
 // Enlarging keeps a tiling, so these have matches on outlines up to and past the longest.
 test "it finds the general matcher's patch on long outlines" {
+  set_time_limit(120s)
   var matcher = Matcher.new()
   scale = each(3, 4, 5)
-  for shape in all_shapes(7, :allowed) {
+  for shape in all_shapes(8, :allowed) {
     expect_same_as_criteria(edit matcher, enlarged(shape, scale))
   }
 }

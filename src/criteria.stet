@@ -19,24 +19,42 @@ pub table Criterion    | title: Str             | needs_mirrors: Bool {
 
 pub data Match { criterion: Criterion, patch: Patch }
 
-// The criteria before the first one are known not to match.
-pub fn find_match(
+pub fn find_match(shape: Shape, outline: Outline, mirrors: Mirrors, budget: Budget) -> Match? {
+  var matcher = Matcher { outline, size: outline.word.size, budget }
+  for criterion in Criterion.all {
+    if criterion.needs_mirrors and mirrors == :forbidden { continue }
+    return Match.new(shape, mirrors, criterion, matcher.find(criterion) else continue)
+  }
+
+  none
+}
+
+// A criterion, and a first stretch that it might match with.
+pub data Suspect { criterion: Criterion, start: Size, size: Size }
+
+pub fn first_match(
   shape: Shape,
   outline: Outline,
   mirrors: Mirrors,
   budget: Budget,
-  first: Criterion = :slides,
+  suspects: [Suspect],
 ) -> Match? {
   var matcher = Matcher { outline, size: outline.word.size, budget }
-  for criterion in Criterion.all[Int(first)..] {
-    if criterion.needs_mirrors and mirrors == :forbidden { continue }
-    moves = matcher.find(criterion) else continue
-    patch =
-      symmetry.generated_patch(shape, mirrors, moves) else panic("a match guarantees a tiling")
-    return Match { criterion, patch }
+  matcher.list_palindromes()
+  for suspect in suspects {
+    moves = matcher.match_at(suspect.criterion, Stretch(suspect.start, suspect.size)) else continue
+    return Match.new(shape, mirrors, suspect.criterion, moves)
   }
 
   none
+}
+
+// The moves take the shape to its neighbors.
+pub fn Match.new(shape: Shape, mirrors: Mirrors, criterion: Criterion, moves: [Move]) -> Match {
+  claim result.patch.is_sound(shape, mirrors)
+
+  patch = symmetry.generated_patch(shape, mirrors, moves) else panic("a match guarantees a tiling")
+  Match { criterion, patch }
 }
 
 const steps_per_comparison = 8
@@ -59,15 +77,7 @@ simd fn Matcher.find(edit self, criterion: Criterion) -> List<Move>? {
   if criterion != :slides and @palindromes.is_empty() { @list_palindromes() }
   for start in 0..@size {
     for size in 1..@size {
-      first = Stretch(start, size)
-      moves = match criterion {
-        :slides => @by_slides(first)
-        :half_turns => @by_half_turns(first)
-        :quarter_turns => @by_quarter_turns(first)
-        :flips => @by_flips(first) else @by_crossed_flips(first)
-        :flips_and_half_turns => @by_flip_and_half_turns(first) else @by_square_flips(first)
-      }
-
+      moves = @match_at(criterion, Stretch(start, size))
       if moves is not none { return moves }
     }
   }
@@ -75,7 +85,17 @@ simd fn Matcher.find(edit self, criterion: Criterion) -> List<Move>? {
   none
 }
 
-fn Matcher.list_palindromes(edit self) {
+inline fn Matcher.match_at(edit self, criterion: Criterion, first: Stretch) -> List<Move>? {
+  match criterion {
+    :slides => @by_slides(first)
+    :half_turns => @by_half_turns(first)
+    :quarter_turns => @by_quarter_turns(first)
+    :flips => @by_flips(first) else @by_crossed_flips(first)
+    :flips_and_half_turns => @by_flip_and_half_turns(first) else @by_square_flips(first)
+  }
+}
+
+simd fn Matcher.list_palindromes(edit self) {
   for start in 0..@size {
     var sizes = List<Size>()
     for size in 0..@size {

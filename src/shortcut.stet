@@ -4,13 +4,12 @@ import ./bitmap { Bitmap }
 import ./boundary
 import ./budget { Budget, OutOfSteps }
 import ./corona { Corona, Depth, Halos }
-import ./criteria { Criterion }
+import ./criteria { Match }
 import ./fits { Table }
 import ./geometry { Mirrors }
 import ./outline { Outline }
 import ./patch { Patch }
 import ./rings
-import ./symmetry
 import ./torus
 import ./shape { Shape }
 import ./surround { Member, Surround }
@@ -54,19 +53,18 @@ pub simd fn Shortcut.decide(
   if square_count > fits.max_squares or limits.budget.steps_left < min_steps { return none }
   finding = @matcher.find(shape)
   if finding is :matched(found) {
-    patch = symmetry.generated_patch(shape.shape(), mirrors, found.moves)
-      else panic("a match guarantees a tiling")
-    return :tiles_by_outline(patch, found.criterion)
+    matched = Match.new(shape.shape(), mirrors, found.criterion, found.moves)
+    return :tiles_by_outline(matched.patch, matched.criterion)
   }
 
-  first_criterion: Criterion = if finding is :too_long { :slides } else { :quarter_turns }
+  traced: (read boundary.Matcher)? = if finding is :unmatched { @matcher } else { none }
   match fits.word_count(square_count, mirrors) {
-    1 => @one.decide(shape, mirrors, limits, first_criterion)
-    2 => @two.decide(shape, mirrors, limits, first_criterion)
-    3 => @three.decide(shape, mirrors, limits, first_criterion)
-    4 => @four.decide(shape, mirrors, limits, first_criterion)
-    6 => @six.decide(shape, mirrors, limits, first_criterion)
-    else => @eight.decide(shape, mirrors, limits, first_criterion)
+    1 => @one.decide(shape, mirrors, limits, traced)
+    2 => @two.decide(shape, mirrors, limits, traced)
+    3 => @three.decide(shape, mirrors, limits, traced)
+    4 => @four.decide(shape, mirrors, limits, traced)
+    6 => @six.decide(shape, mirrors, limits, traced)
+    else => @eight.decide(shape, mirrors, limits, traced)
   } catch OutOfSteps {} {
     none
   }
@@ -77,7 +75,7 @@ simd fn Searches.decide(
   small: Bitmap,
   mirrors: Mirrors,
   limits: Limits,
-  first_criterion: Criterion,
+  traced: (read boundary.Matcher)?,
 ) -> Verdict? {
   var budget = Budget { steps_left: limits.budget.steps_left / steps_per_copy }
   if limits.rings < 1 { return none }
@@ -87,9 +85,7 @@ simd fn Searches.decide(
   if limits.rings < 2 { return none }
   shape = small.shape()
   if @surrounds(2, :hard_cells, edit budget) {
-    if Outline.of(shape) is some(outline)
-        and criteria.find_match(shape, outline, mirrors, limits.budget, first_criterion)
-          is some(found) {
+    if rare_match(shape, mirrors, limits, traced) is some(found) {
       return :tiles_by_outline(found.patch, found.criterion)
     }
 
@@ -99,6 +95,20 @@ simd fn Searches.decide(
   }
 
   :cannot_tile(checked(shape, mirrors, 1, one_ring))
+}
+
+// Tries the criteria that haven't been, which is all of them if the outline wasn't traced.
+fn rare_match(
+  shape: Shape,
+  mirrors: Mirrors,
+  limits: Limits,
+  traced: (read boundary.Matcher)?,
+) -> Match? {
+  matcher =
+    traced else return criteria.find_match(shape, try Outline.of(shape), mirrors, limits.budget)
+  suspects = matcher.suspects(mirrors)
+  if suspects.is_empty() { return none }
+  criteria.first_match(shape, try Outline.of(shape), mirrors, limits.budget, suspects)
 }
 
 // Most shapes that take two rings tile in a patch of up to this many copies. Larger boards are only
