@@ -16,9 +16,8 @@ pub type Depth = Int where 1 <= it <= 3
 // every search that all of them would, in half the time, but they don't make a surround.
 pub type Halos = hard_cells | whole
 
-// A cell that has to be covered. The hot loops write it a field at a time, since building one on
-// the stack and then copying it stalls the processor.
-data Open<words> { fits: Fits<words>, need: Need }
+// A cell that has to be covered is stored as its need and then the words of its fits. As a record
+// it took half as long again, since the compiler moves an array in and out of vector registers.
 
 // From the lowest byte: a cell's x, its slot in `ease`, a bit for the last ring that may cover it,
 // its y, and then its culprits.
@@ -54,7 +53,7 @@ inline fn outer_slot(cell: Square) -> u8 { 128 | u8.wrap(Int(cell.x) + 11 * Int(
 
 inline fn blame(edit eases: Eases, need: Need) {
   ease = eases[slot_of(need)] >> position_bits
-  eases[slot_of(need)] = (ease - ((ease * ease) >> 27)) << position_bits
+  eases[slot_of(need)] = (ease - ((ease * ease) >> 28)) << position_bits
 }
 
 // How hard a cell is, and then its position in the stack, so that the least is the one to cover.
@@ -66,22 +65,23 @@ inline fn choice_of(fit_count: Int, eases: Eases, need: Need, position: Int) -> 
   u64.wrap(fit_count * eases[slot_of(need)] + position)
 }
 
-data Laid { copy_of: Copy, view: View, ring: u8 }
-
 pub type Corona<words> {
   depth: Int = 0,
-  halo_size: Size = 0,  // how many of the halo's cells are needed around each inner copy
-  // A stack of lists, with one more for each copy that's laid. The first is the shape's halo, with
-  // the hard cells at its start.
-  open: List<Open<words>> = [],
-  laid: List<Laid> = [],
+  halo_end: Size = 0,  // the end of the halo's cells that are needed around each inner copy
+  // A stack of lists of open cells, with one more for each copy that's laid. The first is the
+  // shape's halo, with the hard cells at its start.
+  open: List<u64> = [],
+  laid: List<Laid> = [],  // only the first `laid_count` mean anything once a search has ended
+  laid_count: Size = 0,
   eases: Eases = [0; 256],
   steps_left: Int = 0,
 }
 
+data Laid { copy_of: Copy, view: View, ring: u8 }
+
 pub fn Corona.new() -> Corona<words> { Corona {} }
 
-// Says whether there are that many rings. It spends a step on each copy that it could lay.
+// Says whether there are that many rings. It spends a step on each cell that it tries to cover.
 pub inline fn Corona.surrounds(
   edit self,
   edit table: Table<words>,
@@ -89,10 +89,16 @@ pub inline fn Corona.surrounds(
   halos: Halos,
   edit budget: Budget,
 ) -> Bool {
-  if not @begin(edit table, depth, halos) { return false }
-  ending = @search(table, @hardest_of(0, table.halo.size), budget.steps_left)
+  hardest = @begin(edit table, depth, halos) else return false
+  @steps_left = budget.steps_left
+  ending = @cover_from(table, 1, 0, table.halo.size * (words + 1), hardest, depth > 1)
   budget.spend(budget.steps_left - @steps_left)
   ending == covered
+}
+
+// Returns the copies of the last surround that was found.
+pub inline fn Corona.members(self, table: Table<words>) -> List<Member> {
+  @laid[..@laid_count].map(laid => Member { move: table.move_of(laid.copy_of), ring: laid.ring })
 }
 
 // Bans the neighbors that are in no surround of that depth, as far as a short search for each can
@@ -107,25 +113,21 @@ pub simd fn Corona.ban_neighbors(
   for cell in copy table.halo {
     for word in 0..words {
       for bit in 0..64 {
-        if ((table.all[word] & ~table.entries[table.upright_entry_start(cell) + word]) >> bit) & 1
-            == 0 {
-          continue
-        }
-
+        fitting = table.all[word] & ~table.entries[table.upright_entry_start(cell) + word]
+        if (fitting >> bit) & 1 == 0 { continue }
         neighbor = table.copy_at(cell, word, bit)
         place = (neighbor.facing, table.placed(neighbor, Square(0, 0)))
         if tried.has(place) { continue }
         tried.add(place)
-        if not @begin(edit table, depth, :hard_cells) { return ban_count }
+        _ = @begin(edit table, depth, :hard_cells) else return ban_count
 
-        // The search starts from another entry for the cell, which only this neighbor fits.
-        at = @open[..table.halo.size].find_where(open => cell_of(open.need) == cell)
-          else panic("it's in the halo")
-        first = table.halo.size
-        @open[first] = Open { fits: [0; words], need: @open[at].need }
-        @open[first].fits[word] = u64(1) << bit
+        // The search starts from a second entry for the cell, which only this neighbor fits.
+        first = table.halo.size * (words + 1)
+        @open[first..first + words + 1].fill(0)
+        @open[first] = need_of(cell, 255, 1)
+        @open[first + 1 + word] = u64(1) << bit
         @steps_left = steps_each
-        if @cover_many(table, 0, first + 1, u64(first)) & (covered | out_of_steps) == 0 {
+        if @cover_many(table, 1, 0, first + words + 1, u64(first)) & (covered | out_of_steps) == 0 {
           table.ban(neighbor)
           ban_count += 1
         }
@@ -136,84 +138,66 @@ pub simd fn Corona.ban_neighbors(
   ban_count
 }
 
-// Lays the shape itself, and returns false if that leaves a cell that nothing fits.
-inline fn Corona.begin(edit self, edit table: Table<words>, depth: Depth, halos: Halos) -> Bool {
+// Lays the shape itself, and returns the hardest cell around it, unless nothing fits that.
+inline fn Corona.begin(edit self, edit table: Table<words>, depth: Depth, halos: Halos) -> Choice? {
   table.widen((2 * depth - 1) * table.span() + 1)
-  @depth = depth
-  hard_count = @list_halo(table) else return false
-  @halo_size = if halos == :whole { table.halo.size } else { hard_count }
-  for slot in 0..128 { @eases[slot] = 2 << 43 }
-  if depth > 1 {
-    for slot in 128..256 { @eases[slot] = 3 << 43 }
-  }
-
-  @laid.clear()
-  own = Copy { facing: 0, square: 0, cell: table.squares[0] }
-  @laid.push(Laid { copy_of: own, view: table.view(own), ring: 0 })
-  true
-}
-
-inline fn Corona.search(edit self, table: Table<words>, hardest: Choice, steps: Size) -> Ending {
-  @steps_left = steps
-  if @depth == 1 { return @cover_one(table, 0, table.halo.size, hardest) }
-  @cover_many(table, 0, table.halo.size, hardest)
-}
-
-// Returns the copies of the last surround that was found.
-pub inline fn Corona.members(self, table: Table<words>) -> List<Member> {
-  @laid.map(laid => Member { move: table.move_of(laid.copy_of), ring: laid.ring })
-}
-
-// Returns how many of the cells have fewer fits than most, or none if one has no fits.
-inline fn Corona.list_halo(edit self, table: Table<words>) -> Size? {
   size = table.halo.size
-  @make_room(2 * size)
-  var total = 0, fewest = 1
+  end = size * (words + 1)
+  @make_room(2 * end, 1)
+  var total = 0, fewest = 64 * words
   for i, cell in table.halo {
-    at = table.upright_entry_start(cell)
-    edit open = @open[size + i]
+    entry = table.entries[table.upright_entry_start(cell)..][..words]
+    edit open = @open[end + i * (words + 1)..][..words + 1]
     var fit_count = 0
     for word in 0..words {
-      left = table.all[word] & ~table.entries[at + word]
-      open.fits[word] = left
-      fit_count += left.count_ones()
+      open[1 + word] = table.all[word] & ~entry[word]
+      fit_count += (table.all[word] & ~entry[word]).count_ones()
     }
 
-    open.need = need_of(cell, u8(i % 128), 1) | (u64(fit_count) << 32)
+    open[0] = need_of(cell, u8(i % 128), 1) | (u64(fit_count) << 32)
     total += fit_count
     fewest = min(fewest, fit_count)
   }
 
   if fewest == 0 { return none }
-  var hard_count = 0
-  for i in 0..size {
-    need = @open[size + i].need
-    is_hard = Int(Int(need >> 32) * size * 8 < total * 7)
-    to = hard_count + (1 - is_hard) * (size - 1 - i)
-    for word in 0..words { @open[to].fits[word] = @open[size + i].fits[word] }
-    @open[to].need = need & ~all_culprits
-    hard_count += is_hard
+
+  // The hard cells have well under the average number of fits.
+  limit = total * 6 / (8 * size)
+  var hard_end = 0, easy_start = end, hardest = no_choice
+  for from in end..2 * end by words + 1 {
+    need = @open[from]
+    is_hard = Int(Int(need >> 32) <= limit)
+    easy_start -= (1 - is_hard) * (words + 1)
+    to = easy_start + (hard_end - easy_start) * is_hard
+    hard_end += is_hard * (words + 1)
+    @open[to] = need & ~all_culprits
+    for word in 1..=words { @open[to + word] = @open[from + word] }
+    hardest = min(hardest, (need & all_culprits) + u64(to))
   }
 
-  hard_count
-}
-
-inline fn Corona.make_room(edit self, size: Int) {
-  if size > @open.size { @grow(2 * size) }
-}
-
-fn Corona.grow(edit self, size: Int) {
-  hint.no_inline()
-  @open.grow_to(size, Open { fits: [0; words], need: 0 })
-}
-
-inline fn Corona.hardest_of(self, start: Size, end: Size) -> Choice {
-  var hardest = no_choice
-  for i, open in @open[start..end] {
-    hardest = min(hardest, choice_of(fits.count(open.fits), @eases, open.need, start + i))
+  (@depth, @halo_end) = (depth, if halos == :whole { end } else { hard_end })
+  for slot in 0..min(size, 128) { @eases[slot] = 2 << 43 }
+  if depth > 1 {
+    for slot in 128..256 { @eases[slot] = 3 << 43 }
   }
 
+  own = Copy { facing: 0, square: 0, cell: table.squares[0] }
+  @laid[0] = Laid { copy_of: own, view: table.view(own), ring: 0 }
   hardest
+}
+
+inline fn Corona.make_room(edit self, open_size: Int, laid_size: Int) {
+  if open_size > @open.size or laid_size > @laid.size { @grow(2 * open_size, 2 * laid_size) }
+}
+
+fn Corona.grow(edit self, open_size: Int, laid_size: Int) {
+  hint.no_inline()
+  @open.grow_to(open_size, 0)
+  @laid.grow_to(laid_size, Laid {
+    copy_of: Copy { facing: 0, square: 0, cell: Square(0, 0) },
+    view: fits.no_view,
+    ring: 0,
+  })
 }
 
 // A search ends with the culprits of its dead end, or in one of these ways. Neither has a culprit,
@@ -222,51 +206,71 @@ type Ending = u64
 const covered: Ending = 1
 const out_of_steps: Ending = 2
 
-// With one ring there are no halos to add, so that case has code of its own.
-simd fn Corona.cover_one(
+// With one ring there are no halos to add, so that case has machine code of its own.
+inline fn Corona.cover_from(
   edit self,
   table: Table<words>,
-  start: Size,
-  end: Size,
-  hardest: Choice,
-) -> Ending {
-  @cover(table, start, end, hardest, false)
-}
-
-simd fn Corona.cover_many(
-  edit self,
-  table: Table<words>,
-  start: Size,
-  end: Size,
-  hardest: Choice,
-) -> Ending {
-  @cover(table, start, end, hardest, true)
-}
-
-// Tries each copy over the hardest of the open cells.
-inline fn Corona.cover(
-  edit self,
-  table: Table<words>,
+  position: Size,
   start: Size,
   end: Size,
   hardest: Choice,
   has_inner_rings: Bool,
 ) -> Ending {
-  @make_room(2 * end - start + @halo_size)
-  chosen = Int(hardest % (1 << position_bits))
-  (need, position) = (@open[chosen].need, @laid.size)
-  own = culprit(position)
-  var culprits = need
-  @steps_left -= fits.count(@open[chosen].fits)
+  if has_inner_rings { return @cover_many(table, position, start, end, hardest) }
+  @cover_one(table, position, start, end, hardest)
+}
+
+simd fn Corona.cover_one(
+  edit self,
+  table: Table<words>,
+  position: Size,
+  start: Size,
+  end: Size,
+  hardest: Choice,
+) -> Ending {
+  @cover(table, position, start, end, hardest, false)
+}
+
+simd fn Corona.cover_many(
+  edit self,
+  table: Table<words>,
+  position: Size,
+  start: Size,
+  end: Size,
+  hardest: Choice,
+) -> Ending {
+  @cover(table, position, start, end, hardest, true)
+}
+
+// Tries each copy over the hardest of the open cells, as the one at this position in `laid`.
+inline fn Corona.cover(
+  edit self,
+  table: Table<words>,
+  position: Size,
+  start: Size,
+  end: Size,
+  hardest: Choice,
+  has_inner_rings: Bool,
+) -> Ending {
+  @steps_left -= 1
   if @steps_left < 0 { return out_of_steps }
-  @laid.push(@laid[0])
-  var word = 0, left = @open[chosen].fits[0]
-  loop {
-    if left == 0 {
-      word += 1
-      if word == words { break }
-      left = @open[chosen].fits[word]
-      continue
+  @make_room(2 * end - start + @halo_end, position + 1)
+  chosen = Int(hardest % (1 << position_bits))
+  (need, own) = (@open[chosen], culprit(position))
+  var culprits = need, words_left: u32 = 0, word = 0, left: u64 = 0
+  if words == 1 {
+    left = @open[chosen + 1]
+  } else {
+    for i in 0..words { words_left |= u32(@open[chosen + 1 + i] != 0) << i }
+  }
+
+  while left | words_left != 0 {
+    // Moving on to the next word with a branch would often be mispredicted.
+    if words > 1 {
+      is_spent = Int(left == 0)
+      word += (words_left.trailing_zeros() - word) * is_spent
+      words_left &= words_left - u32(is_spent)
+      left |= @open[chosen + 1 + word] * u64(is_spent)
     }
 
     next = table.copy_at(cell_of(need), word, left.trailing_zeros())
@@ -279,32 +283,31 @@ inline fn Corona.cover(
       continue
     }
 
-    var next_end = end + rest.count, next_hardest = rest.hardest + u64(end)
+    var next_end = end + rest.size, next_hardest = rest.hardest + u64(end)
     ring = if has_inner_rings { innermost_ring(rest.met) } else { 1 }
-    edit laid = @laid[position]
-    (laid.copy_of, laid.ring) = (next, ring)
-    if has_inner_rings { laid.view = view }
     if has_inner_rings and ring < @depth {
-      added = @add_halo(table, next, view, ring, rest.met, next_end)
+      added = @add_halo(table, position, next, view, ring, rest.met, next_end)
       if added.dead_end != 0 {
         blame(edit @eases, added.dead_end)
         culprits |= added.dead_end
         continue
       }
 
-      next_hardest = min(next_hardest, @hardest_of(next_end, next_end + added.count))
-      next_end += added.count
+      next_hardest = min(next_hardest, added.hardest + u64(next_end))
+      next_end += added.size
     }
 
-    if next_end == end { return covered }
-    ending = if has_inner_rings {
-      @cover_many(table, end, next_end, next_hardest)
+    if has_inner_rings { @laid[position].view = view }
+    @laid[position].ring = ring
+    if next_end == end { @laid_count = position + 1 }
+    ending = if next_end == end {
+      covered
     } else {
-      @cover_one(table, end, next_end, next_hardest)
+      @cover_from(table, position + 1, end, next_end, next_hardest, has_inner_rings)
     }
 
     if ending & own == 0 {
-      if ending != covered { @laid.truncate(position) }
+      @laid[position].copy_of = next
       return ending
     }
 
@@ -312,54 +315,56 @@ inline fn Corona.cover(
   }
 
   blame(edit @eases, need)
-  @laid.truncate(position)
   culprits & all_culprits & (~own | last_culprit)
 }
 
 // The cells that a copy leaves open, unless `dead_end` is the need of one that nothing fits. `met`
 // is the needs of the cells that it covers.
-data Rest { dead_end: Need = 0, count: Size = 0, hardest: Choice = no_choice, met: Need = 0 }
+data Rest { dead_end: Need = 0, size: Size = 0, hardest: Choice = no_choice, met: Need = 0 }
 
 inline fn narrowed<words>(
   table: Table<words>,
   view: View,
   own: Culprits,
-  before: [Open<words>],
-  edit after: [Open<words>],
+  before: [u64],
+  edit after: [u64],
   eases: Eases,
 ) -> Rest {
   require after.size >= before.size
 
-  var count = 0, hardest = no_choice, met: Need = 0
-  for earlier in before {
-    need = earlier.need
+  var from: Size = 0, to: Size = 0, hardest = no_choice, met: Need = 0
+  while from + words < before.size {
+    invariant to <= from
+
+    need = before[from]
     at = table.entry_start(view, cell_of(need))
 
     // It's all ones for a covered cell, which then has a negative count and so the last choice.
     is_covered = Int.wrap(table.marks(at)) >> 63
-    edit later = after[count]
     var fit_count = is_covered, lost: u64 = 0
     for word in 0..words {
-      (fitting, blocked) = (earlier.fits[word], table.ruled_out(view, at, word))
-      later.fits[word] = fitting & ~blocked
+      (fitting, blocked) = (before[from + 1 + word], table.ruled_out(view, at, word))
+      after[to + 1 + word] = fitting & ~blocked
       fit_count += (fitting & ~blocked).count_ones()
       lost |= fitting & blocked
     }
 
     if fit_count == 0 { return Rest { dead_end: need } }
-    later.need = need | if lost == 0 { 0 } else { own }
-    hardest = min(hardest, choice_of(fit_count, eases, need, count))
+    after[to] = need | if lost == 0 { 0 } else { own }
+    hardest = min(hardest, choice_of(fit_count, eases, need, to))
     met |= u64.wrap(is_covered) & need
-    count += 1 + is_covered
+    to += (words + 1) & ~is_covered
+    from += words + 1
   }
 
-  Rest { count, hardest, met }
+  Rest { size: to, hardest, met }
 }
 
-// Lists the cells around the last copy that aren't covered or needed yet.
+// Lists the cells around a copy that aren't covered or needed yet.
 inline fn Corona.add_halo(
   edit self,
   table: Table<words>,
+  position: Size,
   next: Copy,
   view: View,
   ring: u8,
@@ -367,27 +372,52 @@ inline fn Corona.add_halo(
   start: Size,
 ) -> Rest {
   // Beyond the first ring, it takes other copies to put this one in its ring.
-  position = @laid.size - 1
   culprits = culprit(position) | if ring == 1 { 0 } else { met & all_culprits }
-  for i in 0..@halo_size {
-    cell = table.placed(next, cell_of(@open[i].need))
+  place_halo(
+    table,
+    next,
+    view,
+    ring + 1,
+    culprits,
+    @open[..start][..@halo_end],
+    edit @open[start..],
+  )
+
+  var size = @halo_end
+  is_whole = @halo_end == table.halo.size * (words + 1)
+  for i, other in @laid[..position] {
+    is_needed = other.ring == 0 or (other.ring <= ring and is_whole)
+    settled = if is_needed { covers | touches } else { covers }
+    rest = narrow_in_place(table, other.view, culprit(i), settled, edit @open[start..start + size])
+    if rest.dead_end != 0 { return rest }
+    size = rest.size
+  }
+
+  Rest { size, hardest: hardest_of<words>(@open[start..start + size], @eases) }
+}
+
+// Moves the shape's own open cells along with a copy.
+inline fn place_halo<words>(
+  table: Table<words>,
+  next: Copy,
+  view: View,
+  ring: u8,
+  culprits: Culprits,
+  halo: [u64],
+  edit placed: [u64],
+) {
+  require placed.size >= halo.size
+
+  var at: Size = 0
+  while at + words < halo.size {
+    cell = table.placed(next, cell_of(halo[at]))
+    placed[at] = need_of(cell, outer_slot(cell), ring) | culprits
     for word in 0..words {
-      @open[start + i].fits[word] = view.turned(word, @open[i].fits[table.source(view, word)])
+      placed[at + 1 + word] = view.turned(word, halo[at + 1 + table.source(view, word)])
     }
 
-    @open[start + i].need = need_of(cell, outer_slot(cell), ring + 1) | culprits
+    at += words + 1
   }
-
-  var count = @halo_size
-  for i, other in @laid[..position] {
-    is_needed = other.ring == 0 or (other.ring <= ring and @halo_size == table.halo.size)
-    settled = if is_needed { covers | touches } else { covers }
-    rest = narrow_in_place(table, other.view, culprit(i), settled, edit @open[start..start + count])
-    if rest.dead_end != 0 { return rest }
-    count = rest.count
-  }
-
-  Rest { count }
 }
 
 // Drops the cells that have any of the `settled` marks.
@@ -396,25 +426,40 @@ inline fn narrow_in_place<words>(
   view: View,
   own: Culprits,
   settled: u64,
-  edit cells: [Open<words>],
+  edit cells: [u64],
 ) -> Rest {
-  var count = 0
-  for i in 0..cells.size {
-    need = cells[i].need
+  var from: Size = 0, to: Size = 0
+  while from + words < cells.size {
+    invariant to <= from
+
+    need = cells[from]
     at = table.entry_start(view, cell_of(need))
     marks = table.marks(at) & settled
     var alive = marks, lost: u64 = 0
     for word in 0..words {
-      (fitting, blocked) = (cells[i].fits[word], table.ruled_out(view, at, word))
-      cells[count].fits[word] = fitting & ~blocked
+      (fitting, blocked) = (cells[from + 1 + word], table.ruled_out(view, at, word))
+      cells[to + 1 + word] = fitting & ~blocked
       alive |= fitting & ~blocked
       lost |= fitting & blocked
     }
 
     if alive == 0 { return Rest { dead_end: need | own } }
-    cells[count].need = need | if lost == 0 { 0 } else { own }
-    count += Int(marks == 0)
+    cells[to] = need | if lost == 0 { 0 } else { own }
+    to += Int(marks == 0) * (words + 1)
+    from += words + 1
   }
 
-  Rest { count }
+  Rest { size: to }
+}
+
+inline fn hardest_of<words>(cells: [u64], eases: Eases) -> Choice {
+  var hardest = no_choice, at: Size = 0
+  while at + words < cells.size {
+    var fit_count = 0
+    for word in 0..words { fit_count += cells[at + 1 + word].count_ones() }
+    hardest = min(hardest, choice_of(fit_count, eases, cells[at], at))
+    at += words + 1
+  }
+
+  hardest
 }

@@ -79,7 +79,7 @@ pub type Table<words> {
   reach: Size = 0,
   stride: u16 = 0,
   center: u32 = 0,  // the entry for the origin
-  bases: [View; 8] = [View { start: 0, across: 0, down: 0, flip: 0, even: 0, odd: 0 }; 8],
+  bases: [View; 8] = [no_view; 8],
   pub readonly entries: List<u64> = [],
   scratch: List<u64> = [],
 }
@@ -98,20 +98,31 @@ pub inline fn Table.load(edit self, shape: Bitmap, mirrors: Mirrors) {
   @choose_facings(shape)
   @lay_out(Int(@span()) + 1)
 
-  // A copy is ruled out if it also covers any of the shape's squares.
+  // A copy is ruled out if it also covers any of the shape's squares. It can't reach one in the
+  // interior without covering one on the rim.
   stride = Int(@stride)
   corner = (Int(@span()) - 1) * (stride + 1)
-  farthest = (shape.height - 1) * stride + shape.width - 1
-  size = (2 * corner + farthest + 1) * words
-  var offsets = [u32(0); 64]
+  farthest = ((shape.height - 1) * stride + shape.width - 1) * words
+  var offsets = [u32(0); 64], rim = [u32(0); 64], rim_size = 0
   for i, square in @squares {
-    offsets[i] = u32((farthest - square.y * stride - square.x) * words)
+    offset = u32((square.y * stride + square.x) * words)
+    row = shape.rows[square.y]
+    interior =
+      row & (row << 1) & (row >> 1) & shape.rows[(square.y - 1) & 31] & shape.rows[square.y + 1]
+    (offsets[i], rim[rim_size]) = (offset, offset)
+    rim_size += Int((~interior >> square.x) & 1)
   }
 
+  pairs_size = (2 * corner + 1) * words
   @scratch.clear()
-  @scratch.grow_by(size + farthest * words + block, 0)
-  @find_pairs(corner + farthest, offsets[..@squares.size])
-  overlay(@scratch, offsets[..@squares.size], edit @entries[(@center - corner) * words..], size)
+  @scratch.grow_by(pairs_size + 2 * block, 0)
+  @find_pairs(block + corner * words, offsets[..@squares.size])
+  overlay(
+    @scratch,
+    rim[..rim_size],
+    edit @entries[(@center - corner) * words..],
+    pairs_size + farthest,
+  )
 
   for square in @squares { @entries[@upright_entry_start(square) + words - 1] |= covers }
   for cell in @halo { @entries[@upright_entry_start(cell) + words - 1] |= touches }
@@ -179,14 +190,14 @@ pub inline fn Table.widen(edit self, reach: Size) {
 // Notes at each cell of the scratch space the copies that cover both it and the middle one.
 inline fn Table.find_pairs(edit self, middle: Int, offsets: [u32]) {
   for k, own in offsets {
-    (start, bit) = (middle * words + ((k / 16) << @pairing) - own, u64(1) << (k % 16))
-    for other in offsets { @scratch[start + other] |= bit }
+    (start, bit) = (middle + ((k / 16) << @pairing) + own, u64(1) << (k % 16))
+    for other in offsets { @scratch[start - other] |= bit }
   }
 
   // The other lanes come from the upright one, at the same cell turned back.
   (stride, span) = (Int(@stride) * words, Int(@span()))
   for word in 0..words >> @pairing {
-    at = middle * words + (word << @pairing)
+    at = middle + (word << @pairing)
     @scratch[at] *= each_lane
     if @pairing == 1 { @scratch[at + 1] = @scratch[at] }
     for y in 0..span {
@@ -214,12 +225,16 @@ inline fn Table.find_pairs(edit self, middle: Int, offsets: [u32]) {
 
 const each_lane: u64 = 0x0001_0001_0001_0001
 
-// Sets each of the first `size` words to the OR of the source's words at those offsets from it.
+// Sets the first `size` words to the OR of the source, moved along by each of the offsets. Those
+// are in order, and the source has a block of padding at each end.
 simd fn overlay(source: [u64], offsets: [u32], edit target: [u64], size: Size) {
+  var first = 0, end = 0
   for at in 0..size by block {
+    while end < offsets.size and offsets[end] < at + block { end += 1 }
+    while first < end and at - offsets[first] >= source.size - 2 * block { first += 1 }
     var rows = [[u64(0); 8]; block / 8]
-    for offset in offsets {
-      window = source[at + offset..][..block]
+    for offset in offsets[first..end] {
+      window = source[at + block - offset..][..block]
       for row in 0..block / 8 {
         for k in 0..8 { rows[row][k] |= window[8 * row + k] }
       }
@@ -298,6 +313,8 @@ pub inline fn Table.move_of(self, laid: Copy) -> Move {
 // The table as it's seen from one copy. A cell's entry starts at start + x * across + y * down.
 // Its words are swapped in pairs if `flip` is 1, and rotated by `even` and `odd` bits in turn.
 pub data View { start: i32, across: i16, down: i16, flip: Flip, even: u8, odd: u8 }
+
+pub const no_view = View { start: 0, across: 0, down: 0, flip: 0, even: 0, odd: 0 }
 
 type Flip = u8 where it <= 1
 
