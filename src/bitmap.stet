@@ -113,24 +113,39 @@ pub inline fn Bitmap.shape(self) -> Shape {
   Shape.already_joined(squares, @width, @height)
 }
 
-// The packed form is the width, the height, and then as few bytes as hold each row.
-pub inline fn packed_size(width: Int, height: Int) -> Int { 2 + height * width.ceil_div(8) }
+// The packed form is 5 bits of width, 5 of height, and then the rows with no gaps between them.
+const header_bits = 10
 
-pub inline fn Bitmap.pack(self, edit bytes: List<u8>) {
-  bytes.push(u8(@width))
-  bytes.push(u8(@height))
-  unused = 4 - @width.ceil_div(8)
-  for y in 0..@height {
-    bytes.put_le32(@rows[y])
-    bytes.truncate(bytes.size - unused)
-  }
+// Reading a packed form may look at this many bytes past its end.
+pub const overread = 7
+
+pub inline fn packed_size(bytes: [u8]) -> Int {
+  header = Int(bytes.load_le64(0) % (1 << header_bits))
+  (header_bits + (header % 32) * (header / 32)).ceil_div(8)
 }
 
-// It may look at three bytes past the end of the packed form.
+pub inline fn Bitmap.pack(self, edit bytes: List<u8>) {
+  var pending = u64(@width + 32 * @height), bit_count = header_bits
+  for y in 0..@height {
+    pending |= u64(@rows[y]) << bit_count
+    bit_count += @width
+    bytes.put_le64(pending)
+    bytes.truncate(bytes.size - 8 + bit_count / 8)
+    pending >>= bit_count.round_down(8)
+    bit_count %= 8
+  }
+
+  if bit_count > 0 { bytes.push(u8(pending)) }
+}
+
 pub inline fn Bitmap.unpack(bytes: [u8]) -> Bitmap {
-  var bitmap = Bitmap { rows: [0; 32], width: Int(bytes[0]), height: Int(bytes[1]) }
-  (row_size, columns) = (bitmap.width.ceil_div(8), (u32(1) << bitmap.width) - 1)
-  for y in 0..bitmap.height { bitmap.rows[y] = bytes.load_le32(2 + y * row_size) & columns }
+  header = Int(bytes.load_le64(0) % (1 << header_bits))
+  var bitmap = Bitmap { rows: [0; 32], width: header % 32, height: header / 32 }
+  for y in 0..bitmap.height {
+    at = header_bits + y * bitmap.width
+    bitmap.rows[y] = u32((bytes.load_le64(at / 8) >> (at % 8)) & ((u64(1) << bitmap.width) - 1))
+  }
+
   bitmap
 }
 

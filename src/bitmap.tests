@@ -24,8 +24,8 @@ test "a bitmap is packed and written without loss" (choices: List<u8>) {
   bitmap = Bitmap.of(shape) else return
   var packed = List<u8>(), line = List<u8>()
   bitmap.pack(edit packed)
-  expect packed.size == packed_size(shape.width, shape.height)
-  expect Bitmap.unpack(packed + [255, 255, 255]) == bitmap
+  padded = packed + List.filled(overread, u8(255))
+  expect packed_size(padded) == packed.size and Bitmap.unpack(padded) == bitmap
   bitmap.add_line(edit line)
   expect line.utf8() == notation.one_line(shape)
 }

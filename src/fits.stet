@@ -86,10 +86,21 @@ pub type Table<words> {
 
 pub fn Table.new() -> Table<words> { Table {} }
 
+// The bulk of a table, which can be handed on to one for another number of words.
+pub type Memory { entries: List<u64>, scratch: List<u64> }
+
+pub fn Memory.new() -> Memory { Memory { entries: [], scratch: [] } }
+
+// The table has to be loaded afterward.
+pub inline fn Table.swap_memory(edit self, edit memory: Memory) {
+  swap(edit @entries, edit memory.entries)
+  swap(edit @scratch, edit memory.scratch)
+}
+
 pub inline fn Table.span(self) -> u8 { max(@width, @height) }
 
 // Words are ORed together this many at a time.
-const block = 32
+const block = 64
 
 // The table then reaches from any cell that touches the shape to any copy that touches it too.
 pub inline fn Table.load(edit self, shape: Bitmap, mirrors: Mirrors) {

@@ -3,22 +3,24 @@
 import masks
 import ./bitmap { Bitmap, Rows, max_side }
 import ./notation { Mistake }
-import ./stock { Stock }
+import ./stock { Shelf, Stock }
 
 // What's been read so far. Nothing more is kept after the first mistake.
 pub type Intake { stock: Stock, line_count: Int, mistake: Mistake? }
 
-pub fn Intake.new() -> Intake { Intake { stock: Stock.new(), line_count: 0, mistake: none } }
+pub fn Intake.new() -> Intake {
+  Intake { stock: Stock.of(Shelf.new()), line_count: 0, mistake: none }
+}
 
 pub fn Intake.append(edit self, take later: Intake) {
   if @mistake is not none { return }
-  if later.mistake is some(mistake) { @note(mistake) }
+  @mistake = later.mistake.map(mistake => after_lines(@line_count, mistake))
   @line_count += later.line_count
   @stock.append(take later.stock)
 }
 
-fn Intake.note(edit self, mistake: Mistake) {
-  @mistake = Mistake { ..mistake, line_number: @line_count + mistake.line_number }
+fn after_lines(line_count: Int, mistake: Mistake) -> Mistake {
+  Mistake { ..mistake, line_number: line_count + mistake.line_number }
 }
 
 pub fn Intake.finish(take self) -> Stock {
@@ -66,24 +68,24 @@ const row_window = 32
 pub simd fn Intake.of(take piece: List<u8>) -> Intake {
   size = piece.size
   piece.grow_by(row_window, 0)
-  var intake = Intake.new(), at = 0
-  while at < size and intake.mistake is none {
-    if read_small(piece[at..], edit intake) is some(used) {
+  var shelf = Shelf.new(), line_count = 0, at = 0
+  while at < size {
+    if read_small(piece[at..], edit shelf, edit line_count) is some(used) {
       at += used
-    } else {
-      used = first_cut(piece[at..size])
-      intake.read_any(piece[at..at + used])
-      at += used
+      continue
     }
+
+    text = piece[at..at + first_cut(piece[at..size])]
+    shapes = notation.read_shapes(text.utf8_lossy()) catch mistake {
+      return Intake { ..Intake.new(), mistake: after_lines(line_count, mistake) }
+    }
+
+    for shape in take shapes { shelf.add(shape) }
+    line_count += text.count(byte => byte == '\n')
+    at += text.size
   }
 
-  intake
-}
-
-fn Intake.read_any(edit self, text: [u8]) {
-  shapes = notation.read_shapes(text.utf8_lossy()) catch mistake { return @note(mistake) }
-  for shape in take shapes { @stock.add(shape) }
-  @line_count += text.count(byte => byte == '\n')
+  Intake { stock: Stock.of(shelf), line_count, mistake: none }
 }
 
 // A run of symbols, and the byte that ends it.
@@ -104,7 +106,7 @@ inline fn read_row(text: [u8]) -> Row {
 }
 
 // Reads a blank line or a good small shape, and returns its size in bytes. The text is padded.
-inline fn read_small(text: [u8], edit intake: Intake) -> Size? {
+inline fn read_small(text: [u8], edit shelf: Shelf, edit lines_read: Int) -> Size? {
   var rows: Rows = [0; 32], row = read_row(text), row_count = 0, at = 0, line_count = 1
   if row.ending == '/' {
     loop {
@@ -116,7 +118,7 @@ inline fn read_small(text: [u8], edit intake: Intake) -> Size? {
       row = read_row(text[at..])
     }
   } else if row.ending == '\n' and row.is_blank {
-    intake.line_count += 1
+    lines_read += 1
     return row.size
   } else {
     while row.ending == '\n' and not row.is_blank {
@@ -131,7 +133,7 @@ inline fn read_small(text: [u8], edit intake: Intake) -> Size? {
     line_count = row_count
   }
 
-  intake.stock.add_small(try Bitmap.new(rows, row_count))
-  intake.line_count += line_count
+  shelf.add_small(try Bitmap.new(rows, row_count))
+  lines_read += line_count
   at
 }

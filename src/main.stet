@@ -65,6 +65,9 @@ fn read_shapes(file: cli.FileOrDash?) -> Stock {
   var reader = io.reader_or_stdin(file?.path())
   _ = reader.fill(intake.max_marks_size)
   reader.skip(intake.marks_size(reader.buffered()))
+
+  // Starting the other cores takes longer than reading one piece.
+  if reader.fill(piece_size) < piece_size { return Intake.of(copy reader.buffered()).finish() }
   (whole, _) = cores.fold_stream(
     reader,
     next_piece,

@@ -17,15 +17,12 @@ import ./verdict { Limits, Verdict }
 import ./wraparound { Packer }
 
 // The searches for shapes whose fits take that many words.
-type Searches<words> {
-  table: Table<words> = Table.new(),
-  corona: Corona<words> = Corona.new(),
-  packer: Packer<words> = Packer.new(),
-}
+type Searches<words> { table: Table<words> = Table.new(), corona: Corona<words> = Corona.new() }
 
 // Its memory is used again for each shape, and nothing else carries over.
 pub type Shortcut {
   matcher: boundary.Matcher = boundary.Matcher.new(),
+  spare: fits.Memory = fits.Memory.new(),  // which the searches take turns with
   one: Searches<1> = Searches {},
   two: Searches<2> = Searches {},
   three: Searches<3> = Searches {},
@@ -59,18 +56,30 @@ pub simd fn Shortcut.decide(
 
   traced: (read boundary.Matcher)? = if finding is :unmatched { @matcher } else { none }
   match fits.word_count(square_count, mirrors) {
-    1 => @one.decide(shape, mirrors, limits, traced)
-    2 => @two.decide(shape, mirrors, limits, traced)
-    3 => @three.decide(shape, mirrors, limits, traced)
-    4 => @four.decide(shape, mirrors, limits, traced)
-    6 => @six.decide(shape, mirrors, limits, traced)
-    else => @eight.decide(shape, mirrors, limits, traced)
-  } catch OutOfSteps {} {
-    none
+    1 => @one.decide(shape, mirrors, limits, traced, edit @spare)
+    2 => @two.decide(shape, mirrors, limits, traced, edit @spare)
+    3 => @three.decide(shape, mirrors, limits, traced, edit @spare)
+    4 => @four.decide(shape, mirrors, limits, traced, edit @spare)
+    6 => @six.decide(shape, mirrors, limits, traced, edit @spare)
+    else => @eight.decide(shape, mirrors, limits, traced, edit @spare)
   }
 }
 
-simd fn Searches.decide(
+inline fn Searches.decide(
+  edit self,
+  small: Bitmap,
+  mirrors: Mirrors,
+  limits: Limits,
+  traced: (read boundary.Matcher)?,
+  edit spare: fits.Memory,
+) -> Verdict? {
+  @table.swap_memory(edit spare)
+  found = @search(small, mirrors, limits, traced) catch OutOfSteps {} { none }
+  @table.swap_memory(edit spare)
+  found
+}
+
+simd fn Searches.search(
   edit self,
   small: Bitmap,
   mirrors: Mirrors,
@@ -125,10 +134,11 @@ simd fn Searches.decide_stubborn(
   edit budget: Budget,
 ) -> Verdict? {
   two_rings = @corona.members(@table)
-  @packer.load(@table)
+  var packer: Packer<words> = Packer.new()
+  packer.load(@table)
   for copy_count in 1..=usual_copies {
     if copy_count <= limits.copies
-        and @pack(shape, mirrors, copy_count, edit budget) is some(patch) {
+        and @pack(edit packer, shape, mirrors, copy_count, edit budget) is some(patch) {
       return :tiles_by_board(patch)
     }
   }
@@ -139,9 +149,12 @@ simd fn Searches.decide_stubborn(
   }
 
   for copy_count in usual_copies + 1..=limits.copies {
-    if copy_count == usual_copies + 1 and not @survives_bans(2, edit budget) { break }
-    if copy_count == 2 * usual_copies + 1 and not @survives_bans(3, edit budget) { break }
-    if @pack(shape, mirrors, copy_count, edit budget) is some(patch) {
+    if copy_count == usual_copies + 1 and not @survives_bans(edit packer, 2, edit budget) { break }
+    if copy_count == 2 * usual_copies + 1 and not @survives_bans(edit packer, 3, edit budget) {
+      break
+    }
+
+    if @pack(edit packer, shape, mirrors, copy_count, edit budget) is some(patch) {
       return :tiles_by_board(patch)
     }
   }
@@ -156,20 +169,26 @@ simd fn Searches.decide_stubborn(
 }
 
 // Returns false if the neighbors that are left can't make a ring, so that no board can be filled.
-fn Searches.survives_bans(edit self, depth: Depth, edit budget: Budget) -> Bool {
+fn Searches.survives_bans(
+  edit self,
+  edit packer: Packer<words>,
+  depth: Depth,
+  edit budget: Budget,
+) -> Bool {
   while @corona.ban_neighbors(edit @table, depth, steps_per_ban) > 0 {}
-  @packer.load(@table)
+  packer.load(@table)
   @surrounds(1, :whole, edit budget)
 }
 
 fn Searches.pack(
-  edit self,
+  self,
+  edit packer: Packer<words>,
   shape: Shape,
   mirrors: Mirrors,
   copy_count: Int,
   edit budget: Budget,
 ) -> Patch? {
-  full = try @packer.fill(@table, copy_count, edit budget)
+  full = try packer.fill(@table, copy_count, edit budget)
   Patch.checked(shape, mirrors, full.board, full.copies) else panic("a full board is a patch")
 }
 
@@ -197,7 +216,7 @@ pub fn with_usual_evidence(
 
     if usual is some(surround) { return :cannot_tile(surround) }
   } else if found is :tiles_by_board(patch) {
-    usual = torus.find_patch(shape, mirrors, patch.copies.size, edit budget) catch OutOfSteps {} {
+    usual = torus.find_patch_on(shape, mirrors, patch.board, edit budget) catch OutOfSteps {} {
       none
     }
 

@@ -7,10 +7,10 @@ import ./shortcut { Shortcut }
 import ./stock { Batch, Stock }
 import ./verdict { Limits, Verdict }
 
-// A batch's text comes to some 50 KB.
+// A batch's text comes to some 35 KB.
 pub table Style | separator: Str | batch_size: Size {
-  lines         | "\t"           | 768
-  pictures      | "  "           | 16
+  lines         | "\t"           | 512
+  pictures      | "  "           | 12
 }
 
 pub data Page { text: List<u8> = [], tally: Tally = Tally {} }

@@ -28,6 +28,13 @@ pub fn find_patch(shape: Shape, mirrors: Mirrors, copy_count: Int, edit budget: 
   none
 }
 
+// Tries one board, as find_patch does when it gets to it.
+pub fn find_patch_on(shape: Shape, mirrors: Mirrors, board: Board, edit budget: Budget) -> Patch? {
+  poses = shape.poses(mirrors)
+  copies = try pack(poses, overlay_of(poses), board, edit budget)
+  Patch.checked(shape, mirrors, board, copies) else panic("a full board is a patch")
+}
+
 // Any pattern can be turned and slid until one of its copies is in the first pose at cell 0. That
 // may give it another board, but one of the same area.
 fn pack(poses: [Pose], overlay: Overlay, board: Board, edit budget: Budget) -> List<Move>? {
