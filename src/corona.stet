@@ -6,7 +6,7 @@
 // That takes three rings to happen, and only asks less of the search. So an exhausted search is
 // final at any depth, but a surround is only sure to be real up to two rings.
 import hint
-import ./budget { Budget }
+import ./budget { Budget, OutOfSteps }
 import ./fits { Copy, Fits, Square, Table, View, covers, touches }
 import ./surround { Member }
 
@@ -16,11 +16,12 @@ pub type Depth = Int where 1 <= it <= 3
 // every search that all of them would, in half the time, but they don't make a surround.
 pub type Halos = hard_cells | whole
 
-// A cell that has to be covered is stored as its need and then the words of its fits. As a record
-// it took half as long again, since the compiler moves an array in and out of vector registers.
-
-// From the lowest byte: a cell's x, its slot in `ease`, a bit for the last ring that may cover it,
-// its y, and then its culprits.
+// A cell that has to be covered is stored as its need and then the words of its fits. It isn't a
+// record, since the compiler would move its array in and out of vector registers.
+//
+// From the lowest byte, a need is the cell's x, its slot in `eases`, a bit for the last ring that
+// may cover it, its y, and then its culprits. Three rings of a bitmap stay within the range of a
+// byte.
 type Need = u64
 
 // A bit for each copy that made a cell needed, or took some of its fits. The last bit stands for
@@ -59,6 +60,9 @@ inline fn blame(edit eases: Eases, need: Need) {
 // How hard a cell is, and then its position in the stack, so that the least is the one to cover.
 type Choice = u64
 const position_bits = 20
+
+// The next list can more than double the stack, and its positions still have to fit.
+const max_end = 1 << (position_bits - 2)
 const no_choice: Choice = 1 << 62
 
 inline fn choice_of(fit_count: Int, eases: Eases, need: Need, position: Int) -> Choice {
@@ -92,6 +96,7 @@ pub inline fn Corona.surrounds(
   hardest = @begin(edit table, depth, halos) else return false
   @steps_left = budget.steps_left
   ending = @cover_from(table, 1, 0, table.halo.size * (words + 1), hardest, depth > 1)
+  if ending == out_of_steps { fail OutOfSteps {} }
   budget.spend(budget.steps_left - @steps_left)
   ending == covered
 }
@@ -162,7 +167,7 @@ inline fn Corona.begin(edit self, edit table: Table<words>, depth: Depth, halos:
   if fewest == 0 { return none }
 
   // The hard cells have well under the average number of fits.
-  limit = total * 6 / (8 * size)
+  limit = 3 * total / (4 * size)
   var hard_end = 0, easy_start = end, hardest = no_choice
   for from in end..2 * end by words + 1 {
     need = @open[from]
@@ -253,7 +258,7 @@ inline fn Corona.cover(
   has_inner_rings: Bool,
 ) -> Ending {
   @steps_left -= 1
-  if @steps_left < 0 { return out_of_steps }
+  if @steps_left < 0 or end > max_end { return out_of_steps }
   @make_room(2 * end - start + @halo_end, position + 1)
   chosen = Int(hardest % (1 << position_bits))
   (need, own) = (@open[chosen], culprit(position))

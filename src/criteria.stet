@@ -20,6 +20,8 @@ pub table Criterion    | title: Str             | needs_mirrors: Bool {
 pub data Match { criterion: Criterion, patch: Patch }
 
 pub fn find_match(shape: Shape, outline: Outline, mirrors: Mirrors, budget: Budget) -> Match? {
+  claim if succeeds and result is some(found) { found.patch.is_sound(shape, mirrors) }
+
   var matcher = Matcher { outline, size: outline.word.size, budget }
   for criterion in Criterion.all {
     if criterion.needs_mirrors and mirrors == :forbidden { continue }
@@ -39,6 +41,8 @@ pub fn first_match(
   budget: Budget,
   suspects: [Suspect],
 ) -> Match? {
+  claim if succeeds and result is some(found) { found.patch.is_sound(shape, mirrors) }
+
   var matcher = Matcher { outline, size: outline.word.size, budget }
   matcher.list_palindromes()
   for suspect in suspects {

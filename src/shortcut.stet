@@ -10,9 +10,9 @@ import ./geometry { Mirrors }
 import ./outline { Outline }
 import ./patch { Patch }
 import ./rings
-import ./torus
 import ./shape { Shape }
 import ./surround { Member, Surround }
+import ./torus
 import ./verdict { Limits, Verdict }
 import ./wraparound { Packer }
 
@@ -37,7 +37,8 @@ pub fn Shortcut.new() -> Shortcut { Shortcut {} }
 // many answers. Only verdict.decide can say where that is.
 pub const min_steps = 10_000_000_000
 
-const steps_per_copy = 500
+// A step of these searches is worth about this many of the general ones'.
+const general_steps_per_step = 500
 
 // Returns none for a shape that it can't settle.
 pub simd fn Shortcut.decide(
@@ -46,6 +47,12 @@ pub simd fn Shortcut.decide(
   mirrors: Mirrors,
   limits: Limits,
 ) -> Verdict? {
+  claim if result is some(found) { found.is_sound(shape.shape(), mirrors) }
+  claim if result is some(:cannot_tile(deepest)) {
+    Corona.surrounds(depth: deepest.depth + 1) returned false
+      or rings.find_surround(depth: deepest.depth + 1) returned none
+  }
+
   square_count = shape.square_count()
   if square_count > fits.max_squares or limits.budget.steps_left < min_steps { return none }
   finding = @matcher.find(shape)
@@ -73,10 +80,16 @@ inline fn Searches.decide(
   traced: (read boundary.Matcher)?,
   edit spare: fits.Memory,
 ) -> Verdict? {
+  claim if result is some(found) { found.is_sound(small.shape(), mirrors) }
+  claim if result is some(:cannot_tile(deepest)) {
+    Corona.surrounds(depth: deepest.depth + 1) returned false
+      or rings.find_surround(depth: deepest.depth + 1) returned none
+  }
+
   @table.swap_memory(edit spare)
-  found = @search(small, mirrors, limits, traced) catch OutOfSteps {} { none }
+  settled = @search(small, mirrors, limits, traced) catch OutOfSteps {} { none }
   @table.swap_memory(edit spare)
-  found
+  settled
 }
 
 simd fn Searches.search(
@@ -86,7 +99,13 @@ simd fn Searches.search(
   limits: Limits,
   traced: (read boundary.Matcher)?,
 ) -> Verdict? {
-  var budget = Budget { steps_left: limits.budget.steps_left / steps_per_copy }
+  claim if succeeds and result is some(found) { found.is_sound(small.shape(), mirrors) }
+  claim if succeeds and result is some(:cannot_tile(deepest)) {
+    Corona.surrounds(depth: deepest.depth + 1) returned false
+      or rings.find_surround(depth: deepest.depth + 1) returned none
+  }
+
+  var budget = Budget { steps_left: limits.budget.steps_left / general_steps_per_step }
   if limits.rings < 1 { return none }
   @table.load(small, mirrors)
   if not @surrounds(1, :whole, edit budget) { return :cannot_tile(Surround.bare()) }
@@ -113,6 +132,8 @@ fn rare_match(
   limits: Limits,
   traced: (read boundary.Matcher)?,
 ) -> Match? {
+  claim if succeeds and result is some(found) { found.patch.is_sound(shape, mirrors) }
+
   matcher =
     traced else return criteria.find_match(shape, try Outline.of(shape), mirrors, limits.budget)
   suspects = matcher.suspects(mirrors)
@@ -133,6 +154,12 @@ simd fn Searches.decide_stubborn(
   limits: Limits,
   edit budget: Budget,
 ) -> Verdict? {
+  claim if succeeds and result is some(found) { found.is_sound(shape, mirrors) }
+  claim if succeeds and result is some(:cannot_tile(deepest)) {
+    Corona.surrounds(depth: deepest.depth + 1) returned false
+      or rings.find_surround(depth: deepest.depth + 1) returned none
+  }
+
   two_rings = @corona.members(@table)
   var packer: Packer<words> = Packer.new()
   packer.load(@table)
@@ -188,6 +215,8 @@ fn Searches.pack(
   copy_count: Int,
   edit budget: Budget,
 ) -> Patch? {
+  claim if succeeds and result is some(patch) { patch.is_sound(shape, mirrors) }
+
   full = try packer.fill(@table, copy_count, edit budget)
   Patch.checked(shape, mirrors, full.board, full.copies) else panic("a full board is a patch")
 }
@@ -203,11 +232,13 @@ fn checked(shape: Shape, mirrors: Mirrors, depth: Size, members: [Member]) -> Su
 // Replaces a verdict's evidence with what verdict.decide finds, so that a picture doesn't depend on
 // which search settled the shape.
 pub fn with_usual_evidence(
-  take found: Verdict,
+  found: Verdict,
   shape: Shape,
   mirrors: Mirrors,
   limits: Limits,
 ) -> Verdict {
+  claim if found.is_sound(shape, mirrors) { result.is_sound(shape, mirrors) }
+
   var budget = limits.budget
   if found is :cannot_tile(deepest) and deepest.depth > 0 {
     usual = rings.find_surround(shape, mirrors, deepest.depth, edit budget) catch OutOfSteps {} {

@@ -87,7 +87,7 @@ inline fn slot(box: Bounds, square: Point) -> Int {
 }
 
 fn forms_rings(pieces: [Piece], depth: Size, box: Bounds) -> Bool {
-  tested claim if result { has_no_overlap(pieces) and is_closed(pieces, depth) }
+  claim if result { has_no_overlap(pieces) and is_closed(pieces, depth) }
 
   // Each slot has the position of its piece plus one, or 0 if it's empty.
   var owners = List.filled(box.width * box.height, u32(0))

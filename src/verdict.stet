@@ -82,6 +82,15 @@ pub fn decide(shape: Shape, mirrors: Mirrors, limits: Limits) -> Verdict {
   :undecided(progress)
 }
 
+// Its evidence has passed the check for this shape and these options.
+pub spec fn Verdict.is_sound(self, shape: Shape, mirrors: Mirrors) -> Bool {
+  match self {
+    :tiles_by_outline(patch, _) | :tiles_by_board(patch) => patch.is_sound(shape, mirrors)
+    :cannot_tile(deepest) => is_real(deepest, shape, mirrors)
+    :undecided(progress) => is_real(progress.deepest, shape, mirrors)
+  }
+}
+
 spec fn is_real(deepest: Surround, shape: Shape, mirrors: Mirrors) -> Bool {
   deepest == Surround.bare() or deepest.is_sound(shape, mirrors)
 }
