@@ -3,6 +3,7 @@
 ## Open questions
 - SPEC.md doesn't define a ring. Here it's a set of copies that covers every square touching the rings inside it, by an edge or a corner. It may enclose gaps, which the next ring has to cover like any other squares. Should a ring that encloses a gap count? If not, some shapes would get one ring fewer.
 - SPEC.md doesn't say whether mirror images are allowed by default. Here they aren't, since most tiles have a face and a back. Quarter turns are always allowed.
+- Should a low `--effort` use the shortcuts too? It doesn't, so that a search gives up just where it always has, but that makes it some 40 times slower on small shapes. With them, fewer shapes would be "out of effort".
 
 ## Rules that must always hold
 1. A repeating patch covers its wraparound board with no gap and no overlap.
@@ -19,3 +20,4 @@
 - Verdicts come in the input's order. `screen` puts a tab between a shape and its verdict, and prints its totals on standard error.
 - A patch isn't always the smallest there is, and `--copies` doesn't limit one that's found from the outline.
 - `list` takes 1 to 20 squares. It lists a shape and its mirror image as two, unless mirrors are allowed.
+- At the default `--effort` or more, a shape that the shortcuts settle gets its verdict even if the general searches would have run out of effort on it.

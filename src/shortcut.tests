@@ -1,3 +1,4 @@
+import ./bitmap
 import ./report
 import ./samples { all_shapes, drawn, grown }
 
@@ -45,6 +46,25 @@ test "it gives the plain verdict, whatever the limits and the shape before" (
     size = if sizes[i] < 180 { 6 + sizes[i] % 9 } else { sizes[i] % 71 }
     _ = expect_same_as_plain(edit quick, grown(choices[i][..size]), mirrors[i], limits)
   }
+}
+
+test "it gives the plain verdict on the longest shapes that it takes" {
+  set_time_limit(120s)
+  var quick = Shortcut.new()
+  bar = "#".repeat(bitmap.max_side)
+  shape = drawn(each("{bar}/#.#/#", "{bar}/{bar}/.#.##", "{bar}/#{".".repeat(28)}#", "{bar}/#/#/#"))
+  expect expect_same_as_plain(edit quick, shape, each(Mirrors.all), usual)
+}
+
+test "it gives the plain verdict on shapes that need more than four copies" {
+  set_time_limit(120s)
+  var quick = Shortcut.new()
+  expect expect_same_as_plain(
+    edit quick,
+    drawn(each(".###.../.#.####/##.....", "..###/###../###../.#...")),
+    :allowed,
+    usual,
+  )
 }
 
 test "it leaves a shape alone if the effort is less than usual" {

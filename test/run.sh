@@ -35,6 +35,9 @@ sort -r shapes | "$PROGRAM" screen --effort 1 2> totals | sort > backward
 grep -q 'out of effort' forward
 cmp forward backward
 
+"$PROGRAM" screen shapes 2> totals | sort > forward
+sort -r shapes | "$PROGRAM" screen 2> totals | sort | cmp - forward
+
 row() { head -c "$1" /dev/zero | tr '\0' '#'; }
 answer() { "$PROGRAM" screen "$@" 2> totals | cut -f2; }
 

@@ -1,5 +1,5 @@
 #!/bin/sh
-# Screens every shape of 14 squares with $PROGRAM, which takes about a minute on four cores.
+# Screens every shape of 14 squares with $PROGRAM.
 # The counts are from Myers's tables of polyomino tilings.
 set -eu
 
