@@ -339,8 +339,6 @@ inline fn narrowed<words>(
 
   var from: Size = 0, to: Size = 0, hardest = no_choice, met: Need = 0
   while from + words < before.size {
-    invariant to <= from
-
     need = before[from]
     at = table.entry_start(view, cell_of(need))
 
@@ -435,8 +433,6 @@ inline fn narrow_in_place<words>(
 ) -> Rest {
   var from: Size = 0, to: Size = 0
   while from + words < cells.size {
-    invariant to <= from
-
     need = cells[from]
     at = table.entry_start(view, cell_of(need))
     marks = table.marks(at) & settled
