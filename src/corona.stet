@@ -5,7 +5,6 @@
 // A copy's ring is fixed when it's laid, although a later copy can be a shortcut to the center.
 // That takes three rings to happen, and only asks less of the search. So an exhausted search is
 // final at any depth, but a surround is only sure to be real up to two rings.
-import hint
 import ./budget { Budget, OutOfSteps }
 import ./fits { Copy, Fits, Square, Table, View, covers, touches }
 import ./surround { Member }
@@ -196,7 +195,6 @@ inline fn Corona.make_room(edit self, open_size: Int, laid_size: Int) {
 }
 
 fn Corona.grow(edit self, open_size: Int, laid_size: Int) {
-  hint.no_inline()
   @open.grow_to(open_size, 0)
   @laid.grow_to(laid_size, Laid {
     copy_of: Copy { facing: 0, square: 0, cell: Square(0, 0) },
