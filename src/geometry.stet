@@ -25,6 +25,24 @@ pub const touching = [
   Point(1, 1),
 ]
 
+pub proof fn touching_has_every_neighbor(step: Point) {
+  claim touching.has(step) == (-1 <= step.x <= 1 and -1 <= step.y <= 1 and step != origin)
+}
+
+// A point as claims see it, with no limit on its numbers.
+pub spec data Spot { x: Int, y: Int }
+
+pub spec fn Point.spot(self) -> Spot { Spot { x: @x, y: @y } }
+
+pub spec fn squared_distance(a: Spot, b: Spot) -> Int {
+  (b.x - a.x) * (b.x - a.x) + (b.y - a.y) * (b.y - a.y)
+}
+
+// It's positive if a walk from a to b to c bends clockwise, and negative if it bends the other way.
+pub spec fn bend(a: Spot, b: Spot, c: Spot) -> Int {
+  (b.x - a.x) * (c.y - b.y) - (b.y - a.y) * (c.x - b.x)
+}
+
 pub fn Point.new(x: Int, y: Int) -> Point { Point { x, y } }
 pub fn Point.plus(self, other: Point) -> Point { Point(@x + other.x, @y + other.y) }
 pub fn Point.minus(self, other: Point) -> Point { Point(@x - other.x, @y - other.y) }
@@ -53,7 +71,16 @@ pub data Orientation { turns: Turns, is_mirrored: Bool = false }
 
 pub const upright = Orientation { turns: 0 }
 
+// The same motion as a matrix.
+spec fn Orientation.image(self, vector: Spot) -> Spot {
+  (cos, sin) = (Int(@turns == 0) - Int(@turns == 2), Int(@turns == 1) - Int(@turns == 3))
+  y = if @is_mirrored { -vector.y } else { vector.y }
+  Spot { x: cos * vector.x - sin * y, y: sin * vector.x + cos * y }
+}
+
 pub fn Orientation.apply(self, vector: Point) -> Point {
+  claim result.spot() == @image(vector.spot())
+
   x = vector.x
   y = if @is_mirrored { -vector.y } else { vector.y }
   match @turns {
@@ -78,6 +105,10 @@ pub fn Mirrors.permits(self, orientation: Orientation) -> Bool {
 
 // The first is always upright.
 pub fn Mirrors.orientations(self) -> List<Orientation> {
+  claim every orientation: Orientation {
+    result.has(orientation) == (self == :allowed or not orientation.is_mirrored)
+  }
+
   count = if self == :allowed { 8 } else { 4 }
   List.filled_by(count, i => Orientation { turns: i % 4, is_mirrored: i >= 4 })
 }
@@ -94,7 +125,25 @@ pub fn Move.taking(from: Point, to: Point, orientation: Orientation) -> Move {
 
 pub fn Move.corner(self, corner: Point) -> Point { @orientation.apply(corner).plus(@offset) }
 
+// A square goes wherever its center does. Doubling makes the center's numbers whole.
+pub spec fn Move.image(self, square: Point) -> Spot {
+  center = @orientation.image(Spot { x: 2 * square.x + 1, y: 2 * square.y + 1 })
+  Spot { x: (center.x - 1) / 2 + @offset.x, y: (center.y - 1) / 2 + @offset.y }
+}
+
+pub proof fn moves_keep_distances(move: Move, a: Point, b: Point) {
+  claim squared_distance(move.image(a), move.image(b)) == squared_distance(a.spot(), b.spot())
+}
+
+pub proof fn only_mirrors_reverse_bends(move: Move, a: Point, b: Point, c: Point) {
+  spec before = bend(a.spot(), b.spot(), c.spot())
+  claim bend(move.image(a), move.image(b), move.image(c))
+    == if move.orientation.is_mirrored { -before } else { before }
+}
+
 pub fn Move.square(self, square: Point) -> Point {
+  claim result.spot() == @image(square)
+
   first = @corner(square)
   opposite = @corner(square.plus(Point(1, 1)))
   Point(min(first.x, opposite.x), min(first.y, opposite.y))

@@ -2,13 +2,14 @@
 // and nothing becomes a Patch without passing the check here.
 import ./board { Board }
 import ./geometry { Mirrors, Move, Point }
-import ./shape { Shape }
+import ./shape { Shape, moves_make_copies }
 
 pub type Patch { pub readonly board: Board, pub readonly copies: List<Move> }
 
 pub spec fn Patch.is_sound(self, shape: Shape, mirrors: Mirrors) -> Bool {
   is_covered_once(@board, shape.all_placed(@copies))
     and (mirrors == :allowed or every move in @copies { not move.orientation.is_mirrored })
+    and every move in @copies { shape.has_copy(shape.image(move), mirrors) }
 }
 
 pub fn Patch.checked(shape: Shape, mirrors: Mirrors, board: Board, copies: [Move]) -> Patch? {
@@ -16,6 +17,10 @@ pub fn Patch.checked(shape: Shape, mirrors: Mirrors, board: Board, copies: [Move
 
   if not copies.all(move => mirrors.permits(move.orientation)) { return none }
   if not covers_once(board, shape.all_placed(copies)) { return none }
+  prove every move in copies { shape.has_copy(shape.image(move), mirrors) } by {
+    moves_make_copies(shape, move, mirrors)
+  }
+
   Patch { board, copies }
 }
 

@@ -1,5 +1,5 @@
 // Polyominoes: squares that are joined edge to edge.
-import ./geometry { Bounds, Mirrors, Move, Point, directions, origin }
+import ./geometry { Bounds, Mirrors, Move, Point, Spot, bend, directions, origin, squared_distance }
 
 // Its squares are in reading order, and its bounding box starts at the origin.
 pub type Shape {
@@ -56,11 +56,57 @@ fn Shape.find(self, square: Point) -> Int? {
 
 pub fn Shape.has(self, square: Point) -> Bool { @find(square) is not none }
 
+pub spec fn Shape.image(self, move: Move) -> [Spot] { @squares.map(square => move.image(square)) }
+
+// Whether those squares make this same shape, judged without any move: each two are as far apart as
+// the shape's own, and unless mirrors are allowed, each three bend the same way.
+pub spec fn Shape.has_copy(self, squares: [Spot], mirrors: Mirrors) -> Bool {
+  opaque
+  squares.size == @squares.size and every i, a in @squares {
+    every j, b in @squares {
+      squared_distance(squares[i], squares[j]) == squared_distance(a.spot(), b.spot())
+        and (mirrors == :allowed or every k, c in @squares {
+          bend(squares[i], squares[j], squares[k]) == bend(a.spot(), b.spot(), c.spot())
+        })
+    }
+  }
+}
+
+pub proof fn moves_make_copies(shape: Shape, move: Move, mirrors: Mirrors) {
+  require mirrors.permits(move.orientation)
+  claim shape.has_copy(shape.image(move), mirrors)
+
+  prove every a: Point {
+    every b: Point {
+      squared_distance(move.image(a), move.image(b)) == squared_distance(a.spot(), b.spot())
+    }
+  } by {
+    geometry.moves_keep_distances(move, a, b)
+  }
+
+  prove every a: Point {
+    every b: Point {
+      every c: Point {
+        mirrors == :allowed
+          or bend(move.image(a), move.image(b), move.image(c)) == bend(a.spot(), b.spot(), c.spot())
+      }
+    }
+  } by {
+    geometry.only_mirrors_reverse_bends(move, a, b, c)
+  }
+}
+
 // Returns the squares that a copy covers.
-pub fn Shape.placed(self, move: Move) -> List<Point> { @squares.map(square => move.square(square)) }
+pub fn Shape.placed(self, move: Move) -> List<Point> {
+  claim result.map(square => square.spot()) == @image(move)
+
+  @squares.map(square => move.square(square))
+}
 
 // Returns the squares of each copy in turn.
 pub fn Shape.all_placed(self, moves: [Move]) -> List<Point> {
+  claim result.map(square => square.spot()) == moves.flat_map(move => @image(move))
+
   var squares = List<Point>()
   squares.reserve(moves.size * @squares.size)
   for move in moves { @each_placed(move, square => squares.push(square)) }

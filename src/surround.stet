@@ -1,7 +1,7 @@
 // A shape with rings of copies around it. The ring search only proposes copies, and nothing becomes
 // a Surround without passing the check here.
 import ./geometry { Bounds, Mirrors, Move, Point, origin, touching, unmoved }
-import ./shape { Shape }
+import ./shape { Shape, moves_make_copies }
 
 // The shape itself is ring 0.
 pub data Member { move: Move, ring: Size }
@@ -10,7 +10,11 @@ pub const center = Member { move: unmoved, ring: 0 }
 
 pub type Surround { pub readonly depth: Size, pub readonly members: List<Member> }
 
-pub fn Surround.bare() -> Surround { Surround { depth: 0, members: [center] } }
+pub fn Surround.bare() -> Surround {
+  claim result.depth == 0 and result.members == [center]
+
+  Surround { depth: 0, members: [center] }
+}
 
 pub spec fn Surround.is_sound(self, shape: Shape, mirrors: Mirrors) -> Bool {
   @members.has(center)
@@ -18,6 +22,7 @@ pub spec fn Surround.is_sound(self, shape: Shape, mirrors: Mirrors) -> Bool {
     and is_closed(pieces_of(shape, @members), @depth)
     and (mirrors == :allowed
       or every member in @members { not member.move.orientation.is_mirrored })
+    and every member in @members { shape.has_copy(shape.image(member.move), mirrors) }
 }
 
 pub fn Surround.checked(
@@ -33,6 +38,10 @@ pub fn Surround.checked(
   if not members.has(center) { return none }
   if not members.all(member => mirrors.permits(member.move.orientation)) { return none }
   if not forms_rings(pieces_of(shape, members), depth, box_around(shape, members)) { return none }
+  prove every member in members { shape.has_copy(shape.image(member.move), mirrors) } by {
+    moves_make_copies(shape, member.move, mirrors)
+  }
+
   Surround { depth, members }
 }
 
@@ -40,6 +49,9 @@ pub fn Surround.checked(
 data Piece { square: Point, ring: Size }
 
 fn pieces_of(shape: Shape, members: [Member]) -> List<Piece> {
+  claim result.map(piece => (piece.square.spot(), piece.ring))
+    == members.flat_map(member => shape.image(member.move).map(square => (square, member.ring)))
+
   var pieces = List<Piece>()
   pieces.reserve(members.size * shape.squares.size)
   for member in members {
