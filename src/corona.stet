@@ -92,6 +92,8 @@ pub inline fn Corona.surrounds(
   halos: Halos,
   edit budget: Budget,
 ) -> Bool {
+  claim table.extends(old table)
+
   hardest = @begin(edit table, depth, halos) else return false
   @steps_left = budget.steps_left
   ending = @cover_from(table, 1, 0, table.halo.size * (words + 1), hardest, depth > 1)
@@ -144,6 +146,8 @@ pub simd fn Corona.ban_neighbors(
 
 // Lays the shape itself, and returns the hardest cell around it, unless nothing fits that.
 inline fn Corona.begin(edit self, edit table: Table<words>, depth: Depth, halos: Halos) -> Choice? {
+  claim table.extends(old table)
+
   table.widen((2 * depth - 1) * table.span() + 1)
   size = table.halo.size
   end = size * (words + 1)

@@ -82,6 +82,28 @@ pub type Table<words> {
   bases: [View; 8] = [no_view; 8],
   pub readonly entries: List<u64> = [],
   scratch: List<u64> = [],
+  loaded: ProofOnly<(Bitmap, Mirrors)?> = proof_only(none),
+}
+  // After any other change, such as a ban, it no longer counts as its shape's table.
+  claim every pub method except [load, widen] { @loaded is none }
+
+// It was loaded with this shape and these mirrors, and has only been widened since.
+pub spec fn Table.is_for(self, shape: Bitmap, mirrors: Mirrors) -> Bool {
+  @loaded == (shape, mirrors)
+    and @pairing == Int(mirrors == :allowed)
+    and @width == shape.width
+    and @height == shape.height
+}
+
+// It differs from the earlier table at most in how far it reaches.
+pub spec fn Table.extends(self, earlier: Table<words>) -> Bool {
+  @loaded == earlier.loaded
+    and @pairing == earlier.pairing
+    and @width == earlier.width
+    and @height == earlier.height
+    and @squares == earlier.squares
+    and @halo == earlier.halo
+    and @all == earlier.all
 }
 
 pub fn Table.new() -> Table<words> { Table {} }
@@ -93,6 +115,7 @@ pub fn Memory.new() -> Memory { Memory { entries: [], scratch: [] } }
 
 // The table has to be loaded afterward.
 pub inline fn Table.swap_memory(edit self, edit memory: Memory) {
+  @loaded = proof_only(none)
   swap(edit @entries, edit memory.entries)
   swap(edit @scratch, edit memory.scratch)
 }
@@ -104,6 +127,12 @@ const block = 64
 
 // The table then reaches from any cell that touches the shape to any copy that touches it too.
 pub inline fn Table.load(edit self, shape: Bitmap, mirrors: Mirrors) {
+  // Each copy over a cell has a bit of its own, and a square's worth is left for the marks.
+  proved require (shape.square_count() / 16 + 1) * (if mirrors == :allowed { 2 } else { 1 })
+    <= words
+  claim @is_for(shape, mirrors)
+
+  @loaded = proof_only((shape, mirrors))
   (@pairing, @width, @height) = (Int(mirrors == :allowed), u8(shape.width), u8(shape.height))
   @list_cells(shape)
   @choose_facings(shape)
@@ -186,6 +215,8 @@ inline fn Table.lay_out(edit self, reach: Size) {
 
 // Makes room for cells that are further away. Nothing is ruled out there.
 pub inline fn Table.widen(edit self, reach: Size) {
+  claim @extends(old self)
+
   if reach <= @reach { return }
   (old_center, old_stride, span) = (Int(@center), Int(@stride), Int(@span()))
   swap(edit @entries, edit @scratch)
@@ -384,6 +415,8 @@ pub inline fn Table.turned_covers(self, facing: Facing) -> Mark {
 // Rules out a copy that touches the shape, and the shape as that copy sees it. It's for a pair that
 // is in no tiling. From then on the table is only good for finding tilings.
 pub fn Table.ban(edit self, neighbor: Copy) {
+  @loaded = proof_only(none)
+
   // Turning is undone by turning back, and a flip by itself.
   back = if neighbor.facing < 4 { (4 - neighbor.facing) % 4 } else { neighbor.facing }
   handle = @squares[neighbor.square]

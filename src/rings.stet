@@ -20,6 +20,9 @@ pub fn find_surround(
   edit budget: Budget,
 ) -> Surround? {
   claim if succeeds and result is none { packing.search returned :exhausted }
+  claim if succeeds and result is some(found) {
+    found.depth == depth and found.is_sound(shape, mirrors)
+  }
 
   // Each ring reaches at most one shape's length further out, and the last one's stamps one more.
   margin = (depth + 1) * max(shape.width, shape.height)

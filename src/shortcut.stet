@@ -40,6 +40,23 @@ pub const min_steps = 10_000_000_000
 // A step of these searches is worth about this many of the general ones'.
 const general_steps_per_step = 500
 
+// A search for that many rings has tried everything, with this shape, these mirrors and no bans.
+pub spec fn was_exhausted(small: Bitmap, mirrors: Mirrors, depth: Int) -> Bool {
+  was_exhausted_on<1>(small, mirrors, depth)
+    or was_exhausted_on<2>(small, mirrors, depth)
+    or was_exhausted_on<3>(small, mirrors, depth)
+    or was_exhausted_on<4>(small, mirrors, depth)
+    or was_exhausted_on<6>(small, mirrors, depth)
+    or was_exhausted_on<8>(small, mirrors, depth)
+    or rings.find_surround(small.shape(), mirrors, depth, _) returned none
+}
+
+spec fn was_exhausted_on<words>(small: Bitmap, mirrors: Mirrors, depth: Int) -> Bool {
+  any Corona<words>.surrounds(_, table, searched, _, _) returned false {
+    table.is_for(small, mirrors) and searched == depth
+  }
+}
+
 // Returns none for a shape that it can't settle.
 pub simd fn Shortcut.decide(
   edit self,
@@ -49,8 +66,7 @@ pub simd fn Shortcut.decide(
 ) -> Verdict? {
   claim if result is some(found) { found.is_sound(shape.shape(), mirrors) }
   claim if result is some(:cannot_tile(deepest)) {
-    Corona.surrounds(depth: deepest.depth + 1) returned false
-      or rings.find_surround(depth: deepest.depth + 1) returned none
+    was_exhausted(shape, mirrors, deepest.depth + 1)
   }
 
   square_count = shape.square_count()
@@ -80,10 +96,10 @@ inline fn Searches.decide(
   traced: (read boundary.Matcher)?,
   edit spare: fits.Memory,
 ) -> Verdict? {
+  proved require fits.word_count(small.square_count(), mirrors) <= words
   claim if result is some(found) { found.is_sound(small.shape(), mirrors) }
   claim if result is some(:cannot_tile(deepest)) {
-    Corona.surrounds(depth: deepest.depth + 1) returned false
-      or rings.find_surround(depth: deepest.depth + 1) returned none
+    was_exhausted(small, mirrors, deepest.depth + 1)
   }
 
   @table.swap_memory(edit spare)
@@ -99,10 +115,10 @@ simd fn Searches.search(
   limits: Limits,
   traced: (read boundary.Matcher)?,
 ) -> Verdict? {
+  proved require fits.word_count(small.square_count(), mirrors) <= words
   claim if succeeds and result is some(found) { found.is_sound(small.shape(), mirrors) }
   claim if succeeds and result is some(:cannot_tile(deepest)) {
-    Corona.surrounds(depth: deepest.depth + 1) returned false
-      or rings.find_surround(depth: deepest.depth + 1) returned none
+    was_exhausted(small, mirrors, deepest.depth + 1)
   }
 
   var budget = Budget { steps_left: limits.budget.steps_left / general_steps_per_step }
@@ -118,7 +134,7 @@ simd fn Searches.search(
     }
 
     if @surrounds(2, :whole, edit budget) {
-      return @decide_stubborn(shape, mirrors, limits, edit budget)
+      return @decide_stubborn(small, mirrors, limits, edit budget)
     }
   }
 
@@ -149,18 +165,18 @@ const steps_per_ban = 300
 // It's for a shape that matches no criterion, just after two rings were found.
 simd fn Searches.decide_stubborn(
   edit self,
-  shape: Shape,
+  small: Bitmap,
   mirrors: Mirrors,
   limits: Limits,
   edit budget: Budget,
 ) -> Verdict? {
-  claim if succeeds and result is some(found) { found.is_sound(shape, mirrors) }
+  proved require @table.is_for(small, mirrors)
+  claim if succeeds and result is some(found) { found.is_sound(small.shape(), mirrors) }
   claim if succeeds and result is some(:cannot_tile(deepest)) {
-    Corona.surrounds(depth: deepest.depth + 1) returned false
-      or rings.find_surround(depth: deepest.depth + 1) returned none
+    was_exhausted(small, mirrors, deepest.depth + 1)
   }
 
-  two_rings = @corona.members(@table)
+  (shape, two_rings) = (small.shape(), @corona.members(@table))
   var packer: Packer<words> = Packer.new()
   packer.load(@table)
   for copy_count in 1..=usual_copies {
@@ -238,6 +254,11 @@ pub fn with_usual_evidence(
   limits: Limits,
 ) -> Verdict {
   claim if found.is_sound(shape, mirrors) { result.is_sound(shape, mirrors) }
+  claim match found {
+    :cannot_tile(deepest) => result is :cannot_tile(usual) and usual.depth == deepest.depth
+    :tiles_by_board(patch) => result is :tiles_by_board(usual) and usual.board == patch.board
+    else => result == found
+  }
 
   var budget = limits.budget
   if found is :cannot_tile(deepest) and deepest.depth > 0 {
