@@ -13,6 +13,14 @@ import ./stock { Stock }
 import ./survey { Style }
 import ./verdict { Limits }
 
+// Every verdict is worded by survey.page, which only allows mirrors if the command line does.
+claim never uses report.add_summary except [survey.page]
+claim never uses survey.page except [print_verdicts]
+
+claim before print_verdicts(_, _, mirrors, _) {
+  any cli.read<Options>(_, _, _, _, _) returned options { (mirrors == :allowed) == options.mirrors }
+}
+
 // Tests whether copies of a shape made of squares can cover an endless floor.
 // Draw shapes with # for a square and . for an empty place, and put a blank line
 // between them. Or write each on one line, with / between its rows.
@@ -81,8 +89,9 @@ fn read_shapes(file: cli.FileOrDash?) -> Stock {
 }
 
 // Decides on all cores, and prints in the input's order.
-fn print_verdicts(shapes: Stock, style: Style, options: Options) -> Tally {
-  (mirrors, limits) = (options.mirror_rule(), options.limits())
+fn print_verdicts(shapes: Stock, style: Style, mirrors: Mirrors, limits: Limits) -> Tally {
+  claim before survey.page(_, _, _, used, _) { used == mirrors }
+
   cores.fold(
     shapes.batches(style.batch_size),
     :in_order,
@@ -107,10 +116,12 @@ fn print_census(squares: census.SquareCount, mirrors: Mirrors) {
 }
 
 fn run(options: Options) {
+  (mirrors, limits) = (options.mirror_rule(), options.limits())
   match options.command {
-    :draw(file) => _ = print_verdicts(read_shapes(file), :pictures, options)
-    :screen(file) => io.print_error(print_verdicts(read_shapes(file), :lines, options).summary())
-    :list(squares) => print_census(squares, options.mirror_rule())
+    :draw(file) => _ = print_verdicts(read_shapes(file), :pictures, mirrors, limits)
+    :screen(file) =>
+      io.print_error(print_verdicts(read_shapes(file), :lines, mirrors, limits).summary())
+    :list(squares) => print_census(squares, mirrors)
   }
 }
 

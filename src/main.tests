@@ -1,5 +1,6 @@
 // These tests run the real main on a simulated machine.
 import server/scenarios { CommandResult, run_command }
+import ./samples { drawn, enlarged }
 
 fn with_tool(scene: fn()) { scenarios.run(main, autostart: false, scene) }
 
@@ -41,6 +42,21 @@ test "the options reach the searches" with scenarios {
     expect answer("-m --copies 3 --rings 2", "...#./.####/##.../#....")
       == "undecided: found 2 rings, and no patch of up to 3 copies"
     expect answer("--effort 0", "###/#.#/###") == "undecided: found 0 rings (out of effort)"
+  })
+}
+
+test "shapes too large for the shortcuts keep their own verdicts among small ones" with scenarios {
+  (flipper, holed) =
+    (notation.one_line(enlarged(drawn("#####/#..#."), 7)), "{"#".repeat(31)}/#.#/###")
+  input = "{flipper}\n###/#.#/###\n{holed}\n##/\n"
+  with_tool(() => {
+    expect run_command("screen -m", input: input).stdout.lines() == [
+      "{flipper}\ttiles by flips and half turns, in a patch of 4 copies",
+      "###/#.#/###\tcannot tile: no ring fits",
+      "{notation.one_line(drawn(holed))}\tcannot tile: no ring fits",
+      "##/\ttiles by slides, in a patch of 1 copy",
+    ]
+    expect answer("--copies 0 --rings 0", flipper) == "undecided: found 0 rings"
   })
 }
 

@@ -4,7 +4,17 @@ import ./picture
 import ./shape { Shape }
 import ./verdict { Verdict }
 
+spec fn first_words(verdict: Verdict) -> [u8] {
+  match verdict {
+    :tiles_by_outline(_, _) | :tiles_by_board(_) => "tiles by "
+    :cannot_tile(_) => "cannot tile: "
+    :undecided(_) => "undecided: "
+  }
+}
+
 pub fn add_summary(edit out: List<u8>, verdict: Verdict) {
+  claim (old out + first_words(verdict)).is_prefix_of(out)
+
   match verdict {
     :tiles_by_outline(patch, criterion) => add_tiling(edit out, criterion.title, patch.copies.size)
     :tiles_by_board(patch) => add_tiling(edit out, "packing", patch.copies.size)
