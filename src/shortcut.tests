@@ -1,6 +1,7 @@
 import ./bitmap
+import ./geometry { Point }
 import ./report
-import ./samples { all_shapes, drawn, grown }
+import ./samples { all_shapes, drawn, enlarged, grown }
 
 const usual = Limits { copies: 32, rings: 5, budget: Budget { steps_left: min_steps } }
 
@@ -63,6 +64,28 @@ test "it gives the plain verdict on shapes that need more than four copies" {
     edit quick,
     drawn(each(".###.../.#.####/##.....", "..###/###../###../.#...")),
     :allowed,
+    usual,
+  )
+}
+
+test "it gives the plain verdict on large shapes that take two rings or need a board" {
+  set_time_limit(120s)
+  var quick = Shortcut.new()
+  shape = enlarged(
+    drawn(each("...###/.###/.###/###/.##", "...###/#####/.####/.##", "...#./.####/##.../#....")),
+    2,
+  )
+  expect expect_same_as_plain(edit quick, shape, each(Mirrors.all), usual)
+}
+
+test "it takes a shape of 63 squares, and leaves one of 64" {
+  var quick = Shortcut.new()
+  (shape, mirrors) = (enlarged(drawn("#####/#...#"), 3), each(Mirrors.all))
+  expect expect_same_as_plain(edit quick, shape, mirrors, usual)
+  expect not expect_same_as_plain(
+    edit quick,
+    Shape.new(shape.squares + [Point(3, 3)]),
+    mirrors,
     usual,
   )
 }
