@@ -130,6 +130,7 @@ pub inline fn Table.load(edit self, shape: Bitmap, mirrors: Mirrors) {
   // Each copy over a cell has a bit of its own, and a square's worth is left for the marks.
   proved require (shape.square_count() / 16 + 1) * (if mirrors == :allowed { 2 } else { 1 })
     <= words
+  proved require mirrors == :forbidden or words % 2 == 0
   claim @is_for(shape, mirrors)
 
   @loaded = proof_only((shape, mirrors))
@@ -373,6 +374,9 @@ pub inline fn Table.view(self, laid: Copy) -> View {
   }
 }
 
+// The shape itself, as it was drawn.
+pub inline fn Table.center_copy(self) -> Copy { Copy { facing: 0, square: 0, cell: @squares[0] } }
+
 pub inline fn Table.entry_start(self, view: View, cell: Square) -> Size {
   at = Int(view.start) + Int(cell.x) * view.across + Int(cell.y) * view.down
   if u64.wrap(at) >= u64(max(@entries.size - words, 0)) {
@@ -380,6 +384,32 @@ pub inline fn Table.entry_start(self, view: View, cell: Square) -> Size {
   }
 
   at
+}
+
+// What the table says, for claims. It says nothing outside its entries.
+spec fn Table.entry(self, at: Int) -> u64 {
+  if 0 <= at < @entries.size { @entries[at] } else { 0 }
+}
+
+spec fn View.start_of(self, cell: Square) -> Int { @start + cell.x * @across + cell.y * @down }
+
+pub spec fn Table.is_covered(self, view: View, cell: Square) -> Bool {
+  @entry(view.start_of(cell) + words - 1) & covers != 0
+}
+
+pub spec fn Table.blocked(self, view: View, cell: Square, word: Int) -> u64 {
+  require 0 <= word < words
+
+  view.turned(word, @entry(view.start_of(cell) + @source(view, word)))
+}
+
+// The copies over a cell that the shape itself leaves room for.
+pub spec fn Table.beside(self, cell: Square, word: Int) -> u64 {
+  if 0 <= word < words {
+    @all[word] & ~@entry((@center + cell.y * @stride + cell.x) * words + word)
+  } else {
+    0
+  }
 }
 
 // Returns one word of the copies that the viewed one rules out.

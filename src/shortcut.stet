@@ -96,7 +96,7 @@ inline fn Searches.decide(
   traced: (read boundary.Matcher)?,
   edit spare: fits.Memory,
 ) -> Verdict? {
-  proved require fits.word_count(small.square_count(), mirrors) <= words
+  proved require fits.word_count(small.square_count(), mirrors) == words
   claim if result is some(found) { found.is_sound(small.shape(), mirrors) }
   claim if result is some(:cannot_tile(deepest)) {
     was_exhausted(small, mirrors, deepest.depth + 1)
@@ -115,7 +115,7 @@ simd fn Searches.search(
   limits: Limits,
   traced: (read boundary.Matcher)?,
 ) -> Verdict? {
-  proved require fits.word_count(small.square_count(), mirrors) <= words
+  proved require fits.word_count(small.square_count(), mirrors) == words
   claim if succeeds and result is some(found) { found.is_sound(small.shape(), mirrors) }
   claim if succeeds and result is some(:cannot_tile(deepest)) {
     was_exhausted(small, mirrors, deepest.depth + 1)
