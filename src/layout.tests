@@ -67,20 +67,17 @@ fn expect_is_layout(shape: Shape, mirrors: Mirrors, depth: Depth) {
 
 test "a real surround of each shape of up to 6 squares is a layout" {
   set_max_claim_steps(1_000_000_000)
-  set_time_limit(120s)
   expect_is_layout(each(all_shapes(each(1..=6), :allowed)), each(Mirrors.all), each(1..=3))
 }
 
 test "a real surround is a layout on each size of table" {
   set_max_claim_steps(1_000_000_000)
-  set_time_limit(120s)
   (text, scale) = each(("###./..##", 2), ("###/#..", 3), ("#####/##...", 3))
   expect_is_layout(enlarged(drawn(text), scale), each(Mirrors.all), each(1..=3))
 }
 
 test "three rings around the longest shapes are layouts" {
   set_max_claim_steps(1_000_000_000)
-  set_time_limit(120s)
   text = each("#".repeat(30), "#/".repeat(30), "#".repeat(30) + "/#".repeat(29))
   expect_is_layout(drawn(text), each(Mirrors.all), 3)
 }

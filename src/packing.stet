@@ -3,6 +3,12 @@ import ./budget { Budget }
 
 // A floor with some copies on it. The first one is laid before the search, and is never lifted.
 pub trait Floor {
+  // Some way to finish is still to be tried. Nothing is proved of a floor that doesn't say.
+  spec can_finish(self) -> Bool { false }
+
+  // There's no way to finish that keeps all the copies that are laid.
+  spec is_dead_end(self) -> Bool { true }
+
   cell_count(self) -> Size
 
   // The cells that have to be covered, given the copies so far. Some may be covered already.
@@ -11,13 +17,18 @@ pub trait Floor {
 
   // Counts the ways in which a copy could still cover the cell.
   fit_count(self, cell: Int) -> Int
+    claim if result <= 0 and @needed_cells().has(cell) and @is_covered(cell) returns false {
+      @is_dead_end()
+    }
 
   // Lays a copy in one of those ways.
   cover(edit self, cell: Int)
+    claim if (old self).can_finish() { @can_finish() }
 
   // Lifts the last copy, and rules it out for as long as the earlier ones stay. Returns false if
   // there's none to lift.
   take_back(edit self) -> Bool
+    claim if (old self).can_finish() and (old self).is_dead_end() { result and @can_finish() }
 
   // What it costs to look at the needed cells, and then lay or lift a copy.
   steps_per_move(self) -> Size
@@ -26,8 +37,13 @@ pub trait Floor {
 pub type Outcome = covered | exhausted
 
 pub fn search<F: Floor>(edit floor: F, edit budget: Budget) -> Outcome {
+  // It's only exhausted once it has tried everything, and never because it stopped early.
+  claim if succeeds and result == :exhausted { not (old floor).can_finish() }
+
   var dead_ends = List.filled(floor.cell_count(), 0)
   loop {
+    invariant if (old floor).can_finish() { floor.can_finish() }
+
     budget.spend(floor.steps_per_move())
     (cell, fit_count) = hardest_cell(floor, dead_ends) else return :covered
     if fit_count > 0 {
@@ -43,8 +59,12 @@ pub fn search<F: Floor>(edit floor: F, edit budget: Budget) -> Outcome {
 // count of fits. Without that weighting, the search would meet the same trouble on one side of a
 // patch once for each arrangement of the other side.
 fn hardest_cell<F: Floor>(floor: F, dead_ends: [Int]) -> (Int, Int)? {
+  claim if result is some((_, count)) and count <= 0 { floor.is_dead_end() }
+
   var hardest = 0, fewest_fits = 1, its_weight = 0
   for cell in reverse floor.needed_cells() {
+    invariant fewest_fits > 0 or floor.is_dead_end()
+
     if floor.is_covered(cell) { continue }
     fits = floor.fit_count(cell)
     if fits == 0 { return (cell, 0) }

@@ -5,6 +5,8 @@
 //
 // If a shape tiles, the tiling gives a way to cover each needed cell, and the search rules out a
 // copy only after trying all that can follow from it. So an exhausted search means no tiling.
+part plan, proofs/rings
+
 import ./budget { Budget }
 import ./geometry { Mirrors, Point }
 import ./packing { Floor }
@@ -20,18 +22,29 @@ pub fn find_surround(
   edit budget: Budget,
 ) -> Surround? {
   claim if succeeds and result is none { packing.search returned :exhausted }
+  claim if succeeds and result is none {
+    any Plane.new(poses, side, _, _) returned plane {
+      poses == shape.poses(mirrors)
+        and side == 2 * margin_for(shape, depth) + 1
+        and plane.depth == depth
+        and plane.puzzle().has_no_surround(side / 2 * side + side / 2)
+    }
+  }
+
   claim if succeeds and result is some(found) {
     found.depth == depth and found.is_sound(shape, mirrors)
   }
 
-  // Each ring reaches at most one shape's length further out, and the last one's stamps one more.
-  margin = (depth + 1) * max(shape.width, shape.height)
+  margin = margin_for(shape, depth)
   side = 2 * margin + 1
   budget.spend_on_each(side, steps_per_cell * side)
 
   poses = shape.poses(mirrors)
   var plane = Plane.new(poses, side, u32(depth), edit budget)
+  spec first = plane.joining(margin * side + margin, 0, 0)
   plane.lay(margin * side + margin, 0, 0)
+  prove side / 2 == margin
+  proof search_starts(first, plane.state())
   if packing.search(edit plane, edit budget) == :exhausted { return none }
 
   members = plane.laid.map(laid => Member {
@@ -41,6 +54,9 @@ pub fn find_surround(
 
   Surround.checked(shape, mirrors, depth, members) else panic("the search's rings are closed")
 }
+
+// Each ring reaches at most one shape's length further out, and the last one's stamps one more.
+fn margin_for(shape: Shape, depth: Size) -> Int { (depth + 1) * max(shape.width, shape.height) }
 
 // It's more than a cell takes to set up, so that a budget limits memory as well as time.
 const steps_per_cell = 512
@@ -68,6 +84,10 @@ type Plane {
 }
 
 fn Plane.new(poses: [Pose], side: Int, depth: Ring, edit budget: Budget) -> Plane {
+  claim if succeeds {
+    result.depth == depth and result.state().is_bare(result.puzzle())
+  }
+
   bodies = poses.map(pose => offsets(pose.shape.squares, side))
   covering = stamp.covering(bodies)
   var footprints = List<Footprint>()
@@ -92,12 +112,28 @@ fn offsets(squares: [Point], side: Int) -> List<Int> {
 }
 
 fn Plane.ring_at(self, cell: Int, pose: Int) -> Ring {
+  claim 0 <= pose < @footprints.size
+    and is_ring_under(@rings, @depth, cell, @footprints[pose].body, result)
+
   var ring = @depth
-  for offset in @footprints[pose].body { ring = min(ring, @rings[cell + offset]) }
+  for offset in @footprints[pose].body {
+    invariant is_ring_under(@rings, @depth, cell, @footprints[pose].body, ring)
+
+    ring = min(ring, @rings[cell + offset])
+  }
+
   ring
 }
 
 fn Plane.lay(edit self, cell: Int, pose: Int, ring: Ring) {
+  claim @puzzle() == (old self).puzzle()
+    and @laid.last() is some(last)
+    and last.cell == cell
+    and last.pose == pose
+  claim @state().can_lift(@puzzle()) and @state().lifted(@puzzle()) == (old self).state()
+  claim (old self).joining(cell, pose, ring).keeps_plans(@state())
+
+  spec earlier = @state()
   @laid.push(Laid {
     cell,
     pose,
@@ -106,48 +142,177 @@ fn Plane.lay(edit self, cell: Int, pose: Int, ring: Ring) {
     old_rings: @old_rings.size,
   })
 
-  for run in @footprints[pose].overlapping {
-    offset = cell + run.offset
-    bits = @fits.load_le64(offset)
-    @old_fits.push(Run { offset, bits })
-    @fits.store_le64(offset, bits & ~run.bits)
-  }
-
-  owner = u32(@laid.size)
-  for offset in @footprints[pose].body { @owners[cell + offset] = owner }
+  rule_out(edit @fits, edit @old_fits, cell, @footprints[pose].overlapping)
+  occupy(edit @owners, cell, @footprints[pose].body, u32(@laid.size))
+  spec joining = @joining(cell, pose, ring)
   @join_ring(cell, pose, ring)
+  proof copy_is_laid(earlier, joining, @state(), @laid[@laid.size - 1])
+}
+
+inline fn rule_out(edit fits: [u8], edit old_fits: List<Run>, cell: Int, stamp: [Run]) {
+  claim only_stamped(old fits, fits, cell, stamp)
+  claim (old old_fits).is_prefix_of(old_fits)
+    and fits_before(fits, old_fits[old old_fits.size..]) == old fits
+
+  for run in stamp {
+    invariant only_stamped(old fits, fits, cell, stamp)
+    invariant (old old_fits).is_prefix_of(old_fits)
+      and fits_before(fits, old_fits[old old_fits.size..]) == old fits
+
+    spec (before, changes) = (fits, old_fits[old old_fits.size..])
+    offset = cell + run.offset
+    saved = Run { offset, bits: fits.load_le64(offset) }
+    left = Run { offset, bits: saved.bits & ~run.bits }
+    old_fits.push(saved)
+    store(edit fits, left)
+    proof run_is_stamped(old fits, before, cell, stamp, run, left)
+    proof fits_are_restored(before, fits, changes, saved)
+    prove old_fits[old old_fits.size..] == changes + [saved]
+  }
+}
+
+inline fn store(edit fits: [u8], run: Run) {
+  claim fits == with_run(old fits, run)
+
+  fits.store_le64(run.offset, run.bits)
+  prove fits.load_le64(run.offset) == run.bits
+  proof loads_bytes(fits, run.offset)
+}
+
+inline fn occupy(edit owners: [u32], cell: Int, body: [Int], owner: u32) {
+  claim owners == with_owner(old owners, cell, body, owner)
+  claim every at, before in old owners { before == 0 or not body.has(at - cell) }
+
+  for i, offset in body {
+    invariant every at in 0..owners.size {
+      if body[..i].has(at - cell) {
+        owners[at] == owner and (old owners)[at] == 0
+      } else {
+        owners[at] == (old owners)[at]
+      }
+    }
+
+    if owners[cell + offset] != 0 { panic("a copy that fits only covers open cells") }
+    owners[cell + offset] = owner
+  }
+}
+
+inline fn vacate(edit owners: [u32], cell: Int, body: [Int]) {
+  claim owners == with_owner(old owners, cell, body, 0)
+
+  for i, offset in body {
+    invariant every at in 0..owners.size {
+      owners[at] == if body[..i].has(at - cell) { 0 } else { (old owners)[at] }
+    }
+
+    owners[cell + offset] = 0
+  }
+}
+
+inline fn restore_fits(edit fits: [u8], changes: [Run]) {
+  claim fits == fits_before(old fits, changes)
+
+  for i, run in reverse changes {
+    invariant fits_before(fits, changes[..i]) == fits_before(old fits, changes)
+
+    proof unfold fits_before(fits, changes[..i + 1])
+    store(edit fits, run)
+  }
+}
+
+inline fn restore_rings(edit rings: [Ring], changes: [(Int, Ring)]) {
+  claim rings == rings_before(old rings, changes)
+
+  for i, (cell, ring) in reverse changes {
+    invariant rings_before(rings, changes[..i]) == rings_before(old rings, changes)
+
+    proof unfold rings_before(rings, changes[..i + 1])
+    rings[cell] = ring
+  }
 }
 
 // A copy that's laid late can be a shortcut to the center, and then its neighbors move inward too.
 fn Plane.join_ring(edit self, cell: Int, pose: Int, ring: Ring) {
+  spec joining = (old self).joining(cell, pose, ring)
+  claim @puzzle() == joining.puzzle
+    and @state().only_joins(joining.before)
+    and joining.keeps_plans(@state())
+
+  prove joining.keeps_plans(@state())
   if ring == @depth { return }
-  for i in 0..@footprints[pose].body.size { @set_ring(cell + @footprints[pose].body[i], ring) }
+  for i in 0..@footprints[pose].body.size {
+    invariant @puzzle() == joining.puzzle
+      and @state().only_joins(joining.before)
+      and joining.keeps_plans(@state())
+
+    spec earlier = @state()
+    own = cell + @footprints[pose].body[i]
+    @set_ring(own, ring)
+    proof ring_is_set(joining, earlier, @state(), own, ring)
+  }
+
   for i in 0..@footprints[pose].halo.size {
+    invariant @puzzle() == joining.puzzle
+      and @state().only_joins(joining.before)
+      and joining.keeps_plans(@state())
+
+    spec earlier = @state()
     touched = cell + @footprints[pose].halo[i]
     before = @rings[touched]
     if before <= ring + 1 { continue }
     @set_ring(touched, ring + 1)
+    proof ring_is_set(joining, earlier, @state(), touched, ring + 1)
     if @owners[touched] != 0 {
       neighbor = @laid[@owners[touched] - 1]
+      spec inner = @joining(neighbor.cell, neighbor.pose, ring + 1)
       @join_ring(neighbor.cell, neighbor.pose, ring + 1)
+      proof neighbor_joins(joining, inner, @state(), touched)
     } else if before > @depth {
       @needed.push(touched)
+      proof ring_is_set(joining, earlier, @state(), touched, ring + 1)
     }
   }
 }
 
 inline fn Plane.set_ring(edit self, cell: Int, ring: Ring) {
+  claim @puzzle() == (old self).puzzle()
+    and @state().only_joins((old self).state())
+    and @needed == old @needed
+  claim 0 <= cell < old @rings.size and @rings == (old @rings).with_item_at(cell, ring)
+
   @old_rings.push((cell, @rings[cell]))
   @rings[cell] = ring
 }
 
 Plane is Floor {
+  spec fn can_finish(self) -> Bool {
+    any plan: Plan { @state().can_reach(plan, @puzzle()) }
+  }
+
+  spec fn is_dead_end(self) -> Bool {
+    every plan: Plan {
+      not (plan.solves(@puzzle()) and @state().follows(plan, @puzzle()))
+    }
+  }
+
   fn cell_count(self) -> Size { @owners.size }
   fn needed_cells(self) -> [Int] { @needed }
   fn is_covered(self, cell: Int) -> Bool { @owners[cell] != 0 }
 
   fn fit_count(self, cell: Int) -> Int {
-    @covering.sum(run => (@fits.load_le64(cell + run.offset) & run.bits).count_ones())
+    var count = 0
+    for i, run in @covering {
+      invariant count > 0
+        or (count == 0 and every k in 0..i { has_no_fit(@fits, cell, @covering[k]) })
+
+      count += (@fits.load_le64(cell + run.offset) & run.bits).count_ones()
+    }
+
+    proof if count == 0 and @needed.has(cell) and @owners.get(cell) == 0 {
+      dead_end_follows_no_plan(@state(), @puzzle(), cell)
+    }
+
+    count
   }
 
   fn cover(edit self, cell: Int) {
@@ -156,18 +321,25 @@ Plane is Floor {
       found = @fits.load_le64(start) & @covering[i].bits
       if found == 0 { continue }
       (corner, pose) = (start + found.trailing_zeros() / 8, found.trailing_zeros() % 8)
-      return @lay(corner, pose, @ring_at(corner, pose))
+      ring = @ring_at(corner, pose)
+      @lay(corner, pose, ring)
+      proof laying_loses_no_plan((old self).joining(corner, pose, ring), @state())
+      return
     }
 
     panic("no copy fits the cell")
   }
 
   fn take_back(edit self) -> Bool {
+    prove every plan: Plan { @laid.size > 1 or not @state().has_left(plan, @puzzle()) } by {
+      unfold @state().has_left(plan, @puzzle())
+    }
+
     if @laid.size == 1 { return false }
     last = @laid.remove(@laid.size - 1)
-    for offset in @footprints[last.pose].body { @owners[last.cell + offset] = 0 }
-    for run in reverse @old_fits[last.old_fits..] { @fits.store_le64(run.offset, run.bits) }
-    for (cell, ring) in reverse @old_rings[last.old_rings..] { @rings[cell] = ring }
+    vacate(edit @owners, last.cell, @footprints[last.pose].body)
+    restore_fits(edit @fits, @old_fits[last.old_fits..])
+    restore_rings(edit @rings, @old_rings[last.old_rings..])
     @old_fits.truncate(last.old_fits)
     @old_rings.truncate(last.old_rings)
     @needed.truncate(last.needed)
@@ -175,6 +347,14 @@ Plane is Floor {
     // The ban is lifted along with the copy before this one.
     @old_fits.push(Run { offset: last.cell, bits: @fits.load_le64(last.cell) })
     @fits[last.cell] &= ~u8(1 << last.pose)
+    proof if (old self).state().can_lift(@puzzle()) {
+      ban_loses_no_plan((old self).state(), @puzzle(), @state(), @old_fits[@old_fits.size - 1])
+    } else {
+      prove every plan: Plan { not (old self).state().has_left(plan, @puzzle()) } by {
+        unfold (old self).state().has_left(plan, @puzzle())
+      }
+    }
+
     true
   }
 

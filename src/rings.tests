@@ -1,5 +1,9 @@
+import ./bitmap { Bitmap }
+import ./corona { Corona, Depth }
 import ./criteria
-import ./geometry { Move, origin, touching }
+import ./fits { Table }
+import ./notation
+import ./geometry { Bounds, Move, origin, touching }
 import ./outline { Outline }
 import ./samples { all_shapes, ample, drawn }
 
@@ -73,4 +77,44 @@ test "running out of steps is never taken for exhaustion" {
 
   var short = Budget { steps_left: each(0, needed / 2, needed - 1000, needed - 1) }
   expect find_surround(shape, :allowed, 2, edit short) fails budget.OutOfSteps {}
+}
+
+// Returns what the quick search finds, which uses no stamps, if the text is one small shape.
+fn real_plan(text: Str, mirrors: Mirrors, depth: Depth) -> (Plan, Plane)? {
+  // This runs the very definition that the proof uses, which an `expect` can't.
+  tested claim if succeeds and result is some((plan, plane)) { plan.solves(plane.puzzle()) }
+
+  [shape] = notation.read_shapes(text) else return none
+  if shape.squares.size > fits.max_squares { return none }
+  var table: Table<8> = Table.new(), quick: Corona<8> = Corona.new(), budget = ample
+  table.load(try Bitmap.of(shape), mirrors)
+  if not quick.surrounds(edit table, depth, :whole, edit budget) { return none }
+  found = try Surround.checked(shape, mirrors, depth, quick.members(table))
+
+  (poses, margin) = (shape.poses(mirrors), margin_for(shape, depth))
+  side = 2 * margin + 1
+  center = margin * side + margin
+  var plan = Plan { copies: Map(), cells: Map() }
+  for member in found.members {
+    squares = shape.placed(member.move)
+    (corner, look) = (Bounds.around(squares).corner, Shape.new(squares))
+    pose = poses.find_where(known => known.shape == look) else panic("each copy has a pose")
+    place = (center + corner.y * side + corner.x, Int(pose))
+    plan.copies[place] = member.ring
+    for square in squares { plan.cells[center + square.y * side + square.x] = place }
+  }
+
+  expect plan.copies[(center, 0)] == 0
+  (plan, Plane.new(poses, side, u32(depth), edit budget))
+}
+
+test "a real surround of each shape of up to 6 squares is a plan" {
+  set_max_claim_steps(1_000_000_000)
+  text = notation.one_line(each(all_shapes(each(1..=6), :allowed)))
+  expect real_plan(text, each(Mirrors.all), each(1, 2)) is not none
+}
+
+test "three rings around a long shape are a plan" {
+  set_max_claim_steps(1_000_000_000)
+  expect real_plan(each("#".repeat(12), "#/".repeat(12)), each(Mirrors.all), 3) is not none
 }
