@@ -9,6 +9,8 @@ fn squares_of<words>(table: Table<words>, shape: Shape, laid: Copy) -> List<Poin
 fn expect_table_is_right<words>(shape: Shape, mirrors: Mirrors, facing: Facing, cell: Square) {
   var table: Table<words> = Table.new()
   table.load(Bitmap.of(shape) else return, mirrors)
+  expect table.squares.map(own => Point(own.x, own.y)) == shape.squares
+  expect table.halo.map(near => Point(near.x, near.y)) == shape.poses(mirrors)[0].halo
   table.widen(3 * table.span() + 8)
   first = Copy { facing: facing % (4 << table.pairing), square: 0, cell: Square(1, -2) }
   (view, taken) = (table.view(first), Set.of(squares_of(table, shape, first)))
@@ -60,4 +62,23 @@ test "a copy rules out just the copies that overlap it" (
 test "a symmetric shape has each copy once" {
   shape = drawn(each("#", "##/", "##/#.", "##./.##", "###/.#.", "#./##/#.", ".#../.###/###./..#."))
   expect_any_table_is_right(shape, each(Mirrors.all), each(0..8), Square(2, 0))
+}
+
+test "the table is right out to its edges for the largest shapes, and inside a hole" {
+  set_time_limit(120s)
+  (bar, mirrors, facing) = ("#".repeat(30), each(Mirrors.all), each(0, 7))
+  shape = drawn(
+    each(
+      bar + "/#####" + "/#".repeat(28),
+      "#".repeat(15) + "/#.............#".repeat(13) + "/" + "#".repeat(15),
+    )
+  )
+  span = max(shape.width, shape.height)
+  ends = [-span, 1 - span, -1, 2, span - 1, 2 * span - 2, 2 * span - 1]
+  for y in ends {
+    for x in ends {
+      step = faced(facing % if mirrors == :allowed { 8 } else { 4 }, x, y)
+      expect_any_table_is_right(shape, mirrors, facing, Square(step.x + 1, step.y - 2))
+    }
+  }
 }
