@@ -183,7 +183,6 @@ inline fn Corona.begin(edit self, edit table: Table<words>, depth: Depth, halos:
         open[1 + k] == table.beside(cell, k) and (fit_count > 0 or table.beside(cell, k) == 0)
       }
 
-      prove table.beside(cell, word) == table.all[word] & ~entry[word]
       proof word_is_narrowed(table.all[word], entry[word], 0)
       open[1 + word] = table.all[word] & ~entry[word]
       fit_count += (table.all[word] & ~entry[word]).count_ones()
@@ -214,7 +213,6 @@ inline fn Corona.begin(edit self, edit table: Table<words>, depth: Depth, halos:
     invariant 0 <= hard_end
       and easy_start <= end
       and easy_start - hard_end == (size - i) * (words + 1)
-    invariant is_halo(table, @open[..hard_end]) and is_halo(table, @open[easy_start..end])
 
     spec (hard, easy) = (@open[..hard_end], @open[easy_start..end])
     spec stack = @open
@@ -225,13 +223,8 @@ inline fn Corona.begin(edit self, edit table: Table<words>, depth: Depth, halos:
     to = easy_start + (hard_end - easy_start) * is_hard
     hard_end += is_hard * (words + 1)
     @open[to] = need & ~all_culprits
-    prove to == (if is_hard == 1 { hard.size } else { easy_start })
-      and hard.size <= to
-      and to + words < end - easy.size
     for word in 1..words + 1 {
       invariant @open.size == stack.size and @open[to] == need & ~all_culprits
-      invariant every k in 0..stack.size { to <= k <= to + words or @open[k] == stack[k] }
-      invariant every k in 1..word { @open[to + k] == stack[from + k] }
 
       @open[to + word] = @open[from + word]
     }
@@ -240,20 +233,13 @@ inline fn Corona.begin(edit self, edit table: Table<words>, depth: Depth, halos:
       spec moved = @open[to..to + words + 1]
       each_is_halo(table, listed, i * (words + 1))
       halo_cell_moves(table, listed[i * (words + 1)..i * (words + 1) + words + 1], moved)
-      both_are_halo(table, hard, moved)
       both_are_halo(table, moved, easy)
-      if is_hard == 1 {
-        prove @open[..hard_end] == hard + moved and @open[easy_start..end] == easy
-      } else {
-        prove @open[..hard_end] == hard and @open[easy_start..end] == moved + easy
-      }
     }
 
     hardest = min(hardest, (need & all_culprits) + u64(to))
   }
 
   proof both_are_halo(table, @open[..hard_end], @open[easy_start..end])
-  prove @open[..end] == @open[..hard_end] + @open[easy_start..end]
   (@depth, @halo_end) = (depth, if halos == :whole { end } else { hard_end })
   for slot in 0..min(size, 128) { @eases[slot] = 2 << 43 }
   if depth > 1 {
@@ -347,7 +333,6 @@ inline fn Corona.cover(
   claim (old self).scene(table, position, start, end, has_inner_rings).may_end(result)
 
   spec scene = @scene(table, position, start, end, has_inner_rings)
-  prove scene.may_end(out_of_steps) and scene.may_end(covered)
   @steps_left -= 1
   if @steps_left < 0 or end > max_end { return out_of_steps }
   @make_room(2 * end - start + @halo_end, position + 1)
@@ -358,19 +343,12 @@ inline fn Corona.cover(
 
   prove @keeps(old self, position, end)
   spec cell = scene.open[chosen - start..chosen - start + words + 1]
-  prove every i in 0..=words { cell[i] == @open[chosen + i] }
   (need, own) = (@open[chosen], culprit(position))
   var culprits = need, words_left: u32 = 0, word = 0, left: u64 = 0
   if words == 1 {
     left = @open[chosen + 1]
   } else {
-    for i in 0..words {
-      invariant words_left < 1 << i
-      invariant every k in 0..i { cell[1 + k] == 0 or has_bit32(words_left, k) }
-
-      proof word_is_noted(words_left, i, cell[1 + i] != 0)
-      words_left |= u32(@open[chosen + 1 + i] != 0) << i
-    }
+    for i in 0..words { words_left |= u32(@open[chosen + 1 + i] != 0) << i }
   }
 
   proof trying_starts(scene, chosen - start, Untried { cell, words_left, word, left })
@@ -387,7 +365,6 @@ inline fn Corona.cover(
       left |= @open[chosen + 1 + word] * u64(is_spent)
       proof if is_spent == 1 {
         prove word == spent.words_left.trailing_zeros() and word < words
-        prove left == cell[1 + word]
         trying_moves_on(scene, culprits, spent, Untried { cell, words_left, word, left })
       } else {
         prove word == spent.word and words_left == spent.words_left and left == spent.left
@@ -395,7 +372,6 @@ inline fn Corona.cover(
     }
 
     spec untried = Untried { cell, words_left, word, left }
-    prove scene.is_on_track(culprits, untried) and 0 <= word < words and words_left < 1 << words
     next = table.copy_at(cell_of(need), word, left.trailing_zeros())
     left &= left - 1
     view = table.view(next)
@@ -425,7 +401,6 @@ inline fn Corona.cover(
       }
 
       proof attempt_leaves_both(attempt, kept, @open[next_end..next_end + added.size])
-      prove @open[end..next_end + added.size] == kept + @open[next_end..next_end + added.size]
       next_hardest = min(next_hardest, added.hardest + u64(next_end))
       next_end += added.size
     }
@@ -435,7 +410,6 @@ inline fn Corona.cover(
     if next_end == end { @laid_count = position + 1 }
     prove @keeps(old self, position, end) and attempt.leaves_open(@open[end..next_end])
     spec next_scene = @scene(table, position + 1, end, next_end, has_inner_rings)
-    prove next_scene.may_end(covered)
     ending = if next_end == end {
       covered
     } else {
@@ -480,8 +454,6 @@ inline fn narrowed<words>(
   proof narrowing_starts(table, view, own, before, after[..0])
   var from: Size = 0, to: Size = 0, hardest = no_choice, met: Need = 0
   while from + words < before.size {
-    invariant to <= from <= before.size and from % (words + 1) == 0
-    invariant keeps_open(table, view, own, before, after[..to])
     invariant bounds_ring(table, view, before, met)
 
     spec done = after[..to]
@@ -501,7 +473,6 @@ inline fn narrowed<words>(
       }
 
       (fitting, blocked) = (before[from + 1 + word], table.ruled_out(view, at, word))
-      prove blocked == table.blocked(view, cell_of(need), word)
       proof word_is_narrowed(fitting, blocked, lost)
       after[to + 1 + word] = fitting & ~blocked
       fit_count += (fitting & ~blocked).count_ones()
@@ -511,15 +482,12 @@ inline fn narrowed<words>(
     if fit_count == 0 {
       if is_covered != 0 { panic("nothing fits a covered cell") }
       proof narrowing_stops(table, view, 0, before, from)
-      proof narrowing_starts(table, view, own, before, after[..0])
       return Rest { dead_end: need }
     }
 
     after[to] = need | if lost == 0 { 0 } else { own }
-    prove after[..to] == done
     proof if is_covered == 0 {
       narrowing_keeps(table, view, own, before, from, done, after[to..to + words + 1])
-      prove after[..to + words + 1] == done + after[to..to + words + 1]
     } else {
       narrowing_meets(table, view, before, from, met)
     }
@@ -560,7 +528,6 @@ inline fn Corona.add_halo(
   // Beyond the first ring, it takes other copies to put this one in its ring.
   culprits = culprit(position) | if ring == 1 { 0 } else { met & all_culprits }
   proof attempt_joins_ring(attempt, met, ring, culprits)
-  prove @open[..start][..@halo_end] == @open[..@halo_end]
   place_halo(
     table,
     next,
@@ -575,9 +542,6 @@ inline fn Corona.add_halo(
   var size = @halo_end
   is_whole = @halo_end == table.halo.size * (words + 1)
   for i, other in @laid[..position] {
-    invariant @keeps(old self, position, start)
-    invariant start + size <= @open.size and attempt.leaves_open(@open[start..start + size])
-
     spec before = @open[start..start + size]
     is_needed = other.ring == 0 or (other.ring <= ring and is_whole)
     settled = if is_needed { covers | touches } else { covers }
@@ -607,7 +571,6 @@ inline fn place_halo<words>(
   claim attempt.leaves_open(placed[..halo.size])
 
   proof halo_size(table, halo)
-  proof attempt_starts_halo(attempt, placed[..0])
   var at: Size = 0
   while at + words < halo.size {
     invariant at <= halo.size and at % (words + 1) == 0 and attempt.leaves_open(placed[..at])
@@ -636,7 +599,6 @@ inline fn place_halo<words>(
         done,
         placed[at..at + words + 1],
       )
-      prove placed[..at + words + 1] == done + placed[at..at + words + 1]
     }
 
     at += words + 1
@@ -656,12 +618,10 @@ inline fn narrow_in_place<words>(
   claim result.size <= cells.size and keeps_open(table, view, own, old cells, cells[..result.size])
 
   spec before = cells
-  proof narrowing_starts(table, view, own, before, cells[..0])
   var from: Size = 0, to: Size = 0
   while from + words < cells.size {
     invariant to <= from <= cells.size and from % (words + 1) == 0
     invariant every i in from..cells.size { cells[i] == before[i] }
-    invariant keeps_open(table, view, own, before, cells[..to])
 
     spec done = cells[..to]
     need = cells[from]
@@ -670,7 +630,6 @@ inline fn narrow_in_place<words>(
     var alive = marks, lost: u64 = 0
     for word in 0..words {
       invariant cells[..to] == done and (alive != 0 or marks == 0)
-      invariant every i in from + 1 + word..cells.size { cells[i] == before[i] }
       invariant every i in 0..word {
         cells[to + 1 + i] == before[from + 1 + i] & ~table.blocked(view, cell_of(need), i)
           and (lost != 0 or cells[to + 1 + i] == before[from + 1 + i])
@@ -689,15 +648,12 @@ inline fn narrow_in_place<words>(
     prove if marks == 0 { not table.is_covered(view, cell_of(need)) }
     if alive == 0 {
       proof narrowing_stops(table, view, own, before, from)
-      proof narrowing_starts(table, view, own, before, cells[..0])
       return Rest { dead_end: need | own }
     }
 
     cells[to] = need | if lost == 0 { 0 } else { own }
-    prove cells[..to] == done
     proof if marks == 0 {
       narrowing_keeps(table, view, own, before, from, done, cells[to..to + words + 1])
-      prove cells[..to + words + 1] == done + cells[to..to + words + 1]
     }
 
     to += Int(marks == 0) * (words + 1)

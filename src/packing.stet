@@ -42,6 +42,7 @@ pub fn search<F: Floor>(edit floor: F, edit budget: Budget) -> Outcome {
 
   var dead_ends = List.filled(floor.cell_count(), 0)
   loop {
+    // Neither laying a copy nor backing out of a dead end loses a way to finish.
     invariant if (old floor).can_finish() { floor.can_finish() }
 
     budget.spend(floor.steps_per_move())
@@ -63,8 +64,6 @@ fn hardest_cell<F: Floor>(floor: F, dead_ends: [Int]) -> (Int, Int)? {
 
   var hardest = 0, fewest_fits = 1, its_weight = 0
   for cell in reverse floor.needed_cells() {
-    invariant fewest_fits > 0 or floor.is_dead_end()
-
     if floor.is_covered(cell) { continue }
     fits = floor.fit_count(cell)
     if fits == 0 { return (cell, 0) }

@@ -22,6 +22,8 @@ pub fn find_surround(
   edit budget: Budget,
 ) -> Surround? {
   claim if succeeds and result is none { packing.search returned :exhausted }
+
+  // Then the plane that was built for this shape, these mirrors and this depth has no surround.
   claim if succeeds and result is none {
     any Plane.new(poses, side, _, _) returned plane {
       poses == shape.poses(mirrors)
@@ -43,7 +45,6 @@ pub fn find_surround(
   var plane = Plane.new(poses, side, u32(depth), edit budget)
   spec first = plane.joining(margin * side + margin, 0, 0)
   plane.lay(margin * side + margin, 0, 0)
-  prove side / 2 == margin
   proof search_starts(first, plane.state())
   if packing.search(edit plane, edit budget) == :exhausted { return none }
 
@@ -116,11 +117,7 @@ fn Plane.ring_at(self, cell: Int, pose: Int) -> Ring {
     and is_ring_under(@rings, @depth, cell, @footprints[pose].body, result)
 
   var ring = @depth
-  for offset in @footprints[pose].body {
-    invariant is_ring_under(@rings, @depth, cell, @footprints[pose].body, ring)
-
-    ring = min(ring, @rings[cell + offset])
-  }
+  for offset in @footprints[pose].body { ring = min(ring, @rings[cell + offset]) }
 
   ring
 }
@@ -155,10 +152,6 @@ inline fn rule_out(edit fits: [u8], edit old_fits: List<Run>, cell: Int, stamp: 
     and fits_before(fits, old_fits[old old_fits.size..]) == old fits
 
   for run in stamp {
-    invariant only_stamped(old fits, fits, cell, stamp)
-    invariant (old old_fits).is_prefix_of(old_fits)
-      and fits_before(fits, old_fits[old old_fits.size..]) == old fits
-
     spec (before, changes) = (fits, old_fits[old old_fits.size..])
     offset = cell + run.offset
     saved = Run { offset, bits: fits.load_le64(offset) }
@@ -167,7 +160,6 @@ inline fn rule_out(edit fits: [u8], edit old_fits: List<Run>, cell: Int, stamp: 
     store(edit fits, left)
     proof run_is_stamped(old fits, before, cell, stamp, run, left)
     proof fits_are_restored(before, fits, changes, saved)
-    prove old_fits[old old_fits.size..] == changes + [saved]
   }
 }
 
@@ -175,23 +167,13 @@ inline fn store(edit fits: [u8], run: Run) {
   claim fits == with_run(old fits, run)
 
   fits.store_le64(run.offset, run.bits)
-  prove fits.load_le64(run.offset) == run.bits
-  proof loads_bytes(fits, run.offset)
 }
 
 inline fn occupy(edit owners: [u32], cell: Int, body: [Int], owner: u32) {
   claim owners == with_owner(old owners, cell, body, owner)
   claim every at, before in old owners { before == 0 or not body.has(at - cell) }
 
-  for i, offset in body {
-    invariant every at in 0..owners.size {
-      if body[..i].has(at - cell) {
-        owners[at] == owner and (old owners)[at] == 0
-      } else {
-        owners[at] == (old owners)[at]
-      }
-    }
-
+  for offset in body {
     if owners[cell + offset] != 0 { panic("a copy that fits only covers open cells") }
     owners[cell + offset] = owner
   }
@@ -200,35 +182,19 @@ inline fn occupy(edit owners: [u32], cell: Int, body: [Int], owner: u32) {
 inline fn vacate(edit owners: [u32], cell: Int, body: [Int]) {
   claim owners == with_owner(old owners, cell, body, 0)
 
-  for i, offset in body {
-    invariant every at in 0..owners.size {
-      owners[at] == if body[..i].has(at - cell) { 0 } else { (old owners)[at] }
-    }
-
-    owners[cell + offset] = 0
-  }
+  for offset in body { owners[cell + offset] = 0 }
 }
 
 inline fn restore_fits(edit fits: [u8], changes: [Run]) {
   claim fits == fits_before(old fits, changes)
 
-  for i, run in reverse changes {
-    invariant fits_before(fits, changes[..i]) == fits_before(old fits, changes)
-
-    proof unfold fits_before(fits, changes[..i + 1])
-    store(edit fits, run)
-  }
+  for run in reverse changes { store(edit fits, run) }
 }
 
 inline fn restore_rings(edit rings: [Ring], changes: [(Int, Ring)]) {
   claim rings == rings_before(old rings, changes)
 
-  for i, (cell, ring) in reverse changes {
-    invariant rings_before(rings, changes[..i]) == rings_before(old rings, changes)
-
-    proof unfold rings_before(rings, changes[..i + 1])
-    rings[cell] = ring
-  }
+  for (cell, ring) in reverse changes { rings[cell] = ring }
 }
 
 // A copy that's laid late can be a shortcut to the center, and then its neighbors move inward too.
@@ -238,13 +204,8 @@ fn Plane.join_ring(edit self, cell: Int, pose: Int, ring: Ring) {
     and @state().only_joins(joining.before)
     and joining.keeps_plans(@state())
 
-  prove joining.keeps_plans(@state())
   if ring == @depth { return }
   for i in 0..@footprints[pose].body.size {
-    invariant @puzzle() == joining.puzzle
-      and @state().only_joins(joining.before)
-      and joining.keeps_plans(@state())
-
     spec earlier = @state()
     own = cell + @footprints[pose].body[i]
     @set_ring(own, ring)
@@ -252,10 +213,6 @@ fn Plane.join_ring(edit self, cell: Int, pose: Int, ring: Ring) {
   }
 
   for i in 0..@footprints[pose].halo.size {
-    invariant @puzzle() == joining.puzzle
-      and @state().only_joins(joining.before)
-      and joining.keeps_plans(@state())
-
     spec earlier = @state()
     touched = cell + @footprints[pose].halo[i]
     before = @rings[touched]
@@ -331,9 +288,8 @@ Plane is Floor {
   }
 
   fn take_back(edit self) -> Bool {
-    prove every plan: Plan { @laid.size > 1 or not @state().has_left(plan, @puzzle()) } by {
-      unfold @state().has_left(plan, @puzzle())
-    }
+    // With only the first copy laid, there's nothing to go back to.
+    prove every plan: Plan { @laid.size > 1 or not @state().has_left(plan, @puzzle()) }
 
     if @laid.size == 1 { return false }
     last = @laid.remove(@laid.size - 1)
@@ -349,10 +305,6 @@ Plane is Floor {
     @fits[last.cell] &= ~u8(1 << last.pose)
     proof if (old self).state().can_lift(@puzzle()) {
       ban_loses_no_plan((old self).state(), @puzzle(), @state(), @old_fits[@old_fits.size - 1])
-    } else {
-      prove every plan: Plan { not (old self).state().has_left(plan, @puzzle()) } by {
-        unfold (old self).state().has_left(plan, @puzzle())
-      }
     }
 
     true

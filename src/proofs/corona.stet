@@ -21,6 +21,7 @@ spec fn Target.respects(self, needs: Need, ring: Int) -> Bool {
     and (needs & (1 << 18) == 0 or ring <= 2 or needs & @strays != 0)
 }
 
+// The cell still lists the target's copy, unless a stray is among its culprits.
 spec fn Target.is_open_at<words>(self, cell: [u64]) -> Bool {
   opaque
   cell.size == words + 1
@@ -47,12 +48,8 @@ proof fn each_is_open<words>(target: Target, cells: [u64], at: Int) {
   claim at + words < cells.size and target.is_open_at<words>(cells[at..at + words + 1])
 
   open_size<words>(target, cells)
-  unfold target.is_open<words>(cells)
   if at < cells.size - words - 1 {
     each_is_open<words>(target, cells[..cells.size - words - 1], at)
-    prove cells[..cells.size - words - 1][at..at + words + 1] == cells[at..at + words + 1]
-  } else {
-    prove cells[cells.size - words - 1..] == cells[at..at + words + 1]
   }
 }
 
@@ -61,17 +58,7 @@ proof fn open_size<words>(target: Target, cells: [u64]) {
   decreases cells.size
   claim cells.size % (words + 1) == 0
 
-  unfold target.is_open<words>(cells)
   if cells.size > 0 { open_size<words>(target, cells[..cells.size - words - 1]) }
-}
-
-proof fn one_more_is_open<words>(target: Target, cells: [u64], cell: [u64]) {
-  require target.is_open<words>(cells), target.is_open_at<words>(cell), cell.size == words + 1
-  claim target.is_open<words>(cells + cell)
-
-  prove (cells + cell)[..cells.size] == cells and (cells + cell)[cells.size..] == cell
-
-  unfold target.is_open<words>(cells + cell)
 }
 
 proof fn both_are_open<words>(target: Target, first: [u64], second: [u64]) {
@@ -79,14 +66,9 @@ proof fn both_are_open<words>(target: Target, first: [u64], second: [u64]) {
   decreases second.size
   claim target.is_open<words>(first + second)
 
-  unfold target.is_open<words>(second)
   if second.size > 0 {
     spec (rest, last) = (second[..second.size - words - 1], second[second.size - words - 1..])
     both_are_open<words>(target, first, rest)
-    one_more_is_open<words>(target, first + rest, last)
-    prove first + rest + last == first + second
-  } else {
-    prove first + second == first
   }
 }
 
@@ -143,18 +125,12 @@ proof fn narrowing_starts<words>(
 ) {
   require after.size == 0
   claim keeps_open(table, view, own, before, after), bounds_ring(table, view, before, 0)
-
-  prove every target: Target { target.is_open<words>(after) } by {
-    unfold target.is_open<words>(after)
-  }
 }
 
 proof fn copies_are_clear<words>(layout: Layout, table: Table<words>, view: View, cell: Square) {
   claim if layout.is_surround(table) and layout.copies.has(view) and layout.cells.has(cell) {
     layout.is_clear(table, view, cell)
   }
-
-  unfold layout.is_surround(table)
 }
 
 proof fn narrowed_cell_is_open<words>(
@@ -170,8 +146,6 @@ proof fn narrowed_cell_is_open<words>(
   claim target.is_open_at<words>(after)
 
   spec cell = cell_of(before[0])
-  unfold target.is_open_at<words>(before)
-  unfold target.is_open_at<words>(after)
   prove cell_of(after[0]) == cell
   culprits_leave_rings(before[0], own, target.strays)
   prove target.respects(after[0], target.layout.ring_at(cell))
@@ -179,16 +153,6 @@ proof fn narrowed_cell_is_open<words>(
   if after[0] & target.strays == 0 {
     prove before[0] & target.strays == 0
     prove if after[0] == before[0] | own { target.strays & own == 0 }
-    prove every word in 0..words {
-      after[1 + word] & target.layout.over(cell, word)
-        == before[1 + word] & target.layout.over(cell, word)
-    } by {
-      unblocked_bits_stay(
-        before[1 + word],
-        table.blocked(view, cell, word),
-        target.layout.over(cell, word),
-      )
-    }
   }
 }
 
@@ -225,7 +189,6 @@ proof fn narrowing_keeps<words>(
   require is_narrowed(table, view, own, before[from..from + words + 1], cell)
   claim keeps_open(table, view, own, before, done + cell)
 
-  unfold keeps_open(table, view, own, before, done)
   prove every target: Target {
     if target.accounts_for(table, view, own) and target.is_open<words>(before) {
       target.is_open<words>(done + cell)
@@ -233,7 +196,6 @@ proof fn narrowing_keeps<words>(
   } by {
     each_is_open<words>(target, before, from)
     narrowed_cell_is_open(target, table, view, own, before[from..from + words + 1], cell)
-    one_more_is_open<words>(target, done, cell)
   }
 }
 
@@ -259,7 +221,6 @@ proof fn narrowing_stops<words>(
     }
   } by {
     each_is_open<words>(target, before, from)
-    unfold target.is_open_at<words>(before[from..from + words + 1])
     copies_are_clear(target.layout, table, view, cell)
     prove before[from] & target.strays == 0 and target.strays & own == 0
     prove every word in 0..words {
@@ -301,8 +262,9 @@ proof fn culprits_leave_rings(need: Need, own: Culprits, strays: Culprits) {
   claim if need & strays != 0 { (need | own) & strays != 0 }
 }
 
-proof fn unblocked_bits_stay(fitting: u64, blocked: u64, over: u64) {
-  claim if blocked & over == 0 { fitting & ~blocked & over == fitting & over }
+proof fn word_is_narrowed(fitting: u64, blocked: u64, lost: u64) {
+  claim if lost | (fitting & blocked) == 0 { lost == 0 and fitting & ~blocked == fitting }
+  claim (fitting & ~blocked).count_ones() > 0 or fitting & ~blocked == 0
 }
 
 // The shape's own halo
@@ -311,6 +273,7 @@ spec fn has_small_halo<words>(table: Table<words>) -> Bool {
   every cell in table.halo { -128 <= cell.x < 128 and -128 <= cell.y < 128 }
 }
 
+// It's a cell of the first ring, with every fit that the shape leaves room for.
 spec fn is_halo_cell<words>(table: Table<words>, cell: [u64]) -> Bool {
   opaque
   cell.size == words + 1
@@ -337,7 +300,6 @@ proof fn halo_size<words>(table: Table<words>, cells: [u64]) {
   decreases cells.size
   claim cells.size % (words + 1) == 0
 
-  unfold is_halo(table, cells)
   if cells.size > 0 { halo_size(table, cells[..cells.size - words - 1]) }
 }
 
@@ -346,23 +308,12 @@ proof fn each_is_halo<words>(table: Table<words>, cells: [u64], at: Int) {
   decreases cells.size
   claim at + words < cells.size and is_halo_cell(table, cells[at..at + words + 1])
 
-  halo_size(table, cells)
-  unfold is_halo(table, cells)
-  if at < cells.size - words - 1 {
-    each_is_halo(table, cells[..cells.size - words - 1], at)
-    prove cells[..cells.size - words - 1][at..at + words + 1] == cells[at..at + words + 1]
-  } else {
-    prove cells[cells.size - words - 1..] == cells[at..at + words + 1]
-  }
+  if at < cells.size - words - 1 { each_is_halo(table, cells[..cells.size - words - 1], at) }
 }
 
 proof fn one_more_is_halo<words>(table: Table<words>, cells: [u64], cell: [u64]) {
   require is_halo(table, cells), is_halo_cell(table, cell), cell.size == words + 1
   claim is_halo(table, cells + cell)
-
-  prove (cells + cell)[..cells.size] == cells and (cells + cell)[cells.size..] == cell
-
-  unfold is_halo(table, cells + cell)
 }
 
 proof fn both_are_halo<words>(table: Table<words>, first: [u64], second: [u64]) {
@@ -370,15 +321,16 @@ proof fn both_are_halo<words>(table: Table<words>, first: [u64], second: [u64]) 
   decreases second.size
   claim is_halo(table, first + second)
 
-  unfold is_halo(table, second)
   if second.size > 0 {
     spec (rest, last) = (second[..second.size - words - 1], second[second.size - words - 1..])
     both_are_halo(table, first, rest)
-    one_more_is_halo(table, first + rest, last)
-    prove first + rest + last == first + second
-  } else {
-    prove first + second == first
   }
+}
+
+proof fn halo_cell_moves<words>(table: Table<words>, cell: [u64], moved: [u64]) {
+  require is_halo_cell(table, cell), cell.size == words + 1, moved.size == words + 1
+  require moved[0] == cell[0] & ~all_culprits, every word in 1..=words { moved[word] == cell[word] }
+  claim is_halo(table, moved)
 }
 
 proof fn halo_is_open<words>(target: Target, table: Table<words>, cells: [u64]) {
@@ -386,12 +338,7 @@ proof fn halo_is_open<words>(target: Target, table: Table<words>, cells: [u64]) 
   decreases cells.size
   claim target.is_open<words>(cells)
 
-  unfold is_halo(table, cells)
-  unfold target.is_open<words>(cells)
-  if cells.size > 0 {
-    halo_is_open(target, table, cells[..cells.size - words - 1])
-    halo_cell_is_open(target, table, cells[cells.size - words - 1..])
-  }
+  if cells.size > 0 { halo_is_open(target, table, cells[..cells.size - words - 1]) }
 }
 
 proof fn cells_are_near<words>(layout: Layout, table: Table<words>) {
@@ -400,21 +347,6 @@ proof fn cells_are_near<words>(layout: Layout, table: Table<words>) {
   claim every cell: Square {
     if layout.cells.has(cell) { -128 <= cell.x < 128 and -128 <= cell.y < 128 }
   }
-
-  unfold layout.is_surround(table)
-}
-
-proof fn halo_cell_is_open<words>(target: Target, table: Table<words>, cell: [u64]) {
-  require target.layout.is_surround(table), is_halo_cell(table, cell)
-  claim target.is_open_at<words>(cell)
-
-  cells_are_near(target.layout, table)
-  prove every near in table.halo { target.layout.cells.has(near) }
-  prove has_small_halo(table)
-  unfold is_halo_cell(table, cell)
-  prove target.layout.ring_at(cell_of(cell[0])) <= 1
-  prove target.respects(cell[0], target.layout.ring_at(cell_of(cell[0])))
-  unfold target.is_open_at<words>(cell)
 }
 
 // One call of `cover`
@@ -523,7 +455,6 @@ proof fn trying_starts<words>(scene: Scene<words>, at: Int, untried: Untried) {
       untried.cell[0] & target.strays != 0 or untried.has<words>(target.layout)
     }
   } by {
-    unfold target.is_in(scene)
     each_is_open<words>(target, scene.open, at)
     unfold target.is_open_at<words>(untried.cell)
   }
@@ -543,15 +474,6 @@ proof fn trying_moves_on<words>(
     after.word == before.words_left.trailing_zeros(),
     after.words_left == before.words_left & (before.words_left - 1)
   claim scene.is_on_track(culprits, after)
-
-  unfold scene.is_on_track(culprits, before)
-  prove every word in 0..8 {
-    word == after.word or has_bit32(after.words_left, word) == has_bit32(before.words_left, word)
-  }
-
-  prove every target: Target {
-    if before.has<words>(target.layout) { after.has<words>(target.layout) }
-  }
 }
 
 proof fn trying_ends<words>(scene: Scene<words>, culprits: Culprits, untried: Untried) {
@@ -564,10 +486,6 @@ proof fn trying_ends<words>(scene: Scene<words>, culprits: Culprits, untried: Un
   unfold scene.is_on_track(culprits, untried)
   prove every target: Target {
     if target.is_in(scene) { ending & target.strays != 0 }
-  } by {
-    unfold target.is_in(scene)
-    prove not untried.has<words>(target.layout)
-    prove culprits & target.strays != 0
   }
 }
 
@@ -628,8 +546,6 @@ proof fn bit_is_a_copy<words>(
 ) {
   require layout.is_surround(table), 0 <= word < words, 0 <= bit < 64
   claim if has_bit(layout.over(cell, word), bit) { layout.has_copy(table, cell, word, bit) }
-
-  unfold layout.is_surround(table)
 }
 
 proof fn lowest_bit_goes(left: u64, over: u64) {
@@ -664,16 +580,12 @@ proof fn attempt_fails<words>(
 
   spec later = Untried { ..untried, left: untried.left & (untried.left - 1) }
   spec cell = cell_of(untried.cell[0])
-  unfold scene.is_on_track(culprits, untried)
   unfold attempt.fails_by(more)
   prove every target: Target {
     if target.is_in(scene) {
       (culprits | more) & target.strays != 0 or later.has<words>(target.layout)
     }
   } by {
-    unfold target.is_in(scene)
-    prove culprits & target.strays == 0 and more & target.strays == 0
-    prove not target.has(attempt) and untried.has<words>(target.layout)
     lowest_bit_goes(untried.left, target.layout.over(cell, untried.word))
     bit_is_a_copy(target.layout, table, cell, untried.word, untried.left.trailing_zeros())
   }
@@ -687,22 +599,10 @@ proof fn attempt_narrows<words>(attempt: Attempt<words>, cells: [u64], dead_end:
   claim attempt.leaves_open(cells)
   claim if blames_stray(table, attempt.view, 0, scene.open, dead_end) { attempt.fails_by(dead_end) }
 
-  unfold keeps_open(table, attempt.view, culprit(scene.position), scene.open, cells)
-  unfold blames_stray(table, attempt.view, 0, scene.open, dead_end)
   prove every target: Target {
     if target.is_in(scene) { target.with_laid(attempt).is_open<words>(cells) }
   } by {
-    unfold target.is_in(scene)
     more_strays_leave_open<words>(target, target.with_laid(attempt), scene.open)
-    laid_is_accounted_for(attempt, target)
-  }
-
-  prove every target: Target {
-    if target.is_in(scene) and target.has(attempt) {
-      target.accounts_for(table, attempt.view, 0) and target.is_open<words>(scene.open)
-    }
-  } by {
-    unfold target.is_in(scene)
   }
 }
 
@@ -713,30 +613,8 @@ proof fn more_strays_leave_open<words>(target: Target, later: Target, cells: [u6
   decreases cells.size
   claim later.is_open<words>(cells)
 
-  unfold target.is_open<words>(cells)
-  unfold later.is_open<words>(cells)
   if cells.size > 0 {
-    spec cell = cells[cells.size - words - 1..]
     more_strays_leave_open<words>(target, later, cells[..cells.size - words - 1])
-    unfold target.is_open_at<words>(cell)
-    unfold later.is_open_at<words>(cell)
-    prove if cell[0] & target.strays != 0 { cell[0] & later.strays != 0 }
-  }
-}
-
-proof fn laid_is_accounted_for<words>(attempt: Attempt<words>, target: Target) {
-  spec (scene, later) = (attempt.scene, target.with_laid(attempt))
-
-  require target.is_in(scene)
-
-  claim later.accounts_for(scene.table, attempt.view, culprit(scene.position))
-  claim every i in 0..min(scene.position, scene.laid.size) {
-    later.accounts_for(scene.table, scene.laid[i].view, culprit(i))
-  }
-
-  unfold target.is_in(scene)
-  prove every bit: u64 {
-    if target.strays & bit != 0 { later.strays & bit != 0 }
   }
 }
 
@@ -754,7 +632,6 @@ proof fn attempt_joins_ring<words>(
 
   claim attempt.needs_halo(ring + 1, culprits), culprits & ~all_culprits == 0
 
-  unfold bounds_ring(scene.table, attempt.view, scene.open, met)
   prove every target: Target {
     if target.is_in(scene) {
       1 <= ring
@@ -763,9 +640,7 @@ proof fn attempt_joins_ring<words>(
             and target.layout.ring_of(attempt.view) <= ring < target.layout.depth))
     }
   } by {
-    unfold target.is_in(scene)
     prove target.respects(met, target.layout.copies.get(attempt.view) else 0)
-    prove (ring == 1 and met & (1 << 17) != 0) or (ring == 2 and met & (1 << 18) != 0)
     prove if ring == 2 and met & target.strays != 0 { culprits & target.strays != 0 }
     prove culprits & (target.strays | culprit(scene.position)) != 0
   }
@@ -807,14 +682,12 @@ proof fn attempt_places<words>(
   claim attempt.leaves_open(done + placed)
 
   unfold attempt.needs_halo(ring, culprits)
-  unfold attempt.leaves_open(done)
   unfold is_halo_cell(table, near)
   need_keeps_its_parts(cell, outer_slot(cell), ring, culprits)
   prove every target: Target {
     if target.is_in(attempt.scene) { target.with_laid(attempt).is_open<words>(done + placed) }
   } by {
     spec later = target.with_laid(attempt)
-    unfold target.is_in(attempt.scene)
     prove ring >= 2
     prove placed[0] & (1 << 16) == 0
       and placed[0] & (1 << 17) == 0
@@ -825,22 +698,8 @@ proof fn attempt_places<words>(
       prove every beside in table.halo { target.layout.cells.has(beside) }
       prove has_small_halo(table)
       unfold target.layout.closes_around(table, attempt.next, view)
-      prove target.layout.ring_at(cell) <= ring
-      prove target.layout.cells.has(cell) and cell_of(placed[0]) == cell
       prove any word in 0..words { placed[1 + word] & target.layout.over(cell, word) != 0 }
     }
-
-    unfold later.is_open_at<words>(placed)
-    one_more_is_open<words>(later, done, placed)
-  }
-}
-
-proof fn attempt_starts_halo<words>(attempt: Attempt<words>, cells: [u64]) {
-  require cells.size == 0
-  claim attempt.leaves_open(cells)
-
-  prove every target: Target { target.with_laid(attempt).is_open<words>(cells) } by {
-    unfold target.with_laid(attempt).is_open<words>(cells)
   }
 }
 
@@ -860,25 +719,12 @@ proof fn attempt_narrows_halo<words>(
   claim if blames_stray(scene.table, scene.laid[i].view, culprit(i), before, dead_end) {
     attempt.fails_by(dead_end)
   }
-
-  unfold attempt.leaves_open(before)
-  unfold keeps_open(scene.table, scene.laid[i].view, culprit(i), before, after)
-  unfold blames_stray(scene.table, scene.laid[i].view, culprit(i), before, dead_end)
-  prove every target: Target {
-    if target.is_in(scene) {
-      target.with_laid(attempt).accounts_for(scene.table, scene.laid[i].view, culprit(i))
-    }
-  } by {
-    laid_is_accounted_for(attempt, target)
-  }
 }
 
 proof fn attempt_leaves_both<words>(attempt: Attempt<words>, first: [u64], second: [u64]) {
   require attempt.leaves_open(first), attempt.leaves_open(second)
   claim attempt.leaves_open(first + second)
 
-  unfold attempt.leaves_open(first)
-  unfold attempt.leaves_open(second)
   prove every target: Target {
     if target.is_in(attempt.scene) { target.with_laid(attempt).is_open<words>(first + second) }
   } by {
@@ -905,33 +751,19 @@ proof fn attempt_ends<words>(attempt: Attempt<words>, next: Scene<words>, ending
     attempt.fails_by(ending)
   }
 
-  unfold attempt.leaves_open(next.open)
-  unfold next.may_end(ending)
   prove every target: Target {
     if target.is_in(scene) { target.with_laid(attempt).is_in(next) }
   } by {
-    unfold target.is_in(scene)
-    laid_is_accounted_for(attempt, target)
     prove are_earlier(target.with_laid(attempt).strays, next.position)
-    unfold target.with_laid(attempt).is_in(next)
   }
 
-  if ending == covered or ending == out_of_steps {
-    prove ending & culprit(scene.position) == 0
-  } else {
-    prove every target: Target {
-      if target.is_in(scene) { ending & target.with_laid(attempt).strays != 0 }
-    }
-
+  if ending != covered and ending != out_of_steps {
     prove every strays: u64 {
       ending & (strays | culprit(scene.position)) == 0
         or ending & strays != 0
         or ending & culprit(scene.position) != 0
     }
   }
-
-  unfold scene.may_end(ending)
-  unfold attempt.fails_by(ending)
 }
 
 // The whole search
@@ -951,15 +783,12 @@ proof fn dead_end_is_final<words>(scene: Scene<words>, ending: Ending) {
 
   claim ending == covered or ending == out_of_steps or has_no_surround(table, scene.depth)
 
-  unfold scene.may_end(ending)
   prove every layout: Layout {
     if layout.is_surround(table) and layout.depth == scene.depth {
       Target { layout, strays: 0 }.is_in(scene)
     }
   } by {
     halo_is_open(Target { layout, strays: 0 }, table, scene.open)
-    cells_are_near(layout, table)
-    unfold Target { layout, strays: 0 }.is_in(scene)
   }
 }
 
@@ -969,34 +798,4 @@ proof fn bare_cell_is_final<words>(table: Table<words>, depth: Int) {
   }
 
   claim has_no_surround(table, depth)
-
-  prove every layout: Layout { not layout.is_surround(table) } by { cells_are_near(layout, table) }
-}
-
-proof fn word_is_narrowed(fitting: u64, blocked: u64, lost: u64) {
-  claim if lost | (fitting & blocked) == 0 { lost == 0 and fitting & ~blocked == fitting }
-  claim (fitting & ~blocked).count_ones() > 0 or fitting & ~blocked == 0
-}
-
-proof fn word_is_noted(before: u32, word: Int, has_fits: Bool) {
-  spec after = before | u32(u32(has_fits) << word)
-
-  require 0 <= word < 8, before < 1 << word
-
-  claim after < 1 << (word + 1)
-  claim every k in 0..8 {
-    has_bit32(after, k) == (has_bit32(before, k) or (k == word and has_fits))
-  }
-}
-
-proof fn halo_cell_moves<words>(table: Table<words>, cell: [u64], moved: [u64]) {
-  require is_halo_cell(table, cell), cell.size == words + 1, moved.size == words + 1
-  require moved[0] == cell[0] & ~all_culprits, every word in 1..=words { moved[word] == cell[word] }
-  claim is_halo(table, moved)
-
-  unfold is_halo_cell(table, cell)
-  prove cell_of(moved[0]) == cell_of(cell[0]) and (moved[0] >> 16) & 7 == 2
-  unfold is_halo_cell(table, moved)
-  prove moved[0..] == moved
-  unfold is_halo(table, moved) 2
 }

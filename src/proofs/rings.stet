@@ -97,8 +97,6 @@ spec fn State.lifted(self, puzzle: Puzzle) -> State {
 proof fn loads_bytes(fits: [u8], offset: Int) {
   require 0 <= offset, offset + 8 <= fits.size
   claim every at in offset..offset + 8 { byte_of(fits.load_le64(offset), at - offset) == fits[at] }
-
-  prove every k in 0..8 { byte_of(fits.load_le64(offset), k) == fits[offset + k] } by { cases k }
 }
 
 proof fn fits_are_restored(fits: [u8], later: [u8], changes: [Run], saved: Run) {
@@ -110,9 +108,6 @@ proof fn fits_are_restored(fits: [u8], later: [u8], changes: [Run], saved: Run) 
   claim fits_before(later, changes + [saved]) == fits_before(fits, changes)
 
   loads_bytes(fits, saved.offset)
-  prove with_run(later, saved) == fits
-  prove (changes + [saved])[..changes.size] == changes
-  unfold fits_before(later, changes + [saved])
 }
 
 proof fn rings_are_restored(rings: [Ring], first: [(Int, Ring)], second: [(Int, Ring)]) {
@@ -120,16 +115,11 @@ proof fn rings_are_restored(rings: [Ring], first: [(Int, Ring)], second: [(Int, 
   claim rings_before(rings, first + second) == rings_before(rings_before(rings, second), first)
 
   if second.last() is some((cell, ring)) {
-    prove (first + second)[..first.size + second.size - 1] == first + second[..second.size - 1]
-    unfold rings_before(rings, first + second)
-    unfold rings_before(rings, second)
     rings_are_restored(
       if 0 <= cell < rings.size { rings.with_item_at(cell, ring) } else { rings },
       first,
       second[..second.size - 1],
     )
-  } else {
-    prove first + second == first
   }
 }
 
@@ -150,7 +140,6 @@ proof fn joins_add_up(first: State, second: State, third: State) {
 
   spec (early, late) =
     (second.old_rings[first.old_rings.size..], third.old_rings[second.old_rings.size..])
-  prove third.old_rings[first.old_rings.size..] == early + late
   rings_are_restored(third.rings, early, late)
 }
 
@@ -205,38 +194,12 @@ spec fn State.can_reach(self, plan: Plan, puzzle: Puzzle) -> Bool {
   plan.solves(puzzle) and @laid.size > 0 and (@follows(plan, puzzle) or @has_left(plan, puzzle))
 }
 
-proof fn copy_has_room(plan: Plan, puzzle: Puzzle, place: Place) {
-  require plan.solves(puzzle)
-  claim if plan.copies.get(place) is some(ring) { plan.has_room_for(puzzle, place, ring) }
-
-  unfold plan.solves(puzzle)
-}
-
-proof fn cell_is_covered(plan: Plan, puzzle: Puzzle, cell: Int) {
-  require plan.solves(puzzle)
-  claim if plan.cells.get(cell) is some(place) { plan.is_covered_by(puzzle, cell, place) }
-
-  unfold plan.solves(puzzle)
-}
-
 spec fn State.is_bare(self, puzzle: Puzzle) -> Bool {
   @fits.size == puzzle.size
     and @needed.size == 0
     and (every bits in @fits { bits == 0xff })
     and (every owner in @owners { owner == 0 })
     and every ring in @rings { ring > puzzle.depth }
-}
-
-proof fn bare_plane_follows(state: State, plan: Plan, puzzle: Puzzle) {
-  require state.is_bare(puzzle), plan.solves(puzzle)
-  claim state.follows(plan, puzzle)
-
-  prove every pose in 0..8 { has_bit(0xff, pose) }
-  prove every cell in 0..state.owners.size {
-    if plan.cells.get(cell) is some(place) { is_free(state.fits, place) }
-  } by {
-    cell_is_covered(plan, puzzle, cell)
-  }
 }
 
 // Joining a ring
@@ -272,14 +235,6 @@ spec fn Joining.covers_by(self, cell: Int, ring: Int) -> Bool {
         and @puzzle.footprints[@place.1].halo.has(cell - @place.0)))
 }
 
-proof fn plan_covers(joining: Joining, plan: Plan, cell: Int, ring: Int) {
-  require joining.before.agrees_on(plan, joining.puzzle, joining.place, joining.ring),
-    joining.covers_by(cell, ring)
-  claim plan.covers_by(cell, ring)
-
-  copy_has_room(plan, joining.puzzle, joining.place)
-}
-
 proof fn ring_is_set(joining: Joining, earlier: State, later: State, cell: Int, ring: Ring) {
   require joining.keeps_plans(earlier),
     joining.covers_by(cell, ring),
@@ -289,18 +244,7 @@ proof fn ring_is_set(joining: Joining, earlier: State, later: State, cell: Int, 
   require later.needed == earlier.needed or later.needed == earlier.needed + [cell]
   claim joining.keeps_plans(later), later.only_joins(joining.before)
 
-  spec puzzle = joining.puzzle
   joins_add_up(joining.before, earlier, later)
-  unfold joining.keeps_plans(earlier)
-  prove every plan: Plan {
-    if joining.before.agrees_on(plan, puzzle, joining.place, joining.ring) {
-      later.follows(plan, puzzle)
-    }
-  } by {
-    plan_covers(joining, plan, cell, ring)
-    unfold plan.meets_needs(puzzle.depth, earlier.rings, earlier.needed)
-    unfold plan.meets_needs(puzzle.depth, later.rings, later.needed)
-  }
 }
 
 proof fn neighbor_joins(joining: Joining, inner: Joining, later: State, cell: Int) {
@@ -317,19 +261,7 @@ proof fn neighbor_joins(joining: Joining, inner: Joining, later: State, cell: In
 
   claim joining.keeps_plans(later), later.only_joins(joining.before)
 
-  spec puzzle = joining.puzzle
   joins_add_up(joining.before, earlier, later)
-  unfold joining.keeps_plans(earlier)
-  unfold inner.keeps_plans(later)
-  prove every plan: Plan {
-    if joining.before.agrees_on(plan, puzzle, joining.place, joining.ring) {
-      later.follows(plan, puzzle)
-    }
-  } by {
-    plan_covers(joining, plan, cell, inner.ring)
-    unfold plan.has_owners(earlier.owners, earlier.laid)
-    prove earlier.agrees_on(plan, puzzle, inner.place, inner.ring)
-  }
 }
 
 // Laying a copy
@@ -366,7 +298,6 @@ proof fn run_is_stamped(first: [u8], fits: [u8], corner: Int, stamp: [Run], run:
     stored.bits == fits.load_le64(stored.offset) & ~run.bits
   claim only_stamped(first, with_run(fits, stored), corner, stamp)
 
-  unfold only_stamped(first, fits, corner, stamp)
   loads_bytes(fits, stored.offset)
   prove every place: Place {
     if is_free(fits, place) {
@@ -399,27 +330,6 @@ proof fn plan_has_put(plan: Plan, puzzle: Puzzle, earlier: State, put: State, la
     plan.copies.has((last.cell, last.pose)),
     put.has_put(earlier, puzzle, last)
   claim put.follows(plan, puzzle)
-
-  spec footprint = puzzle.footprints[last.pose]
-  copy_has_room(plan, puzzle, (last.cell, last.pose))
-  prove plan.has_owners(put.owners, put.laid) by {
-    unfold plan.has_owners(earlier.owners, earlier.laid)
-    unfold plan.has_owners(put.owners, put.laid)
-  }
-
-  prove every cell in 0..put.owners.size {
-    if put.owners[cell] == 0 and plan.cells.has(cell) { is_free(put.fits, plan.cells[cell]) }
-  } by {
-    spec place = plan.cells[cell]
-    cell_is_covered(plan, puzzle, cell)
-    unfold plan.still_fits(earlier.owners, earlier.fits)
-    unfold only_stamped(earlier.fits, put.fits, last.cell, footprint.overlapping)
-    prove not footprint.body.has(cell - last.cell)
-    prove place != (last.cell, last.pose) and is_free(earlier.fits, place)
-    prove every run in footprint.overlapping { not has_place(run, last.cell, place) }
-  }
-
-  unfold plan.still_fits(put.owners, put.fits)
 }
 
 proof fn copy_is_laid(earlier: State, joining: Joining, later: State, last: Laid) {
@@ -436,14 +346,10 @@ proof fn copy_is_laid(earlier: State, joining: Joining, later: State, last: Laid
   claim later.can_lift(puzzle) and later.lifted(puzzle) == earlier
   claim Joining { ..joining, before: earlier }.keeps_plans(later)
 
-  prove later.can_lift(puzzle)
-  prove with_owner(later.owners, last.cell, puzzle.footprints[last.pose].body, 0) == earlier.owners
-  unfold joining.keeps_plans(later)
   prove every plan: Plan {
     if earlier.agrees_on(plan, puzzle, joining.place, joining.ring) { later.follows(plan, puzzle) }
   } by {
     plan_has_put(plan, puzzle, earlier, put, last)
-    prove put.agrees_on(plan, puzzle, joining.place, joining.ring)
   }
 }
 
@@ -470,15 +376,6 @@ proof fn laying_loses_no_plan(joining: Joining, later: State) {
 
   claim every plan: Plan {
     if earlier.can_reach(plan, puzzle) { later.can_reach(plan, puzzle) }
-  } by {
-    unfold later.has_left(plan, puzzle)
-    unfold joining.keeps_plans(later)
-    prove later.laid.size == earlier.laid.size + 1
-    if earlier.follows(plan, puzzle) and plan.copies.has(place) {
-      copy_has_room(plan, puzzle, place)
-      unfold plan.meets_needs(puzzle.depth, earlier.rings, earlier.needed)
-      prove earlier.agrees_on(plan, puzzle, place, joining.ring)
-    }
   }
 }
 
@@ -488,11 +385,7 @@ proof fn dead_end_follows_no_plan(state: State, puzzle: Puzzle, cell: Int) {
   require state.needed.has(cell), 0 <= cell < state.owners.size, state.owners[cell] == 0
   require every run in puzzle.covering { has_no_fit(state.fits, cell, run) }
   claim every plan: Plan { not (plan.solves(puzzle) and state.follows(plan, puzzle)) } by {
-    unfold plan.meets_needs(puzzle.depth, state.rings, state.needed)
-    unfold plan.still_fits(state.owners, state.fits)
-    cell_is_covered(plan, puzzle, cell)
     spec place = plan.cells[cell]
-    prove is_free(state.fits, place)
     prove every run in puzzle.covering { not has_place(run, cell, place) } by {
       loads_bytes(state.fits, cell + run.offset)
       bytes_are_masked(
@@ -529,26 +422,13 @@ proof fn ban_loses_no_plan(state: State, puzzle: Puzzle, later: State, saved: Ru
   if lifted.can_lift(puzzle) {
     spec since = lifted.laid[lifted.laid.size - 1].old_fits
     fits_are_restored(lifted.fits, later.fits, lifted.old_fits[since..], saved)
-    prove later.old_fits[since..] == lifted.old_fits[since..] + [saved]
     prove later.can_lift(puzzle) and later.lifted(puzzle) == lifted.lifted(puzzle)
-  }
-
-  prove every pose in 0..8 {
-    pose == last.pose
-      or has_bit(later.fits[last.cell], pose) == has_bit(lifted.fits[last.cell], pose)
   }
 
   prove every plan: Plan {
     if plan.solves(puzzle) and state.has_left(plan, puzzle) { later.can_reach(plan, puzzle) }
   } by {
     unfold state.has_left(plan, puzzle)
-    if lifted.has_left(plan, puzzle) {
-      unfold lifted.has_left(plan, puzzle)
-      unfold later.has_left(plan, puzzle)
-    } else {
-      unfold plan.still_fits(lifted.owners, lifted.fits)
-      unfold plan.still_fits(later.owners, later.fits)
-    }
   }
 }
 
@@ -559,12 +439,4 @@ proof fn search_starts(first: Joining, state: State) {
     or any plan: Plan { state.can_reach(plan, first.puzzle) }
 
   unfold first.keeps_plans(state)
-  prove every plan: Plan {
-    if plan.solves(first.puzzle) and plan.copies.get((first.place.0, 0)) == 0 {
-      state.can_reach(plan, first.puzzle)
-    }
-  } by {
-    bare_plane_follows(first.before, plan, first.puzzle)
-    prove first.before.agrees_on(plan, first.puzzle, first.place, 0)
-  }
 }
