@@ -57,20 +57,32 @@ spec fn was_exhausted_on<words>(small: Bitmap, mirrors: Mirrors, depth: Int) -> 
   }
 }
 
-// Returns none for a shape that it can't settle.
-pub simd fn Shortcut.decide(
+inline fn has_shortcuts(square_count: Size, limits: Limits) -> Bool {
+  square_count <= fits.max_squares and limits.budget.steps_left >= min_steps
+}
+
+// What the shortcuts can't settle goes on to the general searches.
+pub inline fn Shortcut.decide(
   edit self,
   shape: Bitmap,
   mirrors: Mirrors,
   limits: Limits,
-) -> Verdict? {
+) -> Verdict {
+  claim result.is_sound(shape.shape(), mirrors)
+  claim if result is :cannot_tile(deepest) { was_exhausted(shape, mirrors, deepest.depth + 1) }
+
+  @settle(shape, mirrors, limits) else verdict.decide(shape.shape(), mirrors, limits)
+}
+
+// Returns none for a shape that it can't settle.
+simd fn Shortcut.settle(edit self, shape: Bitmap, mirrors: Mirrors, limits: Limits) -> Verdict? {
   claim if result is some(found) { found.is_sound(shape.shape(), mirrors) }
   claim if result is some(:cannot_tile(deepest)) {
     was_exhausted(shape, mirrors, deepest.depth + 1)
   }
 
   square_count = shape.square_count()
-  if square_count > fits.max_squares or limits.budget.steps_left < min_steps { return none }
+  if not has_shortcuts(square_count, limits) { return none }
   finding = @matcher.find(shape)
   if finding is :matched(found) {
     matched = Match.new(shape.shape(), mirrors, found.criterion, found.moves)
@@ -260,6 +272,7 @@ pub fn with_usual_evidence(
     else => result == found
   }
 
+  if not has_shortcuts(shape.squares.size, limits) { return found }
   var budget = limits.budget
   if found is :cannot_tile(deepest) and deepest.depth > 0 {
     usual = rings.find_surround(shape, mirrors, deepest.depth, edit budget) catch OutOfSteps {} {

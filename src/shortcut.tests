@@ -18,7 +18,7 @@ fn expect_same_as_plain(
   mirrors: Mirrors,
   limits: Limits,
 ) -> Bool {
-  found = quick.decide(Bitmap.of(shape) else return false, mirrors, limits) else return false
+  found = quick.settle(Bitmap.of(shape) else return false, mirrors, limits) else return false
   plain = verdict.decide(shape, mirrors, limits)
   expect summary(found) == summary(plain)
   expect with_usual_evidence(found, shape, mirrors, limits) == plain

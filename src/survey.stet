@@ -43,15 +43,13 @@ pub simd fn page(
   shapes.each_in(batch, entry => {
     add_name(edit page.text, entry)
     match entry {
-      :small(bitmap) => match take quick.decide(bitmap, mirrors, limits) {
-        some(found) if style == :lines => page.add_summary(found, style)
-        some(found) => {
+      :small(bitmap) => {
+        found = quick.decide(bitmap, mirrors, limits)
+        if style == :lines {
+          page.add_summary(found, style)
+        } else {
           shape = bitmap.shape()
           page.add(shape, shortcut.with_usual_evidence(found, shape, mirrors, limits), style)
-        }
-        none => {
-          shape = bitmap.shape()
-          page.add(shape, verdict.decide(shape, mirrors, limits), style)
         }
       }
       :large(shape) => page.add(shape, verdict.decide(shape, mirrors, limits), style)
