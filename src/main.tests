@@ -45,6 +45,16 @@ test "the options reach the searches" with scenarios {
   })
 }
 
+// The general search runs out of effort on this shape's first ring.
+test "a ring that only the shortcuts find is reported for an undecided shape" with scenarios {
+  set_time_limit(120s)
+  shape = "#########################/#.......#...............#"
+  with_tool(() => {
+    expect answer("-m --copies 0 --rings 2", shape) == "cannot tile: it takes 1 ring and no more"
+    expect answer("-m --copies 0 --rings 1", shape) == "undecided: found 1 ring"
+  })
+}
+
 test "shapes too large for the shortcuts keep their own verdicts among small ones" with scenarios {
   (flipper, holed) =
     (notation.one_line(enlarged(drawn("#####/#..#."), 7)), "{"#".repeat(31)}/#.#/###")

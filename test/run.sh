@@ -41,6 +41,11 @@ sort -r shapes | "$PROGRAM" screen 2> totals | sort | cmp - forward
 row() { head -c "$1" /dev/zero | tr '\0' '#'; }
 answer() { "$PROGRAM" screen "$@" 2> totals | cut -f2; }
 
+# This needs 20 copies. The general search runs out of effort on boards of 14.
+needs_twenty=....##/....##/..########/..########/..########/..########/####..####/####..####
+expect "$(echo "$needs_twenty" | answer --mirrors --copies 19)" \
+  "undecided: found 5 rings, and no patch of up to 19 copies"
+
 expect "$(row 10000 | answer)" "tiles by slides, in a patch of 1 copy"
 expect "$({ row 500; echo '/#.#/###'; } | answer)" "cannot tile: no ring fits"
 expect "$({ row 3000000; echo '/#.#/###'; } | answer --effort 100)" \
