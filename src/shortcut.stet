@@ -13,7 +13,7 @@ import ./rings
 import ./shape { Shape }
 import ./surround { Member, Surround }
 import ./torus
-import ./verdict { Limits, Verdict }
+import ./verdict { Limits, Progress, Verdict }
 import ./wraparound { Packer }
 
 // The searches for shapes whose fits take that many words.
@@ -57,6 +57,17 @@ spec fn was_exhausted_on<words>(small: Bitmap, mirrors: Mirrors, depth: Int) -> 
   }
 }
 
+// It's as far as any quick search has come. Their surrounds are only sure to be real up to two
+// rings.
+spec fn keeps_findings(progress: Progress) -> Bool {
+  (every Corona.surrounds(_, _, depth, halos, _) returned is_found {
+    if is_found and halos == :whole { progress.deepest.depth >= min(depth, 2) }
+  })
+    and every Packer.fill(_, _, copy_count, _) returned filling {
+      if filling is none { progress.copies >= copy_count }
+    }
+}
+
 inline fn has_shortcuts(square_count: Size, limits: Limits) -> Bool {
   square_count <= fits.max_squares and limits.budget.steps_left >= min_steps
 }
@@ -70,6 +81,7 @@ pub inline fn Shortcut.decide(
 ) -> Verdict {
   claim result.is_sound(shape.shape(), mirrors)
   claim if result is :cannot_tile(deepest) { was_exhausted(shape, mirrors, deepest.depth + 1) }
+  claim if result is :undecided(progress) { keeps_findings(progress) }
 
   @settle(shape, mirrors, limits) else verdict.decide(shape.shape(), mirrors, limits)
 }
