@@ -72,7 +72,7 @@ inline fn has_shortcuts(square_count: Size, limits: Limits) -> Bool {
   square_count <= fits.max_squares and limits.budget.steps_left >= min_steps
 }
 
-// What the shortcuts can't settle goes on to the general searches.
+// What the shortcuts can't settle goes on to the general searches, from where they stopped.
 pub inline fn Shortcut.decide(
   edit self,
   shape: Bitmap,
@@ -83,12 +83,25 @@ pub inline fn Shortcut.decide(
   claim if result is :cannot_tile(deepest) { was_exhausted(shape, mirrors, deepest.depth + 1) }
   claim if result is :undecided(progress) { keeps_findings(progress) }
 
-  @settle(shape, mirrors, limits) else verdict.decide(shape.shape(), mirrors, limits)
+  var progress = Progress.new()
+  @settle(shape, mirrors, limits, edit progress)
+    else verdict.resume(shape.shape(), mirrors, limits, progress)
 }
 
 // Returns none for a shape that it can't settle.
-simd fn Shortcut.settle(edit self, shape: Bitmap, mirrors: Mirrors, limits: Limits) -> Verdict? {
-  claim if result is some(found) { found.is_sound(shape.shape(), mirrors) }
+simd fn Shortcut.settle(
+  edit self,
+  shape: Bitmap,
+  mirrors: Mirrors,
+  limits: Limits,
+  edit progress: Progress,
+) -> Verdict? {
+  proved require progress.is_sound(shape.shape(), mirrors)
+  claim progress.is_sound(shape.shape(), mirrors) and keeps_findings(progress)
+  claim if result is some(found) {
+    found.is_sound(shape.shape(), mirrors) and found is not :undecided(_)
+  }
+
   claim if result is some(:cannot_tile(deepest)) {
     was_exhausted(shape, mirrors, deepest.depth + 1)
   }
@@ -103,12 +116,12 @@ simd fn Shortcut.settle(edit self, shape: Bitmap, mirrors: Mirrors, limits: Limi
 
   traced: (read boundary.Matcher)? = if finding is :unmatched { @matcher } else { none }
   match fits.word_count(square_count, mirrors) {
-    1 => @one.decide(shape, mirrors, limits, traced, edit @spare)
-    2 => @two.decide(shape, mirrors, limits, traced, edit @spare)
-    3 => @three.decide(shape, mirrors, limits, traced, edit @spare)
-    4 => @four.decide(shape, mirrors, limits, traced, edit @spare)
-    6 => @six.decide(shape, mirrors, limits, traced, edit @spare)
-    else => @eight.decide(shape, mirrors, limits, traced, edit @spare)
+    1 => @one.decide(shape, mirrors, limits, traced, edit progress, edit @spare)
+    2 => @two.decide(shape, mirrors, limits, traced, edit progress, edit @spare)
+    3 => @three.decide(shape, mirrors, limits, traced, edit progress, edit @spare)
+    4 => @four.decide(shape, mirrors, limits, traced, edit progress, edit @spare)
+    6 => @six.decide(shape, mirrors, limits, traced, edit progress, edit @spare)
+    else => @eight.decide(shape, mirrors, limits, traced, edit progress, edit @spare)
   }
 }
 
@@ -118,16 +131,22 @@ inline fn Searches.decide(
   mirrors: Mirrors,
   limits: Limits,
   traced: (read boundary.Matcher)?,
+  edit progress: Progress,
   edit spare: fits.Memory,
 ) -> Verdict? {
   proved require fits.word_count(small.square_count(), mirrors) == words
-  claim if result is some(found) { found.is_sound(small.shape(), mirrors) }
+  proved require progress.is_sound(small.shape(), mirrors)
+  claim progress.is_sound(small.shape(), mirrors) and keeps_findings(progress)
+  claim if result is some(found) {
+    found.is_sound(small.shape(), mirrors) and found is not :undecided(_)
+  }
+
   claim if result is some(:cannot_tile(deepest)) {
     was_exhausted(small, mirrors, deepest.depth + 1)
   }
 
   @table.swap_memory(edit spare)
-  settled = @search(small, mirrors, limits, traced) catch OutOfSteps {} { none }
+  settled = @search(small, mirrors, limits, traced, edit progress) catch OutOfSteps {} { none }
   @table.swap_memory(edit spare)
   settled
 }
@@ -138,9 +157,15 @@ simd fn Searches.search(
   mirrors: Mirrors,
   limits: Limits,
   traced: (read boundary.Matcher)?,
+  edit progress: Progress,
 ) -> Verdict? {
   proved require fits.word_count(small.square_count(), mirrors) == words
-  claim if succeeds and result is some(found) { found.is_sound(small.shape(), mirrors) }
+  proved require progress.is_sound(small.shape(), mirrors)
+  claim progress.is_sound(small.shape(), mirrors) and keeps_findings(progress)
+  claim if succeeds and result is some(found) {
+    found.is_sound(small.shape(), mirrors) and found is not :undecided(_)
+  }
+
   claim if succeeds and result is some(:cannot_tile(deepest)) {
     was_exhausted(small, mirrors, deepest.depth + 1)
   }
@@ -149,20 +174,21 @@ simd fn Searches.search(
   if limits.rings < 1 { return none }
   @table.load(small, mirrors)
   if not @surrounds(1, :whole, edit budget) { return :cannot_tile(Surround.bare()) }
-  one_ring = @corona.members(@table)
-  if limits.rings < 2 { return none }
   shape = small.shape()
+  progress.deepest = checked(shape, mirrors, 1, @corona.members(@table))
+  if limits.rings < 2 { return none }
   if @surrounds(2, :hard_cells, edit budget) {
     if rare_match(shape, mirrors, limits, traced) is some(found) {
       return :tiles_by_outline(found.patch, found.criterion)
     }
 
     if @surrounds(2, :whole, edit budget) {
-      return @decide_stubborn(small, mirrors, limits, edit budget)
+      progress.deepest = checked(shape, mirrors, 2, @corona.members(@table))
+      return @decide_stubborn(small, mirrors, limits, edit progress, edit budget)
     }
   }
 
-  :cannot_tile(checked(shape, mirrors, 1, one_ring))
+  :cannot_tile(progress.deepest)
 }
 
 // Tries the criteria that haven't been, which is all of them if the outline wasn't traced.
@@ -186,33 +212,47 @@ fn rare_match(
 const usual_copies = 4
 const steps_per_ban = 300
 
-// It's for a shape that matches no criterion, just after two rings were found.
+// It's for a shape that matches no criterion, and takes two rings.
 simd fn Searches.decide_stubborn(
   edit self,
   small: Bitmap,
   mirrors: Mirrors,
   limits: Limits,
+  edit progress: Progress,
   edit budget: Budget,
 ) -> Verdict? {
   proved require @table.is_for(small, mirrors)
-  claim if succeeds and result is some(found) { found.is_sound(small.shape(), mirrors) }
+  proved require progress.is_sound(small.shape(), mirrors), progress.deepest.depth == 2
+  claim progress.is_sound(small.shape(), mirrors) and progress.deepest.depth >= 2
+  claim keeps_findings(progress)
+  claim if succeeds and result is some(found) {
+    found.is_sound(small.shape(), mirrors) and found is not :undecided(_)
+  }
+
   claim if succeeds and result is some(:cannot_tile(deepest)) {
     was_exhausted(small, mirrors, deepest.depth + 1)
   }
 
-  (shape, two_rings) = (small.shape(), @corona.members(@table))
+  shape = small.shape()
   var packer: Packer<words> = Packer.new()
   packer.load(@table)
-  for copy_count in 1..=usual_copies {
-    if copy_count <= limits.copies
-        and @pack(edit packer, shape, mirrors, copy_count, edit budget) is some(patch) {
+  for copy_count in 1..=min(usual_copies, limits.copies) {
+    if @pack(edit packer, shape, mirrors, copy_count, edit budget) is some(patch) {
       return :tiles_by_board(patch)
     }
+
+    progress.copies = copy_count
   }
 
-  if limits.rings >= 3
-      and not (@surrounds(3, :hard_cells, edit budget) and @surrounds(3, :whole, edit budget)) {
-    return :cannot_tile(checked(shape, mirrors, 2, two_rings))
+  if limits.rings >= 3 {
+    if not (@surrounds(3, :hard_cells, edit budget) and @surrounds(3, :whole, edit budget)) {
+      return :cannot_tile(progress.deepest)
+    }
+
+    // Three rings from the quick search may not be real.
+    if Surround.checked(shape, mirrors, 3, @corona.members(@table)) is some(three_rings) {
+      progress.deepest = three_rings
+    }
   }
 
   for copy_count in usual_copies + 1..=limits.copies {
@@ -224,14 +264,11 @@ simd fn Searches.decide_stubborn(
     if @pack(edit packer, shape, mirrors, copy_count, edit budget) is some(patch) {
       return :tiles_by_board(patch)
     }
+
+    progress.copies = copy_count
   }
 
-  var deepest = checked(shape, mirrors, 2, two_rings), ring_budget = limits.budget
-  while deepest.depth < limits.rings {
-    deepest = rings.find_surround(shape, mirrors, deepest.depth + 1, edit ring_budget)
-      else return :cannot_tile(deepest)
-  }
-
+  progress.copies = limits.copies
   none
 }
 
@@ -270,7 +307,7 @@ fn checked(shape: Shape, mirrors: Mirrors, depth: Size, members: [Member]) -> Su
 }
 
 // Replaces a verdict's evidence with what verdict.decide finds, so that a picture doesn't depend on
-// which search settled the shape.
+// which search found it. It stays as it is if the general search runs out of steps.
 pub fn with_usual_evidence(
   found: Verdict,
   shape: Shape,
@@ -281,24 +318,34 @@ pub fn with_usual_evidence(
   claim match found {
     :cannot_tile(deepest) => result is :cannot_tile(usual) and usual.depth == deepest.depth
     :tiles_by_board(patch) => result is :tiles_by_board(usual) and usual.board == patch.board
-    else => result == found
+    :undecided(progress) => result is :undecided(usual)
+      and usual.deepest.depth == progress.deepest.depth
+      and usual == Progress { ..progress, deepest: usual.deepest }
+    :tiles_by_outline(_, _) => result == found
   }
 
   if not has_shortcuts(shape.squares.size, limits) { return found }
-  var budget = limits.budget
-  if found is :cannot_tile(deepest) and deepest.depth > 0 {
-    usual = rings.find_surround(shape, mirrors, deepest.depth, edit budget) catch OutOfSteps {} {
-      none
-    }
-
-    if usual is some(surround) { return :cannot_tile(surround) }
-  } else if found is :tiles_by_board(patch) {
-    usual = torus.find_patch_on(shape, mirrors, patch.board, edit budget) catch OutOfSteps {} {
-      none
-    }
-
-    if usual is some(usual_patch) { return :tiles_by_board(usual_patch) }
+  match found {
+    :tiles_by_outline(_, _) => found
+    :tiles_by_board(patch) => :tiles_by_board(usual_patch(patch, shape, mirrors, limits))
+    :cannot_tile(deepest) => :cannot_tile(usual_surround(deepest, shape, mirrors, limits))
+    :undecided(progress) => :undecided(Progress {
+      ..progress,
+      deepest: usual_surround(progress.deepest, shape, mirrors, limits),
+    })
   }
+}
 
-  found
+fn usual_patch(found: Patch, shape: Shape, mirrors: Mirrors, limits: Limits) -> Patch {
+  var budget = limits.budget
+  usual = torus.find_patch_on(shape, mirrors, found.board, edit budget) catch OutOfSteps {} { none }
+  usual else found
+}
+
+fn usual_surround(found: Surround, shape: Shape, mirrors: Mirrors, limits: Limits) -> Surround {
+  // One of any other depth didn't come from the quick search.
+  depth = Depth.of(found.depth) else return found
+  var budget = limits.budget
+  usual = rings.find_surround(shape, mirrors, depth, edit budget) catch OutOfSteps {} { none }
+  usual else found
 }

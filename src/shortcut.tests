@@ -18,11 +18,14 @@ fn expect_same_as_plain(
   mirrors: Mirrors,
   limits: Limits,
 ) -> Bool {
-  found = quick.settle(Bitmap.of(shape) else return false, mirrors, limits) else return false
+  small = Bitmap.of(shape) else return false
+  var progress = Progress.new()
+  settled = quick.settle(small, mirrors, limits, edit progress)
+  found = settled else quick.decide(small, mirrors, limits)
   plain = verdict.decide(shape, mirrors, limits)
   expect summary(found) == summary(plain)
   expect with_usual_evidence(found, shape, mirrors, limits) == plain
-  true
+  settled is not none
 }
 
 test "it gives the plain verdict on every shape of up to 9 squares" {
@@ -76,6 +79,14 @@ test "it gives the plain verdict on large shapes that take two rings or need a b
     2,
   )
   expect expect_same_as_plain(edit quick, shape, each(Mirrors.all), usual)
+}
+
+test "it gives the plain verdict wherever the limits stop it" {
+  set_time_limit(120s)
+  var quick = Shortcut.new()
+  shape = drawn(each(".###.../.#.####/##.....", "...###/.###/.###/###/.##"))
+  limits = Limits { ..usual, copies: each(0, 3, 5), rings: each(0..=4) }
+  _ = expect_same_as_plain(edit quick, shape, :allowed, limits)
 }
 
 test "it takes a shape of 63 squares, and leaves one of 64" {

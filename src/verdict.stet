@@ -21,21 +21,30 @@ pub type Verdict =
 // No board of up to `copies` copies can be filled.
 pub data Progress { copies: Size = 0, deepest: Surround, ran_out_of_steps: Bool = false }
 
+pub fn Progress.new() -> Progress { Progress { deepest: Surround.bare() } }
+
 // Nearly all shapes that don't tile are stopped by their first few rings, which is far quicker than
 // trying every board. So a first round has these limits, and few shapes reach the second.
 const quick_copies = 2
 const quick_rings = 3
 
 pub fn decide(shape: Shape, mirrors: Mirrors, limits: Limits) -> Verdict {
-  claim if result is :tiles_by_outline(patch, _) { patch.is_sound(shape, mirrors) }
-  claim if result is :tiles_by_board(patch) { patch.is_sound(shape, mirrors) }
-  claim if result is :undecided(progress) { is_real(progress.deepest, shape, mirrors) }
-  claim if result is :cannot_tile(deepest) { is_real(deepest, shape, mirrors) }
+  resume(shape, mirrors, limits, Progress.new())
+}
+
+// Goes on from the boards and the rings that are already known.
+pub fn resume(shape: Shape, mirrors: Mirrors, limits: Limits, take known: Progress) -> Verdict {
+  proved require known.is_sound(shape, mirrors)
+  claim result.is_sound(shape, mirrors)
   claim if result is :cannot_tile(deepest) {
     rings.find_surround(shape, mirrors, deepest.depth + 1, _) returned none
   }
 
-  var progress = Progress { deepest: Surround.bare() }
+  claim if result is :undecided(later) {
+    later.copies >= known.copies and later.deepest.depth >= known.deepest.depth
+  }
+
+  var progress = known
   outline = Outline.of(shape)
   if outline is some(traced) {
     found = criteria.find_match(shape, traced, mirrors, limits.budget) catch OutOfSteps {} {
@@ -87,8 +96,12 @@ pub spec fn Verdict.is_sound(self, shape: Shape, mirrors: Mirrors) -> Bool {
   match self {
     :tiles_by_outline(patch, _) | :tiles_by_board(patch) => patch.is_sound(shape, mirrors)
     :cannot_tile(deepest) => is_real(deepest, shape, mirrors)
-    :undecided(progress) => is_real(progress.deepest, shape, mirrors)
+    :undecided(progress) => progress.is_sound(shape, mirrors)
   }
+}
+
+pub spec fn Progress.is_sound(self, shape: Shape, mirrors: Mirrors) -> Bool {
+  is_real(@deepest, shape, mirrors)
 }
 
 spec fn is_real(deepest: Surround, shape: Shape, mirrors: Mirrors) -> Bool {
