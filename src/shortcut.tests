@@ -1,5 +1,6 @@
 import ./bitmap
 import ./geometry { Point }
+import ./notation
 import ./report
 import ./samples { all_shapes, drawn, enlarged, grown }
 
@@ -107,4 +108,27 @@ test "it leaves a shape alone if the effort is less than usual" {
   expect expect_same_as_plain(edit quick, shape, :allowed, usual)
   hurried = Limits { ..usual, budget: Budget { steps_left: min_steps - 1 } }
   expect not expect_same_as_plain(edit quick, shape, :allowed, hurried)
+}
+
+spec fn has_paid(steps: Int) -> Bool { last Budget.spend(_, spent) returned _ and spent >= steps }
+
+// Runs the quick searches with mirrors, if the text is one shape of up to 15 squares.
+fn search_within(text: Str, thousands_of_steps: u16) {
+  // No list of cells is gone through until a step has been spent for each word of it.
+  tested claim before corona.narrowed(_, _, _, cells, _, _) { has_paid(cells.size) }
+  tested claim before corona.narrow_in_place(_, _, _, _, cells) { has_paid(cells.size) }
+  tested claim before Packer.fold(_, _, _) { has_paid(2 * text.count("#")) }
+
+  [shape] = notation.read_shapes(text) else return
+  small = Bitmap.of(shape) else return
+  if fits.word_count(small.square_count(), :allowed) != 2 { return }
+  var searches: Searches<2> = Searches {}, progress = Progress.new()
+  limits = Limits { ..usual, budget: Budget { steps_left: 1000 * Int(thousands_of_steps) } }
+  _ = searches.search(small, :allowed, limits, none, edit progress) catch OutOfSteps {} { none }
+}
+
+test "the quick searches pay for their work, on rings, bans and boards" {
+  set_time_limit(120s)
+  set_max_claim_steps(1_000_000_000)
+  search_within(each("########/###..###", "..###/###../###../.#..."), each(1, 20, 500))
 }
