@@ -80,14 +80,14 @@ pub type Corona<words> {
   laid: List<Laid> = [],  // only the first `laid_count` mean anything once a search has ended
   laid_count: Size = 0,
   eases: Eases = [0; 256],
-  steps_left: Int = 0,
+  budget: Budget = Budget { steps_left: 0 },
 }
 
 data Laid { copy_of: Copy, view: View, ring: u8 }
 
 pub fn Corona.new() -> Corona<words> { Corona {} }
 
-// Says whether there are that many rings. It spends a step on each cell that it tries to cover.
+// Says whether there are that many rings.
 pub inline fn Corona.surrounds(
   edit self,
   edit table: Table<words>,
@@ -100,12 +100,12 @@ pub inline fn Corona.surrounds(
   claim table.extends(old table)
 
   hardest = @begin(edit table, depth, halos) else return false
-  @steps_left = budget.steps_left
+  @budget = budget
   spec scene = @scene(table, 1, 0, table.halo.size * (words + 1), depth > 1)
   ending = @cover_from(table, 1, 0, table.halo.size * (words + 1), hardest, depth > 1)
   proof dead_end_is_final(scene, ending)
   if ending == out_of_steps { fail OutOfSteps {} }
-  budget.spend(budget.steps_left - @steps_left)
+  budget = @budget
   ending == covered
 }
 
@@ -116,12 +116,15 @@ pub inline fn Corona.members(self, table: Table<words>) -> List<Member> {
 
 // Bans the neighbors that are in no surround of that depth, as far as a short search for each can
 // tell. Each ban holds around every copy, so it shortens the later searches. Returns their number.
+// A short search has the steps for so many passes over the halo.
 pub simd fn Corona.ban_neighbors(
   edit self,
   edit table: Table<words>,
   depth: Depth,
-  steps_each: Size,
+  passes_each: Size,
+  edit budget: Budget,
 ) -> Size {
+  steps_each = passes_each * table.halo.size * (words + 1)
   var ban_count = 0, tried = Set<(Int, Square)>()
   for cell in copy table.halo {
     for word in 0..words {
@@ -139,8 +142,10 @@ pub simd fn Corona.ban_neighbors(
         @open[first..first + words + 1].fill(0)
         @open[first] = need_of(cell, 255, 1)
         @open[first + 1 + word] = u64(1) << bit
-        @steps_left = steps_each
-        if @cover_many(table, 1, 0, first + words + 1, u64(first)) & (covered | out_of_steps) == 0 {
+        @budget = Budget { steps_left: steps_each }
+        ending = @cover_many(table, 1, 0, first + words + 1, u64(first))
+        budget.spend(steps_each - @budget.steps_left)
+        if ending & (covered | out_of_steps) == 0 {
           table.ban(neighbor)
           ban_count += 1
         }
@@ -318,6 +323,9 @@ simd fn Corona.cover_many(
   @cover(table, position, start, end, hardest, true)
 }
 
+// Trying a copy takes this many steps, and one more for each word of the cells that it narrows.
+const steps_per_copy = 16
+
 // Tries each copy over the hardest of the open cells, as the one at this position in `laid`.
 inline fn Corona.cover(
   edit self,
@@ -333,8 +341,7 @@ inline fn Corona.cover(
   claim (old self).scene(table, position, start, end, has_inner_rings).may_end(result)
 
   spec scene = @scene(table, position, start, end, has_inner_rings)
-  @steps_left -= 1
-  if @steps_left < 0 or end > max_end { return out_of_steps }
+  if end > max_end { return out_of_steps }
   @make_room(2 * end - start + @halo_end, position + 1)
   chosen = Int(hardest % (1 << position_bits))
   if chosen < start or chosen + words >= end or (chosen - start) % (words + 1) != 0 {
@@ -376,6 +383,7 @@ inline fn Corona.cover(
     left &= left - 1
     view = table.view(next)
     spec attempt = Attempt { scene, next, view }
+    @budget.spend(steps_per_copy + end - start) catch OutOfSteps {} { return out_of_steps }
     prove @open[..end][start..] == scene.open
     rest = narrowed(table, view, own, @open[..end][start..], edit @open[end..], @eases)
     prove @keeps(old self, position, end)
@@ -391,6 +399,7 @@ inline fn Corona.cover(
     var next_end = end + rest.size, next_hardest = rest.hardest + u64(end)
     ring = if has_inner_rings { innermost_ring(rest.met) } else { 1 }
     if has_inner_rings and ring < @depth {
+      @budget.spend(position * @halo_end) catch OutOfSteps {} { return out_of_steps }
       added = @add_halo(table, position, next, view, ring, rest.met, next_end, proof_only(attempt))
       prove @keeps(old self, position, end)
       if added.dead_end != 0 {

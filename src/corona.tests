@@ -122,7 +122,7 @@ test "a full stack is never taken for exhaustion, and doesn't spoil the next sea
   shape = drawn(bar + "/#/#")
   table.load(Bitmap.of(shape) else panic("it's small"), :allowed)
   expect corona.surrounds(edit table, 3, :whole, edit budget) fails OutOfSteps {}
-  expect corona.steps_left > 0 and corona.open.size > max_end
+  expect corona.budget.steps_left > ample.steps_left / 2 and corona.open.size > max_end
 
   expect corona.surrounds(edit table, 2, :whole, edit budget)
   expect Surround.checked(shape, :allowed, 2, corona.members(table)) is not none
@@ -136,4 +136,11 @@ test "running out of steps is never taken for exhaustion" {
 
   var short = Budget { steps_left: each(0, needed / 2, needed - 1) }
   expect corona.surrounds(edit table, 2, :whole, edit short) fails budget.OutOfSteps {}
+}
+
+test "the short searches for bans come out of one budget" {
+  var table: Table<2> = Table.new(), corona: Corona<2> = Corona.new()
+  table.load(Bitmap.of(drawn("###/#..")) else panic("it's small"), :allowed)
+  var enough_for_two = Budget { steps_left: 2 * 100 * 3 * table.halo.size }
+  expect corona.ban_neighbors(edit table, 2, 100, edit enough_for_two) fails OutOfSteps {}
 }

@@ -37,8 +37,8 @@ pub fn Shortcut.new() -> Shortcut { Shortcut {} }
 // many answers. Only verdict.decide can say where that is.
 pub const min_steps = 10_000_000_000
 
-// A step of these searches is worth about this many of the general ones'.
-const general_steps_per_step = 500
+// The rings, the bans and the boards pool their steps.
+const search_count = 3
 
 // A search for that many rings has tried everything, with this shape, these mirrors and no bans.
 pub spec fn was_exhausted(small: Bitmap, mirrors: Mirrors, depth: Int) -> Bool {
@@ -170,7 +170,7 @@ simd fn Searches.search(
     was_exhausted(small, mirrors, deepest.depth + 1)
   }
 
-  var budget = Budget { steps_left: limits.budget.steps_left / general_steps_per_step }
+  var budget = Budget { steps_left: search_count * limits.budget.steps_left }
   if limits.rings < 1 { return none }
   @table.load(small, mirrors)
   if not @surrounds(1, :whole, edit budget) { return :cannot_tile(Surround.bare()) }
@@ -210,7 +210,7 @@ fn rare_match(
 // Most shapes that take two rings tile in a patch of up to this many copies. Larger boards are only
 // quick once the neighbors that can't be in a tiling are banned.
 const usual_copies = 4
-const steps_per_ban = 300
+const passes_per_ban = 8000
 
 // It's for a shape that matches no criterion, and takes two rings.
 simd fn Searches.decide_stubborn(
@@ -279,7 +279,7 @@ fn Searches.survives_bans(
   depth: Depth,
   edit budget: Budget,
 ) -> Bool {
-  while @corona.ban_neighbors(edit @table, depth, steps_per_ban) > 0 {}
+  while @corona.ban_neighbors(edit @table, depth, passes_per_ban, edit budget) > 0 {}
   packer.load(@table)
   @surrounds(1, :whole, edit budget)
 }

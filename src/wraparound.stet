@@ -77,6 +77,10 @@ pub simd fn Packer.load(edit self, table: Table<words>) {
   }
 }
 
+// A cell takes this many steps, and one more for each word of its fits.
+const steps_per_cell = 4
+const steps_per_board = 500
+
 // Tries every board that has room for exactly that many copies. Any pattern can be turned and slid
 // until one of its copies is upright at the origin, on some board of the same area.
 pub simd fn Packer.fill(
@@ -97,7 +101,7 @@ pub simd fn Packer.fill(
     }
 
     for shift in 0..width {
-      budget.spend(1)
+      budget.spend(steps_per_board)
       @board = Board { width, height, shift }
       tangled = @tangled_facings(table.span())
       if tangled & 1 == 0
@@ -199,9 +203,14 @@ simd fn Packer.lay(
   end: Size,
   edit budget: Budget,
 ) -> Bool fails budget.OutOfSteps {
-  budget.spend(1 + (end - start) / 32)
+  budget.spend((end - start) * (steps_per_cell + words))
   (axis, half_turns) = (axis_of(next.facing), next.facing / 2 % 2)
-  if (@folded_axes >> axis) & 1 == 0 { @fold(axis, 2 << table.pairing) }
+  if (@folded_axes >> axis) & 1 == 0 {
+    axis_count = 2 << table.pairing
+    budget.spend(@nearby.size / axis_count * (steps_per_cell + words))
+    @fold(axis, axis_count)
+  }
+
   (width, height, shift) = (@board.width, @board.height, @board.shift)
   corner = table.placed(next, Square(0, 0))
   origin = @board.square(@board.cell(Point(corner.x, corner.y)))

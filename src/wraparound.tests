@@ -11,7 +11,7 @@ fn expect_same_as_torus(shape: Shape, mirrors: Mirrors, max_copies: Int, has_ban
   table.load(Bitmap.of(shape) else panic("it's small"), mirrors)
   if has_bans {
     var corona: Corona<4> = Corona.new()
-    _ = corona.ban_neighbors(edit table, 2, 100)
+    _ = corona.ban_neighbors(edit table, 2, 3000, edit budget)
   }
 
   packer.load(table)
