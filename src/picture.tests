@@ -1,6 +1,8 @@
+import ./bitmap { Bitmap }
 import ./geometry { Mirrors }
 import ./plain_picture
 import ./samples { ample, drawn, grown }
+import ./shortcut { Shortcut }
 import ./torus
 import ./verdict { Limits }
 
@@ -81,4 +83,14 @@ test "each shaded tile in a picture is an allowed copy of the shape" (
   tiles = tiles_in(drawing, "█░▒").map(squares => Shape.new(copy squares))
   allowed = shape.poses(mirrors).map(pose => pose.shape)
   expect tiles.size == count and tiles.all(tile => allowed.has(tile))
+}
+
+// It's drawn if the general search runs out of steps on the same board.
+test "the solid tile in the quick search's own patch is the shape as it was drawn" {
+  var quick = Shortcut.new()
+  shape = each(drawn("...#./.####/##.../#....").poses(:allowed)).shape
+  small = Bitmap.of(shape) else panic("it's small")
+  limits = Limits { copies: 4, rings: 2, budget: ample }
+  :tiles_by_board(patch) = quick.decide(small, :allowed, limits) else panic("it needs a board")
+  expect tiles_in(of_patch(shape, patch), "█").map(squares => Shape.new(copy squares)) == [shape]
 }
