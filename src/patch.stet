@@ -1,13 +1,15 @@
 // Repeating patches, which are the evidence that a shape tiles. The searches only propose copies,
 // and nothing becomes a Patch without passing the check here.
 import ./board { Board }
-import ./geometry { Mirrors, Move, Point }
+import ./geometry { Mirrors, Move, Point, upright }
 import ./shape { Shape, moves_make_copies }
 
+// Its first copy lies as the shape was drawn.
 pub type Patch { pub readonly board: Board, pub readonly copies: List<Move> }
 
 pub spec fn Patch.is_sound(self, shape: Shape, mirrors: Mirrors) -> Bool {
   is_covered_once(@board, shape.all_placed(@copies))
+    and @copies.first()?.orientation == upright
     and (mirrors == :allowed or every move in @copies { not move.orientation.is_mirrored })
     and every move in @copies { shape.has_copy(shape.image(move), mirrors) }
 }
@@ -15,6 +17,7 @@ pub spec fn Patch.is_sound(self, shape: Shape, mirrors: Mirrors) -> Bool {
 pub fn Patch.checked(shape: Shape, mirrors: Mirrors, board: Board, copies: [Move]) -> Patch? {
   claim if result is some(patch) { patch.is_sound(shape, mirrors) }
 
+  if copies.first()?.orientation != upright { return none }
   if not copies.all(move => mirrors.permits(move.orientation)) { return none }
   if not covers_once(board, shape.all_placed(copies)) { return none }
   prove every move in copies { shape.has_copy(shape.image(move), mirrors) } by {

@@ -20,6 +20,10 @@ test "a gap or an overlap is refused" {
   expect not is_patch(:allowed, [unmoved, turned, turned])
 }
 
+test "the first copy has to lie as the shape was drawn" {
+  expect not is_patch(:allowed, [turned, unmoved])
+}
+
 test "a copy can't wrap around onto itself" {
   expect Patch.checked(drawn("####/"), :allowed, Board { width: 2, height: 2, shift: 0 }, [unmoved])
     is none
