@@ -40,7 +40,7 @@ pub type Packer<words> {
   columns: [u16; 256] = [0; 256],
   open: List<Open<words>> = [],  // a stack of lists, with one more for each copy that's laid
   eases: List<u32> = [],         // as in corona.stet
-  laid: List<Move> = [],
+  laid: List<Move> = [],         // from the last copy back to the first
 }
 
 pub fn Packer.new() -> Packer<words> { Packer {} }
@@ -106,7 +106,7 @@ pub simd fn Packer.fill(
       tangled = @tangled_facings(table.span())
       if tangled & 1 == 0
           and @fill_board(table, tangled | @tried_facings(table.pairing), edit budget) {
-        return Filling { board: @board, copies: @laid }
+        return Filling { board: @board, copies: @laid.reversed() }
       }
     }
   }
