@@ -338,14 +338,20 @@ pub fn with_usual_evidence(
 
 fn usual_patch(found: Patch, shape: Shape, mirrors: Mirrors, limits: Limits) -> Patch {
   var budget = limits.budget
-  usual = torus.find_patch_on(shape, mirrors, found.board, edit budget) catch OutOfSteps {} { none }
-  usual else found
+  usual = torus.find_patch_on(shape, mirrors, found.board, edit budget) catch OutOfSteps {} {
+    return found
+  }
+
+  usual else panic("the general search fills any board that the quick one does")
 }
 
 fn usual_surround(found: Surround, shape: Shape, mirrors: Mirrors, limits: Limits) -> Surround {
   // One of any other depth didn't come from the quick search.
   depth = Depth.of(found.depth) else return found
   var budget = limits.budget
-  usual = rings.find_surround(shape, mirrors, depth, edit budget) catch OutOfSteps {} { none }
-  usual else found
+  usual = rings.find_surround(shape, mirrors, depth, edit budget) catch OutOfSteps {} {
+    return found
+  }
+
+  usual else panic("the general search misses no surround")
 }
