@@ -104,6 +104,12 @@ test "a halo may have more cells than there are slots for their eases" {
   expect outcome.halo_size == 132 and outcome.is_found == (mirrors == :allowed and depth == 1)
 }
 
+test "it builds two rings around a halo that has more cells than slots" {
+  set_time_limit(120s)
+  outcome = expect_same_as_rings(drawn("{bar}/#/#/{bar}"), each(Mirrors.all), 2)
+  expect outcome.halo_size == 130 and outcome.is_found
+}
+
 test "it builds three rings around the longest shapes that it takes" {
   set_time_limit(120s)
   (text, is_found) = each(
