@@ -4,6 +4,7 @@
 - SPEC.md doesn't define a ring. Here it's a set of copies that covers every square touching the rings inside it, by an edge or a corner. It may enclose gaps, which the next ring has to cover like any other squares. Should a ring that encloses a gap count? If not, some shapes would get one ring fewer.
 - SPEC.md doesn't say whether mirror images are allowed by default. Here they aren't, since most tiles have a face and a back. Quarter turns are always allowed.
 - Should a low `--effort` use the shortcuts too? It doesn't, so that a search gives up just where it always has, but that makes it some 40 times slower on small shapes. With them, fewer shapes would be "out of effort".
+- Should a shape's name leave out the periods at the end of each row? It has them, so an L with arms of 20,000 is 60 KB to read and 400 MB to name, and a much longer one would use up the memory. Without them, most names in a report would change.
 
 ## Rules that must always hold
 1. A repeating patch covers its wraparound board with no gap and no overlap.
@@ -16,8 +17,8 @@
 - A shape's squares have to be joined edge to edge. It may have holes, and then goes through the ring search like any other.
 - A line with a slash is a whole shape, so a shape of one row is written `###/` in a list.
 - One bad shape refuses the whole input, with its line number, before any verdict is printed.
-- The exit code is 0 whatever the verdicts are, and 2 for bad input or a bad option.
+- The exit code is 0 whatever the verdicts are, 2 for bad input or a bad option, 101 if the output can't be written, and 141 if its pipe is closed.
 - Verdicts come in the input's order. `screen` puts a tab between a shape and its verdict, and prints its totals on standard error.
 - A patch isn't always the smallest there is, and `--copies` doesn't limit one that's found from the outline.
 - `list` takes 1 to 20 squares. It lists a shape and its mirror image as two, unless mirrors are allowed.
-- At the default `--effort` or more, a shape that the shortcuts settle gets its verdict even if the general searches would have run out of effort on it.
+- At the default `--effort` or more, a shape that the shortcuts settle gets its verdict even if the general searches would have run out of effort on it. One that they don't settle keeps the rings that they found and the boards that they ruled out.
