@@ -1,10 +1,7 @@
 # Notes
 
 ## Open questions
-- SPEC.md doesn't define a ring. Here it's a set of copies that covers every square touching the rings inside it, by an edge or a corner. It may enclose gaps, which the next ring has to cover like any other squares. Should a ring that encloses a gap count? If not, some shapes would get one ring fewer.
-- SPEC.md doesn't say whether mirror images are allowed by default. Here they aren't, since most tiles have a face and a back. Quarter turns are always allowed.
 - Should a low `--effort` use the shortcuts too? It doesn't, so that a search gives up just where it always has, but that makes it some 40 times slower on small shapes. With them, fewer shapes would be "out of effort".
-- Should a shape's name leave out the periods at the end of each row? It has them, so an L with arms of 20,000 is 60 KB to read and 400 MB to name, and a much longer one would use up the memory. Without them, most names in a report would change.
 
 ## Rules that must always hold
 1. A repeating patch covers its wraparound board with no gap and no overlap.
@@ -14,6 +11,10 @@
 5. The same shape and options get the same answer, on any machine and whatever is screened beside it.
 
 ## Other rules
+- A ring is a set of copies that covers every square touching the rings inside it, by an edge or a corner. It may enclose a gap, which the next ring has to cover like any other squares.
+- Mirror images are off by default. Quarter turns are always allowed.
+- A shape's name keeps the periods at the end of its rows.
+- A hard shape, such as a notched bar, may stay undecided.
 - A shape's squares have to be joined edge to edge. It may have holes, and then goes through the ring search like any other.
 - A line with a slash is a whole shape, so a shape of one row is written `###/` in a list.
 - One bad shape refuses the whole input, with its line number, before any verdict is printed.
