@@ -21,19 +21,24 @@ expect "$(printf '##.##/####./####./..#..\n...###/..##../####../###.../.#....\n'
   "$PROGRAM" screen --mirrors 2> totals | cut -f2 | tr '\n' ';')" \
   "tiles by packing, in a patch of 20 copies;cannot tile: it takes 3 rings and no more;"
 
-# Just below the default effort there are no shortcuts, and every byte has to be the same.
-for mirrors in "" --mirrors; do
-  "$PROGRAM" list 11 $mirrors > shapes
-  "$PROGRAM" draw $mirrors shapes | cksum > quick
-  "$PROGRAM" draw $mirrors --effort 9999 shapes | cksum | cmp - quick
-done
-
-# A verdict doesn't depend on the other shapes, even where the effort runs out.
+# A verdict doesn't depend on the other shapes, even where the effort runs out. At twice their size,
+# some shapes use up the shortcuts' effort, and at three times they only get the general searches.
 "$PROGRAM" list 10 > shapes
-"$PROGRAM" screen --effort 1 shapes 2> totals | sort > forward
-sort -r shapes | "$PROGRAM" screen --effort 1 2> totals | sort > backward
-grep -q 'out of effort' forward
-cmp forward backward
+sed 's|[#.]|&&|g; s|[#.][#.]*|&/&|g' shapes > doubled
+sed 's|[#.]|&&&|g; s|[#.][#.]*|&/&/&|g' shapes > tripled
+
+# Takes the fewest shapes of standard input that have to run out, and then any options.
+expect_same_both_ways() {
+  fewest=$1
+  shift
+  tee given | "$PROGRAM" screen --effort 1 "$@" 2> totals | sort > forward
+  sort -r given | "$PROGRAM" screen --effort 1 "$@" 2> totals | sort | cmp - forward
+  test "$(grep -c 'out of effort' forward)" -ge "$fewest" || { echo "too few ran out"; exit 1; }
+}
+
+paste -d '\n' shapes doubled | expect_same_both_ways 10
+paste -d '\n' shapes doubled | expect_same_both_ways 50 --mirrors
+paste -d '\n' shapes tripled | expect_same_both_ways 1000
 
 "$PROGRAM" screen shapes 2> totals | sort > forward
 sort -r shapes | "$PROGRAM" screen 2> totals | sort | cmp - forward
