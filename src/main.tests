@@ -45,6 +45,33 @@ test "the options reach the searches" with scenarios {
   })
 }
 
+test "a low effort settles what the shortcuts can settle with it" with scenarios {
+  set_time_limit(120s)
+  with_tool(() => {
+    expect answer("--effort 1", "######/#..#..") == "cannot tile: it takes 1 ring and no more"
+    expect answer("--effort 1", "..##/..#./####/.#..")
+      == "cannot tile: it takes 2 rings and no more"
+    expect answer("-m --effort 1000", "##.##/####./####./..#..")
+      == "tiles by packing, in a patch of 20 copies"
+
+    drawing = run_command("draw --effort 1", input: "######/#..#..").stdout
+    expect drawing.starts_with("######/#..#..  cannot tile: it takes 1 ring and no more\n")
+    expect drawing.contains("░")
+  })
+}
+
+test "a low effort still stops the shortcuts, and keeps what they found" with scenarios {
+  set_time_limit(120s)
+  with_tool(() => {
+    expect answer(
+      "-m --copies 0 --effort 10",
+      "#########################/##########..#############",
+    ) == "undecided: found 1 ring (out of effort)"
+    expect answer("-m --effort 1", "##.##/####./####./..#..").ends_with(" copies (out of effort)")
+    expect answer("--effort 0", "#/") == "undecided: found 0 rings (out of effort)"
+  })
+}
+
 // The general search runs out of effort on this shape's first ring.
 test "a ring that only the shortcuts find is reported for an undecided shape" with scenarios {
   set_time_limit(120s)
