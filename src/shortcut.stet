@@ -83,6 +83,13 @@ pub inline fn Shortcut.decide(
   claim if result is :cannot_tile(deepest) { was_exhausted(shape, mirrors, deepest.depth + 1) }
   claim if result is :undecided(progress) { keeps_findings(progress) }
 
+  // With any effort, the general searches only get a shape that's too large or has been tried.
+  claim before verdict.resume(_, _, _, _) {
+    limits.budget.steps_left == 0
+      or shape.square_count() > fits.max_squares
+      or Searches.search(_, shape, mirrors, limits, _, _) called
+  }
+
   var progress = Progress.new()
   @settle(shape, mirrors, limits, edit progress)
     else verdict.resume(shape.shape(), mirrors, limits, progress)

@@ -110,6 +110,25 @@ test "it leaves a shape alone if the effort is less than usual" {
   expect not expect_same_as_plain(edit quick, shape, :allowed, hurried)
 }
 
+type Effort = Int where 1 <= it <= 20_000
+
+fn with_effort(effort: Int) -> Limits {
+  Limits { ..usual, budget: Budget { steps_left: effort * 1_000_000 } }
+}
+
+test "a shape of up to 9 squares gets its usual verdict from the shortcuts, at any effort" (
+  choices: [u8; 8],
+  size: u8,
+  mirrors: Mirrors,
+  effort: Effort,
+) {
+  shape = grown(choices[..8 - size % 9])
+  small = Bitmap.of(shape) else panic("it's small")
+  var quick = Shortcut.new(), progress = Progress.new()
+  settled = quick.settle(small, mirrors, with_effort(each(1, effort)), edit progress)
+  expect settled.map(found => summary(found)) == summary(verdict.decide(shape, mirrors, usual))
+}
+
 spec fn has_paid(steps: Int) -> Bool { last Budget.spend(_, spent) returned _ and spent >= steps }
 
 // Runs the quick searches with mirrors, if the text is one shape of up to 15 squares.
