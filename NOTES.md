@@ -1,7 +1,7 @@
 # Notes
 
 ## Open questions
-- Should a low `--effort` use the shortcuts too? It doesn't, so that a search gives up just where it always has, but that makes it some 40 times slower on small shapes. With them, fewer shapes would be "out of effort".
+None.
 
 ## Rules that must always hold
 1. A repeating patch covers its wraparound board with no gap and no overlap.
@@ -22,4 +22,4 @@
 - Verdicts come in the input's order. `screen` puts a tab between a shape and its verdict, and prints its totals on standard error.
 - A patch isn't always the smallest there is, and `--copies` doesn't limit one that's found from the outline.
 - `list` takes 1 to 20 squares. It lists a shape and its mirror image as two, unless mirrors are allowed.
-- At the default `--effort` or more, a shape that the shortcuts settle gets its verdict even if the general searches would have run out of effort on it. One that they don't settle keeps the rings that they found and the boards that they ruled out.
+- Every `--effort` of 1 or more uses the shortcuts, which share three times that many steps, and `--effort 0` decides nothing. A shape that the shortcuts settle gets its verdict even if the general searches would have run out of effort on it. One that they don't settle keeps the rings that they found and the boards that they ruled out.

@@ -33,10 +33,6 @@ pub type Shortcut {
 
 pub fn Shortcut.new() -> Shortcut { Shortcut {} }
 
-// With less effort than this, which is the default, the point where a search gives up is part of
-// many answers. Only verdict.decide can say where that is.
-pub const min_steps = 10_000_000_000
-
 // The rings, the bans and the boards pool their steps.
 const search_count = 3
 
@@ -68,8 +64,9 @@ spec fn keeps_findings(progress: Progress) -> Bool {
     }
 }
 
+// The quick outline match counts no steps, so it would settle shapes with no effort at all.
 inline fn has_shortcuts(square_count: Size, limits: Limits) -> Bool {
-  square_count <= fits.max_squares and limits.budget.steps_left >= min_steps
+  square_count <= fits.max_squares and limits.budget.steps_left > 0
 }
 
 // What the shortcuts can't settle goes on to the general searches, from where they stopped.

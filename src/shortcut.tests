@@ -4,7 +4,7 @@ import ./notation
 import ./report
 import ./samples { all_shapes, drawn, enlarged, grown }
 
-const usual = Limits { copies: 32, rings: 5, budget: Budget { steps_left: min_steps } }
+const usual = Limits { copies: 32, rings: 5, budget: Budget { steps_left: 10_000_000_000 } }
 
 fn summary(found: Verdict) -> List<u8> {
   var line = List<u8>()
@@ -102,12 +102,11 @@ test "it takes a shape of 63 squares, and leaves one of 64" {
   )
 }
 
-test "it leaves a shape alone if the effort is less than usual" {
+test "it leaves a shape alone if there's no effort" {
   var quick = Shortcut.new()
   shape = drawn("#####/#...#")
   expect expect_same_as_plain(edit quick, shape, :allowed, usual)
-  hurried = Limits { ..usual, budget: Budget { steps_left: min_steps - 1 } }
-  expect not expect_same_as_plain(edit quick, shape, :allowed, hurried)
+  expect not expect_same_as_plain(edit quick, shape, :allowed, with_effort(0))
 }
 
 type Effort = Int where 1 <= it <= 20_000
@@ -127,6 +126,26 @@ test "a shape of up to 9 squares gets its usual verdict from the shortcuts, at a
   var quick = Shortcut.new(), progress = Progress.new()
   settled = quick.settle(small, mirrors, with_effort(each(1, effort)), edit progress)
   expect settled.map(found => summary(found)) == summary(verdict.decide(shape, mirrors, usual))
+}
+
+// These are settled by a second ring, by a third, and by a board that comes after the bans.
+test "running out can leave a shape undecided, but never changes its verdict or the next one" {
+  set_time_limit(120s)
+  shape = drawn(each("#####/#...#", "...###/.###/.###/###/.##", "..###/###../###../.#..."))
+  small = Bitmap.of(shape) else panic("it's small")
+  var quick = Shortcut.new()
+  expected = quick.decide(small, :allowed, usual)
+  for power in 0..=24 {
+    limits = Limits { ..usual, budget: Budget { steps_left: 1 << power } }
+    found = with_usual_evidence(quick.decide(small, :allowed, limits), shape, :allowed, limits)
+    if found is :undecided(progress) {
+      expect progress.ran_out_of_steps and power < 24
+    } else {
+      expect summary(found) == summary(expected)
+    }
+
+    expect quick.decide(small, :allowed, usual) == expected
+  }
 }
 
 spec fn has_paid(steps: Int) -> Bool { last Budget.spend(_, spent) returned _ and spent >= steps }
