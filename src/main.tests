@@ -110,6 +110,18 @@ test "bad input is refused before anything is printed" with scenarios {
   })
 }
 
+test "a shape whose box is too large is refused, but margins don't count" with scenarios {
+  message = "the shape's box has more than 100000000 places"
+  with_tool(() => {
+    expect run_command("screen", input: "##/\n{"#".repeat(10_001)}{"/#".repeat(9999)}\n")
+      == CommandResult { exit_code: 2, stderr: "tiles: line 2: {message}\n" }
+    expect run_command("draw", input: "##\n\n{"#".repeat(10_000)}{"\n#".repeat(10_000)}\n")
+      == CommandResult { exit_code: 2, stderr: "tiles: line 3: {message}\n" }
+    expect run_command("screen", input: "{".".repeat(10_001)}{"/.".repeat(10_001)}##\n").stdout
+      == "##/\ttiles by slides, in a patch of 1 copy\n"
+  })
+}
+
 test "draw shows a repeating patch" with scenarios {
   with_tool(() => {
     drawing = run_command("draw", input: "#").stdout

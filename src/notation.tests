@@ -26,3 +26,7 @@ test "what's written reads back the same" (first: List<u8>, second: List<u8>) {
   shapes: List<Shape> = [grown(first), grown(second)]
   expect read_shapes(shapes.map(shape => one_line(shape)).join("\n")) == shapes
 }
+
+test "an L with arms of 200,000 is refused" {
+  expect read_shapes("#".repeat(200_000) + "/#".repeat(199_999)) fails Mistake { .. }
+}
