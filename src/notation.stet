@@ -6,6 +6,10 @@ import ./shape { Shape }
 pub data Mistake { line_number: Int, message: Text }
 
 pub fn read_shapes(text: Str) -> List<Shape> {
+  claim if succeeds {
+    every shape in result { shape.width * shape.height <= 100_000_000 }
+  }
+
   var lines = text.split('\n').list()
   for edit line in lines[..lines.size - 1] { line = line.trim_suffix("\r") }
   var shapes = List<Shape>(), at = 0

@@ -27,6 +27,40 @@ test "what's written reads back the same" (first: List<u8>, second: List<u8>) {
   expect read_shapes(shapes.map(shape => one_line(shape)).join("\n")) == shapes
 }
 
+const too_large = "the shape's box has more than 100000000 places"
+
+fn ell(width: Size, height: Size) -> Text { "#".repeat(width) + "/#".repeat(height - 1) }
+
 test "an L with arms of 200,000 is refused" {
-  expect read_shapes("#".repeat(200_000) + "/#".repeat(199_999)) fails Mistake { .. }
+  expect read_shapes(ell(200_000, 200_000)) fails Mistake { .. }
+}
+
+type Width = Int where 2000 <= it <= 50_000
+
+test "a shape is refused just when its box is too large, whatever its margins" (
+  drawn_width: Width,
+  margin: u8,
+  is_on_one_line: Bool,
+) {
+  width = each(10_000, drawn_width)
+  height = 100_000_000 / width + each(0, 1)
+  row_break = (if is_on_one_line { "./" } else { ".\n" }) + ".".repeat(margin % 4)
+  text = "#/\n\n" + "{"./".repeat(Int(margin) + 1)}{ell(width, height)}/.".replace("/", row_break)
+  if width * height > 100_000_000 {
+    expect read_shapes(text) fails Mistake { line_number: 3, message: too_large }
+  } else {
+    expect read_shapes(text).map(shape => (shape.width, shape.height)) == [(1, 1), (width, height)]
+  }
+}
+
+test "another mistake in a shape goes before the size of its box" {
+  expect read_shapes("{ell(10_001, 10_001)}.#") fails Mistake {
+    line_number: 1,
+    message: "the shape's squares aren't all joined edge to edge",
+  }
+
+  expect read_shapes("{ell(10_001, 10_001)}x".replace("/", "\n")) fails Mistake {
+    line_number: 10_001,
+    message: "draw a square as # and an empty place as a period or a space",
+  }
 }
