@@ -17,7 +17,8 @@ None.
 - A hard shape, such as a notched bar, may stay undecided.
 - A shape's squares have to be joined edge to edge. It may have holes, and then goes through the ring search like any other.
 - A line with a slash is a whole shape, so a shape of one row is written `###/` in a list.
-- One bad shape refuses the whole input, with its line number, before any verdict is printed.
+- One bad shape refuses the whole input, with its line number, before any verdict is printed. Of several, the first is named.
+- A shape is refused for the size of its box only if nothing else is wrong with it. Its line is the first of its drawing, even if that's all periods.
 - The exit code is 0 whatever the verdicts are, 2 for bad input or a bad option, 101 if the output can't be written, and 141 if its pipe is closed.
 - Verdicts come in the input's order. `screen` puts a tab between a shape and its verdict, and prints its totals on standard error.
 - A patch isn't always the smallest there is, and `--copies` doesn't limit one that's found from the outline.

@@ -11,13 +11,17 @@ pub type Shape {
 pub table Flaw | message: Str {
   empty        | "the shape has no squares"
   in_pieces    | "the shape's squares aren't all joined edge to edge"
+  too_large    | "the shape's box has more than 100000000 places"
 }
+
+const max_box_places = 100_000_000
 
 // The squares may be anywhere and in any order.
 pub fn Shape.new(take squares: List<Point>) -> Shape {
   if squares.is_empty() { fail Flaw.empty }
   shape = normalized(squares)
   if not shape.is_connected() { fail Flaw.in_pieces }
+  if shape.width * shape.height > max_box_places { fail Flaw.too_large }
   shape
 }
 

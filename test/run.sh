@@ -55,3 +55,13 @@ expect "$(row 10000 | answer)" "tiles by slides, in a patch of 1 copy"
 expect "$({ row 500; echo '/#.#/###'; } | answer)" "cannot tile: no ring fits"
 expect "$({ row 3000000; echo '/#.#/###'; } | answer --effort 100)" \
   "undecided: found 0 rings (out of effort)"
+
+# An L with two arms of that many squares. Arms of 10,000 make the largest box.
+ell() { row "$1"; row "$(($1 - 1))" | sed 's|#|/#|g'; }
+expect "$(ell 10000 | answer)" "tiles by slides, in a patch of 1 copy"
+for command in screen draw; do
+  status=0
+  { echo '##/'; ell 200000; } | "$PROGRAM" $command > out 2> errors || status=$?
+  expect "$status: $(cat out errors)" \
+    "2: tiles: line 2: the shape's box has more than 100000000 places"
+done
