@@ -28,3 +28,13 @@ test "a mirror image is refused unless it's allowed" {
   expect is_surround(:allowed, 1, members)
   expect not is_surround(:forbidden, 1, members)
 }
+
+test "a spare copy is refused, whatever ring it's said to be in" {
+  spare = at(each(Point(2, 0), Point(40, 0)), each(1, 2))
+  expect not is_surround(:allowed, 1, one_ring() + [spare])
+}
+
+test "a second center is refused, even with a ring of its own" {
+  other = one_ring().map(member => Member { ..member, move: member.move.slid(Point(9, 0)) })
+  expect not is_surround(:allowed, 1, one_ring() + other)
+}
