@@ -20,6 +20,7 @@ pub spec fn Surround.is_sound(self, shape: Shape, mirrors: Mirrors) -> Bool {
   @members.has(center)
     and has_no_overlap(pieces_of(shape, @members))
     and is_closed(pieces_of(shape, @members), @depth)
+    and (every member in @members { is_in_a_ring(shape, member, @members, @depth) })
     and (mirrors == :allowed
       or every member in @members { not member.move.orientation.is_mirrored })
     and every member in @members { shape.has_copy(shape.image(member.move), mirrors) }
@@ -78,6 +79,19 @@ spec fn is_closed(pieces: [Piece], depth: Int) -> Bool {
       }
     }
   }
+}
+
+// Ring 0 is the shape alone, and any other copy touches the ring just inside its own.
+spec fn is_in_a_ring(shape: Shape, member: Member, members: [Member], depth: Int) -> Bool {
+  member == center
+    or (1 <= member.ring <= depth and any inner in pieces_of(shape, members) {
+      inner.ring == member.ring - 1 and any square in shape.squares {
+        any step in touching {
+          inner.square.x == member.move.image(square).x + step.x
+            and inner.square.y == member.move.image(square).y + step.y
+        }
+      }
+    })
 }
 
 // A box around the copies and the squares that touch them. The check is sound for any box, since it

@@ -38,3 +38,17 @@ test "a second center is refused, even with a ring of its own" {
   other = one_ring().map(member => Member { ..member, move: member.move.slid(Point(9, 0)) })
   expect not is_surround(:allowed, 1, one_ring() + other)
 }
+
+// Around one square, ring n is all the squares that are n steps away, and no others.
+test "a square has just one surround of each depth" {
+  (depth, ring) = (each(0..=3), each(0..=5))
+  around = List.filled_by(121, i => Point(i % 11 - 5, i / 11 - 5))
+  rings = around
+    .map(square => at(square, max(square.x.abs(), square.y.abs())))
+    .filter(member => member.ring <= depth)
+  for square in around {
+    changed = at(square, ring)
+    others = rings.filter(member => member.move != changed.move)
+    expect is_surround(:allowed, depth, others + [changed]) == rings.has(changed)
+  }
+}
