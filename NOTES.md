@@ -8,7 +8,8 @@ None.
 2. I'm told that my shape can't tile only when a ring search has tried everything. A search that stops early leaves it undecided.
 3. No copy is a mirror image unless I allowed mirror images.
 4. A surround is real: its copies don't overlap, and each ring closes all the way around what's inside it.
-5. The same shape and options get the same answer, on any machine and whatever is screened beside it.
+5. A surround of N rings has only my shape and those N rings, which the verdict counts. My shape alone is ring 0, and each other copy is in a ring from 1 to N and touches the ring just inside its own, by an edge or a corner.
+6. The same shape and options get the same answer, on any machine and whatever is screened beside it.
 
 ## Other rules
 - A ring is a set of copies that covers every square touching the rings inside it, by an edge or a corner. It may enclose a gap, which the next ring has to cover like any other squares.

@@ -1,6 +1,6 @@
 // A shape with rings of copies around it. The ring search only proposes copies, and nothing becomes
 // a Surround without passing the check here.
-import ./geometry { Bounds, Mirrors, Move, Point, origin, touching, unmoved }
+import ./geometry { Bounds, Mirrors, Move, Point, Spot, origin, touching, unmoved }
 import ./shape { Shape, moves_make_copies }
 
 // The shape itself is ring 0.
@@ -38,7 +38,10 @@ pub fn Surround.checked(
 
   if not members.has(center) { return none }
   if not members.all(member => mirrors.permits(member.move.orientation)) { return none }
-  if not forms_rings(pieces_of(shape, members), depth, box_around(shape, members)) { return none }
+  if not forms_rings(members, pieces_of(shape, members), depth, box_around(shape, members)) {
+    return none
+  }
+
   prove every member in members { shape.has_copy(shape.image(member.move), mirrors) } by {
     moves_make_copies(shape, member.move, mirrors)
   }
@@ -47,16 +50,25 @@ pub fn Surround.checked(
 }
 
 // One square of one copy.
-data Piece { square: Point, ring: Size }
+data Piece { square: Point, ring: Size, member_index: Size }
 
 fn pieces_of(shape: Shape, members: [Member]) -> List<Piece> {
   claim result.map(piece => (piece.square.spot(), piece.ring))
     == members.flat_map(member => shape.image(member.move).map(square => (square, member.ring)))
+  claim every piece in result {
+    members.get(piece.member_index) is some(member)
+      and member.ring == piece.ring
+      and shape.image(member.move).has(piece.square.spot())
+  }
 
   var pieces = List<Piece>()
   pieces.reserve(members.size * shape.squares.size)
-  for member in members {
-    shape.each_placed(member.move, square => pieces.push(Piece { square, ring: member.ring }))
+  for member_index, member in members {
+    shape.each_placed(member.move, square => pieces.push(Piece {
+      square,
+      ring: member.ring,
+      member_index,
+    }))
   }
 
   pieces
@@ -85,11 +97,9 @@ spec fn is_closed(pieces: [Piece], depth: Int) -> Bool {
 spec fn is_in_a_ring(shape: Shape, member: Member, members: [Member], depth: Int) -> Bool {
   member == center
     or (1 <= member.ring <= depth and any inner in pieces_of(shape, members) {
-      inner.ring == member.ring - 1 and any square in shape.squares {
-        any step in touching {
-          inner.square.x == member.move.image(square).x + step.x
-            and inner.square.y == member.move.image(square).y + step.y
-        }
+      inner.ring == member.ring - 1 and any step in touching {
+        shape.image(member.move)
+          .has(Spot { x: inner.square.x + step.x, y: inner.square.y + step.y })
       }
     })
 }
@@ -112,8 +122,22 @@ inline fn slot(box: Bounds, square: Point) -> Int {
   (square.y - box.corner.y) * box.width + square.x - box.corner.x
 }
 
-fn forms_rings(pieces: [Piece], depth: Size, box: Bounds) -> Bool {
+// One of that member's pieces touches the ring just inside its own, and that's an inner ring.
+spec fn is_attached(pieces: [Piece], member_index: Int, depth: Int) -> Bool {
+  any inner in pieces {
+    inner.ring < depth and any outer in pieces {
+      outer.member_index == member_index and outer.ring == inner.ring + 1 and any step in touching {
+        outer.square.x == inner.square.x + step.x and outer.square.y == inner.square.y + step.y
+      }
+    }
+  }
+}
+
+fn forms_rings(members: [Member], pieces: [Piece], depth: Size, box: Bounds) -> Bool {
   claim if result { has_no_overlap(pieces) and is_closed(pieces, depth) }
+  claim if result {
+    every i, member in members { member == center or is_attached(pieces, i, depth) }
+  }
 
   // Each slot has the position of its piece plus one, or 0 if it's empty.
   var owners = List.filled(box.width * box.height, u32(0))
@@ -122,11 +146,25 @@ fn forms_rings(pieces: [Piece], depth: Size, box: Bounds) -> Bool {
     owners[slot(box, piece.square)] = u32(at + 1)
   }
 
-  pieces.all(
-    inner => inner.ring >= depth or touching.all(step => {
+  // Going around each inner ring meets all the copies that belong in the next one.
+  var belongs = members.map(member => member == center)
+  for inner in pieces {
+    invariant belongs.size == members.size and every i, member in members {
+      not belongs[i] or member == center or is_attached(pieces, i, depth)
+    }
+
+    if inner.ring >= depth { continue }
+    for step in touching {
+      invariant belongs.size == members.size and every i, member in members {
+        not belongs[i] or member == center or is_attached(pieces, i, depth)
+      }
+
       beside = inner.square.plus(step)
-      at = Int(owners[slot(box, beside)]) - 1
-      at >= 0 and pieces[at].square == beside and pieces[at].ring <= inner.ring + 1
-    })
-  )
+      outer = pieces.get(Int(owners[slot(box, beside)]) - 1) else return false
+      if outer.square != beside or outer.ring > inner.ring + 1 { return false }
+      if outer.ring == inner.ring + 1 { belongs[outer.member_index] = true }
+    }
+  }
+
+  not belongs.has(false)
 }
