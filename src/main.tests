@@ -139,6 +139,48 @@ test "draw shows the deepest surround, whether or not the shape is decided" with
   })
 }
 
+const drawing_of_two_rings = """
+  ..##/..#./####/.#..  cannot tile: it takes 2 rings and no more
+                      ┌───┐   ┌───┐
+                      │▒▒▒│   │▒▒▒│
+                      │▒▒▒└───┘▒▒▒│   ┌───┐   ┌───┐
+                      │▒▒▒▒▒▒▒▒▒▒▒│   │▒▒▒│   │▒▒▒│
+                      └───────┐▒▒▒└───┤▒▒▒└───┘▒▒▒│       ┌───────┐
+                              │▒▒▒▒▒▒▒│▒▒▒▒▒▒▒▒▒▒▒│       │▒▒▒▒▒▒▒│
+      ┌───┐               ┌───┤▒▒▒┌───┴───┬───┐▒▒▒└───┐   │▒▒▒┌───┘
+      │▒▒▒│               │▒▒▒│▒▒▒│░░░░░░░│░░░│▒▒▒▒▒▒▒│   │▒▒▒│
+  ┌───┘▒▒▒│       ┌───────┘▒▒▒└───┤░░░┌───┘░░░│▒▒▒┌───┴───┘▒▒▒└───┐
+  │▒▒▒▒▒▒▒│       │▒▒▒▒▒▒▒▒▒▒▒▒▒▒▒│░░░│░░░░░░░│▒▒▒│▒▒▒▒▒▒▒▒▒▒▒▒▒▒▒│
+  └───┐▒▒▒└───────┼───┐▒▒▒┌───────┘░░░└───┐░░░└───┴───┐▒▒▒┌───────┘
+      │▒▒▒▒▒▒▒▒▒▒▒│   │▒▒▒│░░░░░░░░░░░░░░░│░░░░░░░░░░░│▒▒▒│
+      │▒▒▒┌───┐▒▒▒├───┘▒▒▒├───┐░░░┌───────┤░░░┌───┐░░░├───┴───┐
+      │▒▒▒│▒▒▒│▒▒▒│▒▒▒▒▒▒▒│░░░│░░░│███████│░░░│░░░│░░░│▒▒▒▒▒▒▒│
+  ┌───┴───┘▒▒▒└───┼───────┘░░░└───┤███┌───┴───┘░░░└───┤▒▒▒┌───┘
+  │▒▒▒▒▒▒▒▒▒▒▒▒▒▒▒│░░░░░░░░░░░░░░░│███│░░░░░░░░░░░░░░░│▒▒▒│
+  └───┐▒▒▒┌───┬───┴───┐░░░┌───────┘███└───┐░░░┌───────┘▒▒▒└───┐
+      │▒▒▒│   │▒▒▒▒▒▒▒│░░░│███████████████│░░░│▒▒▒▒▒▒▒▒▒▒▒▒▒▒▒│
+  ┌───┘▒▒▒│   │▒▒▒┌───┘░░░├───┐███┌───┬───┘░░░├───┐▒▒▒┌───────┘
+  │▒▒▒▒▒▒▒│   │▒▒▒│░░░░░░░│░░░│███│░░░│░░░░░░░│▒▒▒│▒▒▒│
+  └───┬───┴───┘▒▒▒└───┬───┤░░░└───┘░░░├───────┘▒▒▒└───┤
+      │▒▒▒▒▒▒▒▒▒▒▒▒▒▒▒│▒▒▒│░░░░░░░░░░░│▒▒▒▒▒▒▒▒▒▒▒▒▒▒▒│
+      └───┐▒▒▒┌───────┘▒▒▒└───┬───┐░░░└───┐▒▒▒┌───────┘
+          │▒▒▒│▒▒▒▒▒▒▒▒▒▒▒▒▒▒▒│▒▒▒│░░░░░░░│▒▒▒│
+          └───┴───┐▒▒▒┌───┬───┘▒▒▒│░░░┌───┘▒▒▒│
+                  │▒▒▒│   │▒▒▒▒▒▒▒│░░░│▒▒▒▒▒▒▒│
+              ┌───┘▒▒▒│   └───┐▒▒▒└───┴───┬───┘
+              │▒▒▒▒▒▒▒│       │▒▒▒▒▒▒▒▒▒▒▒│
+              └───────┘       │▒▒▒┌───┐▒▒▒│
+                              │▒▒▒│   │▒▒▒│
+                              └───┘   └───┘
+  """
+
+test "draw shows the rings that the verdict counts, and no other copy" with scenarios {
+  with_tool(() => {
+    expect run_command("draw", input: "..##/..#./####/.#..\n")
+      == CommandResult { stdout: "{drawing_of_two_rings}\n\n" }
+  })
+}
+
 test "a byte order mark is ignored at the start of the input, and nowhere else" with scenarios {
   with_tool(() => {
     expect run_command("screen", input: "\u{feff}##\r\n#\r\n").stdout.starts_with("##/#.\ttiles")

@@ -1,6 +1,7 @@
 import ./bitmap { Bitmap }
 import ./geometry { Mirrors }
 import ./plain_picture
+import ./rings
 import ./samples { ample, drawn, grown }
 import ./shortcut { Shortcut }
 import ./torus
@@ -83,6 +84,13 @@ test "each shaded tile in a picture is an allowed copy of the shape" (
   tiles = tiles_in(drawing, "█░▒").map(squares => Shape.new(copy squares))
   allowed = shape.poses(mirrors).map(pose => pose.shape)
   expect tiles.size == count and tiles.all(tile => allowed.has(tile))
+}
+
+test "a surround of any depth is drawn with just its own copies" {
+  var budget = ample
+  shape = drawn("###/#..")
+  found = rings.find_surround(shape, :allowed, each(1..=6), edit budget) else panic("it tiles")
+  expect tiles_in(of_surround(shape, found), "█░▒").size == found.members.size
 }
 
 // It's drawn if the general search runs out of steps on the same board.
