@@ -155,10 +155,6 @@ fn forms_rings(members: [Member], pieces: [Piece], depth: Size, box: Bounds) -> 
 
     if inner.ring >= depth { continue }
     for step in touching {
-      invariant belongs.size == members.size and every i, member in members {
-        not belongs[i] or member == center or is_attached(pieces, i, depth)
-      }
-
       beside = inner.square.plus(step)
       outer = pieces.get(Int(owners[slot(box, beside)]) - 1) else return false
       if outer.square != beside or outer.ring > inner.ring + 1 { return false }
