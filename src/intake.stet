@@ -2,7 +2,7 @@
 // are read a row at once, and anything else is left to notation.read_shapes.
 import masks
 import ./bitmap { Bitmap, Rows, max_side }
-import ./notation { Mistake }
+import ./notation { Mistake, Purpose }
 import ./stock { Shelf, Stock }
 
 // What's been read so far. Nothing more is kept after the first mistake.
@@ -65,7 +65,8 @@ fn ends_a_shape(line: [u8]) -> Bool { line.has('/') or line.trim().is_empty() }
 
 const row_window = 32
 
-pub simd fn Intake.of(take piece: List<u8>) -> Intake {
+// A small shape suits any purpose.
+pub simd fn Intake.of(take piece: List<u8>, purpose: Purpose) -> Intake {
   size = piece.size
   piece.grow_by(row_window, 0)
   var shelf = Shelf.new(), line_count = 0, at = 0
@@ -76,7 +77,7 @@ pub simd fn Intake.of(take piece: List<u8>) -> Intake {
     }
 
     text = piece[at..at + first_cut(piece[at..size])]
-    shapes = notation.read_shapes(text.utf8_lossy()) catch mistake {
+    shapes = notation.read_shapes(text.utf8_lossy(), purpose) catch mistake {
       return Intake { ..Intake.new(), mistake: after_lines(line_count, mistake) }
     }
 

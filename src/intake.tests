@@ -3,11 +3,11 @@ import ./samples { grown }
 import ./shape { Shape }
 
 // Cuts the text as main does, but into pieces of about this size.
-fn read_in_pieces(text: [u8], piece_size: Size) -> List<Shape> {
+fn read_in_pieces(text: [u8], piece_size: Size, purpose: Purpose) -> List<Shape> {
   var whole = Intake.new(), at = 0
   while at < text.size {
     size = last_cut(text[at..].first_items(piece_size)) else (text.size - at)
-    whole.append(Intake.of(copy text[at..at + size]))
+    whole.append(Intake.of(copy text[at..at + size], purpose))
     at += size
   }
 
@@ -24,8 +24,9 @@ fn read_in_pieces(text: [u8], piece_size: Size) -> List<Shape> {
 }
 
 fn expect_same_as_plain(text: [u8], piece_size: Size) {
-  plain = notation.read_shapes(text.utf8_lossy()) catch mistake {
-    _ = read_in_pieces(text, piece_size) catch found {
+  purpose = each(Purpose.all)
+  plain = notation.read_shapes(text.utf8_lossy(), purpose) catch mistake {
+    _ = read_in_pieces(text, piece_size, purpose) catch found {
       expect found == mistake
       return
     }
@@ -33,7 +34,7 @@ fn expect_same_as_plain(text: [u8], piece_size: Size) {
     panic("the mistake was missed")
   }
 
-  expect read_in_pieces(text, piece_size) == plain
+  expect read_in_pieces(text, piece_size, purpose) == plain
 }
 
 test "any text is read as the plain reader reads it" (count: u8, piece_size: u8) {
@@ -63,8 +64,8 @@ test "shapes in either form are read as the plain reader reads them" (
   expect_same_as_plain(text, piece_size)
 }
 
-test "shapes on both sides of the largest bitmap are read" {
-  size = each(8, 9, 29, 30, 31, 32, 33)
+test "shapes on both sides of the largest bitmap and the largest to lay are read" {
+  size = each(8, 9, 29, 30, 31, 32, 33, 50, 51)
   (row, column) = ("#".repeat(size), "#/".repeat(size - 1) + "#")
   shape = each("{row}/", column, "{row}/{column[2..]}", "{".".repeat(size - 1)}#/")
   expect_same_as_plain("#/\n{shape}\n{shape.replace("/", "\n")}\n\n##/\n{each("", "#.#")}", 1000)

@@ -7,7 +7,7 @@ import ./budget { Budget }
 import ./census
 import ./geometry { Mirrors }
 import ./intake { Intake }
-import ./notation
+import ./notation { Purpose }
 import ./report { Tally }
 import ./stock { Stock }
 import ./survey { Style }
@@ -69,19 +69,22 @@ fn next_piece(edit reader: io.Reader) -> List<u8>? {
   }
 }
 
-fn read_shapes(file: cli.FileOrDash?) -> Stock {
+fn read_shapes(file: cli.FileOrDash?, purpose: Purpose) -> Stock {
   var reader = io.reader_or_stdin(file?.path())
   _ = reader.fill(intake.max_marks_size)
   reader.skip(intake.marks_size(reader.buffered()))
 
   // Starting the other cores takes longer than reading one piece.
-  if reader.fill(piece_size) < piece_size { return Intake.of(copy reader.buffered()).finish() }
+  if reader.fill(piece_size) < piece_size {
+    return Intake.of(copy reader.buffered(), purpose).finish()
+  }
+
   (whole, _) = cores.fold_stream(
     reader,
     next_piece,
     :in_order,
     Intake.new(),
-    Intake.of,
+    (take piece) => Intake.of(piece, purpose),
     (edit earlier, take later) => earlier.append(later),
   )
 
@@ -118,9 +121,9 @@ fn print_census(squares: census.SquareCount, mirrors: Mirrors) {
 fn run(options: Options) {
   (mirrors, limits) = (options.mirror_rule(), options.limits())
   match options.command {
-    :draw(file) => _ = print_verdicts(read_shapes(file), :pictures, mirrors, limits)
+    :draw(file) => _ = print_verdicts(read_shapes(file, :testing), :pictures, mirrors, limits)
     :screen(file) =>
-      io.print_error(print_verdicts(read_shapes(file), :lines, mirrors, limits).summary())
+      io.print_error(print_verdicts(read_shapes(file, :testing), :lines, mirrors, limits).summary())
     :list(squares) => print_census(squares, mirrors)
   }
 }

@@ -5,9 +5,18 @@ import ./shape { Shape }
 
 pub data Mistake { line_number: Int, message: Text }
 
-pub fn read_shapes(text: Str) -> List<Shape> {
+// What the shapes are read for.
+pub type Purpose = testing | laying
+
+const max_laid_side = 50
+
+pub fn read_shapes(text: Str, purpose: Purpose = :testing) -> List<Shape> {
   claim if succeeds {
     every shape in result { shape.width * shape.height <= 100_000_000 }
+  }
+
+  claim if succeeds and purpose == :laying {
+    every shape in result { shape.width <= 50 and shape.height <= 50 }
   }
 
   var lines = text.split('\n').list()
@@ -17,10 +26,10 @@ pub fn read_shapes(text: Str) -> List<Shape> {
     first = at
     at += 1
     if lines[first].has('/') {
-      shapes.push(read_rows(lines[first].split('/').list(), _ => first + 1))
+      shapes.push(read_rows(lines[first].split('/').list(), purpose, _ => first + 1))
     } else if is_row(lines[first]) {
       while at < lines.size and is_row(lines[at]) { at += 1 }
-      shapes.push(read_rows(lines[first..at], row => first + row + 1))
+      shapes.push(read_rows(lines[first..at], purpose, row => first + row + 1))
     }
   }
 
@@ -29,7 +38,7 @@ pub fn read_shapes(text: Str) -> List<Shape> {
 
 fn is_row(line: Str) -> Bool { not line.is_blank() and not line.has('/') }
 
-fn read_rows(rows: [Str], line_number_of: fn(Int) -> Int) -> Shape {
+fn read_rows(rows: [Str], purpose: Purpose, line_number_of: fn(Int) -> Int) -> Shape {
   var squares = List<Point>()
   for y, row in rows {
     for x, symbol in row.bytes {
@@ -44,9 +53,15 @@ fn read_rows(rows: [Str], line_number_of: fn(Int) -> Int) -> Shape {
     }
   }
 
-  Shape.new(squares) catch flaw {
+  shape = Shape.new(squares) catch flaw {
     fail Mistake { line_number: line_number_of(0), message: flaw.message }
   }
+
+  if purpose == :laying and max(shape.width, shape.height) > max_laid_side {
+    fail Mistake { line_number: line_number_of(0), message: "the shape is too large to lay" }
+  }
+
+  shape
 }
 
 // A shape with only one row ends in a slash, so that it can't be read as a row of a drawing.

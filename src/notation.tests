@@ -64,3 +64,21 @@ test "another mistake in a shape goes before the size of its box" {
     message: "draw a square as # and an empty place as a period or a space",
   }
 }
+
+test "a shape to lay may be up to 50 wide and high, whatever its margins" {
+  expect read_shapes("./{ell(50, 50)}{".".repeat(60)}/.", :laying).size == 1
+  too_long = each(ell(51, 2), ell(2, 51).replace("/", "\n"))
+  expect read_shapes(too_long).size == 1
+  expect read_shapes("#/\n{too_long}\n\nx", :laying) fails Mistake {
+    line_number: 2,
+    message: "the shape is too large to lay",
+  }
+}
+
+test "any other mistake in a shape goes before its being too large to lay" {
+  expect read_shapes(ell(10_001, 10_000), :laying) fails Mistake { message: too_large, .. }
+  expect read_shapes("{ell(51, 51)}.#", :laying) fails Mistake {
+    line_number: 1,
+    message: "the shape's squares aren't all joined edge to edge",
+  }
+}
