@@ -1,8 +1,8 @@
 // Pictures of a repeating patch and of a surround. The shape as it was drawn is always solid.
-import ./board { Board }
 import ./canvas { Canvas, Shade, paint }
-import ./geometry { Bounds, Point, directions, origin }
+import ./geometry { Bounds, Point }
 import ./patch { Patch }
+import ./pattern { Pattern }
 import ./shape { Shape }
 import ./surround { Surround }
 
@@ -80,66 +80,4 @@ pub fn view_around(patch: Bounds) -> Bounds {
   height = max(patch.height + 2 * min_margin, min_view_height)
   margin = Point((width - patch.width) / 2, (height - patch.height) / 2)
   Bounds { corner: patch.corner.minus(margin), width, height }
-}
-
-// A tile of the endless floor is one of the patch's copies, slid by one of the pattern's repeats.
-data Tile { copy_index: Int, repeat: Point }
-
-// The copy that covers a cell of the board, and with which square.
-data Owner { copy_index: Int, square: Point }
-
-type Pattern {
-  board: Board,
-  copy_count: Size,
-  copy_size: Size,
-  squares: List<Point>,  // those of each copy in turn
-  owners: List<Owner>,
-}
-
-fn Pattern.new(shape: Shape, patch: Patch) -> Pattern {
-  (squares, copy_size) = (shape.all_placed(patch.copies), shape.squares.size)
-  var owners = List.filled(patch.board.area(), Owner { copy_index: 0, square: origin })
-  for copy_index in 0..patch.copies.size {
-    for square in squares[copy_index * copy_size..][..copy_size] {
-      owners[patch.board.cell(square)] = Owner { copy_index, square }
-    }
-  }
-
-  Pattern { board: patch.board, copy_count: patch.copies.size, copy_size, squares, owners }
-}
-
-inline fn Pattern.squares_of(self, copy_index: Int) -> [Point] {
-  @squares[copy_index * @copy_size..][..@copy_size]
-}
-
-data Neighbor { tile: Tile, shared_edges: Int }
-
-// A board may be one long row, with its copies strung out along it. This picks a repeat of each so
-// that they huddle together, by adding the one that shares the most edges with those so far.
-fn Pattern.compact_patch(self) -> List<Tile> {
-  var tiles: List<Tile> = [Tile { copy_index: 0, repeat: origin }], neighbors = List<Neighbor>()
-  var is_chosen = List.filled(@copy_count, false)
-  while tiles.size < @copy_count {
-    last = copy tiles[tiles.size - 1]
-    is_chosen[last.copy_index] = true
-    neighbors.retain(neighbor => neighbor.tile.copy_index != last.copy_index)
-    for square in @squares_of(last.copy_index) {
-      for direction in directions {
-        beside = square.plus(last.repeat).plus(direction)
-        owner = @owners[@board.cell(beside)]
-        if is_chosen[owner.copy_index] { continue }
-        tile = Tile { copy_index: owner.copy_index, repeat: beside.minus(owner.square) }
-        match neighbors.find_where(neighbor => neighbor.tile == tile) {
-          some(at) => neighbors[at].shared_edges += 1
-          none => neighbors.push(Neighbor { tile, shared_edges: 1 })
-        }
-      }
-    }
-
-    closest =
-      neighbors.max_by(neighbor => neighbor.shared_edges) else panic("a patch's copies touch")
-    tiles.push(closest.tile)
-  }
-
-  tiles
 }

@@ -1,5 +1,5 @@
 import ./bitmap { Bitmap }
-import ./geometry { Mirrors }
+import ./geometry { Mirrors, directions }
 import ./plain_picture
 import ./rings
 import ./samples { ample, drawn, grown }
