@@ -6,6 +6,32 @@ pub data Board { width: Int, height: Int, shift: Int } where 0 <= shift < width 
 
 pub fn Board.area(self) -> Int { @width * @height }
 
+pub fn Board.all_of_area(area: Size) -> List<Board> {
+  claim every board: Board {
+    if board.width * board.height == area { result.has(board) }
+  }
+
+  var boards = List<Board>()
+  for height in 1..area + 1 {
+    invariant every board: Board {
+      if board.width * board.height == area and board.height < height { boards.has(board) }
+    }
+
+    if area % height != 0 { continue }
+    width = area / height
+    slanted = List.filled_by(width, shift => Board { width, height, shift })
+    prove every board: Board {
+      if board.width * board.height == area and board.height == height {
+        board.width == width and slanted[board.shift] == board and slanted.has(board)
+      }
+    }
+
+    boards.append(slanted)
+  }
+
+  boards
+}
+
 // Returns the board's cell that a square of the floor wraps around to. Cells are numbered column
 // by column, so a step to the right adds the height to any cell's number, modulo the area.
 pub fn Board.cell(self, square: Point) -> Int {

@@ -1,7 +1,7 @@
 // Repeating patches, which are the evidence that a shape tiles. The searches only propose copies,
 // and nothing becomes a Patch without passing the check here.
 import ./board { Board }
-import ./geometry { Mirrors, Move, Point, upright }
+import ./geometry { Mirrors, Move, Point, unmoved, upright }
 import ./shape { Shape, moves_make_copies }
 
 // Its first copy lies as the shape was drawn.
@@ -25,6 +25,27 @@ pub fn Patch.checked(shape: Shape, mirrors: Mirrors, board: Board, copies: [Move
   }
 
   Patch { board, copies }
+}
+
+// Returns a patch for each pattern that repeats one copy, such as bars in line and staggered.
+pub fn one_copy_patches(shape: Shape) -> List<Patch> {
+  claim every patch in result { patch.copies == [unmoved] }
+  claim every board: Board {
+    if is_filled_by_one(board, shape) {
+      any patch in result { patch.board == board }
+    }
+  }
+
+  squares = shape.all_placed([unmoved])
+  boards = Board.all_of_area(squares.size).filter(board => covers_once(board, squares))
+  boards.map(board => {
+    Patch.checked(shape, :forbidden, board, [unmoved]) else panic("a full board is a patch")
+  })
+}
+
+pub spec fn is_filled_by_one(board: Board, shape: Shape) -> Bool {
+  board.width * board.height == shape.squares.size
+    and is_covered_once(board, shape.all_placed([unmoved]))
 }
 
 // There's no gap and no overlap.

@@ -34,3 +34,15 @@ test "a mirror image is refused unless it's allowed" {
   expect is_patch(:allowed, [unmoved, flipped])
   expect not is_patch(:forbidden, [unmoved, flipped])
 }
+
+fn boards_for_one(shape: Str) -> List<(Int, Int, Int)> {
+  boards = one_copy_patches(drawn(shape)).map(patch => patch.board)
+  boards.map(board => (board.width, board.height, board.shift))
+}
+
+test "every pattern of one copy is found" {
+  expect boards_for_one("###/") == [(3, 1, 0), (3, 1, 1), (3, 1, 2)]
+  expect boards_for_one("##/##") == [(4, 1, 2), (2, 2, 0), (2, 2, 1)]
+  expect boards_for_one("##/#.") == [(3, 1, 1)]
+  expect boards_for_one("###/#.#").is_empty()
+}
