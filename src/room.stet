@@ -24,6 +24,12 @@ pub spec fn Room.holds(self, spot: Spot) -> Bool {
   0 <= spot.x < @width and 0 <= spot.y < @height and @rows[spot.y][spot.x]
 }
 
+// How many of the squares are in the room.
+pub spec fn Room.overlap(self, squares: [Spot]) -> Int { squares.count(square => @holds(square)) }
+
+// A tile with these squares is partly in the room, and partly outside it.
+pub spec fn Room.cuts(self, squares: [Spot]) -> Bool { 0 < @overlap(squares) < squares.size }
+
 pub inline fn Room.has(self, square: Point) -> Bool {
   0 <= square.x < @width and 0 <= square.y < @height and @rows[square.y][square.x]
 }

@@ -139,6 +139,11 @@ fn Shape.halo(self) -> List<Point> {
   halo
 }
 
+// Says whether some turn of the shape gives its mirror image.
+pub fn Shape.is_mirror_symmetric(self) -> Bool {
+  @poses(:allowed).all(pose => not pose.move.orientation.is_mirrored)
+}
+
 // One way that a shape can lie, the squares that touch it then, and the move that lays it so.
 pub data Pose { shape: Shape, halo: List<Point>, move: Move }
 
