@@ -1,6 +1,6 @@
 // Wraparound boards. The floor is paved with copies of a board like a brick wall: in rows, each
 // slid `shift` squares right of the one above. Every repeating pattern has a board of this kind.
-import ./geometry { Point, origin }
+import ./geometry { Point, Spot, origin }
 
 pub data Board { width: Int, height: Int, shift: Int } where 0 <= shift < width and height > 0
 
@@ -36,6 +36,7 @@ pub fn Board.all_of_area(area: Size) -> List<Board> {
 // by column, so a step to the right adds the height to any cell's number, modulo the area.
 pub fn Board.cell(self, square: Point) -> Int {
   claim 0 <= result < @width * @height
+  claim result == @cell_of(square.spot())
 
   // The square is a whole number of boards away from the cell's own.
   claim (square.y - result % @height) % @height == 0
@@ -45,6 +46,14 @@ pub fn Board.cell(self, square: Point) -> Int {
   rows_down = square.y.floor_div(@height)
   column = (square.x - rows_down * @shift).floor_mod(@width)
   column * @height + (square.y - rows_down * @height)
+}
+
+// The same, with no limit on the square's numbers.
+pub spec fn Board.cell_of(self, square: Spot) -> Int {
+  claim 0 <= result < @width * @height
+
+  spec column = (square.x - square.y.floor_div(@height) * @shift).floor_mod(@width)
+  column * @height + square.y.floor_mod(@height)
 }
 
 pub fn Board.square(self, cell: Int) -> Point { Point(cell / @height, cell % @height) }

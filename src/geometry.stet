@@ -72,7 +72,7 @@ pub data Orientation { turns: Turns, is_mirrored: Bool = false }
 pub const upright = Orientation { turns: 0 }
 
 // The same motion as a matrix.
-spec fn Orientation.image(self, vector: Spot) -> Spot {
+pub spec fn Orientation.image(self, vector: Spot) -> Spot {
   (cos, sin) = (Int(@turns == 0) - Int(@turns == 2), Int(@turns == 1) - Int(@turns == 3))
   y = if @is_mirrored { -vector.y } else { vector.y }
   Spot { x: cos * vector.x - sin * y, y: sin * vector.x + cos * y }

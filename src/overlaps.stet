@@ -4,7 +4,7 @@ import ./room { Room }
 import ./shape { Shape }
 
 // A tile whose offset is more than this far outside the room's box has no square in the room.
-pub fn reach_of(shape: Shape) -> Size { max(shape.width, shape.height) }
+pub fn reach_of(shape: Shape) -> Int { max(shape.width, shape.height) }
 
 // Row y, column x is for the offset (x - reach, y - reach).
 pub type Grid = List<List<u16>>
