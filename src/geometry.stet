@@ -123,6 +123,8 @@ pub fn Move.taking(from: Point, to: Point, orientation: Orientation) -> Move {
   Move { orientation, offset: to.minus(orientation.apply(from)) }
 }
 
+pub fn Move.turning(turns: Turns) -> Move { Move { orientation: Orientation { turns }, offset: origin } }
+
 pub fn Move.corner(self, corner: Point) -> Point { @orientation.apply(corner).plus(@offset) }
 
 // A square goes wherever its center does. Doubling makes the center's numbers whole.

@@ -1,6 +1,6 @@
 // The endless floor that a patch makes by repeating.
 import ./board { Board }
-import ./geometry { Point, directions, origin }
+import ./geometry { Move, Point, Turns, directions, origin }
 import ./patch { Patch }
 import ./shape { Shape }
 
@@ -12,7 +12,7 @@ pub data Owner { copy_index: Int, square: Point }
 
 pub type Pattern {
   board: Board,
-  copy_count: Size,
+  copies: List<Move>,
   copy_size: Size,
   pub readonly squares: List<Point>,  // those of each copy in turn
   pub readonly owners: List<Owner>,
@@ -27,11 +27,18 @@ pub fn Pattern.new(shape: Shape, patch: Patch) -> Pattern {
     }
   }
 
-  Pattern { board: patch.board, copy_count: patch.copies.size, copy_size, squares, owners }
+  Pattern { board: patch.board, copies: patch.copies, copy_size, squares, owners }
 }
 
 pub inline fn Pattern.squares_of(self, copy_index: Int) -> [Point] {
   @squares[copy_index * @copy_size..][..@copy_size]
+}
+
+// Returns the tile that covers a square, once the pattern is slid and then turned about the origin.
+pub fn Pattern.tile_at(self, square: Point, slide: Point, turns: Turns) -> Move {
+  unturned = Move.turning((4 - turns) % 4).square(square)
+  owner = @owners[@board.cell(unturned.minus(slide))]
+  Move.turning(turns).after(@copies[owner.copy_index].slid(unturned.minus(owner.square)))
 }
 
 data Neighbor { tile: Tile, shared_edges: Int }
@@ -40,8 +47,8 @@ data Neighbor { tile: Tile, shared_edges: Int }
 // that they huddle together, by adding the one that shares the most edges with those so far.
 pub fn Pattern.compact_patch(self) -> List<Tile> {
   var tiles: List<Tile> = [Tile { copy_index: 0, repeat: origin }], neighbors = List<Neighbor>()
-  var is_chosen = List.filled(@copy_count, false)
-  while tiles.size < @copy_count {
+  var is_chosen = List.filled(@copies.size, false)
+  while tiles.size < @copies.size {
     last = copy tiles[tiles.size - 1]
     is_chosen[last.copy_index] = true
     neighbors.retain(neighbor => neighbor.tile.copy_index != last.copy_index)

@@ -1,7 +1,7 @@
 // Scores every slide and turn of some patterns in a room, without laying any. An offset at which
 // one of a patch's copies would be cut belongs to just one slide, and adds to that slide's score.
 import ./board { Board }
-import ./geometry { Mirrors, Move, Orientation, Point, Spot, Turns, origin }
+import ./geometry { Mirrors, Move, Orientation, Point, Spot, Turns }
 import ./overlaps { Grid, is_grid_of, is_row_of, oriented, reach_of, slid }
 import ./patch { Patch }
 import ./room { Room }
@@ -42,8 +42,7 @@ spec fn Repeats.slide_for(self, offset: Spot) -> Spot {
 
 fn Repeats.slide_to(self, offset: Point) -> Point {
   claim result.spot() == @slide_for(offset.spot())
-  spec turn = Move { orientation: Orientation { turns: @turns }, offset: origin }
-  claim turn.after(@original.slid(result)) == Move { orientation: @orientation(), offset }
+  claim Move.turning(@turns).after(@original.slid(result)) == Move { orientation: @orientation(), offset }
 
   Orientation { turns: (4 - @turns) % 4 }.apply(offset).minus(@original.offset)
 }
