@@ -123,7 +123,9 @@ pub fn Move.taking(from: Point, to: Point, orientation: Orientation) -> Move {
   Move { orientation, offset: to.minus(orientation.apply(from)) }
 }
 
-pub fn Move.turning(turns: Turns) -> Move { Move { orientation: Orientation { turns }, offset: origin } }
+pub fn Move.turning(turns: Turns) -> Move {
+  Move { orientation: Orientation { turns }, offset: origin }
+}
 
 pub fn Move.corner(self, corner: Point) -> Point { @orientation.apply(corner).plus(@offset) }
 

@@ -9,12 +9,14 @@ import ./geometry { Mirrors }
 import ./intake { Intake }
 import ./notation { Purpose }
 import ./report { Tally }
+import ./room { BadRoom, Room }
 import ./stock { Stock }
 import ./survey { Style }
 import ./verdict { Limits }
 
-// Every verdict is worded by survey.page, which only allows mirrors if the command line does.
+// Every answer is worded by survey.page, which only allows mirrors if the command line does.
 claim never uses report.add_summary except [survey.page]
+claim never uses report.add_layout except [survey.page]
 claim never uses survey.page except [print_verdicts]
 
 claim before print_verdicts(_, _, mirrors, _) {
@@ -35,8 +37,9 @@ data Options {
 type Effort = Int where 0 <= it <= 1_000_000_000
 
 type Command =
-  | draw(file: cli.FileOrDash?)        // test each shape, and draw its patch or its rings
-  | screen(file: cli.FileOrDash?)      // test each shape, and print a line about it
+  | draw(file: cli.FileOrDash?)  // test each shape, and draw its patch or its rings
+  | screen(file: cli.FileOrDash?)  // test each shape, and print a line about it
+  | lay(room: cli.Setting, file: cli.FileOrDash?)  // lay each shape in a room: 30x20, or a file
   | list(squares: census.SquareCount)  // print every shape that has this many squares
 
 Options is cli.Cli { mirrors as "-m --mirrors", command as "COMMAND" }
@@ -91,12 +94,18 @@ fn read_shapes(file: cli.FileOrDash?, purpose: Purpose) -> Stock {
   whole.finish()
 }
 
+fn read_room(name: cli.Setting) -> Room {
+  if Room.rectangle(name.text()) is some(rectangle) { return rectangle }
+  file = io.read("{name.setting()}") catch e { fail BadRoom { reason: "{e}" } }
+  Room.drawn(file)
+}
+
 // Decides on all cores, and prints in the input's order.
 fn print_verdicts(shapes: Stock, style: Style, mirrors: Mirrors, limits: Limits) -> Tally {
   claim before survey.page(_, _, _, used, _) { used == mirrors }
 
   cores.fold(
-    shapes.batches(style.batch_size),
+    shapes.batches(style.batch_size()),
     :in_order,
     Tally {},
     batch => survey.page(shapes, batch, style, mirrors, limits),
@@ -124,6 +133,10 @@ fn run(options: Options) {
     :draw(file) => _ = print_verdicts(read_shapes(file, :testing), :pictures, mirrors, limits)
     :screen(file) =>
       io.print_error(print_verdicts(read_shapes(file, :testing), :lines, mirrors, limits).summary())
+    :lay(room, file) => {
+      style = Style.layouts(read_room(room))
+      _ = print_verdicts(read_shapes(file, :laying), style, mirrors, limits)
+    }
     :list(squares) => print_census(squares, mirrors)
   }
 }
@@ -133,6 +146,7 @@ fn main() -> u8 {
   run(options) catch e {
     return match e {
       io.Error(reason) => io.report(2, "tiles: {reason}")
+      BadRoom(bad) => io.report(2, "tiles: room: {system.unquoted_line(bad.reason)}")
       notation.Mistake(mistake) =>
         io.report(2, "tiles: line {mistake.line_number}: {system.unquoted_line(mistake.message)}")
     }

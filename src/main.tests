@@ -194,3 +194,128 @@ test "a mistake far into a long input names its line, and nothing is printed" wi
       == CommandResult { exit_code: 2, stderr: "tiles: line 40001: the shape has no squares\n" }
   })
 }
+
+// Returns the lines that a command prints, and expects it to succeed quietly.
+fn laid(arguments: Str, input: Str) -> List<Text> {
+  result = run_command(arguments, input: input)
+  expect result.exit_code == 0 and result.stderr == "" and result.stdout.ends_with("\n")
+  result.stdout.lines().map(line => copy line)
+}
+
+test "lay prints the totals, and a line for each tile" with scenarios {
+  with_tool(() => {
+    expect laid("lay 4x3", "#./##\n") == [
+      "#./##\t6 tiles (2 whole, 4 cut), 0 flipped",
+      "\t1\t1\t##/#.",
+      "\t3\t1\txx/#.",
+      "\t4\t1\t#x/#.",
+      "\t2\t2\t##/#.",
+      "\t1\t3\tx#/x.",
+      "\t3\t3\t##/x.",
+    ]
+  })
+}
+
+test "lay answers for each shape in order, and breaks ties by the drawings" with scenarios {
+  input = "###/\n#/#/#\n##/\n##/##\n###/#.#/##.\n######/######/######\n"
+  with_tool(() => {
+    expect laid("lay 3x2", input) == [
+      "###/\t2 tiles (2 whole, 0 cut), 0 flipped",
+      "\t1\t1\t###/",
+      "\t1\t2\t###/",
+      "#/#/#\t2 tiles (2 whole, 0 cut), 0 flipped",
+      "\t1\t1\t###/",
+      "\t1\t2\t###/",
+      "##/\t3 tiles (3 whole, 0 cut), 0 flipped",
+      "\t1\t1\t#/#",
+      "\t2\t1\t#/#",
+      "\t3\t1\t#/#",
+      "##/##\t2 tiles (1 whole, 1 cut), 0 flipped",
+      "\t1\t1\t##/##",
+      "\t3\t1\t#x/#x",
+      "###/#.#/##.\tcannot tile: no ring fits",
+      "######/######/######\t1 tile (0 whole, 1 cut), 0 flipped",
+      "\t1\t1\t###/###/xxx/xxx/xxx/xxx",
+    ]
+  })
+}
+
+const hall = "\n  #####\n  #####\n  ##.#####\n  ########\n  ########\n"
+
+test "lay reads a room with an alcove and a pillar from a file" with scenarios {
+  with_tool(() => {
+    scenarios.write_file("hall.txt", hall)
+    scenarios.write_file("u.txt", "###\n#.#\n")
+    expect laid("lay hall.txt u.txt", "") == [
+      "###/#.#\t10 tiles (3 whole, 7 cut), 0 flipped",
+      "\t1\t1\tx##/x.#",
+      "\t3\t1\tx.x/###",
+      "\t1\t2\tx.#/xx#",
+      "\t3\t2\t###/x.#",
+      "\t2\t3\t#.#/###",
+      "\t6\t3\t###/#.#",
+      "\t1\t4\txx#/x.#",
+      "\t5\t4\t#.#/###",
+      "\t2\t5\t###/x.x",
+      "\t8\t5\t#.x/xxx",
+    ]
+  })
+}
+
+test "lay marks the flipped tiles, and a mirror-symmetric shape has none" with scenarios {
+  with_tool(() => {
+    expect laid("lay 7x5 --mirrors", "#####/#..#.\n##..##/.####./.#..#.\n") == [
+      "#####/#..#.\t8 tiles (1 whole, 7 cut), 3 flipped",
+      "\t1\t1\t.x..x/x####",
+      "\t5\t1\t.x/xx/.x/.#/##\tflipped",
+      "\t6\t1\t.x/##/.#/.#/##\tflipped",
+      "\t1\t2\txxx##/x..#.",
+      "\t3\t2\t.#..#/#####",
+      "\t1\t4\tx####/x..#.",
+      "\t5\t4\t.#..x/####x",
+      "\t1\t5\t##/x./x./xx/x.\tflipped",
+      "##..##/.####./.#..#.\t7 tiles (1 whole, 6 cut), 0 flipped",
+      "\t1\t1\t..x/xxx/.#./.#./x##/..#",
+      "\t2\t1\t..x/xxx/.x./.x./###/..#",
+      "\t5\t1\txx..xx/.###x./.#..x.",
+      "\t2\t2\t##..##/.####./.#..#.",
+      "\t7\t3\t..x/#xx/.x./.x./xxx/..x",
+      "\t1\t4\tx#..##/.####./.x..x.",
+      "\t7\t4\t..#/###/.x./.x./xxx/..x",
+    ]
+  })
+}
+
+test "lay gives a shape with no pattern its line from screen" with scenarios {
+  with_tool(() => {
+    expect laid("lay 1000x1000 --copies 2 --rings 1", "#####/#..#.\n###/#.#/##.\n") == [
+      "#####/#..#.\tundecided: found 1 ring, and no patch of up to 2 copies",
+      "###/#.#/##.\tcannot tile: no ring fits",
+    ]
+  })
+}
+
+fn refusal(message: Str) -> CommandResult {
+  CommandResult { exit_code: 2, stderr: "tiles: {message}\n" }
+}
+
+test "lay refuses a bad room before it looks at the shapes" with scenarios {
+  with_tool(() => {
+    scenarios.write_file("two.txt", "###\n###\n\n##\n")
+    expect run_command("lay two.txt", input: "#x\n")
+      == refusal("room: expected one drawing, but found 2")
+    expect run_command("lay 1001x1 missing") == refusal("room: it's more than 1000 wide or high")
+    name = each("3X2", "-", "-3x2")
+    expect run_command("lay {name}", input: "#/")
+      == refusal("room: \"{name}\": no such file or folder")
+  })
+}
+
+test "lay refuses a shape that's too large, and prints no answers" with scenarios {
+  with_tool(() => {
+    expect run_command("lay 5x5", input: "##/\n{"#".repeat(51)}/\n")
+      == refusal("line 2: the shape is too large to lay")
+    expect run_command("lay 5x5", input: "##/\n".repeat(10_000) + "#\n".repeat(51) + "\nx")
+      == refusal("line 10001: the shape is too large to lay")
+  })
+}

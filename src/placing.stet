@@ -42,7 +42,8 @@ spec fn Repeats.slide_for(self, offset: Spot) -> Spot {
 
 fn Repeats.slide_to(self, offset: Point) -> Point {
   claim result.spot() == @slide_for(offset.spot())
-  claim Move.turning(@turns).after(@original.slid(result)) == Move { orientation: @orientation(), offset }
+  claim Move.turning(@turns).after(@original.slid(result))
+    == Move { orientation: @orientation(), offset }
 
   Orientation { turns: (4 - @turns) % 4 }.apply(offset).minus(@original.offset)
 }

@@ -39,7 +39,9 @@ fn patterns(shape: Shape, patch: Patch) -> List<Pattern> {
     if shape.squares.size % width != 0 { continue }
     for shift in 0..width {
       pattern = Pattern { tiles, width, height: shape.squares.size / width, shift }
-      if shape.squares.all(a => shape.squares.all(b => a == b or not pattern.repeats_by(a.minus(b)))) {
+      if shape.squares.all(
+        a => shape.squares.all(b => a == b or not pattern.repeats_by(a.minus(b)))
+      ) {
         found.push(pattern)
       }
     }

@@ -1,6 +1,8 @@
-// Verdicts in words and pictures.
+// Verdicts and layouts in words and pictures.
+import ./flooring { Flooring, Tile, Totals }
 import ./geometry { Point }
 import ./picture
+import ./room { Room }
 import ./shape { Shape }
 import ./verdict { Verdict }
 
@@ -64,6 +66,30 @@ fn repeat(vector: Point) -> Text {
 }
 
 expect repeat(Point(-3, 1)) == "3 right and 1 up" and repeat(Point(-3, -1)) == "3 right and 1 down"
+
+// Adds the totals, and then a line for each tile.
+pub fn add_layout(edit out: List<u8>, room: Room, shape: Shape, laid: Flooring) {
+  claim before add_totals(_, totals) { totals == laid.totals() }
+  claim add_totals.calls.size == 1
+
+  // Each tile that's counted is listed once, and nothing else is.
+  claim add_tile.calls.size == laid.tiles.size
+  claim before add_tile(_, _, _, tile) { laid.tiles.get(add_tile.calls.size) == tile }
+
+  add_totals(edit out, laid.totals())
+  for tile in laid.tiles { add_tile(edit out, room, shape, tile) }
+}
+
+fn add_totals(edit out: List<u8>, totals: Totals) {
+  tiles = if totals.tiles == 1 { "1 tile" } else { "{totals.tiles} tiles" }
+  out.extend("{tiles} ({totals.whole} whole, {totals.cut} cut), {totals.flipped} flipped\n")
+}
+
+fn add_tile(edit out: List<u8>, room: Room, shape: Shape, tile: Tile) {
+  out.extend("\t{tile.first.x + 1}\t{tile.first.y + 1}\t")
+  out.extend(flooring.drawing(room, shape, tile.move))
+  out.extend(if tile.is_flipped { "\tflipped\n" } else { "\n" })
+}
 
 pub data Tally { by_outline: Int = 0, by_board: Int = 0, cannot_tile: Int = 0, undecided: Int = 0 }
 

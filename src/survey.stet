@@ -1,17 +1,36 @@
 // Tests a batch of shapes, and writes what's to be printed about them.
 import ./geometry { Mirrors }
+import ./laying
 import ./notation
 import ./rings
 import ./report { Tally }
+import ./room { Room }
 import ./shape { Shape }
 import ./shortcut { Shortcut }
 import ./stock { Batch, Entry, Stock }
 import ./verdict { Limits, Verdict }
 
-// A batch's text comes to some 35 KB.
-pub table Style | separator: Str | batch_size: Size {
-  lines         | "\t"           | 512
-  pictures      | "  "           | 12
+pub type Style = lines | pictures | layouts(Room)
+
+// A batch's text comes to some 35 KB, but one layout may take megabytes.
+pub fn Style.batch_size(self) -> Size {
+  match self {
+    :lines => 512
+    :pictures => 12
+    :layouts(_) => 1
+  }
+}
+
+inline fn Style.separator(self) -> Str {
+  if self is :pictures { "  " } else { "\t" }
+}
+
+inline fn Style.uses_evidence(self, found: Verdict) -> Bool {
+  match self {
+    :lines => false
+    :pictures => true
+    :layouts(_) => found.patch() is not none
+  }
 }
 
 pub data Page { text: List<u8> = [], tally: Tally = Tally {} }
@@ -23,11 +42,12 @@ pub simd fn page(
   mirrors: Mirrors,
   limits: Limits,
 ) -> Page {
-  // Each shape's name is followed by one verdict, which holds of that shape with these mirrors.
-  claim before add_name(_, _) { add_name.calls.size == report.add_summary.calls.size }
-  claim add_name.calls.size == report.add_summary.calls.size
+  // Each shape's name is followed by one verdict, which holds of that shape with these mirrors, or
+  // by one layout.
+  claim before add_name(_, _) { add_name.calls.size == answer_count() }
+  claim add_name.calls.size == answer_count()
   claim before report.add_summary(_, found) {
-    add_name.calls.size == report.add_summary.calls.size + 1
+    add_name.calls.size == answer_count() + 1
       and last add_name(_, entry) returned _
       and is_earned(found, entry, mirrors)
   }
@@ -39,25 +59,39 @@ pub simd fn page(
       and last report.add_summary(_, found) returned _
   }
 
+  // A layout is of that shape in the room that was given, and comes from a checked patch.
+  claim before report.add_layout(_, room, shape, laid) {
+    add_name.calls.size == answer_count() + 1
+      and style is :layouts(given)
+      and room == given
+      and last add_name(_, entry) returned _
+      and shape == shape_of(entry)
+      and last laying.lay(room, shape, mirrors, shown) returned laid
+      and shown.is_sound(shape, mirrors)
+  }
+
   var page = Page {}, quick = Shortcut.new()
   shapes.each_in(batch, entry => {
     add_name(edit page.text, entry)
     match entry {
       :small(bitmap) => {
         found = quick.decide(bitmap, mirrors, limits)
-        if style == :lines {
+        if not style.uses_evidence(found) {
           page.add_summary(found, style)
         } else {
           shape = bitmap.shape()
-          page.add(shape, shortcut.with_usual_evidence(found, shape, mirrors, limits), style)
+          usual = shortcut.with_usual_evidence(found, shape, mirrors, limits)
+          page.add(shape, usual, style, mirrors)
         }
       }
-      :large(shape) => page.add(shape, verdict.decide(shape, mirrors, limits), style)
+      :large(shape) => page.add(shape, verdict.decide(shape, mirrors, limits), style, mirrors)
     }
   })
 
   page
 }
+
+spec fn answer_count() -> Int { report.add_summary.calls.size + report.add_layout.calls.size }
 
 spec fn shape_of(entry: Entry) -> Shape {
   match entry {
@@ -84,9 +118,14 @@ inline fn add_name(edit text: List<u8>, entry: Entry) {
   }
 }
 
-fn Page.add(edit self, shape: Shape, found: Verdict, style: Style) {
+fn Page.add(edit self, shape: Shape, found: Verdict, style: Style, mirrors: Mirrors) {
+  if style is :layouts(room) and found.patch() is some(patch) {
+    @text.extend(style.separator())
+    return report.add_layout(edit @text, room, shape, laying.lay(room, shape, mirrors, patch))
+  }
+
   @add_summary(found, style)
-  if style == :pictures {
+  if style is :pictures {
     report.add_evidence(edit @text, shape, found)
     @text.push('\n')
   }
@@ -94,7 +133,7 @@ fn Page.add(edit self, shape: Shape, found: Verdict, style: Style) {
 
 fn Page.add_summary(edit self, found: Verdict, style: Style) {
   @tally.add(found)
-  @text.extend(style.separator)
+  @text.extend(style.separator())
   report.add_summary(edit @text, found)
   @text.push('\n')
 }

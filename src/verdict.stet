@@ -18,6 +18,13 @@ pub type Verdict =
   | cannot_tile(Surround)  // There's no way to make one more ring than this has.
   | undecided(Progress)
 
+pub fn Verdict.patch(self) -> read Patch? {
+  match self {
+    :tiles_by_outline(patch, _) | :tiles_by_board(patch) => patch
+    :cannot_tile(_) | :undecided(_) => none
+  }
+}
+
 // No board of up to `copies` copies can be filled.
 pub data Progress { copies: Size = 0, deepest: Surround, ran_out_of_steps: Bool = false }
 
