@@ -31,8 +31,9 @@ data Options {
   copies: Size = 32,        // pack wraparound boards with up to this many copies
   rings: Size = 5,          // build up to this many rings
   effort: Effort = 10_000,  // stop each search on a shape after this many million steps
+  plan: Bool,               // with lay, draw the room instead of listing its tiles
   command: Command,
-}
+} where not plan or command is :lay(_, _), "--plan is only for lay"
 
 type Effort = Int where 0 <= it <= 1_000_000_000
 
@@ -134,7 +135,7 @@ fn run(options: Options) {
     :screen(file) =>
       io.print_error(print_verdicts(read_shapes(file, :testing), :lines, mirrors, limits).summary())
     :lay(room, file) => {
-      style = Style.layouts(read_room(room))
+      style = Style.layouts(read_room(room), if options.plan { :plan } else { :tile_lines })
       _ = print_verdicts(read_shapes(file, :laying), style, mirrors, limits)
     }
     :list(squares) => print_census(squares, mirrors)

@@ -262,6 +262,38 @@ test "lay reads a room with an alcove and a pillar from a file" with scenarios {
   })
 }
 
+const plan_of_hall = """
+  ┌───────┬───────────┐
+  │▒▒▒▒▒▒▒│▒▒▒▒▒▒▒▒▒▒▒│
+  ├───┐▒▒▒├───────────┤
+  │▒▒▒│▒▒▒│▒▒▒▒▒▒▒▒▒▒▒│
+  │▒▒▒├───┼───┬───┐▒▒▒├───────────┐
+  │▒▒▒│░░░│   │░░░│▒▒▒│░░░░░░░░░░░│
+  ├───┤░░░└───┘░░░├───┤░░░┌───┐░░░│
+  │▒▒▒│░░░░░░░░░░░│░░░│░░░│░░░│░░░│
+  │▒▒▒├───────────┤░░░└───┘░░░├───┤
+  │▒▒▒│▒▒▒▒▒▒▒▒▒▒▒│░░░░░░░░░░░│▒▒▒│
+  └───┴───────────┴───────────┴───┘
+  """
+
+test "lay draws a plan in place of the tile lines" with scenarios {
+  with_tool(() => {
+    scenarios.write_file("hall.txt", hall)
+    arguments = each("lay hall.txt --plan", "--plan lay hall.txt")
+    expect run_command(arguments, input: "###/#.#\n###/#.#/##.\n") == CommandResult {
+      stdout: "###/#.#\t10 tiles (3 whole, 7 cut), 0 flipped\n{plan_of_hall}\n"
+        + "###/#.#/##.\tcannot tile: no ring fits\n",
+    }
+  })
+}
+
+test "the other commands refuse --plan" with scenarios {
+  with_tool(() => {
+    expect run_command(each("draw --plan", "--plan screen", "list 3 --plan"), input: "#/")
+      == refusal("--plan is only for lay (see --help)")
+  })
+}
+
 test "lay marks the flipped tiles, and a mirror-symmetric shape has none" with scenarios {
   with_tool(() => {
     expect laid("lay 7x5 --mirrors", "#####/#..#.\n##..##/.####./.#..#.\n") == [

@@ -1,8 +1,11 @@
-// Pictures of a repeating patch and of a surround. The shape as it was drawn is always solid.
+// Pictures of a repeating patch, of a surround and of a room. In the first two, the shape as it was
+// drawn is solid.
 import ./canvas { Canvas, Shade, paint }
-import ./geometry { Bounds, Point }
+import ./flooring { Flooring }
+import ./geometry { Bounds, Point, origin }
 import ./patch { Patch }
 import ./pattern { Pattern }
+import ./room { Room }
 import ./shape { Shape }
 import ./surround { Surround }
 
@@ -21,6 +24,17 @@ pub fn add_surround(edit out: List<u8>, shape: Shape, surround: Surround) {
     for square in squares[i * shape.squares.size..][..shape.squares.size] {
       canvas.set(square, paint(i, shade))
     }
+  }
+
+  canvas.draw(edit out)
+}
+
+// Draws only the room's squares.
+pub fn add_plan(edit out: List<u8>, room: Room, shape: Shape, laid: Flooring) {
+  var canvas = Canvas.new(Bounds { corner: origin, width: room.width, height: room.height })
+  for i, tile in laid.tiles {
+    color = paint(i, if tile.is_cut { :medium } else { :light })
+    shape.each_placed(tile.move, square => if room.has(square) { canvas.set(square, color) })
   }
 
   canvas.draw(edit out)

@@ -1,5 +1,6 @@
 import ./bitmap { Bitmap }
 import ./geometry { Mirrors, directions }
+import ./laying
 import ./plain_picture
 import ./rings
 import ./samples { ample, drawn, grown }
@@ -101,4 +102,28 @@ test "the solid tile in the quick search's own patch is the shape as it was draw
   limits = Limits { copies: 4, rings: 2, budget: ample }
   :tiles_by_board(patch) = quick.decide(small, :allowed, limits) else panic("it needs a board")
   expect tiles_in(of_patch(shape, patch), "█").map(squares => Shape.new(copy squares)) == [shape]
+}
+
+test "a plan shows each whole tile, and the pieces of each cut one that are in the room" (
+  room_choices: [u8; 40],
+  shape_choices: [u8; 4],
+  mirrors: Mirrors,
+) {
+  (floor, shape) = (grown(room_choices), grown(shape_choices))
+  found = verdict.decide(shape, mirrors, Limits { copies: 4, rings: 1, budget: ample })
+  laid = laying.lay(Room.of(floor), shape, mirrors, found.patch() else panic("five squares tile"))
+  var drawing = List<u8>()
+  add_plan(edit drawing, Room.of(floor), shape, laid)
+  (whole, pieces) = (tiles_in(drawing.utf8_lossy(), "░"), tiles_in(drawing.utf8_lossy(), "▒"))
+  expect whole.size == laid.totals().whole and whole.all(tile => tile.size == 5)
+  expect (whole + pieces).flat_map(tile => tile).sorted_by(square => (square.y, square.x))
+    == floor.squares
+  for piece in whole + pieces {
+    tile = laid.tiles.first_where(tile => shape.placed(tile.move).has(piece[0]))
+      else panic("it's covered")
+    inside = shape.placed(tile.move).filter(square => floor.has(square))
+    expect piece.all(square => inside.has(square)) and pieces.has(piece) == (inside.size < 5)
+    beside = piece.flat_map(square => directions.map(step => square.plus(step)))
+    expect beside.all(square => piece.has(square) or not inside.has(square))
+  }
 }

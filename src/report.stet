@@ -67,17 +67,25 @@ fn repeat(vector: Point) -> Text {
 
 expect repeat(Point(-3, 1)) == "3 right and 1 up" and repeat(Point(-3, -1)) == "3 right and 1 down"
 
-// Adds the totals, and then a line for each tile.
-pub fn add_layout(edit out: List<u8>, room: Room, shape: Shape, laid: Flooring) {
+// What follows a layout's totals.
+pub type View = tile_lines | plan
+
+pub fn add_layout(edit out: List<u8>, room: Room, shape: Shape, laid: Flooring, view: View) {
   claim before add_totals(_, totals) { totals == laid.totals() }
   claim add_totals.calls.size == 1
 
   // Each tile that's counted is listed once, and nothing else is.
-  claim add_tile.calls.size == laid.tiles.size
+  claim add_tile.calls.size == if view == :plan { 0 } else { laid.tiles.size }
   claim before add_tile(_, _, _, tile) { laid.tiles.get(add_tile.calls.size) == tile }
 
+  // A plan is drawn from the tiles that are counted.
+  claim if view == :plan { picture.add_plan(_, room, shape, laid) called }
+
   add_totals(edit out, laid.totals())
-  for tile in laid.tiles { add_tile(edit out, room, shape, tile) }
+  match view {
+    :tile_lines => for tile in laid.tiles { add_tile(edit out, room, shape, tile) }
+    :plan => picture.add_plan(edit out, room, shape, laid)
+  }
 }
 
 fn add_totals(edit out: List<u8>, totals: Totals) {

@@ -3,21 +3,21 @@ import ./geometry { Mirrors }
 import ./laying
 import ./notation
 import ./rings
-import ./report { Tally }
+import ./report { Tally, View }
 import ./room { Room }
 import ./shape { Shape }
 import ./shortcut { Shortcut }
 import ./stock { Batch, Entry, Stock }
 import ./verdict { Limits, Verdict }
 
-pub type Style = lines | pictures | layouts(Room)
+pub type Style = lines | pictures | layouts(Room, View)
 
 // A batch's text comes to some 35 KB, but one layout may take megabytes.
 pub fn Style.batch_size(self) -> Size {
   match self {
     :lines => 512
     :pictures => 12
-    :layouts(_) => 1
+    :layouts(_, _) => 1
   }
 }
 
@@ -29,7 +29,7 @@ inline fn Style.uses_evidence(self, found: Verdict) -> Bool {
   match self {
     :lines => false
     :pictures => true
-    :layouts(_) => found.patch() is not none
+    :layouts(_, _) => found.patch() is not none
   }
 }
 
@@ -60,9 +60,9 @@ pub simd fn page(
   }
 
   // A layout is of that shape in the room that was given, and comes from a checked patch.
-  claim before report.add_layout(_, room, shape, laid) {
+  claim before report.add_layout(_, room, shape, laid, _) {
     add_name.calls.size == answer_count() + 1
-      and style is :layouts(given)
+      and style is :layouts(given, _)
       and room == given
       and last add_name(_, entry) returned _
       and shape == shape_of(entry)
@@ -119,9 +119,10 @@ inline fn add_name(edit text: List<u8>, entry: Entry) {
 }
 
 fn Page.add(edit self, shape: Shape, found: Verdict, style: Style, mirrors: Mirrors) {
-  if style is :layouts(room) and found.patch() is some(patch) {
+  if style is :layouts(room, view) and found.patch() is some(patch) {
     @text.extend(style.separator())
-    return report.add_layout(edit @text, room, shape, laying.lay(room, shape, mirrors, patch))
+    laid = laying.lay(room, shape, mirrors, patch)
+    return report.add_layout(edit @text, room, shape, laid, view)
   }
 
   @add_summary(found, style)
