@@ -95,13 +95,32 @@ pub fn Flooring.totals(self) -> Totals {
 // Draws an entire tile like a shape's name, with an x for each square that's cut off.
 pub fn drawing(room: Room, shape: Shape, move: Move) -> List<u8> {
   squares = shape.placed(move)
-  box = Bounds.around(squares)
+  var rows = marked_rows(room, squares, Bounds.around(squares))
+  if rows.size == 1 { rows.push([]) }
+  rows.join("/")
+}
+
+fn marked_rows(room: Room, squares: [Point], box: Bounds) -> List<List<u8>> {
+  claim is_marked(result, room, squares, box)
+
   var rows = List.filled(box.height, List.filled(box.width, u8('.')))
-  for square in squares {
+  for done, square in squares {
+    invariant is_marked(rows, room, squares[..done], box)
+
     at = square.minus(box.corner)
     rows[at.y][at.x] = if room.has(square) { '#' } else { 'x' }
   }
 
-  if rows.size == 1 { rows.push([]) }
-  rows.join("/")
+  rows
+}
+
+// Just the squares that are outside the room are cut off.
+spec fn is_marked(rows: [List<u8>], room: Room, squares: [Point], box: Bounds) -> Bool {
+  rows.size == box.height and every y, row in rows {
+    row.size == box.width and every x, mark in row {
+      spec place = Spot { x: box.corner.x + x, y: box.corner.y + y }
+      spec is_square = squares.any(square => square.spot() == place)
+      mark == if not is_square { '.' } else if room.holds(place) { '#' } else { 'x' }
+    }
+  }
 }

@@ -92,6 +92,10 @@ pub fn Orientation.apply(self, vector: Point) -> Point {
 }
 
 pub fn Orientation.after(self, first: Orientation) -> Orientation {
+  claim every vector: Point {
+    result.image(vector.spot()) == @image(first.image(vector.spot()))
+  }
+
   turns = if @is_mirrored { @turns + 4 - first.turns } else { @turns + first.turns }
   Orientation { turns: turns % 4, is_mirrored: @is_mirrored != first.is_mirrored }
 }
