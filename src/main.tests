@@ -1,5 +1,6 @@
 // These tests run the real main on a simulated machine.
 import server/scenarios { CommandResult, run_command }
+import ./plain_laying
 import ./samples { drawn, enlarged }
 
 fn with_tool(scene: fn()) { scenarios.run(main, autostart: false, scene) }
@@ -349,5 +350,20 @@ test "lay refuses a shape that's too large, and prints no answers" with scenario
       == refusal("line 2: the shape is too large to lay")
     expect run_command("lay 5x5", input: "##/\n".repeat(10_000) + "#\n".repeat(51) + "\nx")
       == refusal("line 10001: the shape is too large to lay")
+  })
+}
+
+// The shortcuts fill this shape's board with another pattern.
+test "lay uses the general search's patch, as draw does" with scenarios {
+  set_time_limit(120s)
+  shape = drawn("#.##/###./#.#./..#.")
+  found = verdict.decide(shape, :allowed, Limits { copies: 32, rings: 5, budget: samples.ample })
+  lines =
+    plain_laying.best_lines(drawn("####/####/###."), shape, found.patch() else panic("it tiles"))
+  with_tool(() => {
+    scenarios.write_file("room", "####/####/###.")
+    expect laid("lay -m room", notation.one_line(shape))[1..] == lines.map(line => {
+      "\t{line.column}\t{line.row}\t{line.drawing}{if line.is_flipped { "\tflipped" } else { "" }}"
+    })
   })
 }
