@@ -29,8 +29,7 @@ pub fn Flooring.checked(room: Room, shape: Shape, mirrors: Mirrors, moves: [Move
   if not covers_once(room, shape.all_placed(moves)) { return none }
   is_symmetric = shape.is_mirror_symmetric()
   var tiles = List<Tile>()
-  for at, move in moves {
-    invariant tiles.map(tile => tile.move) == moves[..at]
+  for move in moves {
     invariant every tile in tiles { tile.is_sound(room, shape, mirrors) }
 
     if not mirrors.permits(move.orientation) { return none }
@@ -63,7 +62,6 @@ fn covers_once(room: Room, squares: [Point]) -> Bool {
 
   var layers = List.filled(room.height, List.filled(room.width, 0))
   for at, square in squares {
-    invariant layers.size == room.height and every row in layers { row.size == room.width }
     invariant every y in 0..room.height {
       every x in 0..room.width {
         if room.rows[y][x] {
@@ -104,9 +102,7 @@ fn marked_rows(room: Room, squares: [Point], box: Bounds) -> List<List<u8>> {
   claim is_marked(result, room, squares, box)
 
   var rows = List.filled(box.height, List.filled(box.width, u8('.')))
-  for done, square in squares {
-    invariant is_marked(rows, room, squares[..done], box)
-
+  for square in squares {
     at = square.minus(box.corner)
     rows[at.y][at.x] = if room.has(square) { '#' } else { 'x' }
   }

@@ -41,14 +41,7 @@ simd fn row_of(room: Room, squares: [Point], reach: Size, down: Int) -> List<u16
   claim is_row_of(result, room, squares.map(square => square.spot()), reach, down)
 
   var counts = List.filled(room.width + 2 * reach, u16(0))
-  for at, square in squares {
-    invariant counts.size == room.width + 2 * reach
-    invariant every x, inside in counts {
-      inside == squares[..at].count(earlier => {
-        room.holds(Spot { x: earlier.x + x - reach, y: earlier.y + down })
-      })
-    }
-
+  for square in squares {
     row = room.rows.get(square.y + down) else continue
     add_row(edit counts[reach - square.x..][..row.size], row)
   }

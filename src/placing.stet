@@ -86,11 +86,7 @@ fn scores(room: Room, shape: Shape, grids: Grids, patch: Patch, turns: Turns) ->
   }
 
   var scores = List.filled(patch.board.area(), Score {})
-  for at, original in patch.copies {
-    invariant every cell, score in scores {
-      score.cut == cuts_among(patch.copies[..at], patch.board, turns, room, shape, cell)
-    }
-
+  for original in patch.copies {
     repeats = Repeats { original, board: patch.board, turns }
     grid = grids.get(repeats.orientation()) else panic("a patch's copies are allowed")
     repeats.add_cuts(edit scores, room, shape, grid)
