@@ -1,7 +1,7 @@
 # Notes
 
 ## Open questions
-1. With `--mirrors`, should `lay` also try the one-copy patterns of the shape's mirror image? It doesn't, since a pattern may not be flipped, and every tile would need the second mould. They might need fewer cuts.
+1. Without `--mirrors`, should `lay` reverse the patterns of a shape that isn't mirror-symmetric? The ticket asks for every pattern reversed, but each of those tiles would be a mirror image, which rule 3 forbids. So it doesn't, though they might need fewer cuts.
 
 ## Rules that must always hold
 1. A repeating patch covers its wraparound board with no gap and no overlap.
@@ -11,8 +11,9 @@
 5. A surround of N rings has only my shape and those N rings, which the verdict counts. My shape alone is ring 0, and each other copy is in a ring from 1 to N and touches the ring just inside its own, by an edge or a corner.
 6. The same shape and options get the same answer, on any machine and whatever is screened beside it.
 7. A layout covers each square of my room exactly once, with copies of my shape, and cuts off only squares outside the room.
-8. No slide or quarter turn of the patterns that `lay` has to try has fewer cut tiles than the layout that I get.
+8. No slide or quarter turn of the patterns that `lay` has to try, reversed or not, has fewer cut tiles than the layout that I get.
 9. The totals count exactly the tiles that are listed or pictured.
+10. Trying patterns reversed never costs me a cut. Unless the totals say `pattern reversed`, the answer is exactly the one that I'd get if none were tried.
 
 ## Other rules
 - A ring is a set of copies that covers every square touching the rings inside it, by an edge or a corner. It may enclose a gap, which the next ring has to cover like any other squares.
@@ -28,10 +29,11 @@
 - A patch isn't always the smallest there is, and `--copies` doesn't limit one that's found from the outline.
 - `list` takes 1 to 20 squares. It lists a shape and its mirror image as two, unless mirrors are allowed.
 - Every `--effort` of 1 or more uses the shortcuts, which share three times that many steps, and `--effort 0` decides nothing. A shape that the shortcuts settle gets its verdict even if the general searches would have run out of effort on it. One that they don't settle keeps the rings that they found and the boards that they ruled out.
-- `lay` tries the pattern that `draw` shows with the same options. If its patch has one copy, it tries every pattern whose patch has one copy. It slides and turns them, but never flips them.
+- `lay` tries the pattern that `draw` shows with the same options. If its patch has one copy, it tries every pattern whose patch has one copy. It slides and turns them. It also tries each reversed left to right, if mirrors are allowed or the shape is mirror-symmetric.
 - A layout is the pattern's tiles that have a square in the room. A cut tile counts once, even if it falls into pieces.
-- Of the layouts with the fewest cut tiles, `lay` takes one with the fewest tiles. If several still tie, their tile lines are compared from the top, and at the first drawings that differ, the earlier in byte order wins.
-- A tile, whole or cut, is flipped if no turn of my shape gives its uncut form, so a mirror-symmetric shape has none.
+- Of the layouts with the fewest cut tiles, `lay` takes one with the fewest tiles, and then one that isn't reversed. If several still tie, their tile lines are compared from the top, and at the first drawings that differ, the earlier in byte order wins.
+- The totals of a reversed layout end in `, pattern reversed`, with `--plan` too. Its tiles are shown as they lie in the room.
+- A tile, whole or cut, is flipped if no turn of my shape gives its uncut form, so a mirror-symmetric shape has none, even in a reversed layout.
 - A ROOM of digits, `x` and digits is a rectangle, even if a file has that name. Any other names a file, even `-`. Empty margins don't count.
 - The room is checked before the shapes. It's refused if it can't be read, isn't exactly one good shape, or is more than 1,000 wide or high, with a message that begins `tiles: room: `.
 - `lay` refuses a shape that's more than 50 wide or high only if nothing else is wrong with it, and whether or not it tiles. It's a bad shape like any other, so it's named before a later mistake.
