@@ -100,6 +100,12 @@ pub fn Orientation.after(self, first: Orientation) -> Orientation {
   Orientation { turns: turns % 4, is_mirrored: @is_mirrored != first.is_mirrored }
 }
 
+pub fn Orientation.inverse(self) -> Orientation {
+  claim result.after(self) == upright and @after(result) == upright
+
+  if @is_mirrored { self } else { Orientation { turns: (4 - @turns) % 4 } }
+}
+
 // Whether a copy may be a mirror image.
 pub type Mirrors = forbidden | allowed
 
@@ -127,9 +133,7 @@ pub fn Move.taking(from: Point, to: Point, orientation: Orientation) -> Move {
   Move { orientation, offset: to.minus(orientation.apply(from)) }
 }
 
-pub fn Move.turning(turns: Turns) -> Move {
-  Move { orientation: Orientation { turns }, offset: origin }
-}
+pub fn Move.orienting(orientation: Orientation) -> Move { Move { orientation, offset: origin } }
 
 pub fn Move.corner(self, corner: Point) -> Point { @orientation.apply(corner).plus(@offset) }
 

@@ -15,6 +15,11 @@ test "two moves in one do what they do in turn" (a: Orientation, b: Orientation,
   expect second.after(first).square(Point(x, y)) == second.square(first.square(Point(x, y)))
 }
 
+test "an inverse puts a square back" (orientation: Orientation, x: i8, y: i8) {
+  moved = Move.orienting(orientation).square(Point(x, y))
+  expect Move.orienting(orientation.inverse()).square(moved) == Point(x, y)
+}
+
 test "a move can be made to take one corner to another" (orientation: Orientation, x: i8, y: i8) {
   expect Move.taking(Point(x, y), Point(5, 2), orientation).corner(Point(x, y)) == Point(5, 2)
 }

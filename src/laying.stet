@@ -11,11 +11,11 @@ import ./shape { Shape }
 // copy, of any pattern whose patch has one.
 pub spec fn has_fewest_cuts(laid: Flooring, room: Room, shape: Shape, shown: Patch) -> Bool {
   spec cut = laid.tiles.count(tile => tile.is_cut)
-  every turns in 0..4 {
-    none_cuts_fewer(cut, room, shape, shown, turns)
+  every facing in Mirrors.forbidden.orientations() {
+    none_cuts_fewer(cut, room, shape, shown, facing)
       and (shown.copies.size != 1 or every other: Patch {
         if other.copies == [unmoved] and is_filled_by_one(other.board, shape) {
-          none_cuts_fewer(cut, room, shape, other, turns)
+          none_cuts_fewer(cut, room, shape, other, facing)
         }
       })
   }
@@ -77,5 +77,5 @@ fn keep_earliest(
 }
 
 fn tile_of(placing: Placing, patterns: [Pattern], square: Point) -> Move {
-  patterns[placing.patch_index].tile_at(square, placing.slide, placing.turns)
+  patterns[placing.patch_index].tile_at(square, placing.slide, placing.facing)
 }

@@ -1,6 +1,6 @@
 // The endless floor that a patch makes by repeating.
 import ./board { Board }
-import ./geometry { Move, Point, Turns, directions, origin }
+import ./geometry { Move, Orientation, Point, directions, origin }
 import ./patch { Patch }
 import ./shape { Shape }
 
@@ -34,11 +34,11 @@ pub inline fn Pattern.squares_of(self, copy_index: Int) -> [Point] {
   @squares[copy_index * @copy_size..][..@copy_size]
 }
 
-// Returns the tile that covers a square, once the pattern is slid and then turned about the origin.
-pub fn Pattern.tile_at(self, square: Point, slide: Point, turns: Turns) -> Move {
-  unturned = Move.turning((4 - turns) % 4).square(square)
-  owner = @owners[@board.cell(unturned.minus(slide))]
-  Move.turning(turns).after(@copies[owner.copy_index].slid(unturned.minus(owner.square)))
+// Returns the tile that covers a square, once the pattern is slid, then oriented about the origin.
+pub fn Pattern.tile_at(self, square: Point, slide: Point, facing: Orientation) -> Move {
+  before = Move.orienting(facing.inverse()).square(square)
+  owner = @owners[@board.cell(before.minus(slide))]
+  Move.orienting(facing).after(@copies[owner.copy_index].slid(before.minus(owner.square)))
 }
 
 data Neighbor { tile: Tile, shared_edges: Int }

@@ -1,51 +1,55 @@
 // Scores every slide and turn of some patterns in a room, without laying any. An offset at which
 // one of a patch's copies would be cut belongs to just one slide, and adds to that slide's score.
 import ./board { Board }
-import ./geometry { Mirrors, Move, Orientation, Point, Spot, Turns }
+import ./geometry { Mirrors, Move, Orientation, Point, Spot }
 import ./overlaps { Grid, is_grid_of, is_row_of, oriented, reach_of, slid }
 import ./patch { Patch }
 import ./room { Room }
 import ./shape { Shape }
 
-// One of the patches' patterns is slid, and then turned about the origin.
-pub data Placing { patch_index: Size, slide: Point, turns: Turns }
+// One of the patches' patterns is slid, and then oriented about the origin.
+pub data Placing { patch_index: Size, slide: Point, facing: Orientation }
 
-// How many tiles the room cuts, once a patch's pattern is slid and turned. Two slides give the same
-// tiles if they wrap around to the same cell of the board.
-pub spec fn cut_count(room: Room, shape: Shape, patch: Patch, slide: Point, turns: Turns) -> Int {
-  cuts_among(patch.copies, patch.board, turns, room, shape, patch.board.cell_of(slide.spot()))
+// How many tiles the room cuts, once a patch's pattern is slid and oriented. Two slides give the
+// same tiles if they wrap around to the same cell of the board.
+pub spec fn cut_count(
+  room: Room,
+  shape: Shape,
+  patch: Patch,
+  slide: Point,
+  facing: Orientation,
+) -> Int {
+  cuts_among(patch.copies, patch.board, facing, room, shape, patch.board.cell_of(slide.spot()))
 }
 
 spec fn cuts_among(
   copies: [Move],
   board: Board,
-  turns: Turns,
+  facing: Orientation,
   room: Room,
   shape: Shape,
   cell: Int,
 ) -> Int {
-  copies.sum(original => Repeats { original, board, turns }.cuts(room, shape, cell))
+  copies.sum(original => Repeats { original, board, facing }.cuts(room, shape, cell))
 }
 
-// The tiles that repeat one of a patch's copies, once its pattern is turned.
-data Repeats { original: Move, board: Board, turns: Turns }
+// The tiles that repeat one of a patch's copies, once its pattern is oriented.
+data Repeats { original: Move, board: Board, facing: Orientation }
 
-fn Repeats.orientation(self) -> Orientation {
-  Orientation { turns: @turns }.after(@original.orientation)
-}
+fn Repeats.orientation(self) -> Orientation { @facing.after(@original.orientation) }
 
 // The slide that puts one of these tiles at the offset.
 spec fn Repeats.slide_for(self, offset: Spot) -> Spot {
-  spec unturned = Orientation { turns: (4 - @turns) % 4 }.image(offset)
-  Spot { x: unturned.x - @original.offset.x, y: unturned.y - @original.offset.y }
+  spec before = @facing.inverse().image(offset)
+  Spot { x: before.x - @original.offset.x, y: before.y - @original.offset.y }
 }
 
 fn Repeats.slide_to(self, offset: Point) -> Point {
   claim result.spot() == @slide_for(offset.spot())
-  claim Move.turning(@turns).after(@original.slid(result))
+  claim Move.orienting(@facing).after(@original.slid(result))
     == Move { orientation: @orientation(), offset }
 
-  Orientation { turns: (4 - @turns) % 4 }.apply(offset).minus(@original.offset)
+  @facing.inverse().apply(offset).minus(@original.offset)
 }
 
 spec fn Repeats.cuts(self, room: Room, shape: Shape, cell: Int) -> Int {
@@ -78,16 +82,22 @@ spec fn are_grids_of(grids: Grids, room: Room, shape: Shape) -> Bool {
 }
 
 // Returns the score of the slide to each cell of the patch's board.
-fn scores(room: Room, shape: Shape, grids: Grids, patch: Patch, turns: Turns) -> List<Score> {
+fn scores(
+  room: Room,
+  shape: Shape,
+  grids: Grids,
+  patch: Patch,
+  facing: Orientation,
+) -> List<Score> {
   proved require are_grids_of(grids, room, shape)
   claim result.size == patch.board.width * patch.board.height
   claim every cell, score in result {
-    score.cut == cuts_among(patch.copies, patch.board, turns, room, shape, cell)
+    score.cut == cuts_among(patch.copies, patch.board, facing, room, shape, cell)
   }
 
   var scores = List.filled(patch.board.area(), Score {})
   for original in patch.copies {
-    repeats = Repeats { original, board: patch.board, turns }
+    repeats = Repeats { original, board: patch.board, facing }
     grid = grids.get(repeats.orientation()) else panic("a patch's copies are allowed")
     repeats.add_cuts(edit scores, room, shape, grid)
   }
@@ -140,13 +150,13 @@ pub type Best {
   pub readonly placings: List<Placing> = [],
 }
 
-fn Best.consider(edit self, patch_index: Size, board: Board, turns: Turns, scores: [Score]) {
+fn Best.consider(edit self, patch_index: Size, board: Board, facing: Orientation, scores: [Score]) {
   claim @score.cut <= old @score.cut and every score in scores { @score.cut <= score.cut }
 
   for cell, score in scores {
     if score.beats(@score) { self = Best { score } }
     if score == @score {
-      @placings.push(Placing { patch_index, slide: board.square(cell), turns })
+      @placings.push(Placing { patch_index, slide: board.square(cell), facing })
     }
   }
 }
@@ -156,15 +166,17 @@ pub spec fn none_cuts_fewer(
   room: Room,
   shape: Shape,
   patch: Patch,
-  turns: Turns,
+  facing: Orientation,
 ) -> Bool {
-  every slide: Point { cut <= cut_count(room, shape, patch, slide, turns) }
+  every slide: Point { cut <= cut_count(room, shape, patch, slide, facing) }
 }
 
 // Finds the placings that have the fewest cut tiles, and of those the fewest tiles.
 pub fn find_best(room: Room, shape: Shape, mirrors: Mirrors, patches: [Patch]) -> Best {
   claim every patch in patches {
-    every turns in 0..4 { none_cuts_fewer(result.score.cut, room, shape, patch, turns) }
+    every facing in Mirrors.forbidden.orientations() {
+      none_cuts_fewer(result.score.cut, room, shape, patch, facing)
+    }
   }
 
   var grids: Grids = Map()
@@ -172,20 +184,23 @@ pub fn find_best(room: Room, shape: Shape, mirrors: Mirrors, patches: [Patch]) -
     grids[orientation] = overlaps.grid_of(room, shape, orientation)
   }
 
+  facings = Mirrors.forbidden.orientations()
   var best = Best {}
   for at, patch in patches {
     invariant every earlier in patches[..at] {
-      every turns in 0..4 { none_cuts_fewer(best.score.cut, room, shape, earlier, turns) }
+      every facing in facings {
+        none_cuts_fewer(best.score.cut, room, shape, earlier, facing)
+      }
     }
 
     spec before = best.score.cut
-    for turns in 0..4 {
+    for done, facing in facings {
       invariant best.score.cut <= before
-      invariant every fewer in 0..turns {
-        none_cuts_fewer(best.score.cut, room, shape, patch, fewer)
+      invariant every tried in facings[..done] {
+        none_cuts_fewer(best.score.cut, room, shape, patch, tried)
       }
 
-      best.consider(at, patch.board, turns, scores(room, shape, grids, patch, turns))
+      best.consider(at, patch.board, facing, scores(room, shape, grids, patch, facing))
     }
   }
 

@@ -8,7 +8,7 @@ fn best_of_one_copy(room: Str, shape: Str) -> Best {
 test "only bars that lie along a corridor fill it with no cuts" {
   best = best_of_one_copy("#/#/#/#/#/#", "###/")
   expect best.score.cut == 0 and best.placings.size == 6
-  expect best.placings.all(placing => placing.turns % 2 == 1)
+  expect best.placings.all(placing => placing.facing.turns % 2 == 1)
 }
 
 test "a tile that falls into pieces is cut once" {
