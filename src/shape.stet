@@ -1,5 +1,7 @@
 // Polyominoes: squares that are joined edge to edge.
-import ./geometry { Bounds, Mirrors, Move, Point, Spot, bend, directions, origin, squared_distance }
+import ./geometry {
+  Bounds, Mirrors, Move, Orientation, Point, Spot, bend, directions, origin, squared_distance,
+}
 
 // Its squares are in reading order, and its bounding box starts at the origin.
 pub type Shape {
@@ -140,8 +142,21 @@ fn Shape.halo(self) -> List<Point> {
 }
 
 // Says whether some turn of the shape gives its mirror image.
-pub fn Shape.is_mirror_symmetric(self) -> Bool {
-  @poses(:allowed).all(pose => not pose.move.orientation.is_mirrored)
+pub fn Shape.is_mirror_symmetric(self) -> Bool { @mirror_symmetry() is not none }
+
+// Returns a move that flips the shape onto its own squares, if there is one.
+pub fn Shape.mirror_symmetry(self) -> Move? {
+  claim if result is some(flip) {
+    flip.orientation.is_mirrored and @placed(flip).all(square => @has(square))
+  }
+
+  for turns in 0..4 {
+    in_place = Move.orienting(Orientation { turns, is_mirrored: true })
+    flip = in_place.slid(origin.minus(Bounds.around(@placed(in_place)).corner))
+    if @placed(flip).all(square => @has(square)) { return flip }
+  }
+
+  none
 }
 
 // One way that a shape can lie, the squares that touch it then, and the move that lays it so.

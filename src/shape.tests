@@ -1,5 +1,4 @@
-import ./geometry { Orientation }
-import ./samples { drawn, grown }
+import ./samples { all_shapes, drawn, grown }
 
 test "squares may come in any order, from anywhere, and twice" {
   expect Shape.new([Point(-4, 8), Point(-5, 7), Point(-4, 7), Point(-4, 8)]) == drawn("##/.#")
@@ -10,6 +9,16 @@ test "a symmetric shape has fewer poses" {
     each(("##/##", 1, 1), ("##./.##", 2, 4), ("###/.#.", 4, 4), ("###/#", 4, 8))
   expect drawn(text).poses(:forbidden).size == turned
   expect drawn(text).poses(:allowed).size == mirrored
+}
+
+test "a shape flips onto itself just if its mirror images add no pose" {
+  for shape in all_shapes(each(1..=7), :forbidden) {
+    adds_no_pose = shape.poses(:allowed).size == shape.poses(:forbidden).size
+    expect shape.is_mirror_symmetric() == adds_no_pose
+    if shape.mirror_symmetry() is some(flip) {
+      expect flip.orientation.is_mirrored and Set.of(shape.placed(flip)) == Set.of(shape.squares)
+    }
+  }
 }
 
 test "a pose's move lays the shape on the pose" (choices: List<u8>, mirrors: Mirrors) {
