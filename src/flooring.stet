@@ -7,7 +7,8 @@ import ./shape { Shape, moves_make_copies }
 // `first` is its first square in the room, in reading order.
 pub data Tile { move: Move, first: Point, is_cut: Bool, is_flipped: Bool }
 
-pub type Flooring { pub readonly tiles: List<Tile> }
+// `is_reversed` says that the tiles follow their pattern reversed left to right.
+pub type Flooring { pub readonly tiles: List<Tile>, pub readonly is_reversed: Bool }
 
 pub spec fn Flooring.is_sound(self, room: Room, shape: Shape, mirrors: Mirrors) -> Bool {
   is_covered_once(room, shape.all_placed(@tiles.map(tile => tile.move)))
@@ -23,7 +24,13 @@ spec fn Tile.is_sound(self, room: Room, shape: Shape, mirrors: Mirrors) -> Bool 
     and @is_cut == room.cuts(squares)
 }
 
-pub fn Flooring.checked(room: Room, shape: Shape, mirrors: Mirrors, moves: [Move]) -> Flooring? {
+pub fn Flooring.checked(
+  room: Room,
+  shape: Shape,
+  mirrors: Mirrors,
+  moves: [Move],
+  is_reversed: Bool = false,
+) -> Flooring? {
   claim if result is some(flooring) { flooring.is_sound(room, shape, mirrors) }
 
   if not covers_once(room, shape.all_placed(moves)) { return none }
@@ -43,7 +50,7 @@ pub fn Flooring.checked(room: Room, shape: Shape, mirrors: Mirrors, moves: [Move
     })
   }
 
-  Flooring { tiles }
+  Flooring { tiles, is_reversed }
 }
 
 // There's no gap and no overlap in the room.
@@ -78,16 +85,17 @@ fn covers_once(room: Room, squares: [Point]) -> Bool {
   }
 }
 
-pub data Totals { tiles: Size, whole: Size, cut: Size, flipped: Size }
+pub data Totals { tiles: Size, whole: Size, cut: Size, flipped: Size, is_reversed: Bool = false }
 
 pub fn Flooring.totals(self) -> Totals {
   claim result.tiles == @tiles.size and result.whole + result.cut == result.tiles
   claim result.cut == @tiles.count(tile => tile.is_cut)
   claim result.flipped == @tiles.count(tile => tile.is_flipped)
+  claim result.is_reversed == @is_reversed
 
   cut = @tiles.count(tile => tile.is_cut)
   flipped = @tiles.count(tile => tile.is_flipped)
-  Totals { tiles: @tiles.size, whole: @tiles.size - cut, cut, flipped }
+  Totals { tiles: @tiles.size, whole: @tiles.size - cut, cut, flipped, is_reversed: @is_reversed }
 }
 
 // Draws an entire tile like a shape's name, with an x for each square that's cut off.

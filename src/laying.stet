@@ -1,6 +1,6 @@
 // Chooses the layout of a room, for a shape that tiles.
 import ./flooring { Flooring }
-import ./geometry { Mirrors, Move, Point, unmoved }
+import ./geometry { Mirrors, Move, Orientation, Point, unmoved }
 import ./patch { Patch, is_filled_by_one, one_copy_patches }
 import ./pattern { Pattern }
 import ./placing { Placing, none_cuts_fewer }
@@ -8,28 +8,49 @@ import ./room { Room }
 import ./shape { Shape }
 
 // No slide or turn cuts fewer tiles: of the pattern that `draw` shows, or, if its patch has one
-// copy, of any pattern whose patch has one.
-pub spec fn has_fewest_cuts(laid: Flooring, room: Room, shape: Shape, shown: Patch) -> Bool {
+// copy, of any pattern whose patch has one. Nor does one of those reversed, unless its tiles would
+// be mirror images that aren't allowed.
+pub spec fn has_fewest_cuts(
+  laid: Flooring,
+  room: Room,
+  shape: Shape,
+  mirrors: Mirrors,
+  shown: Patch,
+) -> Bool {
   spec cut = laid.tiles.count(tile => tile.is_cut)
-  every facing in Mirrors.forbidden.orientations() {
-    none_cuts_fewer(cut, room, shape, shown, facing)
-      and (shown.copies.size != 1 or every other: Patch {
-        if other.copies == [unmoved] and is_filled_by_one(other.board, shape) {
-          none_cuts_fewer(cut, room, shape, other, facing)
-        }
-      })
+  every facing: Orientation {
+    if not facing.is_mirrored or mirrors == :allowed or shape.is_mirror_symmetric() {
+      none_cuts_fewer(cut, room, shape, shown, facing)
+        and (shown.copies.size != 1 or every other: Patch {
+          if other.copies == [unmoved] and is_filled_by_one(other.board, shape) {
+            none_cuts_fewer(cut, room, shape, other, facing)
+          }
+        })
+    }
   }
 }
 
 pub fn lay(room: Room, shape: Shape, mirrors: Mirrors, shown: Patch) -> Flooring {
   claim result.is_sound(room, shape, mirrors)
-  claim has_fewest_cuts(result, room, shape, shown)
+  claim has_fewest_cuts(result, room, shape, mirrors, shown)
 
   var patches: List<Patch> = [shown]
   if shown.copies.size == 1 { patches.append(one_copy_patches(shape)) }
-  best = placing.find_best(room, shape, mirrors, patches)
-  moves = lay_earliest(room, shape, patches.map(patch => Pattern.new(shape, patch)), best.placings)
-  laid = Flooring.checked(room, shape, mirrors, moves) else panic("a pattern covers any room")
+
+  // Reversing a pattern mirrors its tiles. A mirror-symmetric shape may be reversed even without
+  // mirrors, since each of those tiles is also a turn of the shape, and is laid as one.
+  symmetry = shape.mirror_symmetry()
+  best = placing.find_best(room, shape, if symmetry is none { mirrors } else { :allowed }, patches)
+  patterns = patches.map(patch => Pattern.new(shape, patch))
+  var moves = lay_earliest(room, shape, patterns, best.placings)
+  if symmetry is some(flip) {
+    for edit move in moves {
+      if move.orientation.is_mirrored { move = move.after(flip) }
+    }
+  }
+
+  laid = Flooring.checked(room, shape, mirrors, moves, best.score.is_reversed)
+    else panic("a pattern covers any room")
   if laid.totals().cut != best.score.cut { panic("a placing's score counts its cut tiles") }
   laid
 }

@@ -358,12 +358,52 @@ test "lay uses the general search's patch, as draw does" with scenarios {
   set_time_limit(120s)
   shape = drawn("#.##/###./#.#./..#.")
   found = verdict.decide(shape, :allowed, Limits { copies: 32, rings: 5, budget: samples.ample })
-  lines =
-    plain_laying.best_lines(drawn("####/####/###."), shape, found.patch() else panic("it tiles"))
+  patch = found.patch() else panic("it tiles")
+  lines = plain_laying.best_layout(drawn("####/####/###."), shape, :allowed, patch).lines
   with_tool(() => {
     scenarios.write_file("room", "####/####/###.")
     expect laid("lay -m room", notation.one_line(shape))[1..] == lines.map(line => {
       "\t{line.column}\t{line.row}\t{line.drawing}{if line.is_flipped { "\tflipped" } else { "" }}"
     })
+  })
+}
+
+test "lay reverses a pattern that cuts fewer tiles that way, and says so" with scenarios {
+  with_tool(() => {
+    scenarios.write_file("hall.txt", hall)
+    expect laid("lay hall.txt", "#####/.#.#.\n") == [
+      "#####/.#.#.\t7 tiles (2 whole, 5 cut), 0 flipped, pattern reversed",
+      "\t1\t1\t#####/.#.#.",
+      "\t1\t2\t.#.#./x##x#",
+      "\t5\t2\t.x.x./#xxxx",
+      "\t5\t3\t####x/.#.#.",
+      "\t1\t4\tx####/.#.#.",
+      "\t5\t4\t.#.#./#####",
+      "\t2\t5\t.x.#./xxxxx",
+    ]
+  })
+}
+
+const reversed_plan_of_hall = """
+  ┌───────────────────┐
+  │░░░░░░░░░░░░░░░░░░░│
+  ├───┐░░░┌───┐░░░┌───┤
+  │▒▒▒│░░░│▒▒▒│░░░│▒▒▒│
+  │▒▒▒└───┼───┼───┼───┴───────────┐
+  │▒▒▒▒▒▒▒│   │▒▒▒│▒▒▒▒▒▒▒▒▒▒▒▒▒▒▒│
+  ├───────┴───┴───┼───┐▒▒▒┌───┐▒▒▒│
+  │▒▒▒▒▒▒▒▒▒▒▒▒▒▒▒│░░░│▒▒▒│░░░│▒▒▒│
+  │▒▒▒┌───┐▒▒▒┌───┘░░░└───┘░░░└───┤
+  │▒▒▒│▒▒▒│▒▒▒│░░░░░░░░░░░░░░░░░░░│
+  └───┴───┴───┴───────────────────┘
+  """
+
+test "a plan shows a reversed pattern as it lies in the room" with scenarios {
+  with_tool(() => {
+    scenarios.write_file("hall.txt", hall)
+    expect run_command("lay hall.txt --plan", input: "#####/.#.#.\n") == CommandResult {
+      stdout: "#####/.#.#.\t7 tiles (2 whole, 5 cut), 0 flipped, pattern reversed\n"
+        + "{reversed_plan_of_hall}\n",
+    }
   })
 }

@@ -1,5 +1,5 @@
-// Scores every slide and turn of some patterns in a room, without laying any. An offset at which
-// one of a patch's copies would be cut belongs to just one slide, and adds to that slide's score.
+// Scores every slide, turn and reversal of some patterns in a room, without laying any. An offset
+// at which a patch's copy would be cut belongs to just one slide, and adds to that slide's score.
 import ./board { Board }
 import ./geometry { Mirrors, Move, Orientation, Point, Spot }
 import ./overlaps { Grid, is_grid_of, is_row_of, oriented, reach_of, slid }
@@ -7,7 +7,8 @@ import ./patch { Patch }
 import ./room { Room }
 import ./shape { Shape }
 
-// One of the patches' patterns is slid, and then oriented about the origin.
+// One of the patches' patterns is slid, and then oriented about the origin. The mirrored facings
+// give each turn of the pattern reversed left to right.
 pub data Placing { patch_index: Size, slide: Point, facing: Orientation }
 
 // How many tiles the room cuts, once a patch's pattern is slid and oriented. Two slides give the
@@ -69,9 +70,11 @@ spec fn Repeats.is_cut_at(self, room: Room, shape: Shape, cell: Int, x: Int, y: 
 
 // `edging` is how many of the room's squares are under cut tiles. Whole tiles cover the rest, so
 // with the same cuts, more of it means fewer tiles.
-pub data Score { cut: Int = 0, edging: Int = 0 }
+pub data Score { cut: Int = 0, edging: Int = 0, is_reversed: Bool = false }
 
-fn Score.beats(self, other: Score) -> Bool { (@cut, -@edging) < (other.cut, -other.edging) }
+fn Score.beats(self, other: Score) -> Bool {
+  (@cut, -@edging, @is_reversed) < (other.cut, -other.edging, other.is_reversed)
+}
 
 type Grids = Map<Orientation, Grid>
 
@@ -95,7 +98,7 @@ fn scores(
     score.cut == cuts_among(patch.copies, patch.board, facing, room, shape, cell)
   }
 
-  var scores = List.filled(patch.board.area(), Score {})
+  var scores = List.filled(patch.board.area(), Score { is_reversed: facing.is_mirrored })
   for original in patch.copies {
     repeats = Repeats { original, board: patch.board, facing }
     grid = grids.get(repeats.orientation()) else panic("a patch's copies are allowed")
@@ -171,20 +174,21 @@ pub spec fn none_cuts_fewer(
   every slide: Point { cut <= cut_count(room, shape, patch, slide, facing) }
 }
 
-// Finds the placings that have the fewest cut tiles, and of those the fewest tiles.
+// Finds the placings that have the fewest cut tiles, and of those the fewest tiles. They're only
+// reversed if mirrors are allowed, and no other placing is as good.
 pub fn find_best(room: Room, shape: Shape, mirrors: Mirrors, patches: [Patch]) -> Best {
   claim every patch in patches {
-    every facing in Mirrors.forbidden.orientations() {
+    every facing in mirrors.orientations() {
       none_cuts_fewer(result.score.cut, room, shape, patch, facing)
     }
   }
 
+  facings = mirrors.orientations()
   var grids: Grids = Map()
-  for orientation in mirrors.orientations() {
+  for orientation in facings {
     grids[orientation] = overlaps.grid_of(room, shape, orientation)
   }
 
-  facings = Mirrors.forbidden.orientations()
   var best = Best {}
   for at, patch in patches {
     invariant every earlier in patches[..at] {

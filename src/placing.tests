@@ -19,3 +19,9 @@ test "of placings with the same cuts, fewer tiles win" {
   expect Score { cut: 2, edging: 5 }.beats(Score { cut: 2, edging: 2 })
   expect Score { cut: 1, edging: 1 }.beats(Score { cut: 2, edging: 5 })
 }
+
+test "being reversed only loses a tie on both cuts and tiles" {
+  reversed = Score { cut: 2, edging: 5, is_reversed: true }
+  expect Score { cut: 2, edging: 5 }.beats(reversed)
+  expect reversed.beats(each(Score { cut: 2, edging: 4 }, Score { cut: 3, edging: 9 }))
+}

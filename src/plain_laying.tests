@@ -1,6 +1,6 @@
-// A slow and obvious way to lay a room, which lays every slide and turn in full. It takes nothing
-// from the real one but the patch.
-import ./geometry { Point }
+// A slow and obvious way to lay a room, which lays every slide and turn in full, reversed and
+// not. It takes nothing from the real one but the patch.
+import ./geometry { Mirrors, Point }
 import ./patch { Patch }
 import ./shape { Shape }
 
@@ -11,9 +11,23 @@ data Pattern { tiles: List<Squares>, width: Int, height: Int, shift: Int }
 
 pub data Line { row: Int, column: Int, drawing: Text, is_flipped: Bool }
 
-pub fn best_lines(room: Shape, shape: Shape, patch: Patch) -> List<Line> {
+pub data Layout { lines: List<Line>, is_reversed: Bool }
+
+pub fn best_layout(room: Shape, shape: Shape, mirrors: Mirrors, patch: Patch) -> Layout {
+  usual = best_lines(room, shape, patterns(shape, patch))
+  reversed = best_lines(room, shape, patterns(shape, patch).map(pattern => pattern.reversed()))
+  is_allowed = mirrors == :allowed or not reversed.any(line => line.is_flipped)
+  is_reversed = is_allowed and cuts_and_tiles(reversed) < cuts_and_tiles(usual)
+  Layout { lines: if is_reversed { reversed } else { usual }, is_reversed }
+}
+
+fn cuts_and_tiles(layout: [Line]) -> (Int, Int) {
+  (layout.count(line => line.drawing.has('x')), layout.size)
+}
+
+fn best_lines(room: Shape, shape: Shape, tried: [Pattern]) -> List<Line> {
   var layouts = List<List<Line>>()
-  for pattern in patterns(shape, patch) {
+  for pattern in tried {
     for turns in 0..4 {
       for x in 0..pattern.width {
         for y in 0..pattern.height {
@@ -23,9 +37,8 @@ pub fn best_lines(room: Shape, shape: Shape, patch: Patch) -> List<Line> {
     }
   }
 
-  layouts.min_by(layout => {
-    (layout.count(line => line.drawing.has('x')), layout.size, layout.map(line => line.drawing))
-  }) else panic("there's a pattern")
+  layouts.min_by(layout => (cuts_and_tiles(layout), layout.map(line => line.drawing)))
+    else panic("there's a pattern")
 }
 
 fn patterns(shape: Shape, patch: Patch) -> List<Pattern> {
@@ -48,6 +61,11 @@ fn patterns(shape: Shape, patch: Patch) -> List<Pattern> {
   }
 
   found
+}
+
+fn Pattern.reversed(self) -> Pattern {
+  tiles = @tiles.map(tile => tile.map(square => Point(-square.x, square.y)))
+  Pattern { ..self, tiles, shift: -@shift }
 }
 
 fn Pattern.repeats_by(self, vector: Point) -> Bool {

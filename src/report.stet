@@ -90,7 +90,8 @@ pub fn add_layout(edit out: List<u8>, room: Room, shape: Shape, laid: Flooring, 
 
 fn add_totals(edit out: List<u8>, totals: Totals) {
   tiles = if totals.tiles == 1 { "1 tile" } else { "{totals.tiles} tiles" }
-  out.extend("{tiles} ({totals.whole} whole, {totals.cut} cut), {totals.flipped} flipped\n")
+  out.extend("{tiles} ({totals.whole} whole, {totals.cut} cut), {totals.flipped} flipped")
+  out.extend(if totals.is_reversed { ", pattern reversed\n" } else { "\n" })
 }
 
 fn add_tile(edit out: List<u8>, room: Room, shape: Shape, tile: Tile) {

@@ -18,6 +18,7 @@ read_back() {
       if (totals !~ /flipped/) return
       if (covered != area) refuse("there is a gap")
       counted = tiles (tiles == 1 ? " tile (" : " tiles (") (tiles - cut) " whole, " cut " cut), "
+      sub(/, pattern reversed$/, "", totals)
       if (totals != counted flipped " flipped") refuse("the totals are wrong")
       layouts++
     }
@@ -73,5 +74,5 @@ for mirrors in '' --mirrors; do
   "$PROGRAM" lay room shapes $mirrors > out
   "$PROGRAM" screen shapes $mirrors > verdicts 2> errors
   expect "$(read_back room out)" "$(grep -c 'tiles by' verdicts)"
-  expect "$(grep -v -e '^	' -e 'flipped$' out)" "$(grep -v 'tiles by' verdicts)"
+  expect "$(grep -v -e '^	' -e 'flipped$' -e 'flipped, pattern reversed$' out)" "$(grep -v 'tiles by' verdicts)"
 done
