@@ -43,7 +43,7 @@ read_back() {
   ' "$1" "$2"
 }
 
-# Takes a width and a height, and how far apart the pillars are.
+# Takes a width and a height, and how far apart the pillars are. A gap of 1 gives none.
 pillared() {
   awk -v width="$1" -v height="$2" -v gap="$3" 'BEGIN {
     for (x = 0; x < width; x++) { open = open "#"; broken = broken (x % gap == 1 ? "." : "#") }
@@ -68,6 +68,12 @@ pillared 1000 1000 2 > room
 { row 20; printf '/\n##.##/####./####./..#..\n'; } | "$PROGRAM" lay room --mirrors > out
 expect "$(read_back room out)" 2
 
+# An L-shaped room, which this shape's pattern suits better reversed.
+{ pillared 617 403 1; pillared 1000 597 1; } > room
+expect "$(echo '#####/.#.#.' | totals room)" \
+  "121519 tiles (120094 whole, 1425 cut), 0 flipped, pattern reversed"
+expect "$(read_back room out)" 1
+
 pillared 9 7 5 > room
 for mirrors in '' --mirrors; do
   "$PROGRAM" list 10 $mirrors > shapes
@@ -76,3 +82,11 @@ for mirrors in '' --mirrors; do
   expect "$(read_back room out)" "$(grep -c 'tiles by' verdicts)"
   expect "$(grep -v -e '^	' -e 'flipped$' -e 'flipped, pattern reversed$' out)" "$(grep -v 'tiles by' verdicts)"
 done
+
+# With mirrors, drawing a room backwards never saves a cut or a tile.
+counts() { "$PROGRAM" lay "$1" shapes --mirrors | grep -v '^	' | cut -d ')' -f1; }
+echo '#####/#####/##.#####/########/########' > hall
+echo '...#####/...#####/#####.##/########/########' > backwards
+counts hall > out
+expect "$(grep -c '' out)" "$(grep -c '' shapes)"
+expect "$(counts backwards)" "$(cat out)"
