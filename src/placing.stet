@@ -94,6 +94,7 @@ fn scores(
 ) -> List<Score> {
   proved require are_grids_of(grids, room, shape)
   claim result.size == patch.board.width * patch.board.height
+  claim every score in result { score.is_reversed == facing.is_mirrored }
   claim every cell, score in result {
     score.cut == cuts_among(patch.copies, patch.board, facing, room, shape, cell)
   }
@@ -152,8 +153,10 @@ pub type Best {
   pub readonly score: Score = Score { cut: Int.max_value() },
   pub readonly placings: List<Placing> = [],
 }
+  claim every placing in @placings { placing.facing.is_mirrored == @score.is_reversed }
 
 fn Best.consider(edit self, patch_index: Size, board: Board, facing: Orientation, scores: [Score]) {
+  proved require every score in scores { score.is_reversed == facing.is_mirrored }
   claim @score.cut <= old @score.cut and every score in scores { @score.cut <= score.cut }
 
   for cell, score in scores {
