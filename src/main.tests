@@ -98,6 +98,16 @@ test "shapes too large for the shortcuts keep their own verdicts among small one
   })
 }
 
+test "a very long shape and the next get their verdicts at a high effort" with scenarios {
+  set_time_limit(120s)
+  input = "##/\n{"#".repeat(100_000)}/#.#/###\n###/#.#\n"
+  with_tool(() => {
+    result = run_command("screen --copies 0 --effort 100000000", input: input)
+    expect result.exit_code == 0 and result.stdout.lines().size == 3
+    expect result.stdout.ends_with("\n###/#.#\ttiles by half turns, in a patch of 2 copies\n")
+  })
+}
+
 test "bad input is refused before anything is printed" with scenarios {
   with_tool(() => {
     expect run_command("screen", input: "#/\n#.#/") == CommandResult {
