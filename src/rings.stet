@@ -146,6 +146,8 @@ fn Plane.lay(edit self, cell: Int, pose: Int, ring: Ring) {
   proof copy_is_laid(earlier, joining, @state(), @laid[@laid.size - 1])
 }
 
+// Only the runs that change are saved. A long copy's stamp takes megabytes, but its neighbors have
+// ruled out nearly all of that already.
 inline fn rule_out(edit fits: [u8], edit old_fits: List<Run>, cell: Int, stamp: [Run]) {
   claim only_stamped(old fits, fits, cell, stamp)
   claim (old old_fits).is_prefix_of(old_fits)
@@ -155,6 +157,7 @@ inline fn rule_out(edit fits: [u8], edit old_fits: List<Run>, cell: Int, stamp: 
     spec (before, changes) = (fits, old_fits[old old_fits.size..])
     offset = cell + run.offset
     saved = Run { offset, bits: fits.load_le64(offset) }
+    if saved.bits & run.bits == 0 { continue }
     left = Run { offset, bits: saved.bits & ~run.bits }
     old_fits.push(saved)
     store(edit fits, left)

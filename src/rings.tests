@@ -1,3 +1,4 @@
+import tasks
 import ./bitmap { Bitmap }
 import ./corona { Corona, Depth }
 import ./criteria
@@ -77,6 +78,15 @@ test "running out of steps is never taken for exhaustion" {
 
   var short = Budget { steps_left: each(0, needed / 2, needed - 1000, needed - 1) }
   expect find_surround(shape, :allowed, 2, edit short) fails budget.OutOfSteps {}
+}
+
+// Its ring has 600 copies, and saving the whole stamp of each would take over 100 MB.
+test "a ring of long copies takes little more memory than its plane" {
+  bar = drawn("#".repeat(300))
+  expect tasks.isolated(
+    limits: tasks.Limits { memory: 40_000_000 },
+    () => can_surround(bar, :allowed, 1),
+  )
 }
 
 // Returns what the quick search finds, which uses no stamps, if the text is one small shape.
