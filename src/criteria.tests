@@ -1,3 +1,4 @@
+import tasks
 import ./samples { all_shapes, ample, drawn, grown }
 
 fn criterion_of(shape: Shape, mirrors: Mirrors) -> Criterion? {
@@ -24,6 +25,13 @@ test "it stops when its steps run out" {
   shape = drawn("###/#.#")
   outline = Outline.of(shape) else panic("it has no hole")
   expect find_match(shape, outline, :allowed, Budget { steps_left: 100 }) fails budget.OutOfSteps {}
+}
+
+// At this rate, the longest row that's accepted takes 1 GB.
+test "tracing, matching and checking a row takes under 10 bytes for each square" {
+  row = drawn("#".repeat(50_000))
+  expect tasks.isolated(limits: tasks.Limits { memory: 500_000 }, () => criterion_of(row, :allowed))
+    == :slides
 }
 
 // Enlarging keeps a tiling, and makes the stretches longer than a machine word.

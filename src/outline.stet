@@ -1,8 +1,9 @@
 // Walks around a shape to make its boundary word.
 import ./geometry { Point, directions }
 import ./shape { Shape }
-import ./word { Step, Word }
+import ./word { Step, Word, steps_per_word }
 
+// It can have 200,000,000 steps, so it only keeps the corner where each machine word starts.
 pub type Outline { pub readonly word: Word, corners: List<Point> }
 
 // For each heading, the square that's ahead of a corner and on the right.
@@ -13,8 +14,8 @@ pub fn Outline.of(shape: Shape) -> Outline? {
   start = shape.squares[0]
   var steps = List<Step>(), corners = List<Point>(), corner = start, heading = 0, enclosed = 0
   loop {
-    steps.push(heading)
-    corners.push(corner)
+    if steps.size % steps_per_word == 0 { corners.push(corner) }
+    steps.push(u8(heading))
     enclosed += corner.x * directions[heading].y
     corner = corner.plus(directions[heading])
     if corner == start { break }
@@ -32,4 +33,8 @@ pub fn Outline.of(shape: Shape) -> Outline? {
   Outline { word: Word.new(steps), corners }
 }
 
-pub fn Outline.corner(self, position: Size) -> Point { @corners[position % @corners.size] }
+pub fn Outline.corner(self, position: Size) -> Point {
+  at = position % @word.size
+  rest = at % steps_per_word
+  @corners[at / steps_per_word].plus(@word.travel(at - rest, rest))
+}

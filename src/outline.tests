@@ -1,4 +1,4 @@
-import ./samples { all_shapes, drawn }
+import ./samples { all_shapes, drawn, enlarged, grown }
 
 fn spelled(text: Str) -> Text? {
   outline = try Outline.of(drawn(text))
@@ -8,6 +8,16 @@ fn spelled(text: Str) -> Text? {
 test "an outline goes clockwise" {
   expect spelled("#") == "RDLU"
   expect spelled(".#./###") == "RDRDLLLURU"
+}
+
+test "each corner is a step from the one before, twice around" (choices: [u8; 12], scale: u8) {
+  shape = enlarged(grown(choices), 1 + scale % 8)
+  outline = Outline.of(shape) else return
+  var corner = shape.squares[0]
+  for at in 0..2 * outline.word.size {
+    expect outline.corner(at) == corner
+    corner = corner.plus(directions[outline.word.step(at)])
+  }
 }
 
 test "a shape with a hole has none, even if only corners seal it" {

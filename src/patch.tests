@@ -1,4 +1,4 @@
-import ./geometry { Orientation, unmoved }
+import ./geometry { Orientation, Point, unmoved }
 import ./samples { drawn }
 
 const rectangle = Board { width: 3, height: 2, shift: 0 }

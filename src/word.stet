@@ -1,14 +1,14 @@
 // Boundary words: closed paths on the grid, at two bits per step. Stretches are compared 32 steps
 // at a time, forward or backward, and turned or flipped.
-import ./geometry { Turns }
+import ./geometry { Point, Turns }
 
 // An index into geometry.directions.
-pub type Step = Int where 0 <= it <= 3
+pub type Step = u8 where it <= 3
 
 // 32 steps, with the first in the lowest bits.
 type Steps = u64
 
-const steps_per_word = 32
+pub const steps_per_word = 32
 const low_bits: Steps = 0x5555_5555_5555_5555
 
 // The path is stored twice around, so that a stretch can pass its start with no remainder to take.
@@ -28,7 +28,20 @@ pub fn Word.new(steps: [Step]) -> Word {
   Word { size: steps.size, forward, backward }
 }
 
-pub fn Word.step(self, at: Size) -> Step { Int(window(@forward, at) & 3) }
+pub fn Word.step(self, at: Size) -> Step { u8(window(@forward, at) & 3) }
+
+// Returns the vector from the start of a short stretch to its end.
+pub inline fn Word.travel(self, start: Size, size: Size) -> Point {
+  require size < steps_per_word
+
+  steps = window(@forward, start)
+  taken = low_bits & ((u64(1) << (2 * size)) - 1)
+  (across, upright, backward) = (taken & ~steps, taken & steps, steps >> 1)
+  Point(
+    across.count_ones() - 2 * (across & backward).count_ones(),
+    upright.count_ones() - 2 * (upright & backward).count_ones(),
+  )
+}
 
 // Reads forward from start and backward from end, and counts how long each later step is the
 // earlier one turned by `turns`, up to the limit.
