@@ -5,7 +5,7 @@
 
 ## Rules that must always hold
 1. A repeating patch covers its wraparound board with no gap and no overlap.
-2. I'm told that my shape can't tile only when a ring search has tried everything. A search that stops early leaves it undecided.
+2. I'm told that my shape can't tile only when a ring search has tried everything. A search that stops early, for effort or for memory, leaves it undecided.
 3. No copy is a mirror image unless I allowed mirror images.
 4. A surround is real: its copies don't overlap, and each ring closes all the way around what's inside it.
 5. A surround of N rings has only my shape and those N rings, which the verdict counts. My shape alone is ring 0, and each other copy is in a ring from 1 to N and touches the ring just inside its own, by an edge or a corner.
@@ -14,12 +14,15 @@
 8. No slide or quarter turn of the patterns that `lay` has to try, reversed or not, has fewer cut tiles than the layout that I get.
 9. The totals count exactly the tiles that are listed or pictured.
 10. Trying patterns reversed never costs me a cut. Unless the totals say `pattern reversed`, the answer is exactly the one that I'd get if none were tried.
+11. Every shape that's accepted gets its verdict, however high I set the effort. No search takes more than 2 GB beyond what the shape itself takes.
+12. At the default effort, the limit on memory changes no verdict.
 
 ## Other rules
 - A ring is a set of copies that covers every square touching the rings inside it, by an edge or a corner. It may enclose a gap, which the next ring has to cover like any other squares.
 - Mirror images are off by default. Quarter turns are always allowed.
 - A shape's name keeps the periods at the end of its rows.
 - A hard shape, such as a notched bar, may stay undecided.
+- A search that has neither the effort nor the memory to set itself up is out of effort. So a very large shape is `(out of effort)` at the default, and only `(too large)` at a higher one.
 - A shape's squares have to be joined edge to edge. It may have holes, and then goes through the ring search like any other.
 - A line with a slash is a whole shape, so a shape of one row is written `###/` in a list.
 - One bad shape refuses the whole input, with its line number, before any verdict is printed. Of several, the first is named.

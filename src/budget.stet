@@ -1,18 +1,33 @@
-// Limits on a search. They count steps and not seconds, so that every machine gives up at the same
-// point. A step is about one operation on a machine word.
+// Limits on a search. They count steps and not seconds, and the bytes that a search works out and
+// not the machine's, so that every machine gives up at the same point. A step is about one
+// operation on a machine word.
 
-pub data Budget { steps_left: Size }
+// The default leaves room under 2 GB for what isn't counted, such as the stack.
+pub data Budget { steps_left: Size, max_bytes: Size = 1_900_000_000 }
 
-// It's a failure and not an answer, so a search can't mistake it for a dead end.
+// They're failures and not answers, so a search can't mistake one for a dead end.
 pub data OutOfSteps {}
+pub data TooLarge {}
 
 pub inline fn Budget.spend(edit self, steps: Size) {
   if steps > @steps_left { fail OutOfSteps {} }
   @steps_left -= steps
 }
 
-// The product may be too large to work out, as for the area around a very long shape.
 pub fn Budget.spend_on_each(edit self, count: Size, steps: Size) {
-  if i128(count) * i128(steps) > i128(@steps_left) { fail OutOfSteps {} }
+  @check_steps(count, steps)
   @steps_left -= count * steps
 }
+
+// The product may be too large to work out, as for the area around a very long shape.
+pub fn Budget.check_steps(self, count: Size, steps_each: Size) {
+  if i128(count) * i128(steps_each) > i128(@steps_left) { fail OutOfSteps {} }
+}
+
+// A search calls this before it allocates, with all that it may then hold.
+pub inline fn Budget.check_memory(self, bytes: Int) {
+  if bytes > @max_bytes { fail TooLarge {} }
+}
+
+// A list that has grown may have room for twice its items.
+pub inline fn grown_bytes(count: Int, bytes_each: Int) -> Int { 2 * count * bytes_each }

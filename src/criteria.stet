@@ -2,7 +2,7 @@
 // Langerman and Winslow, "A quasilinear-time algorithm for tiling the plane isohedrally with a
 // polyomino". In the comments, Â is the stretch A walked backward, f(A) and g(A) are mirror images
 // of it, and P and Q are palindromes, which a half turn leaves unchanged. A stretch may be empty.
-import ./budget { Budget }
+import ./budget { Budget, grown_bytes }
 import ./geometry { Mirrors, Move, Orientation, Turns }
 import ./outline { Outline }
 import ./patch { Patch }
@@ -22,7 +22,7 @@ pub data Match { criterion: Criterion, patch: Patch }
 pub fn find_match(shape: Shape, outline: Outline, mirrors: Mirrors, budget: Budget) -> Match? {
   claim if succeeds and result is some(found) { found.patch.is_sound(shape, mirrors) }
 
-  var matcher = Matcher { outline, size: outline.word.size, budget }
+  var matcher = Matcher.new(shape, outline, budget)
   for criterion in Criterion.all {
     if criterion.needs_mirrors and mirrors == :forbidden { continue }
     return Match.new(shape, mirrors, criterion, matcher.find(criterion) else continue)
@@ -43,7 +43,7 @@ pub fn first_match(
 ) -> Match? {
   claim if succeeds and result is some(found) { found.patch.is_sound(shape, mirrors) }
 
-  var matcher = Matcher { outline, size: outline.word.size, budget }
+  var matcher = Matcher.new(shape, outline, budget)
   matcher.list_palindromes()
   for suspect in suspects {
     moves = matcher.match_at(suspect.criterion, Stretch(suspect.start, suspect.size)) else continue
@@ -67,8 +67,16 @@ type Matcher {
   outline: read Outline,
   size: Size,
   budget: Budget,
+  bytes_needed: Int,
   // The sizes of the palindromes that start at each position, from 0 up. Slides don't need them.
   palindromes: List<List<Size>> = [],
+}
+
+// An outline takes up to 4 bytes a step, and checking a patch takes a byte for each square of up to
+// 8 copies. That's within the limit for any shape, so only the palindromes can be too many.
+fn Matcher.new(shape: Shape, outline: Outline, budget: Budget) -> Matcher {
+  size = outline.word.size
+  Matcher { outline, size, budget, bytes_needed: 4 * size + 8 * shape.squares.size }
 }
 
 data Stretch { start: Size, size: Size }
@@ -101,14 +109,19 @@ inline fn Matcher.match_at(edit self, criterion: Criterion, first: Stretch) -> L
 
 simd fn Matcher.list_palindromes(edit self) {
   for start in 0..@size {
+    @budget.check_memory(@bytes_needed + row_bytes(@size))
     var sizes = List<Size>()
     for size in 0..@size {
       if @is_folded(Stretch(start, size), 0) { sizes.push(size) }
     }
 
+    @bytes_needed += row_bytes(sizes.size)
     @palindromes.push(sizes)
   }
 }
+
+// The list itself takes as much as a few items.
+fn row_bytes(palindrome_count: Size) -> Int { grown_bytes(palindrome_count + 4, 8) }
 
 // B C A B̂ Ĉ Â, which is Beauquier and Nivat's criterion.
 fn Matcher.by_slides(edit self, near: Stretch) -> List<Move>? {

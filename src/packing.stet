@@ -32,7 +32,14 @@ pub trait Floor {
 
   // What it costs to look at the needed cells, and then lay or lift a copy.
   steps_per_move(self) -> Size
+
+  // The most memory that the search takes, if it ends after one more move and its answer is
+  // checked.
+  bytes_needed(self) -> Int
 }
+
+// The search's own memory, for its count of dead ends.
+pub const bytes_per_cell = 8
 
 pub type Outcome = covered | exhausted
 
@@ -46,6 +53,7 @@ pub fn search<F: Floor>(edit floor: F, edit budget: Budget) -> Outcome {
     invariant if (old floor).can_finish() { floor.can_finish() }
 
     budget.spend(floor.steps_per_move())
+    budget.check_memory(floor.bytes_needed())
     (cell, fit_count) = hardest_cell(floor, dead_ends) else return :covered
     if fit_count > 0 {
       floor.cover(cell)

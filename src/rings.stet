@@ -7,10 +7,10 @@
 // copy only after trying all that can follow from it. So an exhausted search means no tiling.
 part plan, proofs/rings
 
-import ./budget { Budget }
+import ./budget { Budget, grown_bytes }
 import ./geometry { Mirrors, Point }
 import ./packing { Floor }
-import ./shape { Pose, Shape }
+import ./shape { Pose, Shape, pose_bytes_per_square }
 import ./stamp { Run, Stamp }
 import ./surround { Member, Surround }
 
@@ -40,6 +40,7 @@ pub fn find_surround(
   margin = margin_for(shape, depth)
   side = 2 * margin + 1
   budget.spend_on_each(side, steps_per_cell * side)
+  budget.check_memory(setup_bytes(shape.squares.size, max(shape.width, shape.height), side))
 
   poses = shape.poses(mirrors)
   var plane = Plane.new(poses, side, u32(depth), edit budget)
@@ -59,8 +60,21 @@ pub fn find_surround(
 // Each ring reaches at most one shape's length further out, and the last one's stamps one more.
 fn margin_for(shape: Shape, depth: Size) -> Int { (depth + 1) * max(shape.width, shape.height) }
 
-// It's more than a cell takes to set up, so that a budget limits memory as well as time.
+// It's more than a cell takes to set up, so that a low effort also takes little memory.
 const steps_per_cell = 512
+
+// What a search takes apart from its lists of copies and changes, with room for one copy's changes.
+fn setup_bytes(square_count: Int, length: Int, side: Int) -> Int {
+  // A pose has about three cells for each square, with its halo. Each of those has an offset in
+  // eight footprints, and laying it may add an old ring and a needed cell.
+  per_square = pose_bytes_per_square + 3 * (8 * 8 + grown_bytes(1, 16 + 8))
+
+  // There's a stamp for each pose, one for covering, and one copy's worth of old fits.
+  stamps = 10 * grown_bytes(2 * length * (length / 4 + 2), 16)
+
+  // A cell has its fits, its owner, its ring and a slot in the surround's check.
+  square_count * per_square + stamps + side * side * (1 + 4 + 4 + 4 + packing.bytes_per_cell)
+}
 
 type Ring = u32
 
@@ -72,6 +86,7 @@ data Laid { cell: Int, pose: Int, needed: Size, old_fits: Size, old_rings: Size 
 
 type Plane {
   depth: Ring,
+  setup_bytes: Int,
   footprints: List<Footprint>,
   covering: Stamp,
   fits: List<u8>,     // the bitboard of copies that still fit
@@ -98,8 +113,10 @@ fn Plane.new(poses: [Pose], side: Int, depth: Ring, edit budget: Budget) -> Plan
     footprints.push(Footprint { body, halo: offsets(poses[i].halo, side), overlapping })
   }
 
+  shape = poses[0].shape
   Plane {
     depth,
+    setup_bytes: setup_bytes(shape.squares.size, max(shape.width, shape.height), side),
     footprints,
     covering,
     fits: List.filled(side * side + 8, u8(0xff)),
@@ -317,5 +334,13 @@ Plane is Floor {
     footprint = @footprints[0]
     @needed.size * @covering.size / 2
       + 4 * (footprint.overlapping.size + footprint.body.size + footprint.halo.size)
+  }
+
+  // Each copy has a Laid and a Member, and in the surround's check, a piece for each square.
+  fn bytes_needed(self) -> Int {
+    @setup_bytes
+      + grown_bytes(@old_fits.size + @old_rings.size, 16)
+      + grown_bytes(@needed.size, 8)
+      + (@laid.size + 1) * (grown_bytes(1, 40 + 40) + 32 * @footprints[0].body.size)
   }
 }

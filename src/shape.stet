@@ -162,6 +162,10 @@ pub fn Shape.mirror_symmetry(self) -> Move? {
 // One way that a shape can lie, the squares that touch it then, and the move that lays it so.
 pub data Pose { shape: Shape, halo: List<Point>, move: Move }
 
+// The most that making the poses takes. Each of eight has about three points for a square, with its
+// halo. Listing the halo, with room to grow and to sort, takes 20 more.
+pub const pose_bytes_per_square = (8 * 3 + 20) * 16
+
 // Returns the poses that look different, starting with the shape as it is.
 pub fn Shape.poses(self, mirrors: Mirrors) -> List<Pose> {
   halo = @halo()

@@ -2,7 +2,7 @@
 // with evidence that passes the same checks, though it may be another patch or surround.
 import ./bitmap { Bitmap }
 import ./boundary
-import ./budget { Budget, OutOfSteps }
+import ./budget { Budget, OutOfSteps, TooLarge }
 import ./corona { Corona, Depth, Halos }
 import ./criteria { Match }
 import ./fits { Table }
@@ -150,7 +150,11 @@ inline fn Searches.decide(
   }
 
   @table.swap_memory(edit spare)
-  settled = @search(small, mirrors, limits, traced, edit progress) catch OutOfSteps {} { none }
+  settled = @search(small, mirrors, limits, traced, edit progress) catch OutOfSteps {}
+      | TooLarge {} {
+    none
+  }
+
   @table.swap_memory(edit spare)
   settled
 }
@@ -311,7 +315,7 @@ fn checked(shape: Shape, mirrors: Mirrors, depth: Size, members: [Member]) -> Su
 }
 
 // Replaces a verdict's evidence with what verdict.decide finds, so that a picture doesn't depend on
-// which search found it. It stays as it is if the general search runs out of steps.
+// which search found it. It stays as it is if the general search stops early.
 pub fn with_usual_evidence(
   found: Verdict,
   shape: Shape,
@@ -342,7 +346,8 @@ pub fn with_usual_evidence(
 
 fn usual_patch(found: Patch, shape: Shape, mirrors: Mirrors, limits: Limits) -> Patch {
   var budget = limits.budget
-  usual = torus.find_patch_on(shape, mirrors, found.board, edit budget) catch OutOfSteps {} {
+  usual = torus.find_patch_on(shape, mirrors, found.board, edit budget) catch OutOfSteps {}
+      | TooLarge {} {
     return found
   }
 
@@ -353,7 +358,8 @@ fn usual_surround(found: Surround, shape: Shape, mirrors: Mirrors, limits: Limit
   // One of any other depth didn't come from the quick search.
   depth = Depth.of(found.depth) else return found
   var budget = limits.budget
-  usual = rings.find_surround(shape, mirrors, depth, edit budget) catch OutOfSteps {} {
+  usual = rings.find_surround(shape, mirrors, depth, edit budget) catch OutOfSteps {}
+      | TooLarge {} {
     return found
   }
 

@@ -162,7 +162,10 @@ fn search_within(text: Str, thousands_of_steps: u16) {
   if fits.word_count(small.square_count(), :allowed) != 2 { return }
   var searches: Searches<2> = Searches {}, progress = Progress.new()
   limits = Limits { ..usual, budget: Budget { steps_left: 1000 * Int(thousands_of_steps) } }
-  _ = searches.search(small, :allowed, limits, none, edit progress) catch OutOfSteps {} { none }
+  _ = searches.search(small, :allowed, limits, none, edit progress) catch OutOfSteps {}
+      | TooLarge {} {
+    none
+  }
 }
 
 test "the quick searches pay for their work, on rings, bans and boards" {

@@ -4,17 +4,17 @@
 // copy in that pose whose bounding box starts at that cell. So one AND and one population count
 // try 64 copies.
 import ./board { Board }
-import ./budget { Budget }
+import ./budget { Budget, grown_bytes }
 import ./geometry { Mirrors, Move, Point, origin }
 import ./packing { Floor }
 import ./patch { Patch }
-import ./shape { Pose, Shape }
+import ./shape { Pose, Shape, pose_bytes_per_square }
 
 // Tries every board that has room for exactly that many copies.
 pub fn find_patch(shape: Shape, mirrors: Mirrors, copy_count: Int, edit budget: Budget) -> Patch? {
-  poses = shape.poses(mirrors)
-  overlay = overlay_of(poses)
   area = copy_count * shape.squares.size
+  poses = poses_within(shape, mirrors, area, budget)
+  overlay = overlay_of(poses)
   for height in 1..=area {
     if area % height != 0 { continue }
     width = area / height
@@ -30,15 +30,35 @@ pub fn find_patch(shape: Shape, mirrors: Mirrors, copy_count: Int, edit budget: 
 
 // Tries one board, as find_patch does when it gets to it.
 pub fn find_patch_on(shape: Shape, mirrors: Mirrors, board: Board, edit budget: Budget) -> Patch? {
-  poses = shape.poses(mirrors)
+  poses = poses_within(shape, mirrors, board.area(), budget)
   copies = try pack(poses, overlay_of(poses), board, edit budget)
   Patch.checked(shape, mirrors, board, copies) else panic("a full board is a patch")
+}
+
+// Laying a copy takes a step for each square and each word of the board, and ruling out every board
+// takes more. This asks for just enough of those that any shape that's too large runs out of the
+// default effort first, as it would with more memory.
+fn poses_within(shape: Shape, mirrors: Mirrors, area: Int, budget: Budget) -> List<Pose> {
+  budget.check_steps(shape.squares.size, min(area / 8, 8 * bytes_per_square))
+  budget.check_memory(shape.squares.size * bytes_per_square)
+  shape.poses(mirrors)
+}
+
+// It's for the poses, and up to eight entries in their overlay.
+const bytes_per_square = pose_bytes_per_square + grown_bytes(8, 48)
+
+// Each cell also has two flags, a place among the needed cells, and a byte in the patch's check.
+fn setup_bytes(shape: Shape, board: Board) -> Int {
+  covering = 2 * board.height
+  shape.squares.size * bytes_per_square
+    + board.area() * (covering + packing.bytes_per_cell + 2 + grown_bytes(1, 8) + 1)
 }
 
 // Any pattern can be turned and slid until one of its copies is in the first pose at cell 0. That
 // may give it another board, but one of the same area.
 fn pack(poses: [Pose], overlay: Overlay, board: Board, edit budget: Budget) -> List<Move>? {
   budget.spend_on_each(board.height, steps_per_wrap * (board.area() + overlay.size))
+  budget.check_memory(setup_bytes(poses[0].shape, board))
   covering = Covering.new(overlay, board)
   if covering.tangled_poses & 1 != 0 { return none }
   var torus = Torus.new(poses, board, covering)
@@ -191,5 +211,10 @@ Torus is Floor {
     @needed.size * @word_count / 2
       + steps_per_wrap * @poses[0].halo.size
       + @poses[0].shape.squares.size * (@word_count + steps_per_wrap)
+  }
+
+  // Each copy has a bitboard, a Laid and a Move.
+  fn bytes_needed(self) -> Int {
+    setup_bytes(@poses[0].shape, @board) + grown_bytes(@laid.size + 2, 8 * @word_count + 48)
   }
 }

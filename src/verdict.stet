@@ -1,5 +1,5 @@
 // Runs the three searches on a shape, and decides what they show.
-import ./budget { Budget, OutOfSteps }
+import ./budget { Budget, OutOfSteps, TooLarge }
 import ./criteria { Criterion }
 import ./geometry { Mirrors }
 import ./outline { Outline }
@@ -26,9 +26,18 @@ pub fn Verdict.patch(self) -> read Patch? {
 }
 
 // No board of up to `copies` copies can be filled.
-pub data Progress { copies: Size = 0, deepest: Surround, ran_out_of_steps: Bool = false }
+pub data Progress {
+  copies: Size = 0,
+  deepest: Surround,
+  ran_out_of_steps: Bool = false,
+  ran_out_of_memory: Bool = false,
+}
 
 pub fn Progress.new() -> Progress { Progress { deepest: Surround.bare() } }
+
+fn Progress.note_stop(edit self, is_too_large: Bool) {
+  if is_too_large { @ran_out_of_memory = true } else { @ran_out_of_steps = true }
+}
 
 // Nearly all shapes that don't tile are stopped by their first few rings, which is far quicker than
 // trying every board. So a first round has these limits, and few shapes reach the second.
@@ -52,27 +61,23 @@ pub fn resume(shape: Shape, mirrors: Mirrors, limits: Limits, take known: Progre
   }
 
   var progress = known
-  outline = Outline.of(shape)
-  if outline is some(traced) {
-    found = criteria.find_match(shape, traced, mirrors, limits.budget) catch OutOfSteps {} {
-      progress.ran_out_of_steps = true
+  if Outline.of(shape) is some(outline) {
+    found = criteria.find_match(shape, outline, mirrors, limits.budget) catch stop {
+      progress.note_stop(is_too_large: stop is TooLarge {})
       none
     }
 
     if found is some(matched) { return :tiles_by_outline(matched.patch, matched.criterion) }
   }
 
-  var board_budget = limits.budget, ring_budget = limits.budget
-  quick = (min(quick_copies, limits.copies), min(quick_rings, limits.rings))
-  for (max_copies, max_rings) in [quick, (limits.copies, limits.rings)] {
-    while progress.copies < max_copies {
-      found = torus.find_patch(
-        shape,
-        mirrors,
-        progress.copies + 1,
-        edit board_budget,
-      ) catch OutOfSteps {} {
-        progress.ran_out_of_steps = true
+  // A search that has stopped would only stop again, so it's left out of the second round.
+  var board_budget = limits.budget, max_copies = limits.copies
+  var ring_budget = limits.budget, max_rings = limits.rings
+  for (round_copies, round_rings) in [(quick_copies, quick_rings), (limits.copies, limits.rings)] {
+    while progress.copies < min(round_copies, max_copies) {
+      found = torus.find_patch(shape, mirrors, progress.copies + 1, edit board_budget) catch stop {
+        progress.note_stop(is_too_large: stop is TooLarge {})
+        max_copies = progress.copies
         break
       }
 
@@ -80,14 +85,15 @@ pub fn resume(shape: Shape, mirrors: Mirrors, limits: Limits, take known: Progre
       progress.copies += 1
     }
 
-    while progress.deepest.depth < max_rings {
+    while progress.deepest.depth < min(round_rings, max_rings) {
       found = rings.find_surround(
         shape,
         mirrors,
         progress.deepest.depth + 1,
         edit ring_budget,
-      ) catch OutOfSteps {} {
-        progress.ran_out_of_steps = true
+      ) catch stop {
+        progress.note_stop(is_too_large: stop is TooLarge {})
+        max_rings = progress.deepest.depth
         break
       }
 

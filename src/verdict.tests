@@ -1,3 +1,4 @@
+import ./report
 import ./samples { all_shapes, ample, drawn, grown }
 
 const generous = Limits { copies: 8, rings: 4, budget: ample }
@@ -71,6 +72,46 @@ test "tight limits can leave a shape undecided, but never change its verdict" (
   } else {
     expect final_depth(hurried) == final_depth(decide(shape, mirrors, generous))
   }
+}
+
+fn summary(shape: Shape, mirrors: Mirrors, limits: Limits) -> Text {
+  var line = List<u8>()
+  report.add_summary(edit line, decide(shape, mirrors, limits))
+  line.utf8_lossy()
+}
+
+test "too little memory can leave a shape undecided, but never says that it can't tile" (
+  choices: [u8; 9],
+  mirrors: Mirrors,
+  max_bytes: u16,
+) {
+  shape = grown(choices)
+  limits = Limits { ..generous, budget: Budget { ..ample, max_bytes } }
+  cramped = decide(shape, mirrors, limits)
+  if cramped is :undecided(_) {
+    expect summary(shape, mirrors, limits).ends_with(" (too large)")
+  } else {
+    expect final_depth(cramped) == final_depth(decide(shape, mirrors, generous))
+  }
+}
+
+test "the other searches go on after one is too large" {
+  (copies, steps_left, expected) = each(
+    (4, ample.steps_left, "tiles by packing, in a patch of 4 copies"),
+    (3, ample.steps_left, "undecided: found 0 rings, and no patch of up to 3 copies (too large)"),
+    // That pays for the first ring's plane, but not twice.
+    (0, 300_000, "undecided: found 0 rings (too large)"),
+    (0, 200_000, "undecided: found 0 rings (out of effort)"),
+  )
+  limits = Limits { ..generous, copies, budget: Budget { steps_left, max_bytes: 20_000 } }
+  expect summary(drawn(needs_board), :allowed, limits) == expected
+}
+
+test "a shape that's too large for two searches is out of effort if the third is" {
+  limits = Limits { ..generous, budget: Budget { steps_left: 200_000, max_bytes: 0 } }
+  expect summary(drawn(needs_board), :allowed, limits) == "undecided: found 0 rings (out of effort)"
+  expect summary(drawn(needs_board), :allowed, Limits { ..limits, rings: 0 })
+    == "undecided: found 0 rings (too large)"
 }
 
 test "no shape has both a patch and an exhausted ring search" (choices: [u8; 9], mirrors: Mirrors) {
