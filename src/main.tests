@@ -108,6 +108,50 @@ test "a very long shape and the next get their verdicts at a high effort" with s
   })
 }
 
+// A solid square that lacks its middle.
+fn pierced(side: Int) -> Text {
+  (before, after) = (side / 2, side - side / 2 - 1)
+  row = "#".repeat(side)
+  "{row}/".repeat(before) + "{"#".repeat(before)}.{"#".repeat(after)}" + "/{row}".repeat(after)
+}
+
+// Returns what follows each shape's name.
+fn answers(arguments: Str, shapes: [Text]) -> List<Text> {
+  result = run_command(arguments, input: shapes.join("\n"))
+  lines = result.stdout.lines()
+  expect result.exit_code == 0 and lines.size == shapes.size
+  List.filled_by(
+    lines.size,
+    i => copy lines[i].trim_prefix("{notation.one_line(drawn(shapes[i]))}\t"),
+  )
+}
+
+const no_ring: Text = "cannot tile: no ring fits"
+
+test "a large shape with a hole can't tile, even at the least effort" with scenarios {
+  set_time_limit(120s)
+  (long, wide) = ("#".repeat(1200), "#".repeat(40))
+  frame = "{wide}/{"#{".".repeat(38)}#/".repeat(38)}{wide}"
+  with_tool(() => {
+    expect answers("screen -m --effort 1", [frame, pierced(40), "###/#.#/##."])
+      == [no_ring, no_ring, no_ring]
+    expect answers("lay 6x6 --effort 1", [pierced(50)]) == [no_ring]
+    expect answers("screen", ["{long}/#.#/###", "{long}/#.#/##", "{"#".repeat(200)}/#.#"])
+      == [no_ring, no_ring, "tiles by half turns, in a patch of 2 copies"]
+  })
+}
+
+test "a shape with a hole stays undecided with no effort or no rings" with scenarios {
+  (options, length, verdict) = each(
+    ("--effort 0", 1200, "undecided: found 0 rings (out of effort)"),
+    ("--rings 0 --copies 2", 40, "undecided: found 0 rings, and no patch of up to 2 copies"),
+  )
+  with_tool(() => {
+    expect answers("screen {options}", ["{"#".repeat(length)}/#.#/###", "###/#.#/###"])
+      == [verdict, verdict]
+  })
+}
+
 test "bad input is refused before anything is printed" with scenarios {
   with_tool(() => {
     expect run_command("screen", input: "#/\n#.#/") == CommandResult {
