@@ -2,7 +2,7 @@ import ./bitmap
 import ./geometry { Point }
 import ./notation
 import ./report
-import ./samples { all_shapes, drawn, enlarged, grown }
+import ./samples { all_shapes, carved, drawn, enlarged, grown, plain_has_hole }
 
 const usual = Limits { copies: 32, rings: 5, budget: Budget { steps_left: 10_000_000_000 } }
 
@@ -107,6 +107,24 @@ test "it leaves a shape alone if there's no effort" {
   shape = drawn("#####/#...#")
   expect expect_same_as_plain(edit quick, shape, :allowed, usual)
   expect not expect_same_as_plain(edit quick, shape, :allowed, with_effort(0))
+}
+
+test "one step settles just the shapes with holes, at any size" (
+  rows: [(u8, u8); 8],
+  scale: u8,
+  mirrors: Mirrors,
+) {
+  shape = enlarged(carved(rows), each(1, 1 + scale % 8))
+  limits = Limits { ..usual, budget: Budget { steps_left: 1 } }
+  found = verdict.decide(shape, mirrors, limits)
+  if not plain_has_hole(shape) {
+    expect found is :undecided(_)
+    return
+  }
+
+  expect found == :cannot_tile(Surround.bare())
+  var quick = Shortcut.new()
+  if Bitmap.of(shape) is some(small) { expect quick.decide(small, mirrors, limits) == found }
 }
 
 type Effort = Int where 1 <= it <= 20_000
