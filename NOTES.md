@@ -5,7 +5,7 @@
 
 ## Rules that must always hold
 1. A repeating patch covers its wraparound board with no gap and no overlap.
-2. I'm told that my shape can't tile only when a ring search has tried everything. A search that stops early, for effort or for memory, leaves it undecided.
+2. I'm told that my shape can't tile only when a ring search has tried everything. A hole leaves the first ring nothing to try, since no copy fits inside it. A search that stops early, for effort or for memory, leaves it undecided.
 3. No copy is a mirror image unless I allowed mirror images.
 4. A surround is real: its copies don't overlap, and each ring closes all the way around what's inside it.
 5. A surround of N rings has only my shape and those N rings, which the verdict counts. My shape alone is ring 0, and each other copy is in a ring from 1 to N and touches the ring just inside its own, by an edge or a corner.
@@ -23,7 +23,8 @@
 - A shape's name keeps the periods at the end of its rows.
 - A hard shape, such as a notched bar, may stay undecided.
 - A search that has neither the effort nor the memory to set itself up is out of effort. So a very large shape is `(out of effort)` at the default, and only `(too large)` at a higher one.
-- A shape's squares have to be joined edge to edge. It may have holes, and then goes through the ring search like any other.
+- A shape's squares have to be joined edge to edge. It may have holes.
+- A shape with a hole gets `cannot tile: no ring fits` in about the time that it takes to read and name. With `--effort 0` or `--rings 0` it stays undecided, and its boards are tried like any other's.
 - A line with a slash is a whole shape, so a shape of one row is written `###/` in a list.
 - One bad shape refuses the whole input, with its line number, before any verdict is printed. Of several, the first is named.
 - A shape is refused for the size of its box only if nothing else is wrong with it. Its line is the first of its drawing, even if that's all periods.

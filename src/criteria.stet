@@ -73,7 +73,8 @@ type Matcher {
 }
 
 // An outline takes up to 4 bytes a step, and checking a patch takes a byte for each square of up to
-// 8 copies. That's within the limit for any shape, so only the palindromes can be too many.
+// 8 copies. That's within the limit for any shape, as is the mask that the outline was traced on,
+// so only the palindromes can be too many.
 fn Matcher.new(shape: Shape, outline: Outline, budget: Budget) -> Matcher {
   size = outline.word.size
   Matcher { outline, size, budget, bytes_needed: 4 * size + 8 * shape.squares.size }

@@ -100,11 +100,13 @@ test "shapes too large for the shortcuts keep their own verdicts among small one
 
 test "a very long shape and the next get their verdicts at a high effort" with scenarios {
   set_time_limit(120s)
-  input = "##/\n{"#".repeat(100_000)}/#.#/###\n###/#.#\n"
+  long = "{"#".repeat(100_000)}/#.#/###"
   with_tool(() => {
-    result = run_command("screen --copies 0 --effort 100000000", input: input)
-    expect result.exit_code == 0 and result.stdout.lines().size == 3
-    expect result.stdout.ends_with("\n###/#.#\ttiles by half turns, in a patch of 2 copies\n")
+    expect answers("screen --copies 0 --effort 100000000", ["##/", long, "###/#.#"]) == [
+      "tiles by slides, in a patch of 1 copy",
+      no_ring,
+      "tiles by half turns, in a patch of 2 copies",
+    ]
   })
 }
 

@@ -62,6 +62,10 @@ fn Shape.find(self, square: Point) -> Int? {
 
 pub fn Shape.has(self, square: Point) -> Bool { @find(square) is not none }
 
+pub spec fn Shape.holds(self, spot: Spot) -> Bool {
+  any square in @squares { square.spot() == spot }
+}
+
 pub spec fn Shape.image(self, move: Move) -> [Spot] { @squares.map(square => move.image(square)) }
 
 // Whether those squares make this same shape, judged without any move: each two are as far apart as

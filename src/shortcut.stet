@@ -7,6 +7,7 @@ import ./corona { Corona, Depth, Halos }
 import ./criteria { Match }
 import ./fits { Table }
 import ./geometry { Mirrors }
+import ./hole { has_hole }
 import ./outline { Outline }
 import ./patch { Patch }
 import ./rings
@@ -37,6 +38,7 @@ pub fn Shortcut.new() -> Shortcut { Shortcut {} }
 const search_count = 3
 
 // A search for that many rings has tried everything, with this shape, these mirrors and no bans.
+// A hole leaves the first ring nothing to try.
 pub spec fn was_exhausted(small: Bitmap, mirrors: Mirrors, depth: Int) -> Bool {
   was_exhausted_on<1>(small, mirrors, depth)
     or was_exhausted_on<2>(small, mirrors, depth)
@@ -45,6 +47,7 @@ pub spec fn was_exhausted(small: Bitmap, mirrors: Mirrors, depth: Int) -> Bool {
     or was_exhausted_on<6>(small, mirrors, depth)
     or was_exhausted_on<8>(small, mirrors, depth)
     or rings.find_surround(small.shape(), mirrors, depth, _) returned none
+    or (depth == 1 and has_hole(small.shape()))
 }
 
 spec fn was_exhausted_on<words>(small: Bitmap, mirrors: Mirrors, depth: Int) -> Bool {

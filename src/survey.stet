@@ -1,5 +1,6 @@
 // Tests a batch of shapes, and writes what's to be printed about them.
 import ./geometry { Mirrors }
+import ./hole { has_hole }
 import ./laying
 import ./notation
 import ./rings
@@ -100,13 +101,15 @@ spec fn shape_of(entry: Entry) -> Shape {
   }
 }
 
-// Its evidence has been checked, and it's only "cannot tile" if the next ring was searched in vain.
+// Its evidence has been checked, and it's only "cannot tile" if the next ring was searched in vain,
+// or is the first around a hole.
 spec fn is_earned(found: Verdict, entry: Entry, mirrors: Mirrors) -> Bool {
   found.is_sound(shape_of(entry), mirrors)
     and if found is :cannot_tile(deepest) {
       match entry {
         :small(bitmap) => shortcut.was_exhausted(bitmap, mirrors, deepest.depth + 1)
         :large(shape) => rings.find_surround(shape, mirrors, deepest.depth + 1, _) returned none
+          or (deepest.depth == 0 and has_hole(shape))
       }
     }
 }

@@ -2,6 +2,7 @@
 import ./budget { Budget, OutOfSteps, TooLarge }
 import ./criteria { Criterion }
 import ./geometry { Mirrors }
+import ./hole { has_hole }
 import ./outline { Outline }
 import ./patch { Patch }
 import ./rings
@@ -54,10 +55,15 @@ pub fn resume(shape: Shape, mirrors: Mirrors, limits: Limits, take known: Progre
   claim result.is_sound(shape, mirrors)
   claim if result is :cannot_tile(deepest) {
     rings.find_surround(shape, mirrors, deepest.depth + 1, _) returned none
+      or (deepest.depth == 0 and has_hole(shape))
   }
 
   claim if result is :undecided(later) {
     later.copies >= known.copies and later.deepest.depth >= known.deepest.depth
+  }
+
+  if limits.rings > 0 and limits.budget.steps_left > 0 and hole.is_found_in(shape) {
+    return :cannot_tile(Surround.bare())
   }
 
   var progress = known

@@ -53,7 +53,8 @@ expect "$(echo "$needs_twenty" | answer --mirrors --copies 19)" \
 
 expect "$(row 10000 | answer)" "tiles by slides, in a patch of 1 copy"
 expect "$({ row 500; echo '/#.#/###'; } | answer)" "cannot tile: no ring fits"
-expect "$({ row 3000000; echo '/#.#/###'; } | answer --effort 100)" \
+expect "$({ row 3000000; echo '/#.#/###'; } | answer --effort 100)" "cannot tile: no ring fits"
+expect "$({ row 3000000; echo '/#.#'; } | answer --effort 100)" \
   "undecided: found 0 rings (out of effort)"
 
 # An L with two arms of that many squares. Arms of 10,000 make the largest box.
