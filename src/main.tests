@@ -187,6 +187,22 @@ test "draw shows a repeating patch" with scenarios {
   })
 }
 
+test "draw gives a shape that's over 1,000 wide or high its verdict, and no picture"
+    with scenarios {
+  (row, column) = ("#".repeat(1001), "#/".repeat(1000) + "#")
+  (holed, excuse) =
+    (notation.one_line(drawn("{row}/#.#/###")), "The shape is too large to draw.\n\n")
+  with_tool(() => {
+    result = run_command("draw", input: "{row}/\n{column}\n{row}/#.#/###\n{".".repeat(1001)}##/\n")
+    expect result == CommandResult {
+      stdout: "{row}/  tiles by slides, in a patch of 1 copy\n{excuse}"
+        + "{column}  tiles by slides, in a patch of 1 copy\n{excuse}"
+        + "{holed}  cannot tile: no ring fits\n{excuse}"
+        + run_command("draw", input: "##/").stdout,
+    }
+  })
+}
+
 test "draw shows the deepest surround, whether or not the shape is decided" with scenarios {
   with_tool(() => {
     one_ring = run_command("draw -m", input: "#####/#...#").stdout
