@@ -9,7 +9,12 @@ import ./room { Room }
 import ./shape { Shape }
 import ./surround { Surround }
 
+// A picture takes some 20 bytes for each place, so a larger shape's could run to gigabytes.
+pub spec fn is_drawable(shape: Shape) -> Bool { shape.width <= 1000 and shape.height <= 1000 }
+
 pub fn add_surround(edit out: List<u8>, shape: Shape, surround: Surround) {
+  proved require is_drawable(shape)
+
   squares = shape.all_placed(surround.members.map(member => member.move))
   var canvas = Canvas.new(Bounds.around(squares))
   for i, member in surround.members {
@@ -42,6 +47,8 @@ pub fn add_plan(edit out: List<u8>, room: Room, shape: Shape, laid: Flooring) {
 
 // Draws a piece of the floor, with one patch shaded in the middle.
 pub fn add_patch(edit out: List<u8>, shape: Shape, patch: Patch) {
+  proved require is_drawable(shape)
+
   pattern = Pattern.new(shape, patch)
   shaded = pattern.compact_patch()
   var shaded_squares = List<Point>()

@@ -50,6 +50,10 @@ fn add_tiling(edit out: List<u8>, method: Str, copy_count: Int) {
 
 // Adds the repeating patch or the deepest surround, in whole lines.
 pub fn add_evidence(edit out: List<u8>, shape: Shape, verdict: Verdict) {
+  claim if picture.is_drawable(shape) {
+    picture.add_patch(_, shape, _) called or picture.add_surround(_, shape, _) called
+  }
+
   match verdict {
     :tiles_by_outline(patch, _) | :tiles_by_board(patch) => {
       (first, second) = patch.board.shortest_repeats()
