@@ -203,6 +203,15 @@ test "draw gives a shape that's over 1,000 wide or high its verdict, and no pict
   })
 }
 
+test "a shape of exactly 1,000 is the largest that's drawn, whatever its verdict" with scenarios {
+  (unit, options) = (each("#", "#/"), each("", "--effort 0"))
+  with_tool(() => {
+    expect run_command("draw {options}", input: unit.repeat(1000)).stdout.contains("█")
+    expect run_command("draw {options}", input: unit.repeat(1001)).stdout.lines()[1..]
+      == ["The shape is too large to draw.", ""]
+  })
+}
+
 test "draw shows the deepest surround, whether or not the shape is decided" with scenarios {
   with_tool(() => {
     one_ring = run_command("draw -m", input: "#####/#...#").stdout

@@ -48,10 +48,16 @@ fn add_tiling(edit out: List<u8>, method: Str, copy_count: Int) {
   out.extend(if copy_count == 1 { " copy" } else { " copies" })
 }
 
+const max_drawn_side = 1000
+
 // Adds the repeating patch or the deepest surround, in whole lines.
 pub fn add_evidence(edit out: List<u8>, shape: Shape, verdict: Verdict) {
   claim if picture.is_drawable(shape) {
     picture.add_patch(_, shape, _) called or picture.add_surround(_, shape, _) called
+  }
+
+  if max(shape.width, shape.height) > max_drawn_side {
+    return out.extend("The shape is too large to draw.\n")
   }
 
   match verdict {

@@ -8,7 +8,7 @@ pub type Entry = small(Bitmap) | large(read Shape)
 // The shapes from one piece of the input. In `packed`, a byte of 0 stands for the next large shape,
 // since no bitmap has a width of 0.
 pub type Shelf { packed: List<u8>, large: List<Shape>, count: Size }
-  // A name or a picture fills a shape's whole box, so a larger one could use up the memory.
+  // A name fills a shape's whole box, so a larger one could use up the memory.
   claim every shape in @large { shape.width * shape.height <= 100_000_000 }
 
 pub fn Shelf.new() -> Shelf { Shelf { packed: [], large: [], count: 0 } }
