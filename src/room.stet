@@ -54,7 +54,7 @@ fn read_side(digits: Str) -> Side {
 
 // Reads a file that has one drawing, which is written like a shape.
 pub fn Room.drawn(file: [u8]) -> Room {
-  // So many squares can't fit, and joining them up first could take minutes.
+  // So many squares can't fit, and reading them first could take gigabytes.
   if file.count(byte => byte == '#') > max_side * max_side { fail too_large }
   shapes = notation.read_shapes(file[intake.marks_size(file)..].utf8_lossy()) catch mistake {
     fail BadRoom { reason: "line {mistake.line_number}: {mistake.message}" }

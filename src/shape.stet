@@ -1,4 +1,5 @@
 // Polyominoes: squares that are joined edge to edge.
+import graph { UnionFind }
 import ./geometry {
   Bounds, Mirrors, Move, Orientation, Point, Spot, bend, directions, origin, squared_distance,
 }
@@ -40,19 +41,26 @@ fn normalized(take squares: List<Point>) -> Shape {
   Shape { squares, width: bounds.width, height: bounds.height }
 }
 
+// Goes through the squares once, and joins each run in a row to those that it meets in the row
+// above.
 fn Shape.is_connected(self) -> Bool {
-  var is_reached = List.filled(@squares.size, false), pending: List<Int> = [0]
-  is_reached[0] = true
-  while pending.pop() is some(at) {
-    for direction in directions {
-      if @find(@squares[at].plus(direction)) is some(next) and not is_reached[next] {
-        is_reached[next] = true
-        pending.push(next)
-      }
+  var pieces = UnionFind.new(), join_count = 0, run = 0, earlier = 0, earlier_run = 0
+  for at in 1..@squares.size {
+    run += Int(@starts_run(at))
+    above = @squares[at].minus(Point(0, 1))
+    while (@squares[earlier].y, @squares[earlier].x) < (above.y, above.x) {
+      earlier += 1
+      earlier_run += Int(@starts_run(earlier))
     }
+
+    if @squares[earlier] == above and pieces.union(earlier_run, run) { join_count += 1 }
   }
 
-  not is_reached.has(false)
+  join_count == run
+}
+
+inline fn Shape.starts_run(self, at: Int) -> Bool {
+  @squares[at] != @squares[at - 1].plus(Point(1, 0))
 }
 
 fn Shape.find(self, square: Point) -> Int? {

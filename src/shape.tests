@@ -1,7 +1,33 @@
-import ./samples { all_shapes, drawn, grown }
+import random
+import ./samples { all_shapes, drawn, flooded, grown }
 
 test "squares may come in any order, from anywhere, and twice" {
   expect Shape.new([Point(-4, 8), Point(-5, 7), Point(-4, 7), Point(-4, 8)]) == drawn("##/.#")
+}
+
+fn expect_accepted_if_joined(squares: [Point]) {
+  if flooded(squares[0], place => squares.has(place)).size == squares.size {
+    expect Shape.new(squares) succeeds
+  } else {
+    expect Shape.new(squares) fails :in_pieces
+  }
+}
+
+fn squares_of(bits: u64, width: Int) -> List<Point> {
+  List
+    .filled_by(64, i => Point(i % width, i / width))
+    .filter(at => (bits >> (at.y * width + at.x)) & 1 == 1)
+}
+
+test "squares in a small box are one shape just if a plain flood reaches them all" {
+  width = each(3, 4, 5)
+  for bits in 1..1 << 15 { expect_accepted_if_joined(squares_of(u64(bits), width)) }
+}
+
+test "squares in a larger box are one shape just if a plain flood reaches them all" (seed: u16) {
+  var rng = random.new(seed)
+  places = List.filled_by(100, i => Point(i % 10, i / 10))
+  expect_accepted_if_joined(places.filter(place => place == Point(5, 5) or rng.below(4) > 0))
 }
 
 test "a symmetric shape has fewer poses" {

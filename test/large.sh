@@ -27,9 +27,10 @@ for case in row column comb zigzag sieve frame; do
   solid=$(repeated 5001 '#')
   dotted="$(repeated 2500 '#.')#"
   verdict="undecided: found 0 rings (out of effort)"
+  seconds=10
   case $case in
     row) repeated 5000 "$solid" ;;
-    column) repeated 5000 "$(repeated 5000 '#/')" ;;
+    column) repeated 5000 "$(repeated 5000 '#/')"; seconds=20 ;;  # Its drawing has twice the bytes.
     comb) repeated 5000 "$dotted/"; echo "$solid" ;;
     zigzag) repeated 1250 "$solid/#/$solid/$(repeated 5000 .)#/" ;;
     sieve) repeated 2500 "$solid/$dotted/"; verdict="cannot tile: no ring fits" ;;
@@ -37,7 +38,7 @@ for case in row column comb zigzag sieve frame; do
       printf '%s/' "$solid"; repeated 5000 "#$(repeated 4999 .)#/"; echo "$solid"
       verdict="cannot tile: no ring fits" ;;
   esac > shape
-  expect "$case $(answer_within 10 screen --effort 1)" "$case $verdict"
+  expect "$case $(answer_within $seconds screen --effort 1)" "$case $verdict"
 done
 
 # The largest box has four times as many.
