@@ -1,8 +1,5 @@
 # Notes
 
-## Open questions
-1. Without `--mirrors`, should `lay` reverse the patterns of a shape that isn't mirror-symmetric? The ticket asks for every pattern reversed, but each of those tiles would be a mirror image, which rule 3 forbids. So it doesn't, though they might need fewer cuts.
-
 ## Rules that must always hold
 1. A repeating patch covers its wraparound board with no gap and no overlap.
 2. I'm told that my shape can't tile only when a ring search has tried everything. A hole leaves the first ring nothing to try, since no copy fits inside it. A search that stops early, for effort or for memory, leaves it undecided.

@@ -535,6 +535,25 @@ test "lay decides for each shape whether to reverse its pattern" with scenarios 
   })
 }
 
+test "without mirrors, a shape that isn't mirror-symmetric is never reversed" with scenarios {
+  with_tool(() => {
+    scenarios.write_file("hall.txt", hall)
+    expect laid("lay hall.txt", "####/#...\n") == [
+      "####/#...\t10 tiles (3 whole, 7 cut), 0 flipped",
+      "\t1\t1\t...x/####",
+      "\t5\t1\t...#/####",
+      "\t1\t2\t...#/xxx#",
+      "\t2\t3\t...#/xx##",
+      "\t4\t3\t...x/x###",
+      "\t7\t3\t...#/####",
+      "\t8\t3\t...x/#xxx",
+      "\t3\t4\t...#/x###",
+      "\t8\t4\t...#/####",
+      "\t4\t5\t...#/xxxx",
+    ]
+  })
+}
+
 test "with mirrors, lay reverses the patterns of one copy too" with scenarios {
   with_tool(() => {
     scenarios.write_file("hall.txt", hall)
