@@ -39,15 +39,7 @@ pub fn is_found_in(shape: Shape) -> Bool {
       any spot: Spot { gaps.holds(spot) }
     }
 
-    invariant every spot: Spot {
-      if gaps.holds(spot) and spot.y < y { is_shut_in(shape, gaps, spot) }
-    }
-
     for x in 0..gaps.width {
-      invariant if has_gap {
-        any spot: Spot { gaps.holds(spot) }
-      }
-
       invariant every spot: Spot {
         if gaps.holds(spot) and (spot.y < y or (spot.y == y and spot.x < x)) {
           is_shut_in(shape, gaps, spot)

@@ -26,13 +26,7 @@ pub fn Mask.of(shape: Shape) -> Mask {
   claim every spot: Spot { result.holds(spot) == shape.holds(spot) }
 
   var mask = Mask.empty(shape)
-  for i, square in shape.squares {
-    invariant every spot: Spot {
-      mask.holds(spot) == any k in 0..i { shape.squares[k].spot() == spot }
-    }
-
-    mask.add(square)
-  }
+  for square in shape.squares { mask.add(square) }
 
   mask
 }
