@@ -1,12 +1,12 @@
 import tasks
-import ./board { Board }
-import ./criteria
-import ./geometry { Mirrors }
-import ./outline { Outline }
-import ./rings
+import ./evidence/board { Board }
+import ./general/general_boards
+import ./general/general_outline
+import ./general/general_rings
 import ./samples { drawn, enlarged, grown }
-import ./shape { Shape }
-import ./torus
+import ./shapes/geometry { Mirrors }
+import ./shapes/outline { Outline }
+import ./shapes/shape { Shape }
 
 const highest_effort = Budget { steps_left: 1_000_000_000_000_000 }
 
@@ -24,10 +24,10 @@ test "no search takes 2 GB, however far it has to reach" (
     var budget = highest_effort
     if is_for_rings {
       depth = span / max(shape.width, shape.height)
-      expect rings.find_surround(shape, mirrors, depth, edit budget) fails TooLarge {}
+      expect general_rings.find_surround(shape, mirrors, depth, edit budget) fails TooLarge {}
     } else {
       board = Board { width: 1, height: span.round_up(shape.squares.size), shift: 0 }
-      expect torus.find_patch_on(shape, mirrors, board, edit budget) fails TooLarge {}
+      expect general_boards.find_patch_on(shape, mirrors, board, edit budget) fails TooLarge {}
     }
   })
 }
@@ -38,12 +38,12 @@ type Search = outline | board(height: Int) | rings(depth: Int)
 fn Search.run(self, shape: Shape, mirrors: Mirrors, take budget: Budget) -> Bool {
   match self {
     :outline => Outline.of(shape) is some(traced)
-      and criteria.find_match(shape, traced, mirrors, budget) is not none
+      and general_outline.find_match(shape, traced, mirrors, budget) is not none
     :board(height) => {
       board = Board { width: shape.squares.size, height, shift: 2 }
-      torus.find_patch_on(shape, mirrors, board, edit budget) is not none
+      general_boards.find_patch_on(shape, mirrors, board, edit budget) is not none
     }
-    :rings(depth) => rings.find_surround(shape, mirrors, depth, edit budget) is not none
+    :rings(depth) => general_rings.find_surround(shape, mirrors, depth, edit budget) is not none
   }
 }
 

@@ -4,13 +4,13 @@ import cores
 import io
 import system
 import ./budget { Budget }
-import ./census
-import ./geometry { Mirrors }
-import ./intake { Intake }
-import ./notation { Purpose }
-import ./report { Tally }
-import ./room { BadRoom, Room }
-import ./stock { Stock }
+import ./input/intake { Intake }
+import ./input/notation { Purpose }
+import ./input/stock { Stock }
+import ./layouts/room { BadRoom, Room }
+import ./output/report { Tally }
+import ./shapes/census
+import ./shapes/geometry { Mirrors }
 import ./survey { Style }
 import ./verdict { Limits }
 

@@ -1,6 +1,6 @@
 // These tests run the real main on a simulated machine.
 import server/scenarios { CommandResult, run_command }
-import ./plain_laying
+import ./layouts/plain_laying
 import ./samples { drawn, enlarged }
 
 fn with_tool(scene: fn()) { scenarios.run(main, autostart: false, scene) }

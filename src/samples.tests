@@ -1,10 +1,10 @@
 // Shapes for the other tests.
 import ./budget { Budget }
-import ./census
-import ./geometry { Mirrors, Point, directions, origin }
-import ./notation
-import ./plain_census
-import ./shape { Shape }
+import ./input/notation
+import ./shapes/census
+import ./shapes/geometry { Mirrors, Point, directions, origin }
+import ./shapes/plain_census
+import ./shapes/shape { Shape }
 
 pub const ample = Budget { steps_left: 1 << 40 }
 

@@ -1,14 +1,14 @@
 // Tests a batch of shapes, and writes what's to be printed about them.
-import ./geometry { Mirrors }
-import ./hole { has_hole }
-import ./laying
-import ./notation
-import ./rings
-import ./report { Tally, View }
-import ./room { Room }
-import ./shape { Shape }
-import ./shortcut { Shortcut }
-import ./stock { Batch, Entry, Stock }
+import ./evidence/hole { has_hole }
+import ./general/general_rings
+import ./input/notation
+import ./input/stock { Batch, Entry, Stock }
+import ./layouts/laying
+import ./layouts/room { Room }
+import ./output/report { Tally, View }
+import ./shapes/geometry { Mirrors }
+import ./shapes/shape { Shape }
+import ./shortcut/shortcut { Shortcut }
 import ./verdict { Limits, Verdict }
 
 pub type Style = lines | pictures | layouts(Room, View)
@@ -108,8 +108,12 @@ spec fn is_earned(found: Verdict, entry: Entry, mirrors: Mirrors) -> Bool {
     and if found is :cannot_tile(deepest) {
       match entry {
         :small(bitmap) => shortcut.was_exhausted(bitmap, mirrors, deepest.depth + 1)
-        :large(shape) => rings.find_surround(shape, mirrors, deepest.depth + 1, _) returned none
-          or (deepest.depth == 0 and has_hole(shape))
+        :large(shape) => general_rings.find_surround(
+          shape,
+          mirrors,
+          deepest.depth + 1,
+          _,
+        ) returned none or (deepest.depth == 0 and has_hole(shape))
       }
     }
 }

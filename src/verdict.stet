@@ -1,14 +1,14 @@
 // Runs the three searches on a shape, and decides what they show.
 import ./budget { Budget, OutOfSteps, TooLarge }
-import ./criteria { Criterion }
-import ./geometry { Mirrors }
-import ./hole { has_hole }
-import ./outline { Outline }
-import ./patch { Patch }
-import ./rings
-import ./shape { Shape }
-import ./surround { Surround }
-import ./torus
+import ./evidence/hole { has_hole }
+import ./evidence/patch { Patch }
+import ./evidence/surround { Surround }
+import ./general/general_boards
+import ./general/general_outline { Criterion }
+import ./general/general_rings
+import ./shapes/geometry { Mirrors }
+import ./shapes/outline { Outline }
+import ./shapes/shape { Shape }
 
 // Each of the three searches gets the whole budget, so that none can starve another.
 pub data Limits { copies: Size, rings: Size, budget: Budget }
@@ -54,7 +54,7 @@ pub fn resume(shape: Shape, mirrors: Mirrors, limits: Limits, take known: Progre
   proved require known.is_sound(shape, mirrors)
   claim result.is_sound(shape, mirrors)
   claim if result is :cannot_tile(deepest) {
-    rings.find_surround(shape, mirrors, deepest.depth + 1, _) returned none
+    general_rings.find_surround(shape, mirrors, deepest.depth + 1, _) returned none
       or (deepest.depth == 0 and has_hole(shape))
   }
 
@@ -68,7 +68,7 @@ pub fn resume(shape: Shape, mirrors: Mirrors, limits: Limits, take known: Progre
 
   var progress = known
   if Outline.of(shape) is some(outline) {
-    found = criteria.find_match(shape, outline, mirrors, limits.budget) catch stop {
+    found = general_outline.find_match(shape, outline, mirrors, limits.budget) catch stop {
       progress.note_stop(is_too_large: stop is TooLarge {})
       none
     }
@@ -81,7 +81,12 @@ pub fn resume(shape: Shape, mirrors: Mirrors, limits: Limits, take known: Progre
   var ring_budget = limits.budget, max_rings = limits.rings
   for (round_copies, round_rings) in [(quick_copies, quick_rings), (limits.copies, limits.rings)] {
     while progress.copies < min(round_copies, max_copies) {
-      found = torus.find_patch(shape, mirrors, progress.copies + 1, edit board_budget) catch stop {
+      found = general_boards.find_patch(
+        shape,
+        mirrors,
+        progress.copies + 1,
+        edit board_budget,
+      ) catch stop {
         progress.note_stop(is_too_large: stop is TooLarge {})
         max_copies = progress.copies
         break
@@ -92,7 +97,7 @@ pub fn resume(shape: Shape, mirrors: Mirrors, limits: Limits, take known: Progre
     }
 
     while progress.deepest.depth < min(round_rings, max_rings) {
-      found = rings.find_surround(
+      found = general_rings.find_surround(
         shape,
         mirrors,
         progress.deepest.depth + 1,

@@ -1,4 +1,4 @@
-import ./report
+import ./output/report
 import ./samples { all_shapes, ample, drawn, grown }
 
 const generous = Limits { copies: 8, rings: 4, budget: ample }
@@ -118,7 +118,7 @@ test "no shape has both a patch and an exhausted ring search" (choices: [u8; 9],
   shape = grown(choices)
   var budget = ample
   if patch_of(decide(shape, mirrors, Limits { copies: 4, rings: 0, budget })) is not none {
-    expect rings.find_surround(shape, mirrors, 3, edit budget) is not none
+    expect general_rings.find_surround(shape, mirrors, 3, edit budget) is not none
   }
 }
 

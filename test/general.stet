@@ -4,10 +4,10 @@ import exec
 import io
 import system
 import /src/budget { Budget }
-import /src/geometry { Mirrors }
-import /src/notation
-import /src/report
-import /src/shape { Shape }
+import /src/input/notation
+import /src/output/report
+import /src/shapes/geometry { Mirrors }
+import /src/shapes/shape { Shape }
 import /src/verdict { Limits }
 
 const defaults = Limits { copies: 32, rings: 5, budget: Budget { steps_left: 10_000_000_000 } }

@@ -1,83 +1,0 @@
-import ./bitmap { Bitmap }
-import ./corona { Corona, Depth }
-import ./geometry { Mirrors, Point, touching }
-import ./notation
-import ./rings
-import ./samples { all_shapes, ample, drawn, enlarged }
-import ./shape { Shape }
-import ./surround { Surround }
-
-// It goes by the copies' squares, and only uses the table to name them.
-fn described<words>(table: Table<words>, shape: Shape, found: Surround) -> Layout {
-  var owners = Map<Point, Int>()
-  var needed = Set.of(shape.squares)
-  var layout = Layout { depth: found.depth, copies: Map(), cells: Map(), bits: Map() }
-  for i, member in found.members {
-    for square in shape.placed(member.move) {
-      owners[square] = i
-      if member.ring < found.depth { needed.extend(touching.map(step => square.plus(step))) }
-    }
-  }
-
-  for point in needed {
-    (cell, owner) = (Square(point.x, point.y), owners[point])
-    layout.cells[cell] = found.members[owner].ring
-    for word in 0..words {
-      for bit in 0..64 {
-        laid = table.copy_at(cell, word, bit)
-        if laid.square >= shape.squares.size { continue }
-        move = table.move_of(laid)
-        if shape.squares.all(square => owners.get(move.square(square)) == owner) {
-          layout.bits.get_or_insert((cell, word), 0) |= u64(1) << bit
-          layout.copies[table.view(laid)] = found.members[owner].ring
-        }
-      }
-    }
-  }
-
-  layout
-}
-
-// Returns what the general search finds, if the text is one shape that this size of table takes.
-// The table is as the quick search leaves it, so this also tests that it reaches far enough.
-fn real_layout<words>(text: Str, mirrors: Mirrors, depth: Depth) -> (Layout, Table<words>)? {
-  // This runs the very definition that the proof uses, which an `expect` can't.
-  tested claim if succeeds and result is some((layout, table)) { layout.is_surround(table) }
-
-  [shape] = notation.read_shapes(text) else return none
-  if fits.word_count(shape.squares.size, mirrors) != words { return none }
-  var table: Table<words> = Table.new(), corona: Corona<words> = Corona.new(), budget = ample
-  table.load(try Bitmap.of(shape), mirrors)
-  found = try rings.find_surround(shape, mirrors, depth, edit budget)
-  expect corona.surrounds(edit table, depth, :whole, edit budget)
-  (described(table, shape, found), table)
-}
-
-fn expect_is_layout(shape: Shape, mirrors: Mirrors, depth: Depth) {
-  text = notation.one_line(shape)
-  expect match fits.word_count(shape.squares.size, mirrors) {
-    1 => real_layout<1>(text, mirrors, depth) is not none
-    2 => real_layout<2>(text, mirrors, depth) is not none
-    3 => real_layout<3>(text, mirrors, depth) is not none
-    4 => real_layout<4>(text, mirrors, depth) is not none
-    6 => real_layout<6>(text, mirrors, depth) is not none
-    else => real_layout<8>(text, mirrors, depth) is not none
-  }
-}
-
-test "a real surround of each shape of up to 6 squares is a layout" {
-  set_max_claim_steps(1_000_000_000)
-  expect_is_layout(each(all_shapes(each(1..=6), :allowed)), each(Mirrors.all), each(1..=3))
-}
-
-test "a real surround is a layout on each size of table" {
-  set_max_claim_steps(1_000_000_000)
-  (text, scale) = each(("###./..##", 2), ("###/#..", 3), ("#####/##...", 3))
-  expect_is_layout(enlarged(drawn(text), scale), each(Mirrors.all), each(1..=3))
-}
-
-test "three rings around the longest shapes are layouts" {
-  set_max_claim_steps(1_000_000_000)
-  text = each("#".repeat(30), "#/".repeat(30), "#".repeat(30) + "/#".repeat(29))
-  expect_is_layout(drawn(text), each(Mirrors.all), 3)
-}

@@ -1,0 +1,104 @@
+// Pictures of a repeating patch, of a surround and of a room. In the first two, the shape as it was
+// drawn is solid.
+import ../evidence/patch { Patch }
+import ../evidence/pattern { Pattern }
+import ../evidence/surround { Surround }
+import ../layouts/flooring { Flooring }
+import ../layouts/room { Room }
+import ../shapes/geometry { Bounds, Point, origin }
+import ../shapes/shape { Shape }
+import ./canvas { Canvas, Shade, paint }
+
+// A picture takes some 20 bytes for each place, so a larger shape's could run to gigabytes.
+pub spec fn is_drawable(shape: Shape) -> Bool { shape.width <= 1000 and shape.height <= 1000 }
+
+pub fn add_surround(edit out: List<u8>, shape: Shape, surround: Surround) {
+  proved require is_drawable(shape)
+
+  squares = shape.all_placed(surround.members.map(member => member.move))
+  var canvas = Canvas.new(Bounds.around(squares))
+  for i, member in surround.members {
+    shade: Shade = if member.ring == 0 {
+      :solid
+    } else if member.ring % 2 == 1 {
+      :light
+    } else {
+      :medium
+    }
+
+    for square in squares[i * shape.squares.size..][..shape.squares.size] {
+      canvas.set(square, paint(i, shade))
+    }
+  }
+
+  canvas.draw(edit out)
+}
+
+// Draws only the room's squares.
+pub fn add_plan(edit out: List<u8>, room: Room, shape: Shape, laid: Flooring) {
+  var canvas = Canvas.new(Bounds { corner: origin, width: room.width, height: room.height })
+  for i, tile in laid.tiles {
+    color = paint(i, if tile.is_cut { :medium } else { :light })
+    shape.each_placed(tile.move, square => if room.has(square) { canvas.set(square, color) })
+  }
+
+  canvas.draw(edit out)
+}
+
+// Draws a piece of the floor, with one patch shaded in the middle.
+pub fn add_patch(edit out: List<u8>, shape: Shape, patch: Patch) {
+  proved require is_drawable(shape)
+
+  pattern = Pattern.new(shape, patch)
+  shaded = pattern.compact_patch()
+  var shaded_squares = List<Point>()
+  shaded_squares.reserve(pattern.squares.size)
+  for tile in shaded {
+    for square in pattern.squares_of(tile.copy_index) {
+      shaded_squares.push(square.plus(tile.repeat))
+    }
+  }
+
+  // A tile is numbered by where its first square is, in rows that are wide enough for them all.
+  view = view_around(Bounds.around(shaded_squares))
+  reach = max(shape.width, shape.height)
+  stride = view.width + 2 * reach
+  to_first = pattern.owners.map(owner => {
+    step = pattern.squares_of(owner.copy_index)[0].minus(owner.square)
+    (step.y + reach) * stride + step.x + reach
+  })
+
+  var canvas = Canvas.new(view)
+  (board, area) = (patch.board, patch.board.area())
+  var row_start = board.square(board.cell(view.corner))
+  for y in 0..view.height {
+    var cell = row_start.x * board.height + row_start.y
+    for x in 0..view.width {
+      canvas.set(view.corner.plus(Point(x, y)), paint(y * stride + x + to_first[cell], :blank))
+      cell += board.height
+      cell -= area * Int(cell >= area)
+    }
+
+    row_start = board.below(row_start)
+  }
+
+  for i, tile in shaded {
+    for square in pattern.squares_of(tile.copy_index) {
+      canvas.set(square.plus(tile.repeat), paint(-2 - i, if i == 0 { :solid } else { :light }))
+    }
+  }
+
+  canvas.draw(edit out)
+}
+
+// These are in squares. The width fills a terminal of 80 columns.
+const min_view_width = 19
+const min_view_height = 10
+const min_margin = 2
+
+pub fn view_around(patch: Bounds) -> Bounds {
+  width = max(patch.width + 2 * min_margin, min_view_width)
+  height = max(patch.height + 2 * min_margin, min_view_height)
+  margin = Point((width - patch.width) / 2, (height - patch.height) / 2)
+  Bounds { corner: patch.corner.minus(margin), width, height }
+}

@@ -1,193 +1,0 @@
-import ./bitmap
-import ./geometry { Point }
-import ./notation
-import ./report
-import ./samples { all_shapes, carved, drawn, enlarged, grown, plain_has_hole }
-
-const usual = Limits { copies: 32, rings: 5, budget: Budget { steps_left: 10_000_000_000 } }
-
-fn summary(found: Verdict) -> List<u8> {
-  var line = List<u8>()
-  report.add_summary(edit line, found)
-  line
-}
-
-// Returns whether the shortcut settled the shape.
-fn expect_same_as_plain(
-  edit quick: Shortcut,
-  shape: Shape,
-  mirrors: Mirrors,
-  limits: Limits,
-) -> Bool {
-  small = Bitmap.of(shape) else return false
-  var progress = Progress.new()
-  settled = quick.settle(small, mirrors, limits, edit progress)
-  found = settled else quick.decide(small, mirrors, limits)
-  plain = verdict.decide(shape, mirrors, limits)
-  expect summary(found) == summary(plain)
-  expect with_usual_evidence(found, shape, mirrors, limits) == plain
-  settled is not none
-}
-
-test "it gives the plain verdict on every shape of up to 9 squares" {
-  set_time_limit(120s)
-  var quick = Shortcut.new()
-  mirrors = each(Mirrors.all)
-  for shape in all_shapes(each(1..=9), :allowed) {
-    expect expect_same_as_plain(edit quick, shape, mirrors, usual)
-  }
-}
-
-test "it gives the plain verdict, whatever the limits and the shape before" (
-  choices: [[u8; 70]; 2],
-  sizes: [u8; 2],
-  mirrors: [Mirrors; 2],
-  copies: u8,
-  rings: u8,
-) {
-  var quick = Shortcut.new()
-  limits = Limits { ..usual, copies: copies % 9, rings: rings % 5 }
-  for i in 0..2 {
-    size = if sizes[i] < 180 { 6 + sizes[i] % 9 } else { sizes[i] % 71 }
-    _ = expect_same_as_plain(edit quick, grown(choices[i][..size]), mirrors[i], limits)
-  }
-}
-
-test "it gives the plain verdict on the longest shapes that it takes" {
-  set_time_limit(120s)
-  var quick = Shortcut.new()
-  bar = "#".repeat(bitmap.max_side)
-  shape = drawn(each("{bar}/#.#/#", "{bar}/{bar}/.#.##", "{bar}/#{".".repeat(28)}#", "{bar}/#/#/#"))
-  expect expect_same_as_plain(edit quick, shape, each(Mirrors.all), usual)
-}
-
-test "it gives the plain verdict on shapes that need more than four copies" {
-  set_time_limit(120s)
-  var quick = Shortcut.new()
-  expect expect_same_as_plain(
-    edit quick,
-    drawn(each(".###.../.#.####/##.....", "..###/###../###../.#...")),
-    :allowed,
-    usual,
-  )
-}
-
-test "it gives the plain verdict on large shapes that take two rings or need a board" {
-  set_time_limit(120s)
-  var quick = Shortcut.new()
-  shape = enlarged(
-    drawn(each("...###/.###/.###/###/.##", "...###/#####/.####/.##", "...#./.####/##.../#....")),
-    2,
-  )
-  expect expect_same_as_plain(edit quick, shape, each(Mirrors.all), usual)
-}
-
-test "it gives the plain verdict wherever the limits stop it" {
-  set_time_limit(120s)
-  var quick = Shortcut.new()
-  shape = drawn(each(".###.../.#.####/##.....", "...###/.###/.###/###/.##"))
-  limits = Limits { ..usual, copies: each(0, 3, 5), rings: each(0..=4) }
-  _ = expect_same_as_plain(edit quick, shape, :allowed, limits)
-}
-
-test "it takes a shape of 63 squares, and leaves one of 64" {
-  var quick = Shortcut.new()
-  (shape, mirrors) = (enlarged(drawn("#####/#...#"), 3), each(Mirrors.all))
-  expect expect_same_as_plain(edit quick, shape, mirrors, usual)
-  expect not expect_same_as_plain(
-    edit quick,
-    Shape.new(shape.squares + [Point(3, 3)]),
-    mirrors,
-    usual,
-  )
-}
-
-test "it leaves a shape alone if there's no effort" {
-  var quick = Shortcut.new()
-  shape = drawn("#####/#...#")
-  expect expect_same_as_plain(edit quick, shape, :allowed, usual)
-  expect not expect_same_as_plain(edit quick, shape, :allowed, with_effort(0))
-}
-
-test "one step settles just the shapes with holes, at any size" (
-  rows: [(u8, u8); 8],
-  scale: u8,
-  mirrors: Mirrors,
-) {
-  shape = enlarged(carved(rows), each(1, 1 + scale % 8))
-  limits = Limits { ..usual, budget: Budget { steps_left: 1 } }
-  found = verdict.decide(shape, mirrors, limits)
-  if not plain_has_hole(shape) {
-    expect found is :undecided(_)
-    return
-  }
-
-  expect found == :cannot_tile(Surround.bare())
-  var quick = Shortcut.new()
-  if Bitmap.of(shape) is some(small) { expect quick.decide(small, mirrors, limits) == found }
-}
-
-type Effort = Int where 1 <= it <= 20_000
-
-fn with_effort(effort: Int) -> Limits {
-  Limits { ..usual, budget: Budget { steps_left: effort * 1_000_000 } }
-}
-
-test "a shape of up to 9 squares gets its usual verdict from the shortcuts, at any effort" (
-  choices: [u8; 8],
-  size: u8,
-  mirrors: Mirrors,
-  effort: Effort,
-) {
-  shape = grown(choices[..8 - size % 9])
-  small = Bitmap.of(shape) else panic("it's small")
-  var quick = Shortcut.new(), progress = Progress.new()
-  settled = quick.settle(small, mirrors, with_effort(each(1, effort)), edit progress)
-  expect settled.map(found => summary(found)) == summary(verdict.decide(shape, mirrors, usual))
-}
-
-// These are settled by a second ring, by a third, and by a board that comes after the bans.
-test "running out can leave a shape undecided, but never changes its verdict or the next one" {
-  set_time_limit(120s)
-  shape = drawn(each("#####/#...#", "...###/.###/.###/###/.##", "..###/###../###../.#..."))
-  small = Bitmap.of(shape) else panic("it's small")
-  var quick = Shortcut.new()
-  expected = quick.decide(small, :allowed, usual)
-  for power in 0..=24 {
-    limits = Limits { ..usual, budget: Budget { steps_left: 1 << power } }
-    found = with_usual_evidence(quick.decide(small, :allowed, limits), shape, :allowed, limits)
-    if found is :undecided(progress) {
-      expect progress.ran_out_of_steps and power < 24
-    } else {
-      expect summary(found) == summary(expected)
-    }
-
-    expect quick.decide(small, :allowed, usual) == expected
-  }
-}
-
-spec fn has_paid(steps: Int) -> Bool { last Budget.spend(_, spent) returned _ and spent >= steps }
-
-// Runs the quick searches with mirrors, if the text is one shape of up to 15 squares.
-fn search_within(text: Str, thousands_of_steps: u16) {
-  // No list of cells is gone through until a step has been spent for each word of it.
-  tested claim before corona.narrowed(_, _, _, cells, _, _) { has_paid(cells.size) }
-  tested claim before corona.narrow_in_place(_, _, _, _, cells) { has_paid(cells.size) }
-  tested claim before Packer.fold(_, _, _) { has_paid(2 * text.count("#")) }
-
-  [shape] = notation.read_shapes(text) else return
-  small = Bitmap.of(shape) else return
-  if fits.word_count(small.square_count(), :allowed) != 2 { return }
-  var searches: Searches<2> = Searches {}, progress = Progress.new()
-  limits = Limits { ..usual, budget: Budget { steps_left: 1000 * Int(thousands_of_steps) } }
-  _ = searches.search(small, :allowed, limits, none, edit progress) catch OutOfSteps {}
-      | TooLarge {} {
-    none
-  }
-}
-
-test "the quick searches pay for their work, on rings, bans and boards" {
-  set_time_limit(120s)
-  set_max_claim_steps(1_000_000_000)
-  search_within(each("########/###..###", "..###/###../###../.#..."), each(1, 20, 500))
-}

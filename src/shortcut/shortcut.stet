@@ -1,0 +1,370 @@
+// Quick ways to the verdict on a small shape. They give the verdict that verdict.decide would,
+// with evidence that passes the same checks, though it may be another patch or surround.
+import ../budget { Budget, OutOfSteps, TooLarge }
+import ../evidence/hole { has_hole }
+import ../evidence/patch { Patch }
+import ../evidence/surround { Member, Surround }
+import ../general/general_boards
+import ../general/general_outline { Match }
+import ../general/general_rings
+import ../shapes/bitmap { Bitmap }
+import ../shapes/geometry { Mirrors }
+import ../shapes/outline { Outline }
+import ../shapes/shape { Shape }
+import ../verdict { Limits, Progress, Verdict }
+import ./fits { Table }
+import ./shortcut_boards { Packer }
+import ./shortcut_outline
+import ./shortcut_rings { Corona, Depth, Halos }
+
+// The searches for shapes whose fits take that many words.
+type Searches<words> { table: Table<words> = Table.new(), corona: Corona<words> = Corona.new() }
+
+// Its memory is used again for each shape, and nothing else carries over.
+pub type Shortcut {
+  matcher: shortcut_outline.Matcher = shortcut_outline.Matcher.new(),
+  spare: fits.Memory = fits.Memory.new(),  // which the searches take turns with
+  one: Searches<1> = Searches {},
+  two: Searches<2> = Searches {},
+  three: Searches<3> = Searches {},
+  four: Searches<4> = Searches {},
+  six: Searches<6> = Searches {},
+  eight: Searches<8> = Searches {},
+}
+
+pub fn Shortcut.new() -> Shortcut { Shortcut {} }
+
+// The rings, the bans and the boards pool their steps.
+const search_count = 3
+
+// A search for that many rings has tried everything, with this shape, these mirrors and no bans.
+// A hole leaves the first ring nothing to try.
+pub spec fn was_exhausted(small: Bitmap, mirrors: Mirrors, depth: Int) -> Bool {
+  was_exhausted_on<1>(small, mirrors, depth)
+    or was_exhausted_on<2>(small, mirrors, depth)
+    or was_exhausted_on<3>(small, mirrors, depth)
+    or was_exhausted_on<4>(small, mirrors, depth)
+    or was_exhausted_on<6>(small, mirrors, depth)
+    or was_exhausted_on<8>(small, mirrors, depth)
+    or general_rings.find_surround(small.shape(), mirrors, depth, _) returned none
+    or (depth == 1 and has_hole(small.shape()))
+}
+
+spec fn was_exhausted_on<words>(small: Bitmap, mirrors: Mirrors, depth: Int) -> Bool {
+  any Corona<words>.surrounds(_, table, searched, _, _) returned false {
+    table.is_for(small, mirrors) and searched == depth
+  }
+}
+
+// It's as far as any quick search has come. Their surrounds are only sure to be real up to two
+// rings.
+spec fn keeps_findings(progress: Progress) -> Bool {
+  (every Corona.surrounds(_, _, depth, halos, _) returned is_found {
+    if is_found and halos == :whole { progress.deepest.depth >= min(depth, 2) }
+  })
+    and every Packer.fill(_, _, copy_count, _) returned filling {
+      if filling is none { progress.copies >= copy_count }
+    }
+}
+
+// The quick outline match counts no steps, so it would settle shapes with no effort at all.
+inline fn has_shortcuts(square_count: Size, limits: Limits) -> Bool {
+  square_count <= fits.max_squares and limits.budget.steps_left > 0
+}
+
+// What the shortcuts can't settle goes on to the general searches, from where they stopped.
+pub inline fn Shortcut.decide(
+  edit self,
+  shape: Bitmap,
+  mirrors: Mirrors,
+  limits: Limits,
+) -> Verdict {
+  claim result.is_sound(shape.shape(), mirrors)
+  claim if result is :cannot_tile(deepest) { was_exhausted(shape, mirrors, deepest.depth + 1) }
+  claim if result is :undecided(progress) { keeps_findings(progress) }
+
+  // With any effort, the general searches only get a shape that's too large or has been tried.
+  claim before verdict.resume(_, _, _, _) {
+    limits.budget.steps_left == 0
+      or shape.square_count() > fits.max_squares
+      or Searches.search(_, shape, mirrors, limits, _, _) called
+  }
+
+  var progress = Progress.new()
+  @settle(shape, mirrors, limits, edit progress)
+    else verdict.resume(shape.shape(), mirrors, limits, progress)
+}
+
+// Returns none for a shape that it can't settle.
+simd fn Shortcut.settle(
+  edit self,
+  shape: Bitmap,
+  mirrors: Mirrors,
+  limits: Limits,
+  edit progress: Progress,
+) -> Verdict? {
+  proved require progress.is_sound(shape.shape(), mirrors)
+  claim progress.is_sound(shape.shape(), mirrors) and keeps_findings(progress)
+  claim if result is some(found) {
+    found.is_sound(shape.shape(), mirrors) and found is not :undecided(_)
+  }
+
+  claim if result is some(:cannot_tile(deepest)) {
+    was_exhausted(shape, mirrors, deepest.depth + 1)
+  }
+
+  square_count = shape.square_count()
+  if not has_shortcuts(square_count, limits) { return none }
+  finding = @matcher.find(shape)
+  if finding is :matched(found) {
+    matched = Match.new(shape.shape(), mirrors, found.criterion, found.moves)
+    return :tiles_by_outline(matched.patch, matched.criterion)
+  }
+
+  traced: (read shortcut_outline.Matcher)? = if finding is :unmatched { @matcher } else { none }
+  match fits.word_count(square_count, mirrors) {
+    1 => @one.decide(shape, mirrors, limits, traced, edit progress, edit @spare)
+    2 => @two.decide(shape, mirrors, limits, traced, edit progress, edit @spare)
+    3 => @three.decide(shape, mirrors, limits, traced, edit progress, edit @spare)
+    4 => @four.decide(shape, mirrors, limits, traced, edit progress, edit @spare)
+    6 => @six.decide(shape, mirrors, limits, traced, edit progress, edit @spare)
+    else => @eight.decide(shape, mirrors, limits, traced, edit progress, edit @spare)
+  }
+}
+
+inline fn Searches.decide(
+  edit self,
+  small: Bitmap,
+  mirrors: Mirrors,
+  limits: Limits,
+  traced: (read shortcut_outline.Matcher)?,
+  edit progress: Progress,
+  edit spare: fits.Memory,
+) -> Verdict? {
+  proved require fits.word_count(small.square_count(), mirrors) == words
+  proved require progress.is_sound(small.shape(), mirrors)
+  claim progress.is_sound(small.shape(), mirrors) and keeps_findings(progress)
+  claim if result is some(found) {
+    found.is_sound(small.shape(), mirrors) and found is not :undecided(_)
+  }
+
+  claim if result is some(:cannot_tile(deepest)) {
+    was_exhausted(small, mirrors, deepest.depth + 1)
+  }
+
+  @table.swap_memory(edit spare)
+  settled = @search(small, mirrors, limits, traced, edit progress) catch OutOfSteps {}
+      | TooLarge {} {
+    none
+  }
+
+  @table.swap_memory(edit spare)
+  settled
+}
+
+simd fn Searches.search(
+  edit self,
+  small: Bitmap,
+  mirrors: Mirrors,
+  limits: Limits,
+  traced: (read shortcut_outline.Matcher)?,
+  edit progress: Progress,
+) -> Verdict? {
+  proved require fits.word_count(small.square_count(), mirrors) == words
+  proved require progress.is_sound(small.shape(), mirrors)
+  claim progress.is_sound(small.shape(), mirrors) and keeps_findings(progress)
+  claim if succeeds and result is some(found) {
+    found.is_sound(small.shape(), mirrors) and found is not :undecided(_)
+  }
+
+  claim if succeeds and result is some(:cannot_tile(deepest)) {
+    was_exhausted(small, mirrors, deepest.depth + 1)
+  }
+
+  var budget = Budget { steps_left: search_count * limits.budget.steps_left }
+  if limits.rings < 1 { return none }
+  @table.load(small, mirrors)
+  if not @surrounds(1, :whole, edit budget) { return :cannot_tile(Surround.bare()) }
+  shape = small.shape()
+  progress.deepest = checked(shape, mirrors, 1, @corona.members(@table))
+  if limits.rings < 2 { return none }
+  if @surrounds(2, :hard_cells, edit budget) {
+    if rare_match(shape, mirrors, limits, traced) is some(found) {
+      return :tiles_by_outline(found.patch, found.criterion)
+    }
+
+    if @surrounds(2, :whole, edit budget) {
+      progress.deepest = checked(shape, mirrors, 2, @corona.members(@table))
+      return @decide_stubborn(small, mirrors, limits, edit progress, edit budget)
+    }
+  }
+
+  :cannot_tile(progress.deepest)
+}
+
+// Tries the criteria that haven't been, which is all of them if the outline wasn't traced.
+fn rare_match(
+  shape: Shape,
+  mirrors: Mirrors,
+  limits: Limits,
+  traced: (read shortcut_outline.Matcher)?,
+) -> Match? {
+  claim if succeeds and result is some(found) { found.patch.is_sound(shape, mirrors) }
+
+  matcher = traced
+    else return general_outline.find_match(shape, try Outline.of(shape), mirrors, limits.budget)
+  suspects = matcher.suspects(mirrors)
+  if suspects.is_empty() { return none }
+  general_outline.first_match(shape, try Outline.of(shape), mirrors, limits.budget, suspects)
+}
+
+// Most shapes that take two rings tile in a patch of up to this many copies. Larger boards are only
+// quick once the neighbors that can't be in a tiling are banned.
+const usual_copies = 4
+const passes_per_ban = 8000
+
+// It's for a shape that matches no criterion, and takes two rings.
+simd fn Searches.decide_stubborn(
+  edit self,
+  small: Bitmap,
+  mirrors: Mirrors,
+  limits: Limits,
+  edit progress: Progress,
+  edit budget: Budget,
+) -> Verdict? {
+  proved require @table.is_for(small, mirrors)
+  proved require progress.is_sound(small.shape(), mirrors), progress.deepest.depth == 2
+  claim progress.is_sound(small.shape(), mirrors) and progress.deepest.depth >= 2
+  claim keeps_findings(progress)
+  claim if succeeds and result is some(found) {
+    found.is_sound(small.shape(), mirrors) and found is not :undecided(_)
+  }
+
+  claim if succeeds and result is some(:cannot_tile(deepest)) {
+    was_exhausted(small, mirrors, deepest.depth + 1)
+  }
+
+  shape = small.shape()
+  var packer: Packer<words> = Packer.new()
+  packer.load(@table)
+  for copy_count in 1..=min(usual_copies, limits.copies) {
+    if @pack(edit packer, shape, mirrors, copy_count, edit budget) is some(patch) {
+      return :tiles_by_board(patch)
+    }
+
+    progress.copies = copy_count
+  }
+
+  if limits.rings >= 3 {
+    if not (@surrounds(3, :hard_cells, edit budget) and @surrounds(3, :whole, edit budget)) {
+      return :cannot_tile(progress.deepest)
+    }
+
+    // Three rings from the quick search may not be real.
+    if Surround.checked(shape, mirrors, 3, @corona.members(@table)) is some(three_rings) {
+      progress.deepest = three_rings
+    }
+  }
+
+  for copy_count in usual_copies + 1..=limits.copies {
+    if copy_count == usual_copies + 1 and not @survives_bans(edit packer, 2, edit budget) { break }
+    if copy_count == 2 * usual_copies + 1 and not @survives_bans(edit packer, 3, edit budget) {
+      break
+    }
+
+    if @pack(edit packer, shape, mirrors, copy_count, edit budget) is some(patch) {
+      return :tiles_by_board(patch)
+    }
+
+    progress.copies = copy_count
+  }
+
+  progress.copies = limits.copies
+  none
+}
+
+// Returns false if the neighbors that are left can't make a ring, so that no board can be filled.
+fn Searches.survives_bans(
+  edit self,
+  edit packer: Packer<words>,
+  depth: Depth,
+  edit budget: Budget,
+) -> Bool {
+  while @corona.ban_neighbors(edit @table, depth, passes_per_ban, edit budget) > 0 {}
+  packer.load(@table)
+  @surrounds(1, :whole, edit budget)
+}
+
+fn Searches.pack(
+  self,
+  edit packer: Packer<words>,
+  shape: Shape,
+  mirrors: Mirrors,
+  copy_count: Int,
+  edit budget: Budget,
+) -> Patch? {
+  claim if succeeds and result is some(patch) { patch.is_sound(shape, mirrors) }
+
+  full = try packer.fill(@table, copy_count, edit budget)
+  Patch.checked(shape, mirrors, full.board, full.copies) else panic("a full board is a patch")
+}
+
+inline fn Searches.surrounds(edit self, depth: Depth, halos: Halos, edit budget: Budget) -> Bool {
+  @corona.surrounds(edit @table, depth, halos, edit budget)
+}
+
+fn checked(shape: Shape, mirrors: Mirrors, depth: Size, members: [Member]) -> Surround {
+  Surround.checked(shape, mirrors, depth, members) else panic("the search's rings are closed")
+}
+
+// Replaces a verdict's evidence with what verdict.decide finds, so that a picture doesn't depend on
+// which search found it. It stays as it is if the general search stops early.
+pub fn with_usual_evidence(
+  found: Verdict,
+  shape: Shape,
+  mirrors: Mirrors,
+  limits: Limits,
+) -> Verdict {
+  claim if found.is_sound(shape, mirrors) { result.is_sound(shape, mirrors) }
+  claim match found {
+    :cannot_tile(deepest) => result is :cannot_tile(usual) and usual.depth == deepest.depth
+    :tiles_by_board(patch) => result is :tiles_by_board(usual) and usual.board == patch.board
+    :undecided(progress) => result is :undecided(usual)
+      and usual.deepest.depth == progress.deepest.depth
+      and usual == Progress { ..progress, deepest: usual.deepest }
+    :tiles_by_outline(_, _) => result == found
+  }
+
+  if not has_shortcuts(shape.squares.size, limits) { return found }
+  match found {
+    :tiles_by_outline(_, _) => found
+    :tiles_by_board(patch) => :tiles_by_board(usual_patch(patch, shape, mirrors, limits))
+    :cannot_tile(deepest) => :cannot_tile(usual_surround(deepest, shape, mirrors, limits))
+    :undecided(progress) => :undecided(Progress {
+      ..progress,
+      deepest: usual_surround(progress.deepest, shape, mirrors, limits),
+    })
+  }
+}
+
+fn usual_patch(found: Patch, shape: Shape, mirrors: Mirrors, limits: Limits) -> Patch {
+  var budget = limits.budget
+  usual = general_boards.find_patch_on(shape, mirrors, found.board, edit budget) catch OutOfSteps {}
+      | TooLarge {} {
+    return found
+  }
+
+  usual else panic("the general search fills any board that the quick one does")
+}
+
+fn usual_surround(found: Surround, shape: Shape, mirrors: Mirrors, limits: Limits) -> Surround {
+  // One of any other depth didn't come from the quick search.
+  depth = Depth.of(found.depth) else return found
+  var budget = limits.budget
+  usual = general_rings.find_surround(shape, mirrors, depth, edit budget) catch OutOfSteps {}
+      | TooLarge {} {
+    return found
+  }
+
+  usual else panic("the general search misses no surround")
+}
