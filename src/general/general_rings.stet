@@ -5,7 +5,7 @@
 //
 // If a shape tiles, the tiling gives a way to cover each needed cell, and the search rules out a
 // copy only after trying all that can follow from it. So an exhausted search means no tiling.
-part plan, proofs/rings
+part plane_surround, proofs/rings
 
 import ../budget { Budget, grown_bytes }
 import ../evidence/surround { Member, Surround }
@@ -145,7 +145,7 @@ fn Plane.lay(edit self, cell: Int, pose: Int, ring: Ring) {
     and last.cell == cell
     and last.pose == pose
   claim @state().can_lift(@puzzle()) and @state().lifted(@puzzle()) == (old self).state()
-  claim (old self).joining(cell, pose, ring).keeps_plans(@state())
+  claim (old self).joining(cell, pose, ring).keeps_surrounds(@state())
 
   spec earlier = @state()
   @laid.push(Laid {
@@ -222,7 +222,7 @@ fn Plane.join_ring(edit self, cell: Int, pose: Int, ring: Ring) {
   spec joining = (old self).joining(cell, pose, ring)
   claim @puzzle() == joining.puzzle
     and @state().only_joins(joining.before)
-    and joining.keeps_plans(@state())
+    and joining.keeps_surrounds(@state())
 
   if ring == @depth { return }
   for i in 0..@footprints[pose].body.size {
@@ -263,12 +263,12 @@ inline fn Plane.set_ring(edit self, cell: Int, ring: Ring) {
 
 Plane is Floor {
   spec fn can_finish(self) -> Bool {
-    any plan: Plan { @state().can_reach(plan, @puzzle()) }
+    any surround: PlaneSurround { @state().can_reach(surround, @puzzle()) }
   }
 
   spec fn is_dead_end(self) -> Bool {
-    every plan: Plan {
-      not (plan.solves(@puzzle()) and @state().follows(plan, @puzzle()))
+    every surround: PlaneSurround {
+      not (surround.solves(@puzzle()) and @state().follows(surround, @puzzle()))
     }
   }
 
@@ -286,7 +286,7 @@ Plane is Floor {
     }
 
     proof if count == 0 and @needed.has(cell) and @owners.get(cell) == 0 {
-      dead_end_follows_no_plan(@state(), @puzzle(), cell)
+      dead_end_follows_no_surround(@state(), @puzzle(), cell)
     }
 
     count
@@ -300,7 +300,7 @@ Plane is Floor {
       (corner, pose) = (start + found.trailing_zeros() / 8, found.trailing_zeros() % 8)
       ring = @ring_at(corner, pose)
       @lay(corner, pose, ring)
-      proof laying_loses_no_plan((old self).joining(corner, pose, ring), @state())
+      proof laying_loses_no_surround((old self).joining(corner, pose, ring), @state())
       return
     }
 
@@ -309,7 +309,9 @@ Plane is Floor {
 
   fn take_back(edit self) -> Bool {
     // With only the first copy laid, there's nothing to go back to.
-    prove every plan: Plan { @laid.size > 1 or not @state().has_left(plan, @puzzle()) }
+    prove every surround: PlaneSurround {
+      @laid.size > 1 or not @state().has_left(surround, @puzzle())
+    }
 
     if @laid.size == 1 { return false }
     last = @laid.remove(@laid.size - 1)
@@ -324,7 +326,7 @@ Plane is Floor {
     @old_fits.push(Run { offset: last.cell, bits: @fits.load_le64(last.cell) })
     @fits[last.cell] &= ~u8(1 << last.pose)
     proof if (old self).state().can_lift(@puzzle()) {
-      ban_loses_no_plan((old self).state(), @puzzle(), @state(), @old_fits[@old_fits.size - 1])
+      ban_loses_no_surround((old self).state(), @puzzle(), @state(), @old_fits[@old_fits.size - 1])
     }
 
     true

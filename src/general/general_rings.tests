@@ -97,9 +97,9 @@ test "a ring of long copies takes little more memory than its plane" {
 }
 
 // Returns what the quick search finds, which uses no stamps, if the text is one small shape.
-fn real_plan(text: Str, mirrors: Mirrors, depth: Depth) -> (Plan, Plane)? {
+fn real_surround(text: Str, mirrors: Mirrors, depth: Depth) -> (PlaneSurround, Plane)? {
   // This runs the very definition that the proof uses, which an `expect` can't.
-  tested claim if succeeds and result is some((plan, plane)) { plan.solves(plane.puzzle()) }
+  tested claim if succeeds and result is some((surround, plane)) { surround.solves(plane.puzzle()) }
 
   [shape] = notation.read_shapes(text) else return none
   if shape.squares.size > fits.max_squares { return none }
@@ -111,27 +111,27 @@ fn real_plan(text: Str, mirrors: Mirrors, depth: Depth) -> (Plan, Plane)? {
   (poses, margin) = (shape.poses(mirrors), margin_for(shape, depth))
   side = 2 * margin + 1
   center = margin * side + margin
-  var plan = Plan { copies: Map(), cells: Map() }
+  var surround = PlaneSurround { copies: Map(), cells: Map() }
   for member in found.members {
     squares = shape.placed(member.move)
     (corner, look) = (Bounds.around(squares).corner, Shape.new(squares))
     pose = poses.find_where(known => known.shape == look) else panic("each copy has a pose")
     place = (center + corner.y * side + corner.x, Int(pose))
-    plan.copies[place] = member.ring
-    for square in squares { plan.cells[center + square.y * side + square.x] = place }
+    surround.copies[place] = member.ring
+    for square in squares { surround.cells[center + square.y * side + square.x] = place }
   }
 
-  expect plan.copies[(center, 0)] == 0
-  (plan, Plane.new(poses, side, u32(depth), edit budget))
+  expect surround.copies[(center, 0)] == 0
+  (surround, Plane.new(poses, side, u32(depth), edit budget))
 }
 
-test "a real surround of each shape of up to 6 squares is a plan" {
+test "a real surround of each shape of up to 6 squares meets the proof's definition" {
   set_max_claim_steps(1_000_000_000)
   text = notation.one_line(each(all_shapes(each(1..=6), :allowed)))
-  expect real_plan(text, each(Mirrors.all), each(1, 2)) is not none
+  expect real_surround(text, each(Mirrors.all), each(1, 2)) is not none
 }
 
-test "three rings around a long shape are a plan" {
+test "three rings around a long shape meet the proof's definition" {
   set_max_claim_steps(1_000_000_000)
-  expect real_plan(each("#".repeat(12), "#/".repeat(12)), each(Mirrors.all), 3) is not none
+  expect real_surround(each("#".repeat(12), "#/".repeat(12)), each(Mirrors.all), 3) is not none
 }

@@ -10,7 +10,7 @@ part proofs/rings
 import ../budget { Budget, OutOfSteps }
 import ../evidence/surround { Member }
 import ./fits { Copy, Fits, Square, Table, View, covers, touches }
-import ./layout { Layout, has_no_surround }
+import ./table_surround { TableSurround, has_no_surround }
 
 pub type Depth = Int where 1 <= it <= 3
 

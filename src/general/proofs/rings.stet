@@ -1,8 +1,9 @@
 // Why an exhausted search has missed no surround.
 //
-// Take any plan. Either the copies that are laid follow it, or they did until one was laid that it
-// lacks. Taking that one back restores the plane exactly, and bans nothing that the plan needs. A
-// plane that follows a plan has no dead end, so the search never has to take back more.
+// Take any surround. Either the copies that are laid follow it, or they did until one was laid that
+// it lacks. Taking that one back restores the plane exactly, and bans nothing that the surround
+// needs. A plane that follows a surround has no dead end, so the search never has to take back
+// more.
 part of general_rings
 
 // The parts of a plane that a search changes.
@@ -143,16 +144,16 @@ proof fn joins_add_up(first: State, second: State, third: State) {
   rings_are_restored(third.rings, early, late)
 }
 
-// Following a plan
+// Following a surround
 
-// The plan covers each needed cell, and no later than the plane asks.
-spec fn Plan.meets_needs(self, depth: Int, rings: [Ring], needed: [Int]) -> Bool {
+// The surround covers each needed cell, and no later than the plane asks.
+spec fn PlaneSurround.meets_needs(self, depth: Int, rings: [Ring], needed: [Int]) -> Bool {
   opaque
   (every cell in needed { @cells.has(cell) })
     and every cell, ring in rings { ring > depth or @covers_by(cell, ring) }
 }
 
-spec fn Plan.has_owners(self, owners: [u32], laid: [Laid]) -> Bool {
+spec fn PlaneSurround.has_owners(self, owners: [u32], laid: [Laid]) -> Bool {
   opaque
   every cell, owner in owners {
     owner == 0
@@ -160,8 +161,8 @@ spec fn Plan.has_owners(self, owners: [u32], laid: [Laid]) -> Bool {
   }
 }
 
-// The plan's copy over each open cell still fits.
-spec fn Plan.still_fits(self, owners: [u32], fits: [u8]) -> Bool {
+// The surround's copy over each open cell still fits.
+spec fn PlaneSurround.still_fits(self, owners: [u32], fits: [u8]) -> Bool {
   opaque
   every cell, owner in owners {
     if owner == 0 and @cells.get(cell) is some(place) { is_free(fits, place) }
@@ -172,26 +173,28 @@ spec fn is_free(fits: [u8], place: Place) -> Bool {
   0 <= place.0 < fits.size and 0 <= place.1 < 8 and has_bit(fits[place.0], place.1)
 }
 
-spec fn State.follows(self, plan: Plan, puzzle: Puzzle) -> Bool {
-  plan.meets_needs(puzzle.depth, @rings, @needed)
-    and plan.has_owners(@owners, @laid)
-    and plan.still_fits(@owners, @fits)
+spec fn State.follows(self, surround: PlaneSurround, puzzle: Puzzle) -> Bool {
+  surround.meets_needs(puzzle.depth, @rings, @needed)
+    and surround.has_owners(@owners, @laid)
+    and surround.still_fits(@owners, @fits)
 }
 
-// It will follow the plan again once enough copies have been taken back.
-spec fn State.has_left(self, plan: Plan, puzzle: Puzzle) -> Bool {
+// It will follow the surround again once enough copies have been taken back.
+spec fn State.has_left(self, surround: PlaneSurround, puzzle: Puzzle) -> Bool {
   opaque
 
   decreases @laid.size
 
   if @laid.size < 2 or not @can_lift(puzzle) { return false }
   last = @laid[@laid.size - 1]
-  (@lifted(puzzle).follows(plan, puzzle) and not plan.copies.has((last.cell, last.pose)))
-    or @lifted(puzzle).has_left(plan, puzzle)
+  (@lifted(puzzle).follows(surround, puzzle) and not surround.copies.has((last.cell, last.pose)))
+    or @lifted(puzzle).has_left(surround, puzzle)
 }
 
-spec fn State.can_reach(self, plan: Plan, puzzle: Puzzle) -> Bool {
-  plan.solves(puzzle) and @laid.size > 0 and (@follows(plan, puzzle) or @has_left(plan, puzzle))
+spec fn State.can_reach(self, surround: PlaneSurround, puzzle: Puzzle) -> Bool {
+  surround.solves(puzzle)
+    and @laid.size > 0
+    and (@follows(surround, puzzle) or @has_left(surround, puzzle))
 }
 
 spec fn State.is_bare(self, puzzle: Puzzle) -> Bool {
@@ -204,11 +207,17 @@ spec fn State.is_bare(self, puzzle: Puzzle) -> Bool {
 
 // Joining a ring
 
-// The plan has this copy by that ring, and the plane follows it.
-spec fn State.agrees_on(self, plan: Plan, puzzle: Puzzle, place: Place, ring: Int) -> Bool {
-  plan.solves(puzzle)
-    and @follows(plan, puzzle)
-    and plan.has_by(place, ring)
+// The surround has this copy by that ring, and the plane follows it.
+spec fn State.agrees_on(
+  self,
+  surround: PlaneSurround,
+  puzzle: Puzzle,
+  place: Place,
+  ring: Int,
+) -> Bool {
+  surround.solves(puzzle)
+    and @follows(surround, puzzle)
+    and surround.has_by(place, ring)
     and ring <= puzzle.depth
 }
 
@@ -219,11 +228,11 @@ spec fn Plane.joining(self, cell: Int, pose: Int, ring: Int) -> Joining {
   Joining { before: @state(), puzzle: @puzzle(), place: (cell, pose), ring }
 }
 
-// The later state follows every plan that agreed with the step.
-spec fn Joining.keeps_plans(self, later: State) -> Bool {
+// The later state follows every surround that agreed with the step.
+spec fn Joining.keeps_surrounds(self, later: State) -> Bool {
   opaque
-  every plan: Plan {
-    if @before.agrees_on(plan, @puzzle, @place, @ring) { later.follows(plan, @puzzle) }
+  every surround: PlaneSurround {
+    if @before.agrees_on(surround, @puzzle, @place, @ring) { later.follows(surround, @puzzle) }
   }
 }
 
@@ -236,13 +245,13 @@ spec fn Joining.covers_by(self, cell: Int, ring: Int) -> Bool {
 }
 
 proof fn ring_is_set(joining: Joining, earlier: State, later: State, cell: Int, ring: Ring) {
-  require joining.keeps_plans(earlier),
+  require joining.keeps_surrounds(earlier),
     joining.covers_by(cell, ring),
     earlier.only_joins(joining.before),
     later.only_joins(earlier)
   require 0 <= cell < earlier.rings.size, later.rings == earlier.rings.with_item_at(cell, ring)
   require later.needed == earlier.needed or later.needed == earlier.needed + [cell]
-  claim joining.keeps_plans(later), later.only_joins(joining.before)
+  claim joining.keeps_surrounds(later), later.only_joins(joining.before)
 
   joins_add_up(joining.before, earlier, later)
 }
@@ -250,8 +259,8 @@ proof fn ring_is_set(joining: Joining, earlier: State, later: State, cell: Int, 
 proof fn neighbor_joins(joining: Joining, inner: Joining, later: State, cell: Int) {
   spec earlier = inner.before
 
-  require joining.keeps_plans(earlier),
-    inner.keeps_plans(later),
+  require joining.keeps_surrounds(earlier),
+    inner.keeps_surrounds(later),
     earlier.only_joins(joining.before),
     later.only_joins(earlier)
   require inner.puzzle == joining.puzzle, joining.covers_by(cell, inner.ring)
@@ -259,7 +268,7 @@ proof fn neighbor_joins(joining: Joining, inner: Joining, later: State, cell: In
   require inner.place
     == (earlier.laid[earlier.owners[cell] - 1].cell, earlier.laid[earlier.owners[cell] - 1].pose)
 
-  claim joining.keeps_plans(later), later.only_joins(joining.before)
+  claim joining.keeps_surrounds(later), later.only_joins(joining.before)
 
   joins_add_up(joining.before, earlier, later)
 }
@@ -324,12 +333,18 @@ spec fn State.has_put(self, earlier: State, puzzle: Puzzle, last: Laid) -> Bool 
     and @old_rings == earlier.old_rings
 }
 
-proof fn plan_has_put(plan: Plan, puzzle: Puzzle, earlier: State, put: State, last: Laid) {
-  require plan.solves(puzzle),
-    earlier.follows(plan, puzzle),
-    plan.copies.has((last.cell, last.pose)),
+proof fn surround_has_put(
+  surround: PlaneSurround,
+  puzzle: Puzzle,
+  earlier: State,
+  put: State,
+  last: Laid,
+) {
+  require surround.solves(puzzle),
+    earlier.follows(surround, puzzle),
+    surround.copies.has((last.cell, last.pose)),
     put.has_put(earlier, puzzle, last)
-  claim put.follows(plan, puzzle)
+  claim put.follows(surround, puzzle)
 }
 
 proof fn copy_is_laid(earlier: State, joining: Joining, later: State, last: Laid) {
@@ -341,15 +356,17 @@ proof fn copy_is_laid(earlier: State, joining: Joining, later: State, last: Laid
     last.old_fits == earlier.old_fits.size
   require earlier.old_fits.is_prefix_of(put.old_fits),
     fits_before(put.fits, put.old_fits[last.old_fits..]) == earlier.fits
-  require later.only_joins(put), joining.keeps_plans(later)
+  require later.only_joins(put), joining.keeps_surrounds(later)
 
   claim later.can_lift(puzzle) and later.lifted(puzzle) == earlier
-  claim Joining { ..joining, before: earlier }.keeps_plans(later)
+  claim Joining { ..joining, before: earlier }.keeps_surrounds(later)
 
-  prove every plan: Plan {
-    if earlier.agrees_on(plan, puzzle, joining.place, joining.ring) { later.follows(plan, puzzle) }
+  prove every surround: PlaneSurround {
+    if earlier.agrees_on(surround, puzzle, joining.place, joining.ring) {
+      later.follows(surround, puzzle)
+    }
   } by {
-    plan_has_put(plan, puzzle, earlier, put, last)
+    surround_has_put(surround, puzzle, earlier, put, last)
   }
 }
 
@@ -361,10 +378,10 @@ spec fn is_ring_under(rings: [Ring], depth: Int, corner: Int, body: [Int], ring:
     })
 }
 
-proof fn laying_loses_no_plan(joining: Joining, later: State) {
+proof fn laying_loses_no_surround(joining: Joining, later: State) {
   spec (earlier, puzzle, place) = (joining.before, joining.puzzle, joining.place)
 
-  require joining.keeps_plans(later), later.can_lift(puzzle), later.lifted(puzzle) == earlier
+  require joining.keeps_surrounds(later), later.can_lift(puzzle), later.lifted(puzzle) == earlier
   require place == (later.laid[later.laid.size - 1].cell, later.laid[later.laid.size - 1].pose)
   require is_ring_under(
     earlier.rings,
@@ -374,18 +391,20 @@ proof fn laying_loses_no_plan(joining: Joining, later: State) {
     joining.ring,
   )
 
-  claim every plan: Plan {
-    if earlier.can_reach(plan, puzzle) { later.can_reach(plan, puzzle) }
+  claim every surround: PlaneSurround {
+    if earlier.can_reach(surround, puzzle) { later.can_reach(surround, puzzle) }
   }
 }
 
 // Dead ends
 
-proof fn dead_end_follows_no_plan(state: State, puzzle: Puzzle, cell: Int) {
+proof fn dead_end_follows_no_surround(state: State, puzzle: Puzzle, cell: Int) {
   require state.needed.has(cell), 0 <= cell < state.owners.size, state.owners[cell] == 0
   require every run in puzzle.covering { has_no_fit(state.fits, cell, run) }
-  claim every plan: Plan { not (plan.solves(puzzle) and state.follows(plan, puzzle)) } by {
-    spec place = plan.cells[cell]
+  claim every surround: PlaneSurround {
+    not (surround.solves(puzzle) and state.follows(surround, puzzle))
+  } by {
+    spec place = surround.cells[cell]
     prove every run in puzzle.covering { not has_place(run, cell, place) } by {
       loads_bytes(state.fits, cell + run.offset)
       bytes_are_masked(
@@ -402,7 +421,7 @@ spec fn has_no_fit(fits: [u8], cell: Int, run: Run) -> Bool {
   0 <= cell + run.offset <= fits.size - 8 and fits.load_le64(cell + run.offset) & run.bits == 0
 }
 
-proof fn ban_loses_no_plan(state: State, puzzle: Puzzle, later: State, saved: Run) {
+proof fn ban_loses_no_surround(state: State, puzzle: Puzzle, later: State, saved: Run) {
   require state.can_lift(puzzle)
 
   spec (lifted, last) = (state.lifted(puzzle), state.laid[state.laid.size - 1])
@@ -415,8 +434,10 @@ proof fn ban_loses_no_plan(state: State, puzzle: Puzzle, later: State, saved: Ru
     old_fits: lifted.old_fits + [saved],
   }
 
-  claim every plan: Plan {
-    if plan.solves(puzzle) and state.has_left(plan, puzzle) { later.can_reach(plan, puzzle) }
+  claim every surround: PlaneSurround {
+    if surround.solves(puzzle) and state.has_left(surround, puzzle) {
+      later.can_reach(surround, puzzle)
+    }
   }
 
   if lifted.can_lift(puzzle) {
@@ -425,18 +446,20 @@ proof fn ban_loses_no_plan(state: State, puzzle: Puzzle, later: State, saved: Ru
     prove later.can_lift(puzzle) and later.lifted(puzzle) == lifted.lifted(puzzle)
   }
 
-  prove every plan: Plan {
-    if plan.solves(puzzle) and state.has_left(plan, puzzle) { later.can_reach(plan, puzzle) }
+  prove every surround: PlaneSurround {
+    if surround.solves(puzzle) and state.has_left(surround, puzzle) {
+      later.can_reach(surround, puzzle)
+    }
   } by {
-    unfold state.has_left(plan, puzzle)
+    unfold state.has_left(surround, puzzle)
   }
 }
 
 proof fn search_starts(first: Joining, state: State) {
-  require first.before.is_bare(first.puzzle), first.keeps_plans(state), state.laid.size > 0
+  require first.before.is_bare(first.puzzle), first.keeps_surrounds(state), state.laid.size > 0
   require first.ring == 0, first.place.1 == 0, first.puzzle.depth >= 0
   claim first.puzzle.has_no_surround(first.place.0)
-    or any plan: Plan { state.can_reach(plan, first.puzzle) }
+    or any surround: PlaneSurround { state.can_reach(surround, first.puzzle) }
 
-  unfold first.keeps_plans(state)
+  unfold first.keeps_surrounds(state)
 }

@@ -6,11 +6,11 @@
 // so it can't end in a dead end.
 part of shortcut_rings
 
-spec data Target { layout: Layout, strays: Culprits }
+spec data Target { surround: TableSurround, strays: Culprits }
 
 // Unless the viewed copy is a stray, the target has it.
 spec fn Target.accounts_for<words>(self, table: Table<words>, view: View, own: Culprits) -> Bool {
-  @layout.is_surround(table) and (@strays & own != 0 or @layout.copies.has(view))
+  @surround.is_allowed_by(table) and (@strays & own != 0 or @surround.copies.has(view))
 }
 
 // The inner rings that are named in `needs` are no nearer than this one. The first ring doesn't
@@ -25,10 +25,10 @@ spec fn Target.respects(self, needs: Need, ring: Int) -> Bool {
 spec fn Target.is_open_at<words>(self, cell: [u64]) -> Bool {
   opaque
   cell.size == words + 1
-    and @respects(cell[0], @layout.ring_at(cell_of(cell[0])))
+    and @respects(cell[0], @surround.ring_at(cell_of(cell[0])))
     and (cell[0] & @strays != 0
-      or (@layout.cells.has(cell_of(cell[0]))
-        and any word in 0..words { cell[1 + word] & @layout.over(cell_of(cell[0]), word) != 0 }))
+      or (@surround.cells.has(cell_of(cell[0]))
+        and any word in 0..words { cell[1 + word] & @surround.over(cell_of(cell[0]), word) != 0 }))
 }
 
 spec fn Target.is_open<words>(self, cells: [u64]) -> Bool {
@@ -110,8 +110,8 @@ spec fn blames_stray<words>(
 spec fn bounds_ring<words>(table: Table<words>, view: View, before: [u64], met: Need) -> Bool {
   opaque
   every target: Target {
-    if target.layout.is_surround(table) and target.is_open<words>(before) {
-      target.respects(met, target.layout.copies.get(view) else 0)
+    if target.surround.is_allowed_by(table) and target.is_open<words>(before) {
+      target.respects(met, target.surround.copies.get(view) else 0)
     }
   }
 }
@@ -127,9 +127,16 @@ proof fn narrowing_starts<words>(
   claim keeps_open(table, view, own, before, after), bounds_ring(table, view, before, 0)
 }
 
-proof fn copies_are_clear<words>(layout: Layout, table: Table<words>, view: View, cell: Square) {
-  claim if layout.is_surround(table) and layout.copies.has(view) and layout.cells.has(cell) {
-    layout.is_clear(table, view, cell)
+proof fn copies_are_clear<words>(
+  surround: TableSurround,
+  table: Table<words>,
+  view: View,
+  cell: Square,
+) {
+  claim if surround.is_allowed_by(table)
+      and surround.copies.has(view)
+      and surround.cells.has(cell) {
+    surround.is_clear(table, view, cell)
   }
 }
 
@@ -148,8 +155,8 @@ proof fn narrowed_cell_is_open<words>(
   spec cell = cell_of(before[0])
   prove cell_of(after[0]) == cell
   culprits_leave_rings(before[0], own, target.strays)
-  prove target.respects(after[0], target.layout.ring_at(cell))
-  copies_are_clear(target.layout, table, view, cell)
+  prove target.respects(after[0], target.surround.ring_at(cell))
+  copies_are_clear(target.surround, table, view, cell)
   if after[0] & target.strays == 0 {
     prove before[0] & target.strays == 0
     prove if after[0] == before[0] | own { target.strays & own == 0 }
@@ -221,10 +228,10 @@ proof fn narrowing_stops<words>(
     }
   } by {
     each_is_open<words>(target, before, from)
-    copies_are_clear(target.layout, table, view, cell)
+    copies_are_clear(target.surround, table, view, cell)
     prove before[from] & target.strays == 0 and target.strays & own == 0
     prove every word in 0..words {
-      before[from + 1 + word] & target.layout.over(cell, word) == 0
+      before[from + 1 + word] & target.surround.over(cell, word) == 0
     }
   }
 }
@@ -242,15 +249,15 @@ proof fn narrowing_meets<words>(
 
   unfold bounds_ring(table, view, before, met)
   prove every target: Target {
-    if target.layout.is_surround(table) and target.is_open<words>(before) {
-      target.respects(met | before[from], target.layout.copies.get(view) else 0)
+    if target.surround.is_allowed_by(table) and target.is_open<words>(before) {
+      target.respects(met | before[from], target.surround.copies.get(view) else 0)
     }
   } by {
     each_is_open<words>(target, before, from)
     unfold target.is_open_at<words>(before[from..from + words + 1])
-    copies_are_clear(target.layout, table, view, cell_of(before[from]))
-    prove target.respects(met, target.layout.copies.get(view) else 0)
-    prove target.respects(before[from], target.layout.copies.get(view) else 0)
+    copies_are_clear(target.surround, table, view, cell_of(before[from]))
+    prove target.respects(met, target.surround.copies.get(view) else 0)
+    prove target.respects(before[from], target.surround.copies.get(view) else 0)
   }
 }
 
@@ -334,18 +341,18 @@ proof fn halo_cell_moves<words>(table: Table<words>, cell: [u64], moved: [u64]) 
 }
 
 proof fn halo_is_open<words>(target: Target, table: Table<words>, cells: [u64]) {
-  require target.layout.is_surround(table), is_halo(table, cells)
+  require target.surround.is_allowed_by(table), is_halo(table, cells)
   decreases cells.size
   claim target.is_open<words>(cells)
 
   if cells.size > 0 { halo_is_open(target, table, cells[..cells.size - words - 1]) }
 }
 
-proof fn cells_are_near<words>(layout: Layout, table: Table<words>) {
-  require layout.is_surround(table)
-  claim layout.has_center(table)
+proof fn cells_are_near<words>(surround: TableSurround, table: Table<words>) {
+  require surround.is_allowed_by(table)
+  claim surround.has_center(table)
   claim every cell: Square {
-    if layout.cells.has(cell) { -128 <= cell.x < 128 and -128 <= cell.y < 128 }
+    if surround.cells.has(cell) { -128 <= cell.x < 128 and -128 <= cell.y < 128 }
   }
 }
 
@@ -398,8 +405,8 @@ spec fn Corona.scene(
 
 spec fn Target.is_in<words>(self, scene: Scene<words>) -> Bool {
   opaque
-  @layout.is_surround(scene.table)
-    and @layout.depth == scene.depth
+  @surround.is_allowed_by(scene.table)
+    and @surround.depth == scene.depth
     and @is_open<words>(scene.open)
     and are_earlier(@strays, scene.position)
     and every i in 0..min(scene.position, scene.laid.size) {
@@ -422,10 +429,10 @@ spec fn Scene.may_end(self, ending: Ending) -> Bool {
 // The fits of the chosen cell that haven't been tried.
 spec data Untried { cell: List<u64>, words_left: u32, word: Int, left: u64 }
 
-spec fn Untried.has<words>(self, layout: Layout) -> Bool {
+spec fn Untried.has<words>(self, surround: TableSurround) -> Bool {
   @cell.size == words + 1
-    and (@left & layout.over(cell_of(@cell[0]), @word) != 0 or any word in 0..words {
-      has_bit32(@words_left, word) and @cell[1 + word] & layout.over(cell_of(@cell[0]), word) != 0
+    and (@left & surround.over(cell_of(@cell[0]), @word) != 0 or any word in 0..words {
+      has_bit32(@words_left, word) and @cell[1 + word] & surround.over(cell_of(@cell[0]), word) != 0
     })
 }
 
@@ -434,7 +441,7 @@ spec fn Scene.is_on_track(self, culprits: Culprits, untried: Untried) -> Bool {
   opaque
   every target: Target {
     if target.is_in(self) {
-      culprits & target.strays != 0 or untried.has<words>(target.layout)
+      culprits & target.strays != 0 or untried.has<words>(target.surround)
     }
   }
 }
@@ -452,7 +459,7 @@ proof fn trying_starts<words>(scene: Scene<words>, at: Int, untried: Untried) {
 
   prove every target: Target {
     if target.is_in(scene) {
-      untried.cell[0] & target.strays != 0 or untried.has<words>(target.layout)
+      untried.cell[0] & target.strays != 0 or untried.has<words>(target.surround)
     }
   } by {
     each_is_open<words>(target, scene.open, at)
@@ -498,12 +505,12 @@ spec fn Attempt.is_of(self, table: Table<words>, next: Copy, view: View) -> Bool
 }
 
 spec fn Target.has<words>(self, attempt: Attempt<words>) -> Bool {
-  @layout.has(attempt.scene.table, attempt.next, attempt.view)
+  @surround.has(attempt.scene.table, attempt.next, attempt.view)
 }
 
 spec fn Target.with_laid<words>(self, attempt: Attempt<words>) -> Target {
   Target {
-    layout: @layout,
+    surround: @surround,
     strays: if @has(attempt) { @strays } else { @strays | culprit(attempt.scene.position) },
   }
 }
@@ -531,21 +538,21 @@ spec fn Attempt.needs_halo(self, ring: Int, culprits: Culprits) -> Bool {
     if target.is_in(@scene) {
       2 <= ring <= 3
         and (culprits & target.with_laid(self).strays != 0
-          or (target.layout.closes_around(@scene.table, @next, @view)
-            and target.layout.ring_of(@view) < ring))
+          or (target.surround.closes_around(@scene.table, @next, @view)
+            and target.surround.ring_of(@view) < ring))
     }
   }
 }
 
 proof fn bit_is_a_copy<words>(
-  layout: Layout,
+  surround: TableSurround,
   table: Table<words>,
   cell: Square,
   word: Int,
   bit: Int,
 ) {
-  require layout.is_surround(table), 0 <= word < words, 0 <= bit < 64
-  claim if has_bit(layout.over(cell, word), bit) { layout.has_copy(table, cell, word, bit) }
+  require surround.is_allowed_by(table), 0 <= word < words, 0 <= bit < 64
+  claim if has_bit(surround.over(cell, word), bit) { surround.has_copy(table, cell, word, bit) }
 }
 
 proof fn lowest_bit_goes(left: u64, over: u64) {
@@ -583,11 +590,11 @@ proof fn attempt_fails<words>(
   unfold attempt.fails_by(more)
   prove every target: Target {
     if target.is_in(scene) {
-      (culprits | more) & target.strays != 0 or later.has<words>(target.layout)
+      (culprits | more) & target.strays != 0 or later.has<words>(target.surround)
     }
   } by {
-    lowest_bit_goes(untried.left, target.layout.over(cell, untried.word))
-    bit_is_a_copy(target.layout, table, cell, untried.word, untried.left.trailing_zeros())
+    lowest_bit_goes(untried.left, target.surround.over(cell, untried.word))
+    bit_is_a_copy(target.surround, table, cell, untried.word, untried.left.trailing_zeros())
   }
 }
 
@@ -607,7 +614,7 @@ proof fn attempt_narrows<words>(attempt: Attempt<words>, cells: [u64], dead_end:
 }
 
 proof fn more_strays_leave_open<words>(target: Target, later: Target, cells: [u64]) {
-  require identical(later.layout, target.layout),
+  require identical(later.surround, target.surround),
     target.strays & ~later.strays == 0,
     target.is_open<words>(cells)
   decreases cells.size
@@ -637,10 +644,10 @@ proof fn attempt_joins_ring<words>(
       1 <= ring
         and (culprits & target.with_laid(attempt).strays != 0
           or (target.has(attempt)
-            and target.layout.ring_of(attempt.view) <= ring < target.layout.depth))
+            and target.surround.ring_of(attempt.view) <= ring < target.surround.depth))
     }
   } by {
-    prove target.respects(met, target.layout.copies.get(attempt.view) else 0)
+    prove target.respects(met, target.surround.copies.get(attempt.view) else 0)
     prove if ring == 2 and met & target.strays != 0 { culprits & target.strays != 0 }
     prove culprits & (target.strays | culprit(scene.position)) != 0
   }
@@ -694,11 +701,11 @@ proof fn attempt_places<words>(
       and (ring == 2 or placed[0] & (1 << 18) == 0)
     if placed[0] & later.strays == 0 {
       prove culprits & later.strays == 0
-      cells_are_near(target.layout, table)
-      prove every beside in table.halo { target.layout.cells.has(beside) }
+      cells_are_near(target.surround, table)
+      prove every beside in table.halo { target.surround.cells.has(beside) }
       prove has_small_halo(table)
-      unfold target.layout.closes_around(table, attempt.next, view)
-      prove any word in 0..words { placed[1 + word] & target.layout.over(cell, word) != 0 }
+      unfold target.surround.closes_around(table, attempt.next, view)
+      prove any word in 0..words { placed[1 + word] & target.surround.over(cell, word) != 0 }
     }
   }
 }
@@ -783,12 +790,12 @@ proof fn dead_end_is_final<words>(scene: Scene<words>, ending: Ending) {
 
   claim ending == covered or ending == out_of_steps or has_no_surround(table, scene.depth)
 
-  prove every layout: Layout {
-    if layout.is_surround(table) and layout.depth == scene.depth {
-      Target { layout, strays: 0 }.is_in(scene)
+  prove every surround: TableSurround {
+    if surround.is_allowed_by(table) and surround.depth == scene.depth {
+      Target { surround, strays: 0 }.is_in(scene)
     }
   } by {
-    halo_is_open(Target { layout, strays: 0 }, table, scene.open)
+    halo_is_open(Target { surround, strays: 0 }, table, scene.open)
   }
 }
 

@@ -6,7 +6,7 @@ part of general_rings
 // A copy's corner and its pose.
 type Place = (Int, Int)
 
-data Plan {
+data PlaneSurround {
   copies: Map<Place, Int>,  // each copy's ring
   cells: Map<Int, Place>,   // the copy over each cell that's covered
 }
@@ -19,18 +19,18 @@ spec fn Plane.puzzle(self) -> Puzzle {
 }
 
 spec fn Puzzle.has_no_surround(self, center: Int) -> Bool {
-  every plan: Plan {
-    not (plan.solves(self) and plan.copies.get((center, 0)) == 0)
+  every surround: PlaneSurround {
+    not (surround.solves(self) and surround.copies.get((center, 0)) == 0)
   }
 }
 
-spec fn Plan.solves(self, puzzle: Puzzle) -> Bool {
+spec fn PlaneSurround.solves(self, puzzle: Puzzle) -> Bool {
   opaque
   (every cell, place in @cells { @is_covered_by(puzzle, cell, place) })
     and every place, ring in @copies { @has_room_for(puzzle, place, ring) }
 }
 
-spec fn Plan.is_covered_by(self, puzzle: Puzzle, cell: Int, place: Place) -> Bool {
+spec fn PlaneSurround.is_covered_by(self, puzzle: Puzzle, cell: Int, place: Place) -> Bool {
   @copies.has(place)
     and 0 <= place.0 < puzzle.size
     and 0 <= place.1 < min(puzzle.footprints.size, 8)
@@ -39,7 +39,7 @@ spec fn Plan.is_covered_by(self, puzzle: Puzzle, cell: Int, place: Place) -> Boo
 }
 
 // It overlaps no other copy, and in an inner ring, its halo is covered by the next at the latest.
-spec fn Plan.has_room_for(self, puzzle: Puzzle, place: Place, ring: Int) -> Bool {
+spec fn PlaneSurround.has_room_for(self, puzzle: Puzzle, place: Place, ring: Int) -> Bool {
   0 <= place.1 < puzzle.footprints.size
     and ring <= puzzle.depth
     and (every offset in puzzle.footprints[place.1].body { @cells.get(place.0 + offset) == place })
@@ -52,11 +52,11 @@ spec fn Plan.has_room_for(self, puzzle: Puzzle, place: Place, ring: Int) -> Bool
       or every offset in puzzle.footprints[place.1].halo { @covers_by(place.0 + offset, ring + 1) })
 }
 
-spec fn Plan.has_by(self, place: Place, ring: Int) -> Bool {
+spec fn PlaneSurround.has_by(self, place: Place, ring: Int) -> Bool {
   @copies.get(place) is some(own) and own <= ring
 }
 
-spec fn Plan.covers_by(self, cell: Int, ring: Int) -> Bool {
+spec fn PlaneSurround.covers_by(self, cell: Int, ring: Int) -> Bool {
   @cells.get(cell) is some(place) and @has_by(place, ring)
 }
 

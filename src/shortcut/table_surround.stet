@@ -3,7 +3,7 @@
 // right, which is tested.
 import ./fits { Copy, Square, Table, View }
 
-pub data Layout {
+pub data TableSurround {
   depth: Int,
   copies: Map<View, Int>,   // each copy's ring
   cells: Map<Square, Int>,  // the ring of each cell that has to be covered
@@ -14,19 +14,19 @@ pub data Layout {
 // It's beyond any ring that the search builds.
 const no_ring = 4
 
-pub spec fn Layout.ring_of(self, view: View) -> Int { @copies.get(view) else no_ring }
-pub spec fn Layout.ring_at(self, cell: Square) -> Int { @cells.get(cell) else no_ring }
+pub spec fn TableSurround.ring_of(self, view: View) -> Int { @copies.get(view) else no_ring }
+pub spec fn TableSurround.ring_at(self, cell: Square) -> Int { @cells.get(cell) else no_ring }
 
-pub spec fn Layout.over(self, cell: Square, word: Int) -> u64 {
+pub spec fn TableSurround.over(self, cell: Square, word: Int) -> u64 {
   if @cells.has(cell) { @bits.get((cell, word)) else 0 } else { 0 }
 }
 
 pub spec fn has_no_surround<words>(table: Table<words>, depth: Int) -> Bool {
   opaque
-  every layout: Layout { layout.depth != depth or not layout.is_surround(table) }
+  every surround: TableSurround { surround.depth != depth or not surround.is_allowed_by(table) }
 }
 
-pub spec fn Layout.is_surround<words>(self, table: Table<words>) -> Bool {
+pub spec fn TableSurround.is_allowed_by<words>(self, table: Table<words>) -> Bool {
   opaque
   @has_center(table) and every cell, _ in @cells {
     -128 <= cell.x < 128
@@ -41,7 +41,7 @@ pub spec fn Layout.is_surround<words>(self, table: Table<words>) -> Bool {
 }
 
 // It has the shape itself, and each cell around that is covered by the first ring.
-pub spec fn Layout.has_center<words>(self, table: Table<words>) -> Bool {
+pub spec fn TableSurround.has_center<words>(self, table: Table<words>) -> Bool {
   (if table.center_copy() returns center and table.view(center) returns view { @copies.has(view) })
     and every cell in table.halo {
       @ring_at(cell) <= 1
@@ -50,7 +50,12 @@ pub spec fn Layout.has_center<words>(self, table: Table<words>) -> Bool {
 }
 
 // Either the viewed copy is the one over the cell, or it doesn't overlap that one.
-pub spec fn Layout.is_clear<words>(self, table: Table<words>, view: View, cell: Square) -> Bool {
+pub spec fn TableSurround.is_clear<words>(
+  self,
+  table: Table<words>,
+  view: View,
+  cell: Square,
+) -> Bool {
   if table.is_covered(view, cell) {
     @ring_of(view) <= @ring_at(cell)
   } else {
@@ -58,7 +63,7 @@ pub spec fn Layout.is_clear<words>(self, table: Table<words>, view: View, cell: 
   }
 }
 
-pub spec fn Layout.has_copy<words>(
+pub spec fn TableSurround.has_copy<words>(
   self,
   table: Table<words>,
   cell: Square,
@@ -72,12 +77,17 @@ pub spec fn Layout.has_copy<words>(
   }
 }
 
-pub spec fn Layout.has<words>(self, table: Table<words>, laid: Copy, view: View) -> Bool {
+pub spec fn TableSurround.has<words>(self, table: Table<words>, laid: Copy, view: View) -> Bool {
   @copies.has(view) and (@ring_of(view) >= @depth or @closes_around(table, laid, view))
 }
 
 // Each cell around the copy is covered, by the next ring at the latest.
-pub spec fn Layout.closes_around<words>(self, table: Table<words>, laid: Copy, view: View) -> Bool {
+pub spec fn TableSurround.closes_around<words>(
+  self,
+  table: Table<words>,
+  laid: Copy,
+  view: View,
+) -> Bool {
   opaque
   every near in table.halo {
     if table.placed(laid, near) returns cell {
