@@ -71,18 +71,18 @@ pub simd fn page(
       and shown.is_sound(shape, mirrors)
   }
 
-  var page = Page {}, quick = Shortcut.new()
+  var page = Page {}, shortcuts = Shortcut.new()
   shapes.each_in(batch, entry => {
     add_name(edit page.text, entry)
     match entry {
       :small(bitmap) => {
-        found = quick.decide(bitmap, mirrors, limits)
+        found = shortcuts.decide(bitmap, mirrors, limits)
         if not style.uses_evidence(found) {
           page.add_summary(found, style)
         } else {
           shape = bitmap.shape()
-          usual = shortcut.with_usual_evidence(found, shape, mirrors, limits)
-          page.add(shape, usual, style, mirrors)
+          shown = shortcut.with_general_evidence(found, shape, mirrors, limits)
+          page.add(shape, shown, style, mirrors)
         }
       }
       :large(shape) => page.add(shape, verdict.decide(shape, mirrors, limits), style, mirrors)

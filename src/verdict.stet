@@ -42,8 +42,8 @@ fn Progress.note_stop(edit self, is_too_large: Bool) {
 
 // Nearly all shapes that don't tile are stopped by their first few rings, which is far quicker than
 // trying every board. So a first round has these limits, and few shapes reach the second.
-const quick_copies = 2
-const quick_rings = 3
+const first_round_copies = 2
+const first_round_rings = 3
 
 pub fn decide(shape: Shape, mirrors: Mirrors, limits: Limits) -> Verdict {
   resume(shape, mirrors, limits, Progress.new())
@@ -79,7 +79,10 @@ pub fn resume(shape: Shape, mirrors: Mirrors, limits: Limits, take known: Progre
   // A search that has stopped would only stop again, so it's left out of the second round.
   var board_budget = limits.budget, max_copies = limits.copies
   var ring_budget = limits.budget, max_rings = limits.rings
-  for (round_copies, round_rings) in [(quick_copies, quick_rings), (limits.copies, limits.rings)] {
+  for (round_copies, round_rings) in [
+    (first_round_copies, first_round_rings),
+    (limits.copies, limits.rings),
+  ] {
     while progress.copies < min(round_copies, max_copies) {
       found = general_boards.find_patch(
         shape,

@@ -5,7 +5,7 @@ import ../shapes/bitmap { Bitmap }
 import ../shapes/geometry { Bounds, Move, origin, touching }
 import ../shapes/outline { Outline }
 import ../shortcut/fits { Table }
-import ../shortcut/shortcut_rings { Corona, Depth }
+import ../shortcut/shortcut_rings { RingSearch, Depth }
 import ./general_outline
 
 // The plain version finishes each ring before it starts the next, and tries every way to do so.
@@ -96,17 +96,17 @@ test "a ring of long copies takes little more memory than its plane" {
   )
 }
 
-// Returns what the quick search finds, which uses no stamps, if the text is one small shape.
+// Returns what the shortcut finds, which uses no stamps, if the text is one small shape.
 fn real_surround(text: Str, mirrors: Mirrors, depth: Depth) -> (PlaneSurround, Plane)? {
   // This runs the very definition that the proof uses, which an `expect` can't.
   tested claim if succeeds and result is some((surround, plane)) { surround.solves(plane.puzzle()) }
 
   [shape] = notation.read_shapes(text) else return none
   if shape.squares.size > fits.max_squares { return none }
-  var table: Table<8> = Table.new(), quick: Corona<8> = Corona.new(), budget = ample
+  var table: Table<8> = Table.new(), ring_search: RingSearch<8> = RingSearch.new(), budget = ample
   table.load(try Bitmap.of(shape), mirrors)
-  if not quick.surrounds(edit table, depth, :whole, edit budget) { return none }
-  found = try Surround.checked(shape, mirrors, depth, quick.members(table))
+  if not ring_search.surrounds(edit table, depth, :whole, edit budget) { return none }
+  found = try Surround.checked(shape, mirrors, depth, ring_search.members(table))
 
   (poses, margin) = (shape.poses(mirrors), margin_for(shape, depth))
   side = 2 * margin + 1

@@ -14,11 +14,11 @@ pub data Line { row: Int, column: Int, drawing: Text, is_flipped: Bool }
 pub data Layout { lines: List<Line>, is_reversed: Bool }
 
 pub fn best_layout(room: Shape, shape: Shape, mirrors: Mirrors, patch: Patch) -> Layout {
-  usual = best_lines(room, shape, patterns(shape, patch))
+  unreversed = best_lines(room, shape, patterns(shape, patch))
   reversed = best_lines(room, shape, patterns(shape, patch).map(pattern => pattern.reversed()))
   is_allowed = mirrors == :allowed or not reversed.any(line => line.is_flipped)
-  is_reversed = is_allowed and cuts_and_tiles(reversed) < cuts_and_tiles(usual)
-  Layout { lines: if is_reversed { reversed } else { usual }, is_reversed }
+  is_reversed = is_allowed and cuts_and_tiles(reversed) < cuts_and_tiles(unreversed)
+  Layout { lines: if is_reversed { reversed } else { unreversed }, is_reversed }
 }
 
 fn cuts_and_tiles(layout: [Line]) -> (Int, Int) {

@@ -96,12 +96,12 @@ test "a surround of any depth is drawn with just its own copies" {
 }
 
 // It's drawn if the general search runs out of steps on the same board.
-test "the solid tile in the quick search's own patch is the shape as it was drawn" {
-  var quick = Shortcut.new()
+test "the solid tile in the shortcut's own patch is the shape as it was drawn" {
+  var shortcuts = Shortcut.new()
   shape = each(drawn("...#./.####/##.../#....").poses(:allowed)).shape
   small = Bitmap.of(shape) else panic("it's small")
   limits = Limits { copies: 4, rings: 2, budget: ample }
-  :tiles_by_board(patch) = quick.decide(small, :allowed, limits) else panic("it needs a board")
+  :tiles_by_board(patch) = shortcuts.decide(small, :allowed, limits) else panic("it needs a board")
   expect tiles_in(of_patch(shape, patch), "█").map(squares => Shape.new(copy squares)) == [shape]
 }
 

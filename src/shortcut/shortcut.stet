@@ -1,5 +1,6 @@
-// Quick ways to the verdict on a small shape. They give the verdict that verdict.decide would,
-// with evidence that passes the same checks, though it may be another patch or surround.
+// Faster ways to the verdict on a small shape. Given enough effort, it's the verdict of the general
+// searches, with evidence that passes the same checks, though it may be another patch or surround.
+// At a low effort, the shortcuts can settle a shape that the general searches leave undecided.
 import ../budget { Budget, OutOfSteps, TooLarge }
 import ../evidence/hole { has_hole }
 import ../evidence/patch { Patch }
@@ -15,10 +16,13 @@ import ../verdict { Limits, Progress, Verdict }
 import ./fits { Table }
 import ./shortcut_boards { Packer }
 import ./shortcut_outline
-import ./shortcut_rings { Corona, Depth, Halos }
+import ./shortcut_rings { RingSearch, Depth, Halos }
 
 // The searches for shapes whose fits take that many words.
-type Searches<words> { table: Table<words> = Table.new(), corona: Corona<words> = Corona.new() }
+type Searches<words> {
+  table: Table<words> = Table.new(),
+  ring_search: RingSearch<words> = RingSearch.new(),
+}
 
 // Its memory is used again for each shape, and nothing else carries over.
 pub type Shortcut {
@@ -51,15 +55,15 @@ pub spec fn was_exhausted(small: Bitmap, mirrors: Mirrors, depth: Int) -> Bool {
 }
 
 spec fn was_exhausted_on<words>(small: Bitmap, mirrors: Mirrors, depth: Int) -> Bool {
-  any Corona<words>.surrounds(_, table, searched, _, _) returned false {
+  any RingSearch<words>.surrounds(_, table, searched, _, _) returned false {
     table.is_for(small, mirrors) and searched == depth
   }
 }
 
-// It's as far as any quick search has come. Their surrounds are only sure to be real up to two
+// It's as far as any shortcut has come. Their surrounds are only sure to be real up to two
 // rings.
 spec fn keeps_findings(progress: Progress) -> Bool {
-  (every Corona.surrounds(_, _, depth, halos, _) returned is_found {
+  (every RingSearch.surrounds(_, _, depth, halos, _) returned is_found {
     if is_found and halos == :whole { progress.deepest.depth >= min(depth, 2) }
   })
     and every Packer.fill(_, _, copy_count, _) returned filling {
@@ -67,7 +71,7 @@ spec fn keeps_findings(progress: Progress) -> Bool {
     }
 }
 
-// The quick outline match counts no steps, so it would settle shapes with no effort at all.
+// The shortcut for outlines counts no steps, so it would settle shapes with no effort at all.
 inline fn has_shortcuts(square_count: Size, limits: Limits) -> Bool {
   square_count <= fits.max_squares and limits.budget.steps_left > 0
 }
@@ -186,7 +190,7 @@ simd fn Searches.search(
   @table.load(small, mirrors)
   if not @surrounds(1, :whole, edit budget) { return :cannot_tile(Surround.bare()) }
   shape = small.shape()
-  progress.deepest = checked(shape, mirrors, 1, @corona.members(@table))
+  progress.deepest = checked(shape, mirrors, 1, @ring_search.members(@table))
   if limits.rings < 2 { return none }
   if @surrounds(2, :hard_cells, edit budget) {
     if rare_match(shape, mirrors, limits, traced) is some(found) {
@@ -194,7 +198,7 @@ simd fn Searches.search(
     }
 
     if @surrounds(2, :whole, edit budget) {
-      progress.deepest = checked(shape, mirrors, 2, @corona.members(@table))
+      progress.deepest = checked(shape, mirrors, 2, @ring_search.members(@table))
       return @decide_stubborn(small, mirrors, limits, edit progress, edit budget)
     }
   }
@@ -220,7 +224,7 @@ fn rare_match(
 
 // Most shapes that take two rings tile in a patch of up to this many copies. Larger boards are only
 // quick once the neighbors that can't be in a tiling are banned.
-const usual_copies = 4
+const copies_before_bans = 4
 const passes_per_ban = 8000
 
 // It's for a shape that matches no criterion, and takes two rings.
@@ -247,7 +251,7 @@ simd fn Searches.decide_stubborn(
   shape = small.shape()
   var packer: Packer<words> = Packer.new()
   packer.load(@table)
-  for copy_count in 1..=min(usual_copies, limits.copies) {
+  for copy_count in 1..=min(copies_before_bans, limits.copies) {
     if @pack(edit packer, shape, mirrors, copy_count, edit budget) is some(patch) {
       return :tiles_by_board(patch)
     }
@@ -260,15 +264,19 @@ simd fn Searches.decide_stubborn(
       return :cannot_tile(progress.deepest)
     }
 
-    // Three rings from the quick search may not be real.
-    if Surround.checked(shape, mirrors, 3, @corona.members(@table)) is some(three_rings) {
+    // Three rings from the shortcut may not be real.
+    if Surround.checked(shape, mirrors, 3, @ring_search.members(@table)) is some(three_rings) {
       progress.deepest = three_rings
     }
   }
 
-  for copy_count in usual_copies + 1..=limits.copies {
-    if copy_count == usual_copies + 1 and not @survives_bans(edit packer, 2, edit budget) { break }
-    if copy_count == 2 * usual_copies + 1 and not @survives_bans(edit packer, 3, edit budget) {
+  for copy_count in copies_before_bans + 1..=limits.copies {
+    if copy_count == copies_before_bans + 1 and not @survives_bans(edit packer, 2, edit budget) {
+      break
+    }
+
+    if copy_count == 2 * copies_before_bans + 1
+        and not @survives_bans(edit packer, 3, edit budget) {
       break
     }
 
@@ -290,7 +298,7 @@ fn Searches.survives_bans(
   depth: Depth,
   edit budget: Budget,
 ) -> Bool {
-  while @corona.ban_neighbors(edit @table, depth, passes_per_ban, edit budget) > 0 {}
+  while @ring_search.ban_neighbors(edit @table, depth, passes_per_ban, edit budget) > 0 {}
   packer.load(@table)
   @surrounds(1, :whole, edit budget)
 }
@@ -310,7 +318,7 @@ fn Searches.pack(
 }
 
 inline fn Searches.surrounds(edit self, depth: Depth, halos: Halos, edit budget: Budget) -> Bool {
-  @corona.surrounds(edit @table, depth, halos, edit budget)
+  @ring_search.surrounds(edit @table, depth, halos, edit budget)
 }
 
 fn checked(shape: Shape, mirrors: Mirrors, depth: Size, members: [Member]) -> Surround {
@@ -319,7 +327,7 @@ fn checked(shape: Shape, mirrors: Mirrors, depth: Size, members: [Member]) -> Su
 
 // Replaces a verdict's evidence with what verdict.decide finds, so that a picture doesn't depend on
 // which search found it. It stays as it is if the general search stops early.
-pub fn with_usual_evidence(
+pub fn with_general_evidence(
   found: Verdict,
   shape: Shape,
   mirrors: Mirrors,
@@ -327,44 +335,48 @@ pub fn with_usual_evidence(
 ) -> Verdict {
   claim if found.is_sound(shape, mirrors) { result.is_sound(shape, mirrors) }
   claim match found {
-    :cannot_tile(deepest) => result is :cannot_tile(usual) and usual.depth == deepest.depth
-    :tiles_by_board(patch) => result is :tiles_by_board(usual) and usual.board == patch.board
-    :undecided(progress) => result is :undecided(usual)
-      and usual.deepest.depth == progress.deepest.depth
-      and usual == Progress { ..progress, deepest: usual.deepest }
+    :cannot_tile(deepest) => result is :cannot_tile(general) and general.depth == deepest.depth
+    :tiles_by_board(patch) => result is :tiles_by_board(general) and general.board == patch.board
+    :undecided(progress) => result is :undecided(general)
+      and general.deepest.depth == progress.deepest.depth
+      and general == Progress { ..progress, deepest: general.deepest }
     :tiles_by_outline(_, _) => result == found
   }
 
   if not has_shortcuts(shape.squares.size, limits) { return found }
   match found {
     :tiles_by_outline(_, _) => found
-    :tiles_by_board(patch) => :tiles_by_board(usual_patch(patch, shape, mirrors, limits))
-    :cannot_tile(deepest) => :cannot_tile(usual_surround(deepest, shape, mirrors, limits))
+    :tiles_by_board(patch) => :tiles_by_board(general_patch(patch, shape, mirrors, limits))
+    :cannot_tile(deepest) => :cannot_tile(general_surround(deepest, shape, mirrors, limits))
     :undecided(progress) => :undecided(Progress {
       ..progress,
-      deepest: usual_surround(progress.deepest, shape, mirrors, limits),
+      deepest: general_surround(progress.deepest, shape, mirrors, limits),
     })
   }
 }
 
-fn usual_patch(found: Patch, shape: Shape, mirrors: Mirrors, limits: Limits) -> Patch {
+fn general_patch(found: Patch, shape: Shape, mirrors: Mirrors, limits: Limits) -> Patch {
   var budget = limits.budget
-  usual = general_boards.find_patch_on(shape, mirrors, found.board, edit budget) catch OutOfSteps {}
-      | TooLarge {} {
+  general = general_boards.find_patch_on(
+    shape,
+    mirrors,
+    found.board,
+    edit budget,
+  ) catch OutOfSteps {} | TooLarge {} {
     return found
   }
 
-  usual else panic("the general search fills any board that the quick one does")
+  general else panic("the general search fills any board that the shortcut does")
 }
 
-fn usual_surround(found: Surround, shape: Shape, mirrors: Mirrors, limits: Limits) -> Surround {
-  // One of any other depth didn't come from the quick search.
+fn general_surround(found: Surround, shape: Shape, mirrors: Mirrors, limits: Limits) -> Surround {
+  // One of any other depth didn't come from the shortcut.
   depth = Depth.of(found.depth) else return found
   var budget = limits.budget
-  usual = general_rings.find_surround(shape, mirrors, depth, edit budget) catch OutOfSteps {}
+  general = general_rings.find_surround(shape, mirrors, depth, edit budget) catch OutOfSteps {}
       | TooLarge {} {
     return found
   }
 
-  usual else panic("the general search misses no surround")
+  general else panic("the general search misses no surround")
 }

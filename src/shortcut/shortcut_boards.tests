@@ -4,14 +4,14 @@ import ../samples { all_shapes, ample, drawn, grown }
 import ../shapes/bitmap { Bitmap }
 import ../shapes/geometry { Mirrors }
 import ../shapes/shape { Shape }
-import ./shortcut_rings { Corona }
+import ./shortcut_rings { RingSearch }
 
-fn expect_same_as_torus(shape: Shape, mirrors: Mirrors, max_copies: Int, has_bans: Bool) {
+fn expect_same_as_general(shape: Shape, mirrors: Mirrors, max_copies: Int, has_bans: Bool) {
   var table: Table<4> = Table.new(), packer: Packer<4> = Packer.new(), budget = ample
   table.load(Bitmap.of(shape) else panic("it's small"), mirrors)
   if has_bans {
-    var corona: Corona<4> = Corona.new()
-    _ = corona.ban_neighbors(edit table, 2, 3000, edit budget)
+    var ring_search: RingSearch<4> = RingSearch.new()
+    _ = ring_search.ban_neighbors(edit table, 2, 3000, edit budget)
   }
 
   packer.load(table)
@@ -26,13 +26,17 @@ fn expect_same_as_torus(shape: Shape, mirrors: Mirrors, max_copies: Int, has_ban
 
 test "it fills the same first board as the general search" {
   mirrors = each(Mirrors.all)
-  for shape in all_shapes(each(1..=7), :allowed) { expect_same_as_torus(shape, mirrors, 4, false) }
+  for shape in all_shapes(each(1..=7), :allowed) {
+    expect_same_as_general(shape, mirrors, 4, false)
+  }
 }
 
 test "bans lose no tiling" {
   set_time_limit(120s)
   mirrors = each(Mirrors.all)
-  for shape in all_shapes(each(4, 5, 6), :allowed) { expect_same_as_torus(shape, mirrors, 3, true) }
+  for shape in all_shapes(each(4, 5, 6), :allowed) {
+    expect_same_as_general(shape, mirrors, 3, true)
+  }
 }
 
 test "it fills the same first board as the general search, for larger shapes" (
@@ -41,7 +45,7 @@ test "it fills the same first board as the general search, for larger shapes" (
   mirrors: Mirrors,
   has_bans: Bool,
 ) {
-  expect_same_as_torus(grown(choices[..size % 21]), mirrors, 2, has_bans)
+  expect_same_as_general(grown(choices[..size % 21]), mirrors, 2, has_bans)
 }
 
 test "it stops when its steps run out" {

@@ -13,7 +13,7 @@ pub const max_size = 64
 // A bit for each position on the outline.
 type Starts = u64
 
-type Boundary {
+type ShortOutline {
   size: Int where 4 <= it <= max_size,
   all: Starts,
   low: Starts,
@@ -31,7 +31,7 @@ type BySize = [Starts; max_size + 1]
 
 // What's known of the last outline. Entries for sizes that it doesn't have are left over.
 pub type Matcher {
-  outline: Boundary = Boundary { size: 4, all: 0, low: 0, high: 0, first: Point(0, 0) },
+  outline: ShortOutline = ShortOutline { size: 4, all: 0, low: 0, high: 0, first: Point(0, 0) },
   longest_palindrome: Int = 0,
   longest_slid: Int = 0,
   reversing: BySize = [0; max_size + 1],  // its last step is the opposite of its first
@@ -76,7 +76,7 @@ pub simd fn Matcher.find(edit self, shape: Bitmap) -> Finding {
 }
 
 // Returns none if the walk closes too soon, since the other edges are then around a hole.
-inline fn traced(ways_out: [u64; 32], first_x: Int, size: Int) -> Boundary? {
+inline fn traced(ways_out: [u64; 32], first_x: Int, size: Int) -> ShortOutline? {
   var x = first_x, y = 0, low: u64 = 0, high: u64 = 0, returns = 0
   for at in 0..size {
     way = ways_out[y] >> x
@@ -90,27 +90,29 @@ inline fn traced(ways_out: [u64; 32], first_x: Int, size: Int) -> Boundary? {
   }
 
   if returns != 1 or x != first_x or y != 0 { return none }
-  Boundary { size, all: u64.max_value() >> (64 - size), low, high, first: Point(first_x, 0) }
+  ShortOutline { size, all: u64.max_value() >> (64 - size), low, high, first: Point(first_x, 0) }
 }
 
 // Moves each bit back by some positions, around the outline. What's above the outline's own bits
 // means nothing, so the result has to be masked.
-inline fn Boundary.back(self, starts: Starts, by: Int) -> Starts {
+inline fn ShortOutline.back(self, starts: Starts, by: Int) -> Starts {
   (starts >> (by & 63)) | (starts <<% ((@size - by) & 63))
 }
 
-inline fn Boundary.has(self, starts: Starts, position: Int) -> Bool {
+inline fn ShortOutline.has(self, starts: Starts, position: Int) -> Bool {
   (starts >> @wrapped(position)) & 1 == 1
 }
 
-inline fn Boundary.wrapped(self, position: Int) -> Int { position - @size * Int(position >= @size) }
+inline fn ShortOutline.wrapped(self, position: Int) -> Int {
+  position - @size * Int(position >= @size)
+}
 
 // Stretches are tried in order of their start, and then of their size.
 const no_stretch = 64 * 128
 inline fn first_stretch(starts: Starts, size: Int) -> Int { 128 * starts.trailing_zeros() + size }
 
 // B C A B̂ Ĉ Â
-inline fn Matcher.by_slides(edit self, outline: Boundary) -> List<Move>? {
+inline fn Matcher.by_slides(edit self, outline: ShortOutline) -> List<Move>? {
   half = outline.size / 2
   (@slid[0], @slid[1]) = (outline.all, @reversing[half + 1])
   var longest = 1
@@ -143,7 +145,7 @@ inline fn Matcher.by_slides(edit self, outline: Boundary) -> List<Move>? {
 }
 
 // P Q A P' Q' Â
-inline fn Matcher.by_half_turns(edit self, outline: Boundary) -> List<Move>? {
+inline fn Matcher.by_half_turns(edit self, outline: ShortOutline) -> List<Move>? {
   (@palindromes[0], @palindromes[1]) = (outline.all, outline.all)
   var longest = 1
   while longest + 1 < outline.size and @palindromes[longest] | @palindromes[longest - 1] != 0 {
@@ -188,7 +190,7 @@ inline fn Matcher.by_half_turns(edit self, outline: Boundary) -> List<Move>? {
 }
 
 // Finds the stretches that are A, then one of the sides, and then Â, with A as long as can be.
-inline fn Boundary.find_strips(self, reversing: BySize, sides: BySize, edit strips: BySize) {
+inline fn ShortOutline.find_strips(self, reversing: BySize, sides: BySize, edit strips: BySize) {
   (strips[0], strips[1]) = (sides[0], sides[1])
   for size in 2..@size {
     strips[size] = (reversing[size] & @back(strips[size - 2], 1)) | (~reversing[size] & sides[size])
@@ -196,7 +198,7 @@ inline fn Boundary.find_strips(self, reversing: BySize, sides: BySize, edit stri
 }
 
 // Returns the first position that cuts a side into two palindromes.
-inline fn Matcher.cut(self, outline: Boundary, start: Int, size: Int, longest: Int) -> Int {
+inline fn Matcher.cut(self, outline: ShortOutline, start: Int, size: Int, longest: Int) -> Int {
   var p = max(0, size - longest)
   while not (outline.has(@palindromes[p], start)
       and outline.has(@palindromes[size - p], start + p)) {
@@ -206,7 +208,7 @@ inline fn Matcher.cut(self, outline: Boundary, start: Int, size: Int, longest: I
   start + p
 }
 
-inline fn Boundary.corner(self, position: Int) -> Point {
+inline fn ShortOutline.corner(self, position: Int) -> Point {
   before = (u64(1) << @wrapped(position)) - 1
   (across, upright) = (before & ~@low, before & @low)
   @first.plus(
@@ -217,6 +219,6 @@ inline fn Boundary.corner(self, position: Int) -> Point {
   )
 }
 
-inline fn Boundary.turn(self, from: Int, to: Int, turns: Turns) -> Move {
+inline fn ShortOutline.turn(self, from: Int, to: Int, turns: Turns) -> Move {
   Move.taking(@corner(from), @corner(to), Orientation { turns })
 }

@@ -3,7 +3,7 @@ import ../samples { all_shapes, ample, enlarged, grown }
 import ../shapes/outline { Outline }
 import ../shapes/shape { Shape }
 
-fn expect_same_as_criteria(edit matcher: Matcher, shape: Shape) {
+fn expect_same_as_general(edit matcher: Matcher, shape: Shape) {
   found = matcher.find(Bitmap.of(shape) else return)
   outline = Outline.of(shape) else {
     expect found is :has_hole | :too_long
@@ -12,11 +12,11 @@ fn expect_same_as_criteria(edit matcher: Matcher, shape: Shape) {
 
   expect (found is :too_long) == (outline.word.size > max_size)
   if found is :too_long { return }
-  if general_outline.find_match(shape, outline, :forbidden, ample) is some(plain)
-      and plain.criterion != :quarter_turns {
-    :matched(quick) = found else panic("the match was missed")
-    expect quick.criterion == plain.criterion
-    expect symmetry.generated_patch(shape, :forbidden, quick.moves) == plain.patch
+  if general_outline.find_match(shape, outline, :forbidden, ample) is some(general)
+      and general.criterion != :quarter_turns {
+    :matched(matched) = found else panic("the match was missed")
+    expect matched.criterion == general.criterion
+    expect symmetry.generated_patch(shape, :forbidden, matched.moves) == general.patch
   } else {
     expect found is :unmatched
     for mirrors in Mirrors.all {
@@ -30,7 +30,7 @@ test "it finds the general matcher's patch for every pose of up to 9 squares" {
   set_time_limit(120s)
   var matcher = Matcher.new()
   for shape in all_shapes(each(1..=9), :allowed) {
-    for pose in shape.poses(:allowed) { expect_same_as_criteria(edit matcher, pose.shape) }
+    for pose in shape.poses(:allowed) { expect_same_as_general(edit matcher, pose.shape) }
   }
 }
 
@@ -40,11 +40,11 @@ test "it finds the general matcher's patch on long outlines" {
   var matcher = Matcher.new()
   scale = each(3, 4, 5)
   for shape in all_shapes(8, :allowed) {
-    expect_same_as_criteria(edit matcher, enlarged(shape, scale))
+    expect_same_as_general(edit matcher, enlarged(shape, scale))
   }
 }
 
 test "it finds the general matcher's patch" (choices: [u8; 40], size: u8) {
   var matcher = Matcher.new()
-  expect_same_as_criteria(edit matcher, grown(choices[..size % 41]))
+  expect_same_as_general(edit matcher, grown(choices[..size % 41]))
 }

@@ -71,7 +71,7 @@ inline fn choice_of(fit_count: Int, eases: Eases, need: Need, position: Int) -> 
   u64.wrap(fit_count * eases[slot_of(need)] + position)
 }
 
-pub type Corona<words> {
+pub type RingSearch<words> {
   depth: Depth = 1,
   halo_end: Size = 0,  // the end of the halo's cells that are needed around each inner copy
   // A stack of lists of open cells, with one more for each copy that's laid. The first is the
@@ -85,10 +85,10 @@ pub type Corona<words> {
 
 data Laid { copy_of: Copy, view: View, ring: u8 }
 
-pub fn Corona.new() -> Corona<words> { Corona {} }
+pub fn RingSearch.new() -> RingSearch<words> { RingSearch {} }
 
 // Says whether there are that many rings.
-pub inline fn Corona.surrounds(
+pub inline fn RingSearch.surrounds(
   edit self,
   edit table: Table<words>,
   depth: Depth,
@@ -110,14 +110,14 @@ pub inline fn Corona.surrounds(
 }
 
 // Returns the copies of the last surround that was found.
-pub inline fn Corona.members(self, table: Table<words>) -> List<Member> {
+pub inline fn RingSearch.members(self, table: Table<words>) -> List<Member> {
   @laid[..@laid_count].map(laid => Member { move: table.move_of(laid.copy_of), ring: laid.ring })
 }
 
 // Bans the neighbors that are in no surround of that depth, as far as a short search for each can
 // tell. Each ban holds around every copy, so it shortens the later searches. Returns their number.
 // A short search has the steps for so many passes over the halo.
-pub simd fn Corona.ban_neighbors(
+pub simd fn RingSearch.ban_neighbors(
   edit self,
   edit table: Table<words>,
   depth: Depth,
@@ -157,7 +157,12 @@ pub simd fn Corona.ban_neighbors(
 }
 
 // Lays the shape itself, and returns the hardest cell around it, unless nothing fits that.
-inline fn Corona.begin(edit self, edit table: Table<words>, depth: Depth, halos: Halos) -> Choice? {
+inline fn RingSearch.begin(
+  edit self,
+  edit table: Table<words>,
+  depth: Depth,
+  halos: Halos,
+) -> Choice? {
   claim table.extends(old table)
   claim if result is none { has_no_surround(table, depth) }
   claim if result is not none {
@@ -256,11 +261,11 @@ inline fn Corona.begin(edit self, edit table: Table<words>, depth: Depth, halos:
   hardest
 }
 
-inline fn Corona.make_room(edit self, open_size: Int, laid_size: Int) {
+inline fn RingSearch.make_room(edit self, open_size: Int, laid_size: Int) {
   if open_size > @open.size or laid_size > @laid.size { @grow(2 * open_size, 2 * laid_size) }
 }
 
-fn Corona.grow(edit self, open_size: Int, laid_size: Int) {
+fn RingSearch.grow(edit self, open_size: Int, laid_size: Int) {
   @open.grow_to(open_size, 0)
   @laid.grow_to(laid_size, Laid {
     copy_of: Copy { facing: 0, square: 0, cell: Square(0, 0) },
@@ -276,7 +281,7 @@ const covered: Ending = 1
 const out_of_steps: Ending = 2
 
 // With one ring there are no halos to add, so that case has machine code of its own.
-inline fn Corona.cover_from(
+inline fn RingSearch.cover_from(
   edit self,
   table: Table<words>,
   position: Size,
@@ -293,7 +298,7 @@ inline fn Corona.cover_from(
   @cover_one(table, position, start, end, hardest)
 }
 
-simd fn Corona.cover_one(
+simd fn RingSearch.cover_one(
   edit self,
   table: Table<words>,
   position: Size,
@@ -308,7 +313,7 @@ simd fn Corona.cover_one(
   @cover(table, position, start, end, hardest, false)
 }
 
-simd fn Corona.cover_many(
+simd fn RingSearch.cover_many(
   edit self,
   table: Table<words>,
   position: Size,
@@ -327,7 +332,7 @@ simd fn Corona.cover_many(
 const steps_per_copy = 16
 
 // Tries each copy over the hardest of the open cells, as the one at this position in `laid`.
-inline fn Corona.cover(
+inline fn RingSearch.cover(
   edit self,
   table: Table<words>,
   position: Size,
@@ -511,7 +516,7 @@ inline fn narrowed<words>(
 }
 
 // Lists the cells around a copy that aren't covered or needed yet.
-inline fn Corona.add_halo(
+inline fn RingSearch.add_halo(
   edit self,
   table: Table<words>,
   position: Size,

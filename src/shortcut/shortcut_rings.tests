@@ -9,25 +9,27 @@ import ../shapes/shape { Shape }
 data Outcome { is_found: Bool, halo_size: Size, most_laid: Size }
 
 fn expect_same_in<words>(shape: Shape, mirrors: Mirrors, depth: Depth) -> Outcome {
-  var table: Table<words> = Table.new(), corona: Corona<words> = Corona.new(), budget = ample
+  var table: Table<words> = Table.new()
+  var ring_search: RingSearch<words> = RingSearch.new()
+  var budget = ample
   table.load(Bitmap.of(shape) else panic("it's small"), mirrors)
   expected = general_rings.find_surround(shape, mirrors, depth, edit budget) is not none
-  is_found = corona.surrounds(edit table, depth, :whole, edit budget)
+  is_found = ring_search.surrounds(edit table, depth, :whole, edit budget)
   expect is_found == expected or (is_found and depth == 3)
   if is_found and depth < 3 {
-    expect Surround.checked(shape, mirrors, depth, corona.members(table)) is not none
+    expect Surround.checked(shape, mirrors, depth, ring_search.members(table)) is not none
   }
 
-  most_laid = corona.laid.count(laid => laid.ring > 0)
+  most_laid = ring_search.laid.count(laid => laid.ring > 0)
   if expected {
-    expect corona.surrounds(edit table, depth, :hard_cells, edit budget)
+    expect ring_search.surrounds(edit table, depth, :hard_cells, edit budget)
   }
 
   Outcome { is_found, halo_size: table.halo.size, most_laid }
 }
 
 // It uses as many words as the program would.
-fn expect_same_as_rings(shape: Shape, mirrors: Mirrors, depth: Depth) -> Outcome {
+fn expect_same_as_general(shape: Shape, mirrors: Mirrors, depth: Depth) -> Outcome {
   match fits.word_count(shape.squares.size, mirrors) {
     1 => expect_same_in<1>(shape, mirrors, depth)
     2 => expect_same_in<2>(shape, mirrors, depth)
@@ -42,7 +44,7 @@ test "it's exhausted just when the general search is, for every shape of up to 8
   set_time_limit(120s)
   (mirrors, depth) = (each(Mirrors.all), each(1, 2))
   for shape in all_shapes(each(1..=8), :allowed) {
-    _ = expect_same_as_rings(shape, mirrors, depth)
+    _ = expect_same_as_general(shape, mirrors, depth)
     _ = expect_same_in<4>(shape, mirrors, depth)
   }
 }
@@ -64,7 +66,7 @@ test "it agrees with the general search on shapes of up to 63 squares" (
 ) {
   shape = grown(choices[..size % 63])
   if Bitmap.of(shape) is not none {
-    _ = expect_same_as_rings(shape, mirrors, 1 + Int(has_two_rings))
+    _ = expect_same_as_general(shape, mirrors, 1 + Int(has_two_rings))
   }
 }
 
@@ -73,7 +75,7 @@ test "it agrees with the general search on each shape of 7 squares, enlarged to 
   set_time_limit(120s)
   (mirrors, depth) = (each(Mirrors.all), each(1, 2))
   for shape in all_shapes(7, :allowed) {
-    _ = expect_same_as_rings(enlarged(shape, 3), mirrors, depth)
+    _ = expect_same_as_general(enlarged(shape, 3), mirrors, depth)
   }
 }
 
@@ -89,7 +91,7 @@ test "it backs out of dead ends beyond the 31st copy" {
     ("#/#########################/#", 1, Mirrors.forbidden, 2, true),
   )
 
-  outcome = expect_same_as_rings(enlarged(drawn(text), scale), mirrors, depth)
+  outcome = expect_same_as_general(enlarged(drawn(text), scale), mirrors, depth)
   expect outcome.most_laid > 31 and outcome.is_found == is_found
 }
 
@@ -100,13 +102,13 @@ test "a halo may have more cells than there are slots for their eases" {
   gap = ".".repeat(bitmap.max_side - 2)
   shape = drawn(".{gap}#/".repeat(2) + bar + "/#{gap}#".repeat(4) + "/#".repeat(23))
   (mirrors, depth) = (each(Mirrors.all), each(1..=3))
-  outcome = expect_same_as_rings(shape, mirrors, depth)
+  outcome = expect_same_as_general(shape, mirrors, depth)
   expect outcome.halo_size == 132 and outcome.is_found == (mirrors == :allowed and depth == 1)
 }
 
 test "it builds two rings around a halo that has more cells than slots" {
   set_time_limit(120s)
-  outcome = expect_same_as_rings(drawn("{bar}/#/#/{bar}"), each(Mirrors.all), 2)
+  outcome = expect_same_as_general(drawn("{bar}/#/#/{bar}"), each(Mirrors.all), 2)
   expect outcome.halo_size == 130 and outcome.is_found
 }
 
@@ -119,34 +121,34 @@ test "it builds three rings around the longest shapes that it takes" {
     (bar + "/###", true),
     (bar + "/#...#", false),
   )
-  expect expect_same_as_rings(drawn(text), each(Mirrors.all), 3).is_found == is_found
+  expect expect_same_as_general(drawn(text), each(Mirrors.all), 3).is_found == is_found
 }
 
 test "a full stack is never taken for exhaustion, and doesn't spoil the next search" {
   set_time_limit(120s)
-  var table: Table<6> = Table.new(), corona: Corona<6> = Corona.new(), budget = ample
+  var table: Table<6> = Table.new(), ring_search: RingSearch<6> = RingSearch.new(), budget = ample
   shape = drawn(bar + "/#/#")
   table.load(Bitmap.of(shape) else panic("it's small"), :allowed)
-  expect corona.surrounds(edit table, 3, :whole, edit budget) fails OutOfSteps {}
-  expect corona.budget.steps_left > ample.steps_left / 2 and corona.open.size > max_end
+  expect ring_search.surrounds(edit table, 3, :whole, edit budget) fails OutOfSteps {}
+  expect ring_search.budget.steps_left > ample.steps_left / 2 and ring_search.open.size > max_end
 
-  expect corona.surrounds(edit table, 2, :whole, edit budget)
-  expect Surround.checked(shape, :allowed, 2, corona.members(table)) is not none
+  expect ring_search.surrounds(edit table, 2, :whole, edit budget)
+  expect Surround.checked(shape, :allowed, 2, ring_search.members(table)) is not none
 }
 
 test "running out of steps is never taken for exhaustion" {
-  var table: Table<2> = Table.new(), corona: Corona<2> = Corona.new(), enough = ample
+  var table: Table<2> = Table.new(), ring_search: RingSearch<2> = RingSearch.new(), enough = ample
   table.load(Bitmap.of(drawn("#####/#...#")) else panic("it's small"), :allowed)
-  expect not corona.surrounds(edit table, 2, :whole, edit enough)
+  expect not ring_search.surrounds(edit table, 2, :whole, edit enough)
   needed = ample.steps_left - enough.steps_left
 
   var short = Budget { steps_left: each(0, needed / 2, needed - 1) }
-  expect corona.surrounds(edit table, 2, :whole, edit short) fails budget.OutOfSteps {}
+  expect ring_search.surrounds(edit table, 2, :whole, edit short) fails budget.OutOfSteps {}
 }
 
 test "the short searches for bans come out of one budget" {
-  var table: Table<2> = Table.new(), corona: Corona<2> = Corona.new()
+  var table: Table<2> = Table.new(), ring_search: RingSearch<2> = RingSearch.new()
   table.load(Bitmap.of(drawn("###/#..")) else panic("it's small"), :allowed)
   var enough_for_two = Budget { steps_left: 2 * 100 * 3 * table.halo.size }
-  expect corona.ban_neighbors(edit table, 2, 100, edit enough_for_two) fails OutOfSteps {}
+  expect ring_search.ban_neighbors(edit table, 2, 100, edit enough_for_two) fails OutOfSteps {}
 }

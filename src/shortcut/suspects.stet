@@ -63,7 +63,7 @@ inline fn Matcher.by_quarter_turns(self) -> BySize {
 
 // A stretch is a mirror image of another just when each pair of their steps has the same sum. For
 // each distance, this returns where the pair that far apart has the same sum as the next pair.
-inline fn Boundary.steady_sums(self) -> BySize {
+inline fn ShortOutline.steady_sums(self) -> BySize {
   var steady: BySize = [0; max_size + 1]
   for distance in 0..@size {
     later = @back(@low, distance)
@@ -76,7 +76,7 @@ inline fn Boundary.steady_sums(self) -> BySize {
 }
 
 // Returns where a stretch of this size has a mirror image, given the steady sums for its distance.
-inline fn Boundary.reflected(self, steady: Starts, size: Int) -> Starts {
+inline fn ShortOutline.reflected(self, steady: Starts, size: Int) -> Starts {
   var starts = @all, pair = 0
   while pair < size - 1 and starts != 0 {
     starts &= @back(steady, pair)

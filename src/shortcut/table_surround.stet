@@ -1,5 +1,5 @@
-// What the proof of the quick ring search means by a surround: one that's described in the terms of
-// a table of fits. Only claims use it. That every real surround is one rests on the table being
+// What the proof of the shortcut for rings means by a surround: one that's described in the terms
+// of a table of fits. Only claims use it. That every real surround is one rests on the table being
 // right, which is tested.
 import ./fits { Copy, Square, Table, View }
 

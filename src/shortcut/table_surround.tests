@@ -5,7 +5,7 @@ import ../samples { all_shapes, ample, drawn, enlarged }
 import ../shapes/bitmap { Bitmap }
 import ../shapes/geometry { Mirrors, Point, touching }
 import ../shapes/shape { Shape }
-import ./shortcut_rings { Corona, Depth }
+import ./shortcut_rings { RingSearch, Depth }
 
 // It goes by the copies' squares, and only uses the table to name them.
 fn described<words>(table: Table<words>, shape: Shape, found: Surround) -> TableSurround {
@@ -39,7 +39,7 @@ fn described<words>(table: Table<words>, shape: Shape, found: Surround) -> Table
 }
 
 // Returns what the general search finds, if the text is one shape that this size of table takes.
-// The table is as the quick search leaves it, so this also tests that it reaches far enough.
+// The table is as the shortcut leaves it, so this also tests that it reaches far enough.
 fn real_surround<words>(
   text: Str,
   mirrors: Mirrors,
@@ -50,10 +50,12 @@ fn real_surround<words>(
 
   [shape] = notation.read_shapes(text) else return none
   if fits.word_count(shape.squares.size, mirrors) != words { return none }
-  var table: Table<words> = Table.new(), corona: Corona<words> = Corona.new(), budget = ample
+  var table: Table<words> = Table.new()
+  var ring_search: RingSearch<words> = RingSearch.new()
+  var budget = ample
   table.load(try Bitmap.of(shape), mirrors)
   found = try general_rings.find_surround(shape, mirrors, depth, edit budget)
-  expect corona.surrounds(edit table, depth, :whole, edit budget)
+  expect ring_search.surrounds(edit table, depth, :whole, edit budget)
   (described(table, shape, found), table)
 }
 

@@ -367,7 +367,13 @@ spec data Scene<words> {
   open: List<u64>,
 }
 
-spec fn Corona.is_ready(self, table: Table<words>, position: Int, start: Int, end: Int) -> Bool {
+spec fn RingSearch.is_ready(
+  self,
+  table: Table<words>,
+  position: Int,
+  start: Int,
+  end: Int,
+) -> Bool {
   0 <= start <= end <= @open.size
     and @halo_end <= end
     and 0 <= position <= @laid.size
@@ -375,7 +381,7 @@ spec fn Corona.is_ready(self, table: Table<words>, position: Int, start: Int, en
 }
 
 // The stack is as it was up to `end`, and so are the copies before this position.
-spec fn Corona.keeps(self, earlier: Corona<words>, position: Int, end: Int) -> Bool {
+spec fn RingSearch.keeps(self, earlier: RingSearch<words>, position: Int, end: Int) -> Bool {
   @depth == earlier.depth
     and @halo_end == earlier.halo_end
     and 0 <= end <= earlier.open.size <= @open.size
@@ -384,7 +390,7 @@ spec fn Corona.keeps(self, earlier: Corona<words>, position: Int, end: Int) -> B
     and @laid[..position] == earlier.laid[..position]
 }
 
-spec fn Corona.scene(
+spec fn RingSearch.scene(
   self,
   table: Table<words>,
   position: Size,
