@@ -1,6 +1,4 @@
 // Tests a batch of shapes, and writes what's to be printed about them.
-import ./evidence/hole { has_hole }
-import ./general/general_rings
 import ./input/notation
 import ./input/stock { Batch, Entry, Stock }
 import ./layouts/laying
@@ -50,13 +48,13 @@ pub simd fn page(
   claim before report.add_summary(_, found) {
     add_name.calls.size == answer_count() + 1
       and last add_name(_, entry) returned _
-      and is_earned(found, entry, mirrors)
+      and found.is_earned(entry, mirrors)
   }
 
   // A picture is of that shape and that verdict.
   claim before report.add_evidence(_, shape, found) {
     last add_name(_, entry) returned _
-      and shape == shape_of(entry)
+      and shape == entry.shape()
       and last report.add_summary(_, found) returned _
   }
 
@@ -66,7 +64,7 @@ pub simd fn page(
       and style is :layouts(given, _)
       and room == given
       and last add_name(_, entry) returned _
-      and shape == shape_of(entry)
+      and shape == entry.shape()
       and last laying.lay(room, shape, mirrors, shown) returned laid
       and shown.is_sound(shape, mirrors)
   }
@@ -93,30 +91,6 @@ pub simd fn page(
 }
 
 spec fn answer_count() -> Int { report.add_summary.calls.size + report.add_layout.calls.size }
-
-spec fn shape_of(entry: Entry) -> Shape {
-  match entry {
-    :small(bitmap) => bitmap.shape()
-    :large(shape) => shape
-  }
-}
-
-// Its evidence has been checked, and it's only "cannot tile" if the next ring was searched in vain,
-// or is the first around a hole.
-spec fn is_earned(found: Verdict, entry: Entry, mirrors: Mirrors) -> Bool {
-  found.is_sound(shape_of(entry), mirrors)
-    and if found is :cannot_tile(deepest) {
-      match entry {
-        :small(bitmap) => shortcut.was_exhausted(bitmap, mirrors, deepest.depth + 1)
-        :large(shape) => general_rings.find_surround(
-          shape,
-          mirrors,
-          deepest.depth + 1,
-          _,
-        ) returned none or (deepest.depth == 0 and has_hole(shape))
-      }
-    }
-}
 
 inline fn add_name(edit text: List<u8>, entry: Entry) {
   match entry {

@@ -6,9 +6,11 @@ import ./evidence/surround { Surround }
 import ./general/general_boards
 import ./general/general_outline { Criterion }
 import ./general/general_rings
+import ./input/stock { Entry }
 import ./shapes/geometry { Mirrors }
 import ./shapes/outline { Outline }
 import ./shapes/shape { Shape }
+import ./shortcut/shortcut_rings
 
 // Each of the three searches gets the whole budget, so that none can starve another.
 pub data Limits { copies: Size, rings: Size, budget: Budget }
@@ -52,12 +54,7 @@ pub fn decide(shape: Shape, mirrors: Mirrors, limits: Limits) -> Verdict {
 // Goes on from the boards and the rings that are already known.
 pub fn resume(shape: Shape, mirrors: Mirrors, limits: Limits, take known: Progress) -> Verdict {
   proved require known.is_sound(shape, mirrors)
-  claim result.is_sound(shape, mirrors)
-  claim if result is :cannot_tile(deepest) {
-    general_rings.find_surround(shape, mirrors, deepest.depth + 1, _) returned none
-      or (deepest.depth == 0 and has_hole(shape))
-  }
-
+  claim result.is_earned(:large(shape), mirrors)
   claim if result is :undecided(later) {
     later.copies >= known.copies and later.deepest.depth >= known.deepest.depth
   }
@@ -116,6 +113,21 @@ pub fn resume(shape: Shape, mirrors: Mirrors, limits: Limits, take known: Progre
   }
 
   :undecided(progress)
+}
+
+// The program's main promise, which every verdict that's printed keeps. Its evidence has been
+// checked, and it only says "cannot tile" if one more ring has been ruled out.
+pub spec fn Verdict.is_earned(self, entry: Entry, mirrors: Mirrors) -> Bool {
+  @is_sound(entry.shape(), mirrors)
+    and if self is :cannot_tile(deepest) { is_ruled_out(entry, mirrors, deepest.depth + 1) }
+}
+
+// A search for that many rings has tried everything, with this shape and these mirrors. A hole
+// leaves the first ring nothing to try.
+spec fn is_ruled_out(entry: Entry, mirrors: Mirrors, depth: Int) -> Bool {
+  general_rings.find_surround(entry.shape(), mirrors, depth, _) returned none
+    or (entry is :small(bitmap) and shortcut_rings.was_exhausted(bitmap, mirrors, depth))
+    or (depth == 1 and has_hole(entry.shape()))
 }
 
 // Its evidence has passed the check for this shape and these options.

@@ -5,6 +5,13 @@ import ../shapes/shape { Shape }
 
 pub type Entry = small(Bitmap) | large(read Shape)
 
+pub spec fn Entry.shape(self) -> Shape {
+  match self {
+    :small(bitmap) => bitmap.shape()
+    :large(shape) => shape
+  }
+}
+
 // The shapes from one piece of the input. In `packed`, a byte of 0 stands for the next large shape,
 // since no bitmap has a width of 0.
 pub type Shelf { packed: List<u8>, large: List<Shape>, count: Size }

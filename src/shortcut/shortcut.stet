@@ -2,7 +2,6 @@
 // searches, with evidence that passes the same checks, though it may be another patch or surround.
 // At a low effort, the shortcuts can settle a shape that the general searches leave undecided.
 import ../budget { Budget, OutOfSteps, TooLarge }
-import ../evidence/hole { has_hole }
 import ../evidence/patch { Patch }
 import ../evidence/surround { Member, Surround }
 import ../general/general_boards
@@ -41,31 +40,20 @@ pub fn Shortcut.new() -> Shortcut { Shortcut {} }
 // The rings, the bans and the boards pool their steps.
 const search_count = 3
 
-// A search for that many rings has tried everything, with this shape, these mirrors and no bans.
-// A hole leaves the first ring nothing to try.
-pub spec fn was_exhausted(small: Bitmap, mirrors: Mirrors, depth: Int) -> Bool {
-  was_exhausted_on<1>(small, mirrors, depth)
-    or was_exhausted_on<2>(small, mirrors, depth)
-    or was_exhausted_on<3>(small, mirrors, depth)
-    or was_exhausted_on<4>(small, mirrors, depth)
-    or was_exhausted_on<6>(small, mirrors, depth)
-    or was_exhausted_on<8>(small, mirrors, depth)
-    or general_rings.find_surround(small.shape(), mirrors, depth, _) returned none
-    or (depth == 1 and has_hole(small.shape()))
-}
-
-spec fn was_exhausted_on<words>(small: Bitmap, mirrors: Mirrors, depth: Int) -> Bool {
-  any RingSearch<words>.surrounds(_, table, searched, _, _) returned false {
-    table.is_for(small, mirrors) and searched == depth
+// Each stage of the shortcuts either settles the shape with an earned verdict, or returns none.
+spec fn is_earned_or_none(settled: Verdict?, small: Bitmap, mirrors: Mirrors) -> Bool {
+  if settled is some(found) {
+    found.is_earned(:small(small), mirrors) and found is not :undecided(_)
   }
 }
 
-// It's as far as any shortcut has come. Their surrounds are only sure to be real up to two
-// rings.
-spec fn keeps_findings(progress: Progress) -> Bool {
-  (every RingSearch.surrounds(_, _, depth, halos, _) returned is_found {
-    if is_found and halos == :whole { progress.deepest.depth >= min(depth, 2) }
-  })
+// It's real, and as far as any shortcut has come. Their surrounds are only sure to be real up to
+// two rings.
+spec fn keeps_findings(progress: Progress, small: Bitmap, mirrors: Mirrors) -> Bool {
+  progress.is_sound(small.shape(), mirrors)
+    and (every RingSearch.surrounds(_, _, depth, halos, _) returned is_found {
+      if is_found and halos == :whole { progress.deepest.depth >= min(depth, 2) }
+    })
     and every Packer.fill(_, _, copy_count, _) returned filling {
       if filling is none { progress.copies >= copy_count }
     }
@@ -83,24 +71,23 @@ pub inline fn Shortcut.decide(
   mirrors: Mirrors,
   limits: Limits,
 ) -> Verdict {
-  claim result.is_sound(shape.shape(), mirrors)
-  claim if result is :cannot_tile(deepest) { was_exhausted(shape, mirrors, deepest.depth + 1) }
-  claim if result is :undecided(progress) { keeps_findings(progress) }
+  claim result.is_earned(:small(shape), mirrors)
+  claim if result is :undecided(progress) { keeps_findings(progress, shape, mirrors) }
 
   // With any effort, the general searches only get a shape that's too large or has been tried.
   claim before verdict.resume(_, _, _, _) {
     limits.budget.steps_left == 0
       or shape.square_count() > fits.max_squares
-      or Searches.search(_, shape, mirrors, limits, _, _) called
+      or Searches.search_from_first_ring(_, shape, mirrors, limits, _, _) called
   }
 
   var progress = Progress.new()
-  @settle(shape, mirrors, limits, edit progress)
+  @try_shortcuts(shape, mirrors, limits, edit progress)
     else verdict.resume(shape.shape(), mirrors, limits, progress)
 }
 
-// Returns none for a shape that it can't settle.
-simd fn Shortcut.settle(
+// Returns none for a shape that the shortcuts alone can't settle.
+simd fn Shortcut.try_shortcuts(
   edit self,
   shape: Bitmap,
   mirrors: Mirrors,
@@ -108,14 +95,7 @@ simd fn Shortcut.settle(
   edit progress: Progress,
 ) -> Verdict? {
   proved require progress.is_sound(shape.shape(), mirrors)
-  claim progress.is_sound(shape.shape(), mirrors) and keeps_findings(progress)
-  claim if result is some(found) {
-    found.is_sound(shape.shape(), mirrors) and found is not :undecided(_)
-  }
-
-  claim if result is some(:cannot_tile(deepest)) {
-    was_exhausted(shape, mirrors, deepest.depth + 1)
-  }
+  claim keeps_findings(progress, shape, mirrors) and is_earned_or_none(result, shape, mirrors)
 
   square_count = shape.square_count()
   if not has_shortcuts(square_count, limits) { return none }
@@ -127,16 +107,17 @@ simd fn Shortcut.settle(
 
   traced: (read shortcut_outline.Matcher)? = if finding is :unmatched { @matcher } else { none }
   match fits.word_count(square_count, mirrors) {
-    1 => @one.decide(shape, mirrors, limits, traced, edit progress, edit @spare)
-    2 => @two.decide(shape, mirrors, limits, traced, edit progress, edit @spare)
-    3 => @three.decide(shape, mirrors, limits, traced, edit progress, edit @spare)
-    4 => @four.decide(shape, mirrors, limits, traced, edit progress, edit @spare)
-    6 => @six.decide(shape, mirrors, limits, traced, edit progress, edit @spare)
-    else => @eight.decide(shape, mirrors, limits, traced, edit progress, edit @spare)
+    1 => @one.search_with_spare(shape, mirrors, limits, traced, edit progress, edit @spare)
+    2 => @two.search_with_spare(shape, mirrors, limits, traced, edit progress, edit @spare)
+    3 => @three.search_with_spare(shape, mirrors, limits, traced, edit progress, edit @spare)
+    4 => @four.search_with_spare(shape, mirrors, limits, traced, edit progress, edit @spare)
+    6 => @six.search_with_spare(shape, mirrors, limits, traced, edit progress, edit @spare)
+    else => @eight.search_with_spare(shape, mirrors, limits, traced, edit progress, edit @spare)
   }
 }
 
-inline fn Searches.decide(
+// Borrows the spare memory for the table, and gives it back even if a search stops early.
+inline fn Searches.search_with_spare(
   edit self,
   small: Bitmap,
   mirrors: Mirrors,
@@ -145,20 +126,14 @@ inline fn Searches.decide(
   edit progress: Progress,
   edit spare: fits.Memory,
 ) -> Verdict? {
-  proved require fits.word_count(small.square_count(), mirrors) == words
-  proved require progress.is_sound(small.shape(), mirrors)
-  claim progress.is_sound(small.shape(), mirrors) and keeps_findings(progress)
-  claim if result is some(found) {
-    found.is_sound(small.shape(), mirrors) and found is not :undecided(_)
-  }
-
-  claim if result is some(:cannot_tile(deepest)) {
-    was_exhausted(small, mirrors, deepest.depth + 1)
-  }
-
   @table.swap_memory(edit spare)
-  settled = @search(small, mirrors, limits, traced, edit progress) catch OutOfSteps {}
-      | TooLarge {} {
+  settled = @search_from_first_ring(
+    small,
+    mirrors,
+    limits,
+    traced,
+    edit progress,
+  ) catch OutOfSteps {} | TooLarge {} {
     none
   }
 
@@ -166,7 +141,7 @@ inline fn Searches.decide(
   settled
 }
 
-simd fn Searches.search(
+simd fn Searches.search_from_first_ring(
   edit self,
   small: Bitmap,
   mirrors: Mirrors,
@@ -176,14 +151,8 @@ simd fn Searches.search(
 ) -> Verdict? {
   proved require fits.word_count(small.square_count(), mirrors) == words
   proved require progress.is_sound(small.shape(), mirrors)
-  claim progress.is_sound(small.shape(), mirrors) and keeps_findings(progress)
-  claim if succeeds and result is some(found) {
-    found.is_sound(small.shape(), mirrors) and found is not :undecided(_)
-  }
-
-  claim if succeeds and result is some(:cannot_tile(deepest)) {
-    was_exhausted(small, mirrors, deepest.depth + 1)
-  }
+  claim keeps_findings(progress, small, mirrors)
+  claim if succeeds { is_earned_or_none(result, small, mirrors) }
 
   var budget = Budget { steps_left: search_count * limits.budget.steps_left }
   if limits.rings < 1 { return none }
@@ -199,7 +168,7 @@ simd fn Searches.search(
 
     if @surrounds(2, :whole, edit budget) {
       progress.deepest = checked(shape, mirrors, 2, @ring_search.members(@table))
-      return @decide_stubborn(small, mirrors, limits, edit progress, edit budget)
+      return @search_past_two_rings(small, mirrors, limits, edit progress, edit budget)
     }
   }
 
@@ -228,7 +197,7 @@ const copies_before_bans = 4
 const passes_per_ban = 8000
 
 // It's for a shape that matches no criterion, and takes two rings.
-simd fn Searches.decide_stubborn(
+simd fn Searches.search_past_two_rings(
   edit self,
   small: Bitmap,
   mirrors: Mirrors,
@@ -238,15 +207,8 @@ simd fn Searches.decide_stubborn(
 ) -> Verdict? {
   proved require @table.is_for(small, mirrors)
   proved require progress.is_sound(small.shape(), mirrors), progress.deepest.depth == 2
-  claim progress.is_sound(small.shape(), mirrors) and progress.deepest.depth >= 2
-  claim keeps_findings(progress)
-  claim if succeeds and result is some(found) {
-    found.is_sound(small.shape(), mirrors) and found is not :undecided(_)
-  }
-
-  claim if succeeds and result is some(:cannot_tile(deepest)) {
-    was_exhausted(small, mirrors, deepest.depth + 1)
-  }
+  claim keeps_findings(progress, small, mirrors) and progress.deepest.depth >= 2
+  claim if succeeds { is_earned_or_none(result, small, mirrors) }
 
   shape = small.shape()
   var packer: Packer<words> = Packer.new()

@@ -25,7 +25,7 @@ fn expect_same_as_general(
 ) -> Bool {
   small = Bitmap.of(shape) else return false
   var progress = Progress.new()
-  settled = shortcuts.settle(small, mirrors, limits, edit progress)
+  settled = shortcuts.try_shortcuts(small, mirrors, limits, edit progress)
   found = settled else shortcuts.decide(small, mirrors, limits)
   general = verdict.decide(shape, mirrors, limits)
   expect summary(found) == summary(general)
@@ -146,7 +146,7 @@ test "a shape of up to 9 squares gets the same verdict from the shortcuts, at an
   shape = grown(choices[..8 - size % 9])
   small = Bitmap.of(shape) else panic("it's small")
   var shortcuts = Shortcut.new(), progress = Progress.new()
-  settled = shortcuts.settle(small, mirrors, with_effort(each(1, effort)), edit progress)
+  settled = shortcuts.try_shortcuts(small, mirrors, with_effort(each(1, effort)), edit progress)
   expect settled.map(found => summary(found))
     == summary(verdict.decide(shape, mirrors, default_limits))
 }
@@ -190,8 +190,13 @@ fn search_within(text: Str, thousands_of_steps: u16) {
     budget: Budget { steps_left: 1000 * Int(thousands_of_steps) },
   }
 
-  _ = searches.search(small, :allowed, limits, none, edit progress) catch OutOfSteps {}
-      | TooLarge {} {
+  _ = searches.search_from_first_ring(
+    small,
+    :allowed,
+    limits,
+    none,
+    edit progress,
+  ) catch OutOfSteps {} | TooLarge {} {
     none
   }
 }

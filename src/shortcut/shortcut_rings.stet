@@ -9,6 +9,8 @@ part proofs/rings
 
 import ../budget { Budget, OutOfSteps }
 import ../evidence/surround { Member }
+import ../shapes/bitmap { Bitmap }
+import ../shapes/geometry { Mirrors }
 import ./fits { Copy, Fits, Square, Table, View, covers, touches }
 import ./table_surround { TableSurround, has_no_surround }
 
@@ -107,6 +109,23 @@ pub inline fn RingSearch.surrounds(
   if ending == out_of_steps { fail OutOfSteps {} }
   budget = @budget
   ending == covered
+}
+
+// A search for that many rings has tried everything, on a table of any size that was loaded with
+// this shape and these mirrors, and has no bans.
+pub spec fn was_exhausted(small: Bitmap, mirrors: Mirrors, depth: Int) -> Bool {
+  was_exhausted_on<1>(small, mirrors, depth)
+    or was_exhausted_on<2>(small, mirrors, depth)
+    or was_exhausted_on<3>(small, mirrors, depth)
+    or was_exhausted_on<4>(small, mirrors, depth)
+    or was_exhausted_on<6>(small, mirrors, depth)
+    or was_exhausted_on<8>(small, mirrors, depth)
+}
+
+spec fn was_exhausted_on<words>(small: Bitmap, mirrors: Mirrors, depth: Int) -> Bool {
+  any RingSearch<words>.surrounds(_, table, searched, _, _) returned false {
+    table.is_for(small, mirrors) and searched == depth
+  }
 }
 
 // Returns the copies of the last surround that was found.
