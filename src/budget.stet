@@ -5,12 +5,12 @@
 // The default leaves room under 2 GB for what isn't counted, such as the stack.
 pub data Budget { steps_left: Size, max_bytes: Size = 1_900_000_000 }
 
-// They're failures and not answers, so a search can't mistake one for a dead end.
-pub data OutOfSteps {}
-pub data TooLarge {}
+// Why a search stopped early. It's a failure and not an answer, so a search can't mistake it for a
+// dead end.
+pub type Stop = out_of_effort | too_large
 
 pub inline fn Budget.spend(edit self, steps: Size) {
-  if steps > @steps_left { fail OutOfSteps {} }
+  if steps > @steps_left { fail Stop.out_of_effort }
   @steps_left -= steps
 }
 
@@ -21,12 +21,12 @@ pub fn Budget.spend_on_each(edit self, count: Size, steps: Size) {
 
 // The product may be too large to work out, as for the area around a very long shape.
 pub fn Budget.check_steps(self, count: Size, steps_each: Size) {
-  if i128(count) * i128(steps_each) > i128(@steps_left) { fail OutOfSteps {} }
+  if i128(count) * i128(steps_each) > i128(@steps_left) { fail Stop.out_of_effort }
 }
 
 // A search calls this before it allocates, with all that it may then hold.
 pub inline fn Budget.check_memory(self, bytes: Int) {
-  if bytes > @max_bytes { fail TooLarge {} }
+  if bytes > @max_bytes { fail Stop.too_large }
 }
 
 // A list that has grown may have room for twice its items.

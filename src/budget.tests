@@ -24,10 +24,10 @@ test "no search takes 2 GB, however far it has to reach" (
     var budget = highest_effort
     if is_for_rings {
       depth = span / max(shape.width, shape.height)
-      expect general_rings.find_surround(shape, mirrors, depth, edit budget) fails TooLarge {}
+      expect general_rings.find_surround(shape, mirrors, depth, edit budget) fails :too_large
     } else {
       board = Board { width: 1, height: span.round_up(shape.squares.size), shift: 0 }
-      expect general_boards.find_patch_on(shape, mirrors, board, edit budget) fails TooLarge {}
+      expect general_boards.find_patch_on(shape, mirrors, board, edit budget) fails :too_large
     }
   })
 }
@@ -59,7 +59,7 @@ fn expect_within_each_limit(search: Search, shape: Shape, mirrors: Mirrors) {
     is_found = tasks.isolated(
       limits: limits,
       () => search.run(shape, mirrors, budget),
-    ) catch TooLarge {} {
+    ) catch :too_large {
       max_bytes += max_bytes / 4
       continue
     }

@@ -1,5 +1,5 @@
 // Runs the three searches on a shape, and decides what they show.
-import ./budget { Budget, OutOfSteps, TooLarge }
+import ./budget { Budget, Stop }
 import ./evidence/hole { has_hole }
 import ./evidence/patch { Patch }
 import ./evidence/surround { Surround }
@@ -28,18 +28,15 @@ pub fn Verdict.patch(self) -> read Patch? {
   }
 }
 
-// No board of up to `copies` copies can be filled.
-pub data Progress {
-  copies: Size = 0,
-  deepest: Surround,
-  ran_out_of_steps: Bool = false,
-  ran_out_of_memory: Bool = false,
-}
+// No board of up to `copies` copies can be filled. `stop` says why a search ended before the limits
+// on copies and rings, if any did.
+pub data Progress { copies: Size = 0, deepest: Surround, stop: Stop? = none }
 
 pub fn Progress.new() -> Progress { Progress { deepest: Surround.bare() } }
 
-fn Progress.note_stop(edit self, is_too_large: Bool) {
-  if is_too_large { @ran_out_of_memory = true } else { @ran_out_of_steps = true }
+// Running out of effort outranks being too large, since more effort may still settle the shape.
+fn Progress.note_stop(edit self, stop: Stop) {
+  if @stop != :out_of_effort { @stop = stop }
 }
 
 // Nearly all shapes that don't tile are stopped by their first few rings, which is far quicker than
@@ -66,7 +63,7 @@ pub fn resume(shape: Shape, mirrors: Mirrors, limits: Limits, take known: Progre
   var progress = known
   if Outline.of(shape) is some(outline) {
     found = general_outline.find_match(shape, outline, mirrors, limits.budget) catch stop {
-      progress.note_stop(is_too_large: stop is TooLarge {})
+      progress.note_stop(stop)
       none
     }
 
@@ -87,7 +84,7 @@ pub fn resume(shape: Shape, mirrors: Mirrors, limits: Limits, take known: Progre
         progress.copies + 1,
         edit board_budget,
       ) catch stop {
-        progress.note_stop(is_too_large: stop is TooLarge {})
+        progress.note_stop(stop)
         max_copies = progress.copies
         break
       }
@@ -103,7 +100,7 @@ pub fn resume(shape: Shape, mirrors: Mirrors, limits: Limits, take known: Progre
         progress.deepest.depth + 1,
         edit ring_budget,
       ) catch stop {
-        progress.note_stop(is_too_large: stop is TooLarge {})
+        progress.note_stop(stop)
         max_rings = progress.deepest.depth
         break
       }

@@ -42,7 +42,7 @@ test "a shape is undecided if its board is too large to try" {
     budget: ample,
   }) else panic("it was decided")
 
-  expect progress.copies == 3 and progress.deepest.depth == rings and not progress.ran_out_of_steps
+  expect progress.copies == 3 and progress.deepest.depth == rings and progress.stop is none
 }
 
 test "one ring that fits says nothing about the next" {
@@ -67,7 +67,7 @@ test "tight limits can leave a shape undecided, but never change its verdict" (
 
   hurried = decide(shape, mirrors, limits)
   if hurried is :undecided(progress) {
-    expect progress.ran_out_of_steps
+    expect progress.stop == :out_of_effort
       or (progress.copies == limits.copies and progress.deepest.depth == limits.rings)
   } else {
     expect final_depth(hurried) == final_depth(decide(shape, mirrors, generous))

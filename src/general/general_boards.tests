@@ -56,13 +56,13 @@ test "boards alone find the 104 shapes of seven squares that are known to tile" 
 
 test "it stops when its steps run out" {
   var small = Budget { steps_left: 1000 }
-  expect find_patch(drawn("###/#.#"), :allowed, 9, edit small) fails budget.OutOfSteps {}
+  expect find_patch(drawn("###/#.#"), :allowed, 9, edit small) fails :out_of_effort
 }
 
 test "a shape that's too large to pose runs out of the default effort first" {
   var usual = Budget { steps_left: 10_000_000_000 }, raised = Budget { steps_left: 20_000_000_000 }
   length = usual.max_bytes / bytes_per_square + 1
   row = Shape.already_joined(List.filled_by(length, x => Point(x, 0)), length, 1)
-  expect find_patch(row, :allowed, 1, edit usual) fails budget.OutOfSteps {}
-  expect find_patch(row, :allowed, 1, edit raised) fails budget.TooLarge {}
+  expect find_patch(row, :allowed, 1, edit usual) fails :out_of_effort
+  expect find_patch(row, :allowed, 1, edit raised) fails :too_large
 }

@@ -24,7 +24,7 @@ test "it doesn't matter how a shape is turned or flipped" (choices: List<u8>, mi
 test "it stops when its steps run out" {
   shape = drawn("###/#.#")
   outline = Outline.of(shape) else panic("it has no hole")
-  expect find_match(shape, outline, :allowed, Budget { steps_left: 100 }) fails budget.OutOfSteps {}
+  expect find_match(shape, outline, :allowed, Budget { steps_left: 100 }) fails :out_of_effort
 }
 
 // At this rate, the longest row that's accepted takes 1 GB.

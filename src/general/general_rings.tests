@@ -77,7 +77,7 @@ test "running out of steps is never taken for exhaustion" {
   needed = ample.steps_left - enough.steps_left
 
   var short = Budget { steps_left: each(0, needed / 2, needed - 1000, needed - 1) }
-  expect find_surround(shape, :allowed, 2, edit short) fails budget.OutOfSteps {}
+  expect find_surround(shape, :allowed, 2, edit short) fails :out_of_effort
 }
 
 test "no plane that the default effort pays for is too large to set up" {

@@ -31,10 +31,10 @@ pub fn add_summary(edit out: List<u8>, verdict: Verdict) {
         out.extend(", and no patch of up to {progress.copies.with_noun("copy", "copies")}")
       }
 
-      if progress.ran_out_of_steps {
-        out.extend(" (out of effort)")
-      } else if progress.ran_out_of_memory {
-        out.extend(" (too large)")
+      match progress.stop {
+        some(:out_of_effort) => out.extend(" (out of effort)")
+        some(:too_large) => out.extend(" (too large)")
+        none => {}
       }
     }
   }

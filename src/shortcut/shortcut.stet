@@ -1,7 +1,7 @@
 // Faster ways to the verdict on a small shape. Given enough effort, it's the verdict of the general
 // searches, with evidence that passes the same checks, though it may be another patch or surround.
 // At a low effort, the shortcuts can settle a shape that the general searches leave undecided.
-import ../budget { Budget, OutOfSteps, TooLarge }
+import ../budget { Budget, Stop }
 import ../evidence/patch { Patch }
 import ../evidence/surround { Member, Surround }
 import ../general/general_boards
@@ -127,13 +127,9 @@ inline fn Searches.search_with_spare(
   edit spare: fits.Memory,
 ) -> Verdict? {
   @table.swap_memory(edit spare)
-  settled = @search_from_first_ring(
-    small,
-    mirrors,
-    limits,
-    traced,
-    edit progress,
-  ) catch OutOfSteps {} | TooLarge {} {
+
+  // Why it stopped isn't kept. The general searches go on, and only their stops are reported.
+  settled = @search_from_first_ring(small, mirrors, limits, traced, edit progress) catch Stop(_) {
     none
   }
 
@@ -306,39 +302,33 @@ pub fn with_general_evidence(
   }
 
   if not has_shortcuts(shape.squares.size, limits) { return found }
+  var budget = limits.budget
   match found {
     :tiles_by_outline(_, _) => found
-    :tiles_by_board(patch) => :tiles_by_board(general_patch(patch, shape, mirrors, limits))
-    :cannot_tile(deepest) => :cannot_tile(general_surround(deepest, shape, mirrors, limits))
+    :tiles_by_board(patch) => :tiles_by_board(general_patch(patch, shape, mirrors, edit budget))
+    :cannot_tile(deepest) => :cannot_tile(general_surround(deepest, shape, mirrors, edit budget))
     :undecided(progress) => :undecided(Progress {
       ..progress,
-      deepest: general_surround(progress.deepest, shape, mirrors, limits),
+      deepest: general_surround(progress.deepest, shape, mirrors, edit budget),
     })
+  } catch Stop(_) {
+    found
   }
 }
 
-fn general_patch(found: Patch, shape: Shape, mirrors: Mirrors, limits: Limits) -> Patch {
-  var budget = limits.budget
-  general = general_boards.find_patch_on(
-    shape,
-    mirrors,
-    found.board,
-    edit budget,
-  ) catch OutOfSteps {} | TooLarge {} {
-    return found
-  }
-
-  general else panic("the general search fills any board that the shortcut does")
+fn general_patch(found: Patch, shape: Shape, mirrors: Mirrors, edit budget: Budget) -> Patch {
+  general_boards.find_patch_on(shape, mirrors, found.board, edit budget)
+    else panic("the general search fills any board that the shortcut does")
 }
 
-fn general_surround(found: Surround, shape: Shape, mirrors: Mirrors, limits: Limits) -> Surround {
+fn general_surround(
+  found: Surround,
+  shape: Shape,
+  mirrors: Mirrors,
+  edit budget: Budget,
+) -> Surround {
   // One of any other depth didn't come from the shortcut.
   depth = Depth.of(found.depth) else return found
-  var budget = limits.budget
-  general = general_rings.find_surround(shape, mirrors, depth, edit budget) catch OutOfSteps {}
-      | TooLarge {} {
-    return found
-  }
-
-  general else panic("the general search misses no surround")
+  general_rings.find_surround(shape, mirrors, depth, edit budget)
+    else panic("the general search misses no surround")
 }

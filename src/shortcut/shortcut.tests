@@ -163,7 +163,7 @@ test "running out can leave a shape undecided, but never changes its verdict or 
     found =
       with_general_evidence(shortcuts.decide(small, :allowed, limits), shape, :allowed, limits)
     if found is :undecided(progress) {
-      expect progress.ran_out_of_steps and power < 24
+      expect progress.stop == :out_of_effort and power < 24
     } else {
       expect summary(found) == summary(expected)
     }
@@ -190,13 +190,7 @@ fn search_within(text: Str, thousands_of_steps: u16) {
     budget: Budget { steps_left: 1000 * Int(thousands_of_steps) },
   }
 
-  _ = searches.search_from_first_ring(
-    small,
-    :allowed,
-    limits,
-    none,
-    edit progress,
-  ) catch OutOfSteps {} | TooLarge {} {
+  _ = searches.search_from_first_ring(small, :allowed, limits, none, edit progress) catch Stop(_) {
     none
   }
 }

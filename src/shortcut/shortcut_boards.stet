@@ -1,7 +1,7 @@
 // The shortcut for boards, which packs copies of a small shape onto wraparound boards. As in
 // shortcut_rings.stet, each open cell keeps its fits as bits, and the table that says what a copy
 // rules out is folded onto the board.
-import ../budget { Budget }
+import ../budget { Budget, Stop }
 import ../evidence/board { Board }
 import ../shapes/geometry { Move, Point }
 import ./fits { Copy, Facing, Fits, Square, Table, covers }
@@ -21,8 +21,12 @@ const axes: [Facing; 4] = [0, 1, 4, 5]
 
 inline fn axis_of(facing: Facing) -> Int { 2 * (facing / 4) + facing % 2 }
 
-// The largest board has this many cells.
-pub const max_area = 1 << 12
+// A choice is how hard a cell is, and then its position in `open`, in this many bits.
+const position_bits = 24
+
+// A board has up to one copy for each cell, so `open` may hold about half the square of its area.
+// This is the largest power of two whose positions fit. The general search takes any larger board.
+const max_area = 1 << 12
 
 pub type Packer<words> {
   // For each axis, the cells where a copy at the origin rules something out.
@@ -91,7 +95,7 @@ pub simd fn Packer.fill(
   edit budget: Budget,
 ) -> Filling? {
   area = copy_count * table.squares.size
-  require_small(area)
+  if area > max_area { fail Stop.too_large }
   @folded.grow_to(axes.size * area * words, 0)
   @open.grow_to(area * (copy_count + 3) / 2 + 1, Open { fits: [0; words], x: 0, y: 0 })
   for height in 1..=area {
@@ -113,10 +117,6 @@ pub simd fn Packer.fill(
   }
 
   none
-}
-
-fn require_small(area: Int) {
-  if area > max_area { fail budget.OutOfSteps {} }
 }
 
 // Returns a bit for each facing that rules out its own repeats.
@@ -203,7 +203,7 @@ simd fn Packer.lay(
   start: Size,
   end: Size,
   edit budget: Budget,
-) -> Bool fails budget.OutOfSteps {
+) -> Bool fails Stop {
   budget.spend((end - start) * (steps_per_cell + words))
   (axis, half_turns) = (axis_of(next.facing), next.facing / 2 % 2)
   if (@folded_axes >> axis) & 1 == 0 {
@@ -242,11 +242,11 @@ simd fn Packer.lay(
 
     // A covered cell has a negative count, which makes it the last choice.
     (@open[next_end].x, @open[next_end].y) = (x, y)
-    hardest_choice = min(hardest_choice, u64.wrap(((fit_count * ease) << 24) + next_end))
+    hardest_choice = min(hardest_choice, u64.wrap(((fit_count * ease) << position_bits) + next_end))
     next_end += 1 - is_covered
   }
 
-  hardest = Int(hardest_choice % (1 << 24))
+  hardest = Int(hardest_choice % (1 << position_bits))
   cell = Square(@open[hardest].x, @open[hardest].y)
   var is_full = next_end == end
   for word in 0..words {

@@ -53,5 +53,13 @@ test "it stops when its steps run out" {
   table.load(Bitmap.of(drawn("#####/#...#")) else panic("it's small"), :forbidden)
   packer.load(table)
   var small = Budget { steps_left: 100 }
-  expect packer.fill(table, 9, edit small) fails budget.OutOfSteps {}
+  expect packer.fill(table, 9, edit small) fails :out_of_effort
+}
+
+test "a board that's too large for it is refused before any step is spent" {
+  var table: Table<1> = Table.new(), packer: Packer<1> = Packer.new(), budget = ample
+  table.load(Bitmap.of(drawn("#")) else panic("it's small"), :forbidden)
+  packer.load(table)
+  expect packer.fill(table, max_area + 1, edit budget) fails :too_large
+  expect budget == ample
 }

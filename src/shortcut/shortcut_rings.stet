@@ -7,7 +7,7 @@
 // final at any depth, but a surround is only sure to be real up to two rings.
 part proofs/rings
 
-import ../budget { Budget, OutOfSteps }
+import ../budget { Budget, Stop }
 import ../evidence/surround { Member }
 import ../shapes/bitmap { Bitmap }
 import ../shapes/geometry { Mirrors }
@@ -106,7 +106,7 @@ pub inline fn RingSearch.surrounds(
   spec scene = @scene(table, 1, 0, table.halo.size * (words + 1), depth > 1)
   ending = @cover_from(table, 1, 0, table.halo.size * (words + 1), hardest, depth > 1)
   proof dead_end_is_final(scene, ending)
-  if ending == out_of_steps { fail OutOfSteps {} }
+  if ending == out_of_steps { fail Stop.out_of_effort }
   budget = @budget
   ending == covered
 }
@@ -294,7 +294,8 @@ fn RingSearch.grow(edit self, open_size: Int, laid_size: Int) {
 }
 
 // A search ends with the culprits of its dead end, or in one of these ways. Neither has a culprit,
-// so they pass straight up through the copies.
+// so they pass straight up through the copies. A full stack counts as running out of steps, which
+// keeps to one bit here, and is never reported.
 type Ending = u64
 const covered: Ending = 1
 const out_of_steps: Ending = 2
@@ -407,7 +408,7 @@ inline fn RingSearch.cover(
     left &= left - 1
     view = table.view(next)
     spec attempt = Attempt { scene, next, view }
-    @budget.spend(steps_per_copy + end - start) catch OutOfSteps {} { return out_of_steps }
+    @budget.spend(steps_per_copy + end - start) catch Stop(_) { return out_of_steps }
     prove @open[..end][start..] == scene.open
     rest = narrowed(table, view, own, @open[..end][start..], edit @open[end..], @eases)
     prove @keeps(old self, position, end)
@@ -423,7 +424,7 @@ inline fn RingSearch.cover(
     var next_end = end + rest.size, next_hardest = rest.hardest + u64(end)
     ring = if has_inner_rings { innermost_ring(rest.met) } else { 1 }
     if has_inner_rings and ring < @depth {
-      @budget.spend(position * @halo_end) catch OutOfSteps {} { return out_of_steps }
+      @budget.spend(position * @halo_end) catch Stop(_) { return out_of_steps }
       added = @add_halo(table, position, next, view, ring, rest.met, next_end, proof_only(attempt))
       prove @keeps(old self, position, end)
       if added.dead_end != 0 {

@@ -129,7 +129,7 @@ test "a full stack is never taken for exhaustion, and doesn't spoil the next sea
   var table: Table<6> = Table.new(), ring_search: RingSearch<6> = RingSearch.new(), budget = ample
   shape = drawn(bar + "/#/#")
   table.load(Bitmap.of(shape) else panic("it's small"), :allowed)
-  expect ring_search.surrounds(edit table, 3, :whole, edit budget) fails OutOfSteps {}
+  expect ring_search.surrounds(edit table, 3, :whole, edit budget) fails :out_of_effort
   expect ring_search.budget.steps_left > ample.steps_left / 2 and ring_search.open.size > max_end
 
   expect ring_search.surrounds(edit table, 2, :whole, edit budget)
@@ -143,12 +143,12 @@ test "running out of steps is never taken for exhaustion" {
   needed = ample.steps_left - enough.steps_left
 
   var short = Budget { steps_left: each(0, needed / 2, needed - 1) }
-  expect ring_search.surrounds(edit table, 2, :whole, edit short) fails budget.OutOfSteps {}
+  expect ring_search.surrounds(edit table, 2, :whole, edit short) fails :out_of_effort
 }
 
 test "the short searches for bans come out of one budget" {
   var table: Table<2> = Table.new(), ring_search: RingSearch<2> = RingSearch.new()
   table.load(Bitmap.of(drawn("###/#..")) else panic("it's small"), :allowed)
   var enough_for_two = Budget { steps_left: 2 * 100 * 3 * table.halo.size }
-  expect ring_search.ban_neighbors(edit table, 2, 100, edit enough_for_two) fails OutOfSteps {}
+  expect ring_search.ban_neighbors(edit table, 2, 100, edit enough_for_two) fails :out_of_effort
 }
