@@ -1,5 +1,6 @@
 // These tests run the real main on a simulated machine.
 import server/scenarios { CommandResult, run_command }
+import ./general/general
 import ./layouts/plain_laying
 import ./samples { drawn, enlarged }
 
@@ -438,7 +439,7 @@ test "lay refuses a shape that's too large, and prints no answers" with scenario
 test "lay uses the general search's patch, as draw does" with scenarios {
   set_time_limit(120s)
   shape = drawn("#.##/###./#.#./..#.")
-  found = verdict.decide(shape, :allowed, Limits { copies: 32, rings: 5, budget: samples.ample })
+  found = general.decide(shape, :allowed, Limits { copies: 32, rings: 5, budget: samples.ample })
   patch = found.patch() else panic("it tiles")
   lines = plain_laying.best_layout(drawn("####/####/###."), shape, :allowed, patch).lines
   with_tool(() => {

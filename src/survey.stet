@@ -1,4 +1,5 @@
 // Tests a batch of shapes, and writes what's to be printed about them.
+import ./general/general
 import ./input/notation
 import ./input/stock { Batch, Entry, Stock }
 import ./layouts/laying
@@ -83,7 +84,7 @@ pub simd fn page(
           page.add(shape, shown, style, mirrors)
         }
       }
-      :large(shape) => page.add(shape, verdict.decide(shape, mirrors, limits), style, mirrors)
+      :large(shape) => page.add(shape, general.decide(shape, mirrors, limits), style, mirrors)
     }
   })
 

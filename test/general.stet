@@ -4,6 +4,7 @@ import exec
 import io
 import system
 import /src/budget { Budget }
+import /src/general/general
 import /src/input/notation
 import /src/output/report
 import /src/shapes/geometry { Mirrors }
@@ -13,7 +14,7 @@ import /src/verdict { Limits }
 const defaults = Limits { copies: 32, rings: 5, budget: Budget { steps_left: 10_000_000_000 } }
 
 fn general_drawing(shape: Shape, mirrors: Mirrors) -> List<u8> {
-  found = verdict.decide(shape, mirrors, defaults)
+  found = general.decide(shape, mirrors, defaults)
   var drawing = concat([notation.one_line(shape), "  "])
   report.add_summary(edit drawing, found)
   drawing.push('\n')

@@ -1,3 +1,4 @@
+import ../general/general
 import ../general/general_boards
 import ../samples { ample, drawn, grown }
 import ../verdict { Limits }
@@ -28,7 +29,7 @@ test "a room is laid as the plain version lays it" (
   mirrors: Mirrors,
 ) {
   shape = grown(shape_choices[..shape_size])
-  found = verdict.decide(shape, mirrors, Limits { copies: 4, rings: 1, budget: ample })
+  found = general.decide(shape, mirrors, Limits { copies: 4, rings: 1, budget: ample })
   if found is :tiles_by_outline(patch, _) | :tiles_by_board(patch) {
     expect_same_as_plain(grown(room_choices[..room_size]), shape, mirrors, patch)
   }
@@ -54,7 +55,7 @@ test "a pattern is only reversed without mirrors if the shape is mirror-symmetri
 
   (hall, shape) = (drawn("#####/#####/##.#####/########/########"), drawn(name))
   mirrors = each(Mirrors.all)
-  found = verdict.decide(shape, mirrors, Limits { copies: 4, rings: 1, budget: ample })
+  found = general.decide(shape, mirrors, Limits { copies: 4, rings: 1, budget: ample })
   patch = found.patch() else panic("it tiles")
   expect lay(Room.of(hall), shape, mirrors, patch).is_reversed
     == (is_symmetric or mirrors == :allowed)

@@ -1,3 +1,4 @@
+import ../general/general
 import ../general/general_boards
 import ../general/general_rings
 import ../layouts/laying
@@ -70,7 +71,7 @@ test "each shaded tile in a picture is an allowed copy of the shape" (
   mirrors: Mirrors,
 ) {
   shape = grown(choices)
-  (drawing, count) = match verdict.decide(shape, mirrors, Limits {
+  (drawing, count) = match general.decide(shape, mirrors, Limits {
     copies: 4,
     rings: 2,
     budget: ample,
@@ -111,7 +112,7 @@ test "a plan shows each whole tile, and the pieces of each cut one that are in t
   mirrors: Mirrors,
 ) {
   (floor, shape) = (grown(room_choices), grown(shape_choices))
-  found = verdict.decide(shape, mirrors, Limits { copies: 4, rings: 1, budget: ample })
+  found = general.decide(shape, mirrors, Limits { copies: 4, rings: 1, budget: ample })
   laid = laying.lay(Room.of(floor), shape, mirrors, found.patch() else panic("five squares tile"))
   var drawing = List<u8>()
   add_plan(edit drawing, Room.of(floor), shape, laid)

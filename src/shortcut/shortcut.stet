@@ -4,6 +4,7 @@
 import ../budget { Budget, Stop }
 import ../evidence/patch { Patch }
 import ../evidence/surround { Member, Surround }
+import ../general/general
 import ../general/general_boards
 import ../general/general_outline { Match }
 import ../general/general_rings
@@ -75,7 +76,7 @@ pub inline fn Shortcut.decide(
   claim if result is :undecided(progress) { keeps_findings(progress, shape, mirrors) }
 
   // With any effort, the general searches only get a shape that's too large or has been tried.
-  claim before verdict.resume(_, _, _, _) {
+  claim before general.resume(_, _, _, _) {
     limits.budget.steps_left == 0
       or shape.square_count() > fits.max_squares
       or Searches.search_from_first_ring(_, shape, mirrors, limits, _, _) called
@@ -83,7 +84,7 @@ pub inline fn Shortcut.decide(
 
   var progress = Progress.new()
   @try_shortcuts(shape, mirrors, limits, edit progress)
-    else verdict.resume(shape.shape(), mirrors, limits, progress)
+    else general.resume(shape.shape(), mirrors, limits, progress)
 }
 
 // Returns none for a shape that the shortcuts alone can't settle.
@@ -283,7 +284,7 @@ fn checked(shape: Shape, mirrors: Mirrors, depth: Size, members: [Member]) -> Su
   Surround.checked(shape, mirrors, depth, members) else panic("the search's rings are closed")
 }
 
-// Replaces a verdict's evidence with what verdict.decide finds, so that a picture doesn't depend on
+// Replaces a verdict's evidence with what general.decide finds, so that a picture doesn't depend on
 // which search found it. It stays as it is if the general search stops early.
 pub fn with_general_evidence(
   found: Verdict,
@@ -293,11 +294,11 @@ pub fn with_general_evidence(
 ) -> Verdict {
   claim if found.is_sound(shape, mirrors) { result.is_sound(shape, mirrors) }
   claim match found {
-    :cannot_tile(deepest) => result is :cannot_tile(general) and general.depth == deepest.depth
-    :tiles_by_board(patch) => result is :tiles_by_board(general) and general.board == patch.board
-    :undecided(progress) => result is :undecided(general)
-      and general.deepest.depth == progress.deepest.depth
-      and general == Progress { ..progress, deepest: general.deepest }
+    :cannot_tile(deepest) => result is :cannot_tile(shown) and shown.depth == deepest.depth
+    :tiles_by_board(patch) => result is :tiles_by_board(shown) and shown.board == patch.board
+    :undecided(progress) => result is :undecided(shown)
+      and shown.deepest.depth == progress.deepest.depth
+      and shown == Progress { ..progress, deepest: shown.deepest }
     :tiles_by_outline(_, _) => result == found
   }
 

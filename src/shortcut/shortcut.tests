@@ -27,9 +27,9 @@ fn expect_same_as_general(
   var progress = Progress.new()
   settled = shortcuts.try_shortcuts(small, mirrors, limits, edit progress)
   found = settled else shortcuts.decide(small, mirrors, limits)
-  general = verdict.decide(shape, mirrors, limits)
-  expect summary(found) == summary(general)
-  expect with_general_evidence(found, shape, mirrors, limits) == general
+  expected = general.decide(shape, mirrors, limits)
+  expect summary(found) == summary(expected)
+  expect with_general_evidence(found, shape, mirrors, limits) == expected
   settled is not none
 }
 
@@ -120,7 +120,7 @@ test "one step settles just the shapes with holes, at any size" (
 ) {
   shape = enlarged(carved(rows), each(1, 1 + scale % 8))
   limits = Limits { ..default_limits, budget: Budget { steps_left: 1 } }
-  found = verdict.decide(shape, mirrors, limits)
+  found = general.decide(shape, mirrors, limits)
   if not plain_has_hole(shape) {
     expect found is :undecided(_)
     return
@@ -148,7 +148,7 @@ test "a shape of up to 9 squares gets the same verdict from the shortcuts, at an
   var shortcuts = Shortcut.new(), progress = Progress.new()
   settled = shortcuts.try_shortcuts(small, mirrors, with_effort(each(1, effort)), edit progress)
   expect settled.map(found => summary(found))
-    == summary(verdict.decide(shape, mirrors, default_limits))
+    == summary(general.decide(shape, mirrors, default_limits))
 }
 
 // These are settled by a second ring, by a third, and by a board that comes after the bans.

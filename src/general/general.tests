@@ -1,5 +1,6 @@
-import ./output/report
-import ./samples { all_shapes, ample, drawn, grown }
+import ../evidence/patch { Patch }
+import ../output/report
+import ../samples { all_shapes, ample, drawn, grown }
 
 const generous = Limits { copies: 8, rings: 4, budget: ample }
 
