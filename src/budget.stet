@@ -29,5 +29,10 @@ pub inline fn Budget.check_memory(self, bytes: Int) {
   if bytes > @max_bytes { fail Stop.too_large }
 }
 
+// A search's sums use these sizes, in bytes.
+pub const word_bytes = 8  // an Int or a u64
+pub const point_bytes = 2 * word_bytes
+pub const move_bytes = 2 * word_bytes + point_bytes
+
 // A list that has grown may have room for twice its items.
 pub inline fn grown_bytes(count: Int, bytes_each: Int) -> Int { 2 * count * bytes_each }

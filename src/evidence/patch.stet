@@ -67,7 +67,9 @@ spec fn are_layers_of(layers: [u8], board: Board, squares: [Spot]) -> Bool {
   every cell in 0..layers.size { layers[cell] == min(layer_count(board, squares, cell), 2) }
 }
 
-// It takes just a byte for each cell, since a board can have 800,000,000.
+// It's kept this small, since a board can have 800,000,000 cells.
+pub const check_bytes_per_cell = 1
+
 fn covers_once(board: Board, shape: Shape, copies: [Move]) -> Bool {
   claim result == is_covered_once(board, images(shape, copies))
 

@@ -1,10 +1,13 @@
 // A shape with rings of copies around it. The ring search only proposes copies, and nothing becomes
 // a Surround without passing the check here.
+import ../budget { move_bytes, point_bytes, word_bytes }
 import ../shapes/geometry { Bounds, Mirrors, Move, Point, Spot, origin, touching, unmoved }
 import ../shapes/shape { Shape, moves_make_copies }
 
 // The shape itself is ring 0.
 pub data Member { move: Move, ring: Size }
+
+pub const member_bytes = move_bytes + word_bytes
 
 pub const center = Member { move: unmoved, ring: 0 }
 
@@ -51,6 +54,10 @@ pub fn Surround.checked(
 
 // One square of one copy.
 data Piece { square: Point, ring: Size, member_index: Size }
+
+// The check takes a piece for each square of each copy, and a slot for each place around them.
+pub const piece_bytes = point_bytes + 2 * word_bytes
+pub const slot_bytes = 4
 
 fn pieces_of(shape: Shape, members: [Member]) -> List<Piece> {
   claim result.map(piece => (piece.square.spot(), piece.ring))

@@ -3,11 +3,11 @@
 // A bitboard has a byte for each cell, with a bit for each pose: bit 8 * cell + pose stands for a
 // copy in that pose whose bounding box starts at that cell. So one AND and one population count
 // try 64 copies.
-import ../budget { Budget, grown_bytes }
+import ../budget { Budget, grown_bytes, move_bytes, word_bytes }
 import ../evidence/board { Board }
 import ../evidence/patch { Patch }
 import ../shapes/geometry { Mirrors, Move, Point, origin }
-import ../shapes/shape { Pose, Shape, pose_bytes_per_square }
+import ../shapes/shape { Pose, Shape, max_poses, pose_bytes_per_square }
 import ./packing { Floor }
 
 // Tries every board that has room for exactly that many copies.
@@ -35,23 +35,38 @@ pub fn find_patch_on(shape: Shape, mirrors: Mirrors, board: Board, edit budget: 
   Patch.checked(shape, mirrors, board, copies) else panic("a full board is a patch")
 }
 
-// Laying a copy takes a step for each square and each word of the board, and ruling out every board
-// takes more. This asks for just enough of those that any shape that's too large runs out of the
-// default effort first, as it would with more memory.
+// Returns the poses, if there's the effort and the memory to go on with them. The effort is only
+// checked here, and not spent, so that a shape that lacks both is out of effort.
 fn poses_within(shape: Shape, mirrors: Mirrors, area: Int, budget: Budget) -> List<Pose> {
-  budget.check_steps(shape.squares.size, min(area / 8, 8 * bytes_per_square))
+  // Laying one copy takes a step for each square and each word of the board, so asking for that
+  // turns away no search that could have ended.
+  words_per_board = area / cells_per_word
+  budget.check_steps(
+    shape.squares.size,
+    min(words_per_board, max_steps_per_byte * bytes_per_square),
+  )
   budget.check_memory(shape.squares.size * bytes_per_square)
   shape.poses(mirrors)
 }
 
-// It's for the poses, and up to eight entries in their overlay.
-const bytes_per_square = pose_bytes_per_square + grown_bytes(8, 48)
+const cells_per_word = 8
 
-// Each cell also has two flags, a place among the needed cells, and a byte in the patch's check.
+// At this rate, poses that are over the limit on memory need 15,200 million steps. So such a shape
+// is out of effort at the default of 10,000, and is told that it's too large at twice that.
+const max_steps_per_byte = 8
+
+// A square is in each pose, and may have an entry for each in their overlay.
+const bytes_per_square = pose_bytes_per_square + grown_bytes(max_poses, overlay_entry_bytes)
+const overlay_entry_bytes = 48  // with its share of the map's index
+const laid_bytes = 2 * word_bytes
+
+// What a search takes apart from its copies.
 fn setup_bytes(shape: Shape, board: Board) -> Int {
   covering = 2 * board.height
-  shape.squares.size * bytes_per_square
-    + board.area() * (covering + packing.bytes_per_cell + 2 + grown_bytes(1, 8) + 1)
+  flags = 2  // `covered` and `is_needed`
+  needed = grown_bytes(1, word_bytes)
+  per_cell = covering + flags + needed + packing.bytes_per_cell + patch.check_bytes_per_cell
+  shape.squares.size * bytes_per_square + board.area() * per_cell
 }
 
 // Any pattern can be turned and slid until one of its copies is in the first pose at cell 0. That
@@ -215,6 +230,7 @@ Torus is Floor {
 
   // Each copy has a bitboard, a Laid and a Move.
   fn bytes_needed(self) -> Int {
-    setup_bytes(@poses[0].shape, @board) + grown_bytes(@laid.size + 2, 8 * @word_count + 48)
+    per_copy = word_bytes * @word_count + laid_bytes + move_bytes
+    setup_bytes(@poses[0].shape, @board) + grown_bytes(@laid.size + 2, per_copy)
   }
 }

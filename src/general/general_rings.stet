@@ -7,12 +7,12 @@
 // copy only after trying all that can follow from it. So an exhausted search means no tiling.
 part plane_surround, proofs/rings
 
-import ../budget { Budget, grown_bytes }
+import ../budget { Budget, grown_bytes, word_bytes }
 import ../evidence/surround { Member, Surround }
 import ../shapes/geometry { Mirrors, Point }
-import ../shapes/shape { Pose, Shape, pose_bytes_per_square }
+import ../shapes/shape { Pose, Shape, max_poses, pose_bytes_per_square, pose_points_per_square }
 import ./packing { Floor }
-import ./stamp { Run, Stamp }
+import ./stamp { Run, Stamp, run_bytes }
 
 // Returns none if there's no way to make that many rings.
 pub fn find_surround(
@@ -25,7 +25,7 @@ pub fn find_surround(
 
   // Then the plane that was built for this shape, these mirrors and this depth has no surround.
   claim if succeeds and result is none {
-    any Plane.new(poses, side, _, _) returned plane {
+    any Plane.new(poses, side, _, _, _) returned plane {
       poses == shape.poses(mirrors)
         and side == 2 * margin_for(shape, depth) + 1
         and plane.depth == depth
@@ -40,10 +40,11 @@ pub fn find_surround(
   margin = margin_for(shape, depth)
   side = 2 * margin + 1
   budget.spend_on_each(side, steps_per_cell * side)
-  budget.check_memory(setup_bytes(shape.squares.size, max(shape.width, shape.height), side))
+  bytes = setup_bytes(shape.squares.size, max(shape.width, shape.height), side)
+  budget.check_memory(bytes)
 
   poses = shape.poses(mirrors)
-  var plane = Plane.new(poses, side, u32(depth), edit budget)
+  var plane = Plane.new(poses, side, u32(depth), bytes, edit budget)
   spec first = plane.joining(margin * side + margin, 0, 0)
   plane.lay(margin * side + margin, 0, 0)
   proof search_starts(first, plane.state())
@@ -65,16 +66,23 @@ const steps_per_cell = 512
 
 // What a search takes apart from its lists of copies and changes, with room for one copy's changes.
 fn setup_bytes(square_count: Int, length: Int, side: Int) -> Int {
-  // A pose has about three cells for each square, with its halo. Each of those has an offset in
-  // eight footprints, and laying it may add an old ring and a needed cell.
-  per_square = pose_bytes_per_square + 3 * (8 * 8 + grown_bytes(1, 16 + 8))
+  // Each point of a pose has an offset in each footprint, and laying it may add an old ring and a
+  // needed cell.
+  per_point = max_poses * word_bytes + grown_bytes(1, old_ring_bytes + word_bytes)
+  per_square = pose_bytes_per_square + pose_points_per_square * per_point
 
-  // There's a stamp for each pose, one for covering, and one copy's worth of old fits.
-  stamps = 10 * grown_bytes(2 * length * (length / 4 + 2), 16)
+  // There's a stamp for each pose, one for covering, and one copy's worth of old fits. Each spans
+  // two shapes both ways, and a row has a run for every eight cells, with one more at each end.
+  runs_per_stamp = 2 * length * (length / 4 + 2)
+  stamps = (max_poses + 2) * grown_bytes(runs_per_stamp, run_bytes)
 
-  // A cell has its fits, its owner, its ring and a slot in the surround's check.
-  square_count * per_square + stamps + side * side * (1 + 4 + 4 + 4 + packing.bytes_per_cell)
+  per_cell = plane_bytes_per_cell + surround.slot_bytes + packing.bytes_per_cell
+  square_count * per_square + stamps + side * side * per_cell
 }
+
+const plane_bytes_per_cell = 9  // a u8 in `fits`, and a u32 in both `owners` and `rings`
+const old_ring_bytes = 2 * word_bytes
+const laid_bytes = 5 * word_bytes
 
 type Ring = u32
 
@@ -99,7 +107,7 @@ type Plane {
   old_rings: List<(Int, Ring)> = [],
 }
 
-fn Plane.new(poses: [Pose], side: Int, depth: Ring, edit budget: Budget) -> Plane {
+fn Plane.new(poses: [Pose], side: Int, depth: Ring, bytes: Int, edit budget: Budget) -> Plane {
   claim if succeeds {
     result.depth == depth and result.state().is_bare(result.puzzle())
   }
@@ -113,10 +121,9 @@ fn Plane.new(poses: [Pose], side: Int, depth: Ring, edit budget: Budget) -> Plan
     footprints.push(Footprint { body, halo: offsets(poses[i].halo, side), overlapping })
   }
 
-  shape = poses[0].shape
   Plane {
     depth,
-    setup_bytes: setup_bytes(shape.squares.size, max(shape.width, shape.height), side),
+    setup_bytes: bytes,
     footprints,
     covering,
     fits: List.filled(side * side + 8, u8(0xff)),
@@ -340,9 +347,12 @@ Plane is Floor {
 
   // Each copy has a Laid and a Member, and in the surround's check, a piece for each square.
   fn bytes_needed(self) -> Int {
+    per_copy = grown_bytes(1, laid_bytes + surround.member_bytes)
+      + surround.piece_bytes * @footprints[0].body.size
     @setup_bytes
-      + grown_bytes(@old_fits.size + @old_rings.size, 16)
-      + grown_bytes(@needed.size, 8)
-      + (@laid.size + 1) * (grown_bytes(1, 40 + 40) + 32 * @footprints[0].body.size)
+      + grown_bytes(@old_fits.size, run_bytes)
+      + grown_bytes(@old_rings.size, old_ring_bytes)
+      + grown_bytes(@needed.size, word_bytes)
+      + (@laid.size + 1) * per_copy
   }
 }

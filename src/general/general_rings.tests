@@ -122,7 +122,7 @@ fn real_surround(text: Str, mirrors: Mirrors, depth: Depth) -> (PlaneSurround, P
   }
 
   expect surround.copies[(center, 0)] == 0
-  (surround, Plane.new(poses, side, u32(depth), edit budget))
+  (surround, Plane.new(poses, side, u32(depth), 0, edit budget))
 }
 
 test "a real surround of each shape of up to 6 squares meets the proof's definition" {

@@ -1,8 +1,11 @@
 // Sparse pieces of a flat bitboard, which can be applied at any cell. As on a wraparound board, a
 // cell is a byte, with a bit for each pose of a copy whose bounding box starts there.
+import ../budget { word_bytes }
 
 // Eight cells, starting this many after the one where the stamp is applied.
 pub data Run { offset: Int, bits: u64 }
+
+pub const run_bytes = 2 * word_bytes
 
 pub type Stamp = List<Run>
 

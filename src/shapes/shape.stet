@@ -1,5 +1,6 @@
 // Polyominoes: squares that are joined edge to edge.
 import graph { UnionFind }
+import ../budget { point_bytes }
 import ./geometry {
   Bounds, Mirrors, Move, Orientation, Point, Spot, bend, directions, origin, squared_distance,
 }
@@ -174,9 +175,14 @@ pub fn Shape.mirror_symmetry(self) -> Move? {
 // One way that a shape can lie, the squares that touch it then, and the move that lays it so.
 pub data Pose { shape: Shape, halo: List<Point>, move: Move }
 
-// The most that making the poses takes. Each of eight has about three points for a square, with its
-// halo. Listing the halo, with room to grow and to sort, takes 20 more.
-pub const pose_bytes_per_square = (8 * 3 + 20) * 16
+pub const max_poses = 8
+
+// With its halo, a pose has about this many points for each square.
+pub const pose_points_per_square = 3
+
+// The most that making the poses takes. Listing the halo, with room to grow and to sort, takes 20
+// more points.
+pub const pose_bytes_per_square = (max_poses * pose_points_per_square + 20) * point_bytes
 
 // Returns the poses that look different, starting with the shape as it is.
 pub fn Shape.poses(self, mirrors: Mirrors) -> List<Pose> {
