@@ -5,6 +5,7 @@ import ../shapes/geometry { Mirrors, Move, Orientation, Point, unmoved }
 import ../shapes/shape { Shape }
 import ./flooring { Flooring }
 import ./placing { Placing, none_cuts_fewer }
+import ./reversal { Reversal }
 import ./room { Room }
 
 // No slide or turn cuts fewer tiles: of the pattern that `draw` shows, or, if its patch has one
@@ -37,18 +38,10 @@ pub fn lay(room: Room, shape: Shape, mirrors: Mirrors, shown: Patch) -> Flooring
   var patches: List<Patch> = [shown]
   if shown.copies.size == 1 { patches.append(one_copy_patches(shape)) }
 
-  // Reversing a pattern mirrors its tiles. A mirror-symmetric shape may be reversed even without
-  // mirrors, since each of those tiles is also a turn of the shape, and is laid as one.
-  symmetry = shape.mirror_symmetry()
-  best = placing.find_best(room, shape, if symmetry is none { mirrors } else { :allowed }, patches)
+  reversal = Reversal.of(shape, mirrors)
+  best = placing.find_best(room, shape, reversal, patches)
   patterns = patches.map(patch => Pattern.new(shape, patch))
-  var moves = lay_earliest(room, shape, patterns, best.placings)
-  if symmetry is some(flip) {
-    for edit move in moves {
-      if move.orientation.is_mirrored { move = move.after(flip) }
-    }
-  }
-
+  moves = lay_earliest(room, shape, reversal, patterns, best.placings)
   laid = Flooring.checked(room, shape, mirrors, moves, best.score.is_reversed)
     else panic("a pattern covers any room")
   if laid.totals().cut != best.score.cut { panic("a placing's score counts its cut tiles") }
@@ -60,6 +53,7 @@ pub fn lay(room: Room, shape: Shape, mirrors: Mirrors, shown: Patch) -> Flooring
 fn lay_earliest(
   room: Room,
   shape: Shape,
+  reversal: Reversal,
   patterns: [Pattern],
   take rivals: List<Placing>,
 ) -> List<Move> {
@@ -69,7 +63,7 @@ fn lay_earliest(
       if not is_bare[y][x] { continue }
       first = Point(x, y)
       if rivals.size > 1 { keep_earliest(edit rivals, room, shape, patterns, first) }
-      tile = tile_of(rivals[0], patterns, first)
+      tile = reversal.move_for(tile_of(rivals[0], patterns, first))
       shape.each_placed(tile, square => if room.has(square) { is_bare[square.y][square.x] = false })
       tiles.push(tile)
     }

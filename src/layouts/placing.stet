@@ -2,9 +2,10 @@
 // at which a patch's copy would be cut belongs to just one slide, and adds to that slide's score.
 import ../evidence/board { Board }
 import ../evidence/patch { Patch }
-import ../shapes/geometry { Mirrors, Move, Orientation, Point, Spot }
+import ../shapes/geometry { Move, Orientation, Point, Spot }
 import ../shapes/shape { Shape }
 import ./overlaps { Grid, is_grid_of, is_row_of, oriented, reach_of, slid }
+import ./reversal { Reversal }
 import ./room { Room }
 
 // One of the patches' patterns is slid, and then oriented about the origin. The mirrored facings
@@ -178,15 +179,15 @@ pub spec fn none_cuts_fewer(
 }
 
 // Finds the placings that have the fewest cut tiles, and of those the fewest tiles. They're only
-// reversed if mirrors are allowed, and no other placing is as good.
-pub fn find_best(room: Room, shape: Shape, mirrors: Mirrors, patches: [Patch]) -> Best {
+// reversed if that's allowed, and no other placing is as good.
+pub fn find_best(room: Room, shape: Shape, reversal: Reversal, patches: [Patch]) -> Best {
   claim every patch in patches {
-    every facing in mirrors.orientations() {
+    every facing in reversal.facings() {
       none_cuts_fewer(result.score.cut, room, shape, patch, facing)
     }
   }
 
-  facings = mirrors.orientations()
+  facings = reversal.facings()
   var grids: Grids = Map()
   for orientation in facings {
     grids[orientation] = overlaps.grid_of(room, shape, orientation)

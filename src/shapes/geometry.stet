@@ -119,7 +119,16 @@ pub fn Mirrors.orientations(self) -> List<Orientation> {
     result.has(orientation) == (self == :allowed or not orientation.is_mirrored)
   }
 
-  count = if self == :allowed { 8 } else { 4 }
+  orientations(with_mirrored: self == :allowed)
+}
+
+// The four turns, and then their mirror images if those are wanted.
+pub fn orientations(with_mirrored: Bool) -> List<Orientation> {
+  claim every orientation: Orientation {
+    result.has(orientation) == (with_mirrored or not orientation.is_mirrored)
+  }
+
+  count = if with_mirrored { 8 } else { 4 }
   List.filled_by(count, i => Orientation { turns: i % 4, is_mirrored: i >= 4 })
 }
 
