@@ -23,7 +23,7 @@ test "no search takes 2 GB, however far it has to reach" (
   tasks.isolated(limits: tasks.Limits { memory: 2_000_000_000 }, () => {
     var budget = highest_effort
     if is_for_rings {
-      depth = span / max(shape.width, shape.height)
+      depth = span / shape.longer_side()
       expect general_rings.find_surround(shape, mirrors, depth, edit budget) fails :too_large
     } else {
       board = Board { width: 1, height: span.round_up(shape.squares.size), shift: 0 }

@@ -40,7 +40,7 @@ pub fn find_surround(
   margin = margin_for(shape, depth)
   side = 2 * margin + 1
   budget.spend_on_each(side, steps_per_cell * side)
-  bytes = setup_bytes(shape.squares.size, max(shape.width, shape.height), side)
+  bytes = setup_bytes(shape.squares.size, shape.longer_side(), side)
   budget.check_memory(bytes)
 
   poses = shape.poses(mirrors)
@@ -58,14 +58,15 @@ pub fn find_surround(
   Surround.checked(shape, mirrors, depth, members) else panic("the search's rings are closed")
 }
 
-// Each ring reaches at most one shape's length further out, and the last one's stamps one more.
-fn margin_for(shape: Shape, depth: Size) -> Int { (depth + 1) * max(shape.width, shape.height) }
+// Each ring reaches at most the shape's longer side further out, and the last one's stamps one
+// more.
+fn margin_for(shape: Shape, depth: Size) -> Int { (depth + 1) * shape.longer_side() }
 
 // It's more than a cell takes to set up, so that a low effort also takes little memory.
 const steps_per_cell = 512
 
 // What a search takes apart from its lists of copies and changes, with room for one copy's changes.
-fn setup_bytes(square_count: Int, length: Int, side: Int) -> Int {
+fn setup_bytes(square_count: Int, longer_side: Int, side: Int) -> Int {
   // Each point of a pose has an offset in each footprint, and laying it may add an old ring and a
   // needed cell.
   per_point = max_poses * word_bytes + grown_bytes(1, old_ring_bytes + word_bytes)
@@ -73,7 +74,7 @@ fn setup_bytes(square_count: Int, length: Int, side: Int) -> Int {
 
   // There's a stamp for each pose, one for covering, and one copy's worth of old fits. Each spans
   // two shapes both ways, and a row has a run for every eight cells, with one more at each end.
-  runs_per_stamp = 2 * length * (length / 4 + 2)
+  runs_per_stamp = 2 * longer_side * (longer_side / 4 + 2)
   stamps = (max_poses + 2) * grown_bytes(runs_per_stamp, run_bytes)
 
   per_cell = plane_bytes_per_cell + surround.slot_bytes + packing.bytes_per_cell

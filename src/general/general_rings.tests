@@ -81,10 +81,10 @@ test "running out of steps is never taken for exhaustion" {
 }
 
 test "no plane that the default effort pays for is too large to set up" {
-  (length, usual) = (1104, Budget { steps_left: 10_000_000_000 })
+  (longer_side, usual) = (1104, Budget { steps_left: 10_000_000_000 })
   side = (usual.steps_left / steps_per_cell).isqrt()
-  expect 2 * margin_for(drawn("#".repeat(length + 1)), 1) + 1 > side
-  expect setup_bytes(length * length, length, side) <= usual.max_bytes
+  expect 2 * margin_for(drawn("#".repeat(longer_side + 1)), 1) + 1 > side
+  expect setup_bytes(longer_side * longer_side, longer_side, side) <= usual.max_bytes
 }
 
 // Its ring has 600 copies, and saving the whole stamp of each would take over 100 MB.

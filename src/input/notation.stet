@@ -57,7 +57,7 @@ fn read_rows(rows: [Str], purpose: Purpose, line_number_of: fn(Int) -> Int) -> S
     fail Mistake { line_number: line_number_of(0), message: flaw.message }
   }
 
-  if purpose == :laying and max(shape.width, shape.height) > max_laid_side {
+  if purpose == :laying and shape.longer_side() > max_laid_side {
     fail Mistake { line_number: line_number_of(0), message: "the shape is too large to lay" }
   }
 

@@ -6,10 +6,10 @@ test "a grid has the squares in the room at every offset, and leaves out no offs
   orientation: Orientation,
 ) {
   (floor, shape) = (grown(room_choices), grown(shape_choices))
-  (grid, reach) = (grid_of(Room.of(floor), shape, orientation), reach_of(shape))
+  (grid, margin) = (grid_of(Room.of(floor), shape, orientation), shape.longer_side())
   for y, row in grid {
     for x, inside in row {
-      squares = shape.placed(Move { orientation, offset: Point(x - reach, y - reach) })
+      squares = shape.placed(Move { orientation, offset: Point(x - margin, y - margin) })
       expect inside == squares.count(square => floor.has(square))
     }
   }

@@ -4,7 +4,7 @@ import ../evidence/board { Board }
 import ../evidence/patch { Patch }
 import ../shapes/geometry { Move, Orientation, Point, Spot }
 import ../shapes/shape { Shape }
-import ./overlaps { Grid, is_grid_of, is_row_of, oriented, reach_of, slid }
+import ./overlaps { Grid, is_grid_of, is_row_of, oriented, slid }
 import ./reversal { Reversal }
 import ./room { Room }
 
@@ -55,13 +55,13 @@ fn Repeats.slide_to(self, offset: Point) -> Point {
 }
 
 spec fn Repeats.cuts(self, room: Room, shape: Shape, cell: Int) -> Int {
-  spec reach = reach_of(shape)
-  range_list(0, room.height + 2 * reach).sum(y => @cuts_in_row(room, shape, cell, y - reach))
+  spec margin = shape.longer_side()
+  range_list(0, room.height + 2 * margin).sum(y => @cuts_in_row(room, shape, cell, y - margin))
 }
 
 spec fn Repeats.cuts_in_row(self, room: Room, shape: Shape, cell: Int, down: Int) -> Int {
-  spec reach = reach_of(shape)
-  range_list(0, room.width + 2 * reach).count(x => @is_cut_at(room, shape, cell, x - reach, down))
+  spec margin = shape.longer_side()
+  range_list(0, room.width + 2 * margin).count(x => @is_cut_at(room, shape, cell, x - margin, down))
 }
 
 spec fn Repeats.is_cut_at(self, room: Room, shape: Shape, cell: Int, x: Int, y: Int) -> Bool {
@@ -81,7 +81,7 @@ type Grids = Map<Orientation, Grid>
 
 spec fn are_grids_of(grids: Grids, room: Room, shape: Shape) -> Bool {
   every orientation, grid in grids {
-    is_grid_of(grid, room, oriented(shape, orientation), reach_of(shape))
+    is_grid_of(grid, room, oriented(shape, orientation), shape.longer_side())
   }
 }
 
@@ -111,39 +111,39 @@ fn scores(
 }
 
 fn Repeats.add_cuts(self, edit scores: [Score], room: Room, shape: Shape, grid: Grid) {
-  proved require is_grid_of(grid, room, oriented(shape, @orientation()), reach_of(shape))
+  proved require is_grid_of(grid, room, oriented(shape, @orientation()), shape.longer_side())
   claim every cell, score in scores {
     score.cut == (old scores)[cell].cut + @cuts(room, shape, cell)
   }
 
-  reach = reach_of(shape)
+  margin = shape.longer_side()
   for y, row in grid {
     invariant every cell, score in scores {
       score.cut
         == (old scores)[cell].cut
-          + range_list(0, y).sum(above => @cuts_in_row(room, shape, cell, above - reach))
+          + range_list(0, y).sum(above => @cuts_in_row(room, shape, cell, above - margin))
     }
 
-    @add_row(edit scores, room, shape, row, y - reach)
+    @add_row(edit scores, room, shape, row, y - margin)
   }
 }
 
 fn Repeats.add_row(self, edit scores: [Score], room: Room, shape: Shape, row: [u16], down: Int) {
-  proved require is_row_of(row, room, oriented(shape, @orientation()), reach_of(shape), down)
+  proved require is_row_of(row, room, oriented(shape, @orientation()), shape.longer_side(), down)
   claim every cell, score in scores {
     score.cut == (old scores)[cell].cut + @cuts_in_row(room, shape, cell, down)
   }
 
-  reach = reach_of(shape)
+  margin = shape.longer_side()
   for x, inside in row {
     invariant every cell, score in scores {
       score.cut
         == (old scores)[cell].cut
-          + range_list(0, x).count(left => @is_cut_at(room, shape, cell, left - reach, down))
+          + range_list(0, x).count(left => @is_cut_at(room, shape, cell, left - margin, down))
     }
 
     if inside == 0 or inside == shape.squares.size { continue }
-    edit score = scores[@board.cell(@slide_to(Point(x - reach, down)))]
+    edit score = scores[@board.cell(@slide_to(Point(x - margin, down)))]
     score.cut += 1
     score.edging += inside
   }

@@ -61,11 +61,11 @@ pub fn add_patch(edit out: List<u8>, shape: Shape, patch: Patch) {
 
   // A tile is numbered by where its first square is, in rows that are wide enough for them all.
   view = view_around(Bounds.around(shaded_squares))
-  reach = max(shape.width, shape.height)
-  stride = view.width + 2 * reach
+  margin = shape.longer_side()
+  stride = view.width + 2 * margin
   to_first = pattern.owners.map(owner => {
     step = pattern.squares_of(owner.copy_index)[0].minus(owner.square)
-    (step.y + reach) * stride + step.x + reach
+    (step.y + margin) * stride + step.x + margin
   })
 
   var canvas = Canvas.new(view)

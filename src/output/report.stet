@@ -56,9 +56,7 @@ pub fn add_evidence(edit out: List<u8>, shape: Shape, verdict: Verdict) {
     picture.add_patch(_, shape, _) called or picture.add_surround(_, shape, _) called
   }
 
-  if max(shape.width, shape.height) > max_drawn_side {
-    return out.extend("The shape is too large to draw.\n")
-  }
+  if shape.longer_side() > max_drawn_side { return out.extend("The shape is too large to draw.\n") }
 
   match verdict {
     :tiles_by_outline(patch, _) | :tiles_by_board(patch) => {

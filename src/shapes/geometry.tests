@@ -4,7 +4,7 @@ test "a quarter turn takes each direction to the next" {
 }
 
 test "a square turns about the origin, which is its corner" {
-  turned = Mirrors.forbidden.orientations().map(orientation => Move { orientation, offset: origin })
+  turned = Mirrors.forbidden.orientations().map(orientation => Move.orienting(orientation))
   expect turned.map(move => move.square(origin))
     == [origin, Point(-1, 0), Point(-1, -1), Point(0, -1)]
 }

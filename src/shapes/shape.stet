@@ -69,6 +69,8 @@ fn Shape.find(self, square: Point) -> Int? {
   if at < @squares.size and @squares[at] == square { at } else { none }
 }
 
+pub fn Shape.longer_side(self) -> Int { max(@width, @height) }
+
 pub fn Shape.has(self, square: Point) -> Bool { @find(square) is not none }
 
 pub spec fn Shape.holds(self, spot: Spot) -> Bool {
@@ -189,8 +191,9 @@ pub fn Shape.poses(self, mirrors: Mirrors) -> List<Pose> {
   halo = @halo()
   var poses = List<Pose>()
   for orientation in mirrors.orientations() {
-    squares = @placed(Move { orientation, offset: origin })
-    move = Move { orientation, offset: origin.minus(Bounds.around(squares).corner) }
+    in_place = Move.orienting(orientation)
+    squares = @placed(in_place)
+    move = in_place.slid(origin.minus(Bounds.around(squares).corner))
     shape = normalized(squares)
     if poses.all(pose => pose.shape != shape) {
       poses.push(Pose { shape, halo: halo.map(square => move.square(square)), move })

@@ -120,7 +120,7 @@ pub inline fn Table.swap_memory(edit self, edit memory: Memory) {
   swap(edit @scratch, edit memory.scratch)
 }
 
-pub inline fn Table.span(self) -> u8 { max(@width, @height) }
+pub inline fn Table.longer_side(self) -> u8 { max(@width, @height) }
 
 // Words are ORed together this many at a time.
 const block = 64
@@ -137,12 +137,12 @@ pub inline fn Table.load(edit self, shape: Bitmap, mirrors: Mirrors) {
   (@pairing, @width, @height) = (Int(mirrors == :allowed), u8(shape.width), u8(shape.height))
   @list_cells(shape)
   @choose_facings(shape)
-  @lay_out(Int(@span()) + 1)
+  @lay_out(Int(@longer_side()) + 1)
 
   // A copy is ruled out if it also covers any of the shape's squares. It can't reach one in the
   // interior without covering one on the rim.
   stride = Int(@stride)
-  corner = (Int(@span()) - 1) * (stride + 1)
+  corner = (Int(@longer_side()) - 1) * (stride + 1)
   farthest = ((shape.height - 1) * stride + shape.width - 1) * words
   var offsets = [u32(0); 64], rim = [u32(0); 64], rim_size = 0
   for i, square in @squares {
@@ -197,7 +197,7 @@ inline fn Table.list_cells(edit self, shape: Bitmap) {
 
 // A row's right margin is also the next row's left one.
 inline fn Table.lay_out(edit self, reach: Size) {
-  stride = reach + @width + @span()
+  stride = reach + @width + @longer_side()
   (@reach, @stride, @center) = (reach, u16(stride), u32(reach * (stride + 1)))
   for facing in 0..4 << @pairing {
     (right, down) = (rights[facing], downs[facing])
@@ -219,13 +219,13 @@ pub inline fn Table.widen(edit self, reach: Size) {
   claim @extends(old self)
 
   if reach <= @reach { return }
-  (old_center, old_stride, span) = (Int(@center), Int(@stride), Int(@span()))
+  (old_center, old_stride, longer_side) = (Int(@center), Int(@stride), Int(@longer_side()))
   swap(edit @entries, edit @scratch)
   @lay_out(reach)
-  size = (2 * span + @width) * words
-  for y in -span..span + @height {
-    from = (old_center + y * old_stride - span) * words
-    to = (Int(@center) + y * @stride - span) * words
+  size = (2 * longer_side + @width) * words
+  for y in -longer_side..longer_side + @height {
+    from = (old_center + y * old_stride - longer_side) * words
+    to = (Int(@center) + y * @stride - longer_side) * words
     @entries[to..to + size].copy_from(@scratch[from..from + size])
   }
 }
@@ -238,13 +238,13 @@ inline fn Table.find_pairs(edit self, middle: Int, offsets: [u32]) {
   }
 
   // The other lanes come from the upright one, at the same cell turned back.
-  (stride, span) = (Int(@stride) * words, Int(@span()))
+  (stride, longer_side) = (Int(@stride) * words, Int(@longer_side()))
   for word in 0..words >> @pairing {
     at = middle + (word << @pairing)
     @scratch[at] *= each_lane
     if @pairing == 1 { @scratch[at + 1] = @scratch[at] }
-    for y in 0..span {
-      for x in 1..span {
+    for y in 0..longer_side {
+      for x in 1..longer_side {
         (ahead, beside) = (y * stride + x * words, x * stride - y * words)
         lanes = @scratch[at + ahead]
           | @scratch[at - beside].rotate_left(16)
@@ -348,7 +348,7 @@ pub inline fn Table.placed(self, laid: Copy, cell: Square) -> Square {
 }
 
 pub inline fn Table.move_of(self, laid: Copy) -> Move {
-  turn = Move { orientation: orientation_of(laid.facing), offset: origin }
+  turn = Move.orienting(orientation_of(laid.facing))
   first = @placed(laid, Square(0, 0))
   turn.slid(Point(first.x, first.y).minus(turn.square(origin)))
 }
@@ -426,12 +426,6 @@ pub inline fn Table.source(self, view: View, word: Int) -> Int {
 
 pub inline fn View.turned(self, word: Int, source: u64) -> u64 {
   source.rotate_left(if word % 2 == 0 { @even } else { @odd })
-}
-
-pub inline fn count<words>(fits: Fits<words>) -> Int {
-  var total = 0
-  for word in 0..words { total += fits[word].count_ones() }
-  total
 }
 
 // Where the mark of a covered cell goes when the table is turned.

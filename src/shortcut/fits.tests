@@ -11,7 +11,7 @@ fn expect_table_is_right<words>(shape: Shape, mirrors: Mirrors, facing: Facing, 
   table.load(Bitmap.of(shape) else return, mirrors)
   expect table.squares.map(own => Point(own.x, own.y)) == shape.squares
   expect table.halo.map(near => Point(near.x, near.y)) == shape.poses(mirrors)[0].halo
-  table.widen(3 * table.span() + 8)
+  table.widen(3 * table.longer_side() + 8)
   first = Copy { facing: facing % (4 << table.pairing), square: 0, cell: Square(1, -2) }
   (view, taken) = (table.view(first), Set.of(squares_of(table, shape, first)))
   at = table.entry_start(view, cell)
@@ -27,7 +27,9 @@ fn expect_table_is_right<words>(shape: Shape, mirrors: Mirrors, facing: Facing, 
     }
   }
 
-  expect looks.size == count(table.all) == shape.poses(mirrors).size * shape.squares.size
+  expect looks.size
+    == table.all.sum(word => word.count_ones())
+    == shape.poses(mirrors).size * shape.squares.size
   is_covered = taken.has(Point(cell.x, cell.y))
   is_near = geometry.touching.any(step => taken.has(step.plus(Point(cell.x, cell.y))))
   expect (table.marks(at) & covers != 0) == is_covered
@@ -54,8 +56,8 @@ test "a copy rules out just the copies that overlap it" (
   y: u8,
 ) {
   shape = grown(choices[..size % 63])
-  span = max(shape.width, shape.height)
-  cell = Square(x % (4 * span) - 2 * span, y % (4 * span) - 2 * span)
+  longer_side = shape.longer_side()
+  cell = Square(x % (4 * longer_side) - 2 * longer_side, y % (4 * longer_side) - 2 * longer_side)
   expect_any_table_is_right(shape, mirrors, facing, cell)
 }
 
@@ -73,8 +75,16 @@ test "the table is right out to its edges for the largest shapes, and inside a h
       "#".repeat(15) + "/#.............#".repeat(13) + "/" + "#".repeat(15),
     )
   )
-  span = max(shape.width, shape.height)
-  ends = [-span, 1 - span, -1, 2, span - 1, 2 * span - 2, 2 * span - 1]
+  longer_side = shape.longer_side()
+  ends = [
+    -longer_side,
+    1 - longer_side,
+    -1,
+    2,
+    longer_side - 1,
+    2 * longer_side - 2,
+    2 * longer_side - 1,
+  ]
   for y in ends {
     for x in ends {
       step = faced(facing % if mirrors == :allowed { 8 } else { 4 }, x, y)

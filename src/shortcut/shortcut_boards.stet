@@ -31,8 +31,8 @@ const max_area = 1 << 12
 pub type Packer<words> {
   // For each axis, the cells where a copy at the origin rules something out.
   nearby: List<Nearby<words>> = [],
-  // For each slide of up to a span across and down, a bit for each facing that rules out the copy
-  // of itself that's slid by it.
+  // For each slide of up to the shape's longer side, across and down, a bit for each facing that
+  // rules out the copy of itself that's slid by it.
   clashes: List<u8> = [],
   board: Board = Board { width: 1, height: 1, shift: 0 },
   // For each axis, and each cell row by row, what a copy at the origin rules out. It's folded
@@ -52,12 +52,12 @@ pub fn Packer.new() -> Packer<words> { Packer {} }
 
 // It has to be called again whenever the table changes.
 pub simd fn Packer.load(edit self, table: Table<words>) {
-  span = Int(table.span())
+  longer_side = Int(table.longer_side())
   @nearby.clear()
   for facing in axes[..2 << table.pairing] {
     view = table.view(Copy { facing, square: 0, cell: Square(0, 0) })
-    for y in -span..span + table.height {
-      for x in -span..span + table.width {
+    for y in -longer_side..longer_side + table.height {
+      for x in -longer_side..longer_side + table.width {
         at = table.upright_entry_start(Square(x, y))
         if table.entries[at..at + words].all(word => word == 0) { continue }
         cell = fits.faced(facing, x, y)
@@ -69,14 +69,16 @@ pub simd fn Packer.load(edit self, table: Table<words>) {
   }
 
   @clashes.clear()
-  @clashes.grow_by((span + 1) * (2 * span + 1), 0)
+  @clashes.grow_by((longer_side + 1) * (2 * longer_side + 1), 0)
   for facing in 0..4 << table.pairing {
     own = Copy { facing, square: 0, cell: Square(0, 0) }
     view = table.view(own)
-    for y in 0..=span {
-      for x in -span..=span {
+    for y in 0..=longer_side {
+      for x in -longer_side..=longer_side {
         word = table.ruled_out(view, table.entry_start(view, Square(x, y)), facing / 4)
-        @clashes[y * (2 * span + 1) + x + span] |= u8(((word >> (16 * (facing % 4))) & 1) << facing)
+        @clashes[y * (2 * longer_side + 1) + x + longer_side] |= u8(
+          ((word >> (16 * (facing % 4))) & 1) << facing
+        )
       }
     }
   }
@@ -101,14 +103,14 @@ pub simd fn Packer.fill(
   for height in 1..=area {
     if area % height != 0 { continue }
     width = area / height
-    for x in -2 * Int(table.span())..=2 * Int(table.span()) {
+    for x in -2 * Int(table.longer_side())..=2 * Int(table.longer_side()) {
       @columns[x + middle] = u16(x.floor_mod(width))
     }
 
     for shift in 0..width {
       budget.spend(steps_per_board)
       @board = Board { width, height, shift }
-      tangled = @tangled_facings(table.span())
+      tangled = @tangled_facings(table.longer_side())
       if tangled & 1 == 0
           and @fill_board(table, tangled | @tried_facings(table.pairing), edit budget) {
         return Filling { board: @board, copies: @laid.reversed() }
@@ -120,12 +122,15 @@ pub simd fn Packer.fill(
 }
 
 // Returns a bit for each facing that rules out its own repeats.
-inline fn Packer.tangled_facings(self, span: Int) -> u8 {
+inline fn Packer.tangled_facings(self, longer_side: Int) -> u8 {
   var tangled: u8 = 0, first = @board.width, y = 0
-  while y <= span {
-    for x in first..=span by @board.width { tangled |= @clashes[y * (2 * span + 1) + x + span] }
+  while y <= longer_side {
+    for x in first..=longer_side by @board.width {
+      tangled |= @clashes[y * (2 * longer_side + 1) + x + longer_side]
+    }
+
     y += @board.height
-    first = (first + @board.shift + span) % @board.width - span
+    first = (first + @board.shift + longer_side) % @board.width - longer_side
   }
 
   tangled
@@ -152,7 +157,7 @@ inline fn Packer.fill_board(
   tangled: u8,
   edit budget: Budget,
 ) -> Bool {
-  (width, height, reach) = (@board.width, @board.height, 2 * Int(table.span()))
+  (width, height, reach) = (@board.width, @board.height, 2 * Int(table.longer_side()))
   var row = @board.square(@board.cell(Point(0, -reach)))
   for y in -reach..=reach {
     (@row_cells[y + middle], @row_shifts[y + middle]) = (u16(row.y * width), u16(row.x))

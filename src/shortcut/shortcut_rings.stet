@@ -191,7 +191,7 @@ inline fn RingSearch.begin(
       and is_center(table, @laid[0].view)
   }
 
-  table.widen((2 * depth - 1) * table.span() + 1)
+  table.widen((2 * depth - 1) * table.longer_side() + 1)
   size = table.halo.size
   end = size * (words + 1)
   @make_room(2 * end, 1)
