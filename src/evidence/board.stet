@@ -58,6 +58,15 @@ pub spec fn Board.cell_of(self, square: Spot) -> Int {
 
 pub fn Board.square(self, cell: Int) -> Point { Point(cell / @height, cell % @height) }
 
+// Returns the cell of one of the board's own squares, which takes no dividing.
+pub inline fn Board.own_cell(self, square: Point) -> Int { square.x * @height + square.y }
+
+// The next column is a height further on, and the last one wraps around to the first.
+pub inline fn Board.cell_to_right(self, cell: Int) -> Int {
+  next = cell + @height
+  next - @area() * Int(next >= @area())
+}
+
 // Steps down from one of the board's own squares to another.
 pub fn Board.below(self, square: Point) -> Point {
   if square.y + 1 < @height { return Point(square.x, square.y + 1) }

@@ -26,3 +26,10 @@ test "a board's shortest repeats give the same board" (shift: u8, rest: u8, heig
   expect Board.repeating_by([short, long]) == board
   expect 2 * short.dot(long).abs() <= short.dot(short) <= long.dot(long)
 }
+
+test "stepping right or down from a cell reaches the cell of the next square" (x: i8, y: i8) {
+  board = each(Board.all_of_area(each(1, 6)))
+  (square, cell) = (Point(x, y), board.cell(Point(x, y)))
+  expect board.cell_to_right(cell) == board.cell(square.plus(Point(1, 0)))
+  expect board.own_cell(board.below(board.square(cell))) == board.cell(square.plus(Point(0, 1)))
+}

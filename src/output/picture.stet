@@ -1,7 +1,8 @@
 // Pictures of a repeating patch, of a surround and of a room. In the first two, the shape as it was
 // drawn is solid.
+import ../evidence/board { Board }
 import ../evidence/patch { Patch }
-import ../evidence/pattern { Pattern }
+import ../evidence/pattern { Pattern, Tile }
 import ../evidence/surround { Surround }
 import ../layouts/flooring { Flooring }
 import ../layouts/room { Room }
@@ -51,44 +52,67 @@ pub fn add_patch(edit out: List<u8>, shape: Shape, patch: Patch) {
 
   pattern = Pattern.new(shape, patch)
   shaded = pattern.compact_patch()
-  var shaded_squares = List<Point>()
-  shaded_squares.reserve(pattern.squares.size)
-  for tile in shaded {
-    for square in pattern.squares_of(tile.copy_index) {
-      shaded_squares.push(square.plus(tile.repeat))
-    }
+  view = view_around(bounds_of(pattern, shaded))
+  var canvas = Canvas.new(view)
+  paint_floor(edit canvas, view, patch.board, TileNumbers.new(pattern, view, shape.longer_side()))
+  shade_patch(edit canvas, pattern, shaded)
+  canvas.draw(edit out)
+}
+
+inline fn bounds_of(pattern: Pattern, tiles: [Tile]) -> Bounds {
+  var squares = List<Point>()
+  squares.reserve(pattern.squares.size)
+  for tile in tiles {
+    for square in pattern.squares_of(tile.copy_index) { squares.push(square.plus(tile.repeat)) }
   }
 
-  // A tile is numbered by where its first square is, in rows that are wide enough for them all.
-  view = view_around(Bounds.around(shaded_squares))
-  margin = shape.longer_side()
+  Bounds.around(squares)
+}
+
+// Each tile in a view is numbered by where its first square is, row by row. That may be outside the
+// view, so the rows have a margin.
+type TileNumbers {
+  stride: Int,
+  to_first: List<Int>,  // for each cell of the board, the step from a square to its tile's number
+}
+
+inline fn TileNumbers.new(pattern: Pattern, view: Bounds, margin: Int) -> TileNumbers {
   stride = view.width + 2 * margin
   to_first = pattern.owners.map(owner => {
     step = pattern.squares_of(owner.copy_index)[0].minus(owner.square)
     (step.y + margin) * stride + step.x + margin
   })
 
-  var canvas = Canvas.new(view)
-  (board, area) = (patch.board, patch.board.area())
+  TileNumbers { stride, to_first }
+}
+
+// `place` is a square's offset in the view, and `cell` is where it wraps around to on the board.
+inline fn TileNumbers.at(self, place: Point, cell: Int) -> Int {
+  place.y * @stride + place.x + @to_first[cell]
+}
+
+// It steps from cell to cell, since finding each one afresh would take two divisions.
+inline fn paint_floor(edit canvas: Canvas, view: Bounds, board: Board, numbers: TileNumbers) {
   var row_start = board.square(board.cell(view.corner))
   for y in 0..view.height {
-    var cell = row_start.x * board.height + row_start.y
+    var cell = board.own_cell(row_start)
     for x in 0..view.width {
-      canvas.set(view.corner.plus(Point(x, y)), paint(y * stride + x + to_first[cell], :blank))
-      cell += board.height
-      cell -= area * Int(cell >= area)
+      canvas.set(view.corner.plus(Point(x, y)), paint(numbers.at(Point(x, y), cell), :blank))
+      cell = board.cell_to_right(cell)
     }
 
     row_start = board.below(row_start)
   }
+}
 
-  for i, tile in shaded {
+// These tiles are numbered from -2 down, since the floor's start at 0 and -1 is the bare floor.
+inline fn shade_patch(edit canvas: Canvas, pattern: Pattern, tiles: [Tile]) {
+  for i, tile in tiles {
+    color = paint(-2 - i, if i == 0 { :solid } else { :light })
     for square in pattern.squares_of(tile.copy_index) {
-      canvas.set(square.plus(tile.repeat), paint(-2 - i, if i == 0 { :solid } else { :light }))
+      canvas.set(square.plus(tile.repeat), color)
     }
   }
-
-  canvas.draw(edit out)
 }
 
 // These are in squares. The width fills a terminal of 80 columns.
