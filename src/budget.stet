@@ -5,6 +5,11 @@
 // The default leaves room under 2 GB for what isn't counted, such as the stack.
 pub data Budget { steps_left: Size, max_bytes: Size = 1_900_000_000 }
 
+// An effort is in millions of steps.
+pub const default_effort = 10_000
+
+pub fn Budget.of_effort(effort: Size) -> Budget { Budget { steps_left: effort * 1_000_000 } }
+
 // Why a search stopped early. It's a failure and not an answer, so a search can't mistake it for a
 // dead end.
 pub type Stop = out_of_effort | too_large

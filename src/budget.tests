@@ -69,7 +69,7 @@ fn expect_within_each_limit(search: Search, shape: Shape, mirrors: Mirrors) {
   }
 }
 
-test "a search keeps to any limit on memory, and stops or gives its usual answer" (
+test "a search keeps to any limit on memory, and stops or gives the same answer" (
   choices: [u8; 6],
   scale: u8,
   mirrors: Mirrors,

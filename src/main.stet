@@ -3,7 +3,7 @@ import cli
 import cores
 import io
 import system
-import ./budget { Budget }
+import ./budget { Budget, default_effort }
 import ./input/intake { Intake }
 import ./input/notation { Purpose }
 import ./input/stock { Stock }
@@ -12,7 +12,7 @@ import ./output/report { Tally }
 import ./shapes/census
 import ./shapes/geometry { Mirrors }
 import ./survey { Style }
-import ./verdict { Limits }
+import ./verdict { Limits, default_limits }
 
 // Every answer is worded by survey.page, which only allows mirrors if the command line does.
 claim never uses report.add_summary except [survey.page]
@@ -27,11 +27,11 @@ claim before print_verdicts(_, _, mirrors, _) {
 // Draw shapes with # for a square and . for an empty place, and put a blank line
 // between them. Or write each on one line, with / between its rows.
 data Options {
-  mirrors: Bool,            // allow mirror images of the shape
-  copies: Size = 32,        // pack wraparound boards with up to this many copies
-  rings: Size = 5,          // build up to this many rings
-  effort: Effort = 10_000,  // stop each search on a shape after this many million steps
-  plan: Bool,               // with lay, draw the room instead of listing its tiles
+  mirrors: Bool,  // allow mirror images of the shape
+  copies: Size = default_limits.copies,  // pack wraparound boards with up to this many copies
+  rings: Size = default_limits.rings,  // build up to this many rings
+  effort: Effort = default_effort,  // stop each search on a shape after this many million steps
+  plan: Bool,  // with lay, draw the room instead of listing its tiles
   command: Command,
 } where not plan or command is :lay(_, _), "--plan is only for lay"
 
@@ -50,7 +50,7 @@ fn Options.mirror_rule(self) -> Mirrors {
 }
 
 fn Options.limits(self) -> Limits {
-  Limits { copies: @copies, rings: @rings, budget: Budget { steps_left: @effort * 1_000_000 } }
+  Limits { copies: @copies, rings: @rings, budget: Budget.of_effort(@effort) }
 }
 
 const piece_size = 32 * 1024

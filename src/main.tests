@@ -657,3 +657,10 @@ test "a plain rectangle is never laid reversed" with scenarios {
     ]
   })
 }
+
+test "the defaults are the ones that README.md gives" with scenarios {
+  with_tool(() => {
+    help = run_command("--help").stdout
+    expect ["32", "5", "10000"].all(value => help.contains("({value} by default)"))
+  })
+}

@@ -1,5 +1,5 @@
 // What the searches can show about a shape, and what it takes to say so.
-import ./budget { Budget, Stop }
+import ./budget { Budget, Stop, default_effort }
 import ./evidence/hole { has_hole }
 import ./evidence/patch { Patch }
 import ./evidence/surround { Surround }
@@ -12,6 +12,8 @@ import ./shortcut/shortcut_rings
 
 // Each of the three searches gets the whole budget, so that none can starve another.
 pub data Limits { copies: Size, rings: Size, budget: Budget }
+
+pub const default_limits = Limits { copies: 32, rings: 5, budget: Budget.of_effort(default_effort) }
 
 pub type Verdict =
   | tiles_by_outline(Patch, Criterion)

@@ -3,18 +3,15 @@
 import exec
 import io
 import system
-import /src/budget { Budget }
 import /src/general/general
 import /src/input/notation
 import /src/output/report
 import /src/shapes/geometry { Mirrors }
 import /src/shapes/shape { Shape }
-import /src/verdict { Limits }
-
-const defaults = Limits { copies: 32, rings: 5, budget: Budget { steps_left: 10_000_000_000 } }
+import /src/verdict { default_limits }
 
 fn general_drawing(shape: Shape, mirrors: Mirrors) -> List<u8> {
-  found = general.decide(shape, mirrors, defaults)
+  found = general.decide(shape, mirrors, default_limits)
   var drawing = concat([notation.one_line(shape), "  "])
   report.add_summary(edit drawing, found)
   drawing.push('\n')

@@ -1,18 +1,10 @@
-import ../evidence/patch { Patch }
-import ../output/report
+import ../output/report { summary_of }
 import ../samples { all_shapes, ample, drawn, grown }
 
 const generous = Limits { copies: 8, rings: 4, budget: ample }
 
 // It's the smallest shape that tiles, but in no pattern where all its copies play the same part.
 const needs_board = "...#./.####/##.../#...."
-
-fn patch_of(verdict: Verdict) -> Patch? {
-  match verdict {
-    :tiles_by_outline(patch, _) | :tiles_by_board(patch) => patch
-    :cannot_tile(_) | :undecided(_) => none
-  }
-}
 
 fn final_depth(verdict: Verdict) -> Int? {
   if verdict is :cannot_tile(deepest) { deepest.depth } else { none }
@@ -25,7 +17,7 @@ test "the shapes that can't tile take as many rings as they're known to" {
   var counts = [0, 0, 0]
   for shape in all_shapes(size, :allowed) {
     verdict = decide(shape, :allowed, generous)
-    if patch_of(verdict) is none {
+    if verdict.patch() is none {
       counts[final_depth(verdict) else panic("it's undecided")] += 1
     }
   }
@@ -75,12 +67,6 @@ test "tight limits can leave a shape undecided, but never change its verdict" (
   }
 }
 
-fn summary(shape: Shape, mirrors: Mirrors, limits: Limits) -> Text {
-  var line = List<u8>()
-  report.add_summary(edit line, decide(shape, mirrors, limits))
-  line.utf8_lossy()
-}
-
 test "too little memory can leave a shape undecided, but never says that it can't tile" (
   choices: [u8; 9],
   mirrors: Mirrors,
@@ -90,7 +76,7 @@ test "too little memory can leave a shape undecided, but never says that it can'
   limits = Limits { ..generous, budget: Budget { ..ample, max_bytes } }
   cramped = decide(shape, mirrors, limits)
   if cramped is :undecided(_) {
-    expect summary(shape, mirrors, limits).ends_with(" (too large)")
+    expect summary_of(cramped).ends_with(" (too large)")
   } else {
     expect final_depth(cramped) == final_depth(decide(shape, mirrors, generous))
   }
@@ -105,20 +91,21 @@ test "the other searches go on after one is too large" {
     (0, 200_000, "undecided: found 0 rings (out of effort)"),
   )
   limits = Limits { ..generous, copies, budget: Budget { steps_left, max_bytes: 20_000 } }
-  expect summary(drawn(needs_board), :allowed, limits) == expected
+  expect summary_of(decide(drawn(needs_board), :allowed, limits)) == expected
 }
 
 test "a shape that's too large for two searches is out of effort if the third is" {
   limits = Limits { ..generous, budget: Budget { steps_left: 200_000, max_bytes: 0 } }
-  expect summary(drawn(needs_board), :allowed, limits) == "undecided: found 0 rings (out of effort)"
-  expect summary(drawn(needs_board), :allowed, Limits { ..limits, rings: 0 })
+  expect summary_of(decide(drawn(needs_board), :allowed, limits))
+    == "undecided: found 0 rings (out of effort)"
+  expect summary_of(decide(drawn(needs_board), :allowed, Limits { ..limits, rings: 0 }))
     == "undecided: found 0 rings (too large)"
 }
 
 test "no shape has both a patch and an exhausted ring search" (choices: [u8; 9], mirrors: Mirrors) {
   shape = grown(choices)
   var budget = ample
-  if patch_of(decide(shape, mirrors, Limits { copies: 4, rings: 0, budget })) is not none {
+  if decide(shape, mirrors, Limits { copies: 4, rings: 0, budget }).patch() is not none {
     expect general_rings.find_surround(shape, mirrors, 3, edit budget) is not none
   }
 }
@@ -130,6 +117,6 @@ test "it doesn't matter how a shape is drawn" (choices: [u8; 10], mirrors: Mirro
 
 test "a shape that needs its mirror image can't tile without it" {
   shape = drawn("#####/#..#.")
-  expect patch_of(decide(shape, :allowed, generous)) is not none
+  expect decide(shape, :allowed, generous).patch() is not none
   expect decide(shape, :forbidden, generous) is :cannot_tile(_)
 }

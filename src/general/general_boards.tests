@@ -1,3 +1,4 @@
+import ../budget { default_effort }
 import ../samples { all_shapes, ample, drawn }
 import ../shapes/geometry { origin }
 
@@ -60,9 +61,9 @@ test "it stops when its steps run out" {
 }
 
 test "a shape that's too large to pose runs out of the default effort first" {
-  var usual = Budget { steps_left: 10_000_000_000 }, raised = Budget { steps_left: 20_000_000_000 }
-  length = usual.max_bytes / bytes_per_square + 1
+  var unraised = Budget.of_effort(default_effort), raised = Budget.of_effort(2 * default_effort)
+  length = unraised.max_bytes / bytes_per_square + 1
   row = Shape.already_joined(List.filled_by(length, x => Point(x, 0)), length, 1)
-  expect find_patch(row, :allowed, 1, edit usual) fails :out_of_effort
+  expect find_patch(row, :allowed, 1, edit unraised) fails :out_of_effort
   expect find_patch(row, :allowed, 1, edit raised) fails :too_large
 }

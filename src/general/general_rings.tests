@@ -6,6 +6,7 @@ import ../shapes/geometry { Bounds, Move, origin, touching }
 import ../shapes/outline { Outline }
 import ../shortcut/fits { Table }
 import ../shortcut/shortcut_rings { RingSearch, Depth }
+import ../verdict { default_limits }
 import ./general_outline
 
 // The plain version finishes each ring before it starts the next, and tries every way to do so.
@@ -81,10 +82,10 @@ test "running out of steps is never taken for exhaustion" {
 }
 
 test "no plane that the default effort pays for is too large to set up" {
-  (longer_side, usual) = (1104, Budget { steps_left: 10_000_000_000 })
-  side = (usual.steps_left / steps_per_cell).isqrt()
+  (longer_side, budget) = (1104, default_limits.budget)
+  side = (budget.steps_left / steps_per_cell).isqrt()
   expect 2 * margin_for(drawn("#".repeat(longer_side + 1)), 1) + 1 > side
-  expect setup_bytes(longer_side * longer_side, longer_side, side) <= usual.max_bytes
+  expect setup_bytes(longer_side * longer_side, longer_side, side) <= budget.max_bytes
 }
 
 // Its ring has 600 copies, and saving the whole stamp of each would take over 100 MB.

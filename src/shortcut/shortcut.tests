@@ -1,20 +1,9 @@
 import ../input/notation
-import ../output/report
+import ../output/report { summary_of }
 import ../samples { all_shapes, carved, drawn, enlarged, grown, plain_has_hole }
 import ../shapes/bitmap
 import ../shapes/geometry { Point }
-
-const default_limits = Limits {
-  copies: 32,
-  rings: 5,
-  budget: Budget { steps_left: 10_000_000_000 },
-}
-
-fn summary(found: Verdict) -> List<u8> {
-  var line = List<u8>()
-  report.add_summary(edit line, found)
-  line
-}
+import ../verdict { default_limits }
 
 // Returns whether the shortcut settled the shape.
 fn expect_same_as_general(
@@ -28,7 +17,7 @@ fn expect_same_as_general(
   settled = shortcuts.try_shortcuts(small, mirrors, limits, edit progress)
   found = settled else shortcuts.decide(small, mirrors, limits)
   expected = general.decide(shape, mirrors, limits)
-  expect summary(found) == summary(expected)
+  expect summary_of(found) == summary_of(expected)
   expect with_general_evidence(found, shape, mirrors, limits) == expected
   settled is not none
 }
@@ -134,7 +123,7 @@ test "one step settles just the shapes with holes, at any size" (
 type Effort = Int where 1 <= it <= 20_000
 
 fn with_effort(effort: Int) -> Limits {
-  Limits { ..default_limits, budget: Budget { steps_left: effort * 1_000_000 } }
+  Limits { ..default_limits, budget: Budget.of_effort(effort) }
 }
 
 test "a shape of up to 9 squares gets the same verdict from the shortcuts, at any effort" (
@@ -147,8 +136,8 @@ test "a shape of up to 9 squares gets the same verdict from the shortcuts, at an
   small = Bitmap.of(shape) else panic("it's small")
   var shortcuts = Shortcut.new(), progress = Progress.new()
   settled = shortcuts.try_shortcuts(small, mirrors, with_effort(each(1, effort)), edit progress)
-  expect settled.map(found => summary(found))
-    == summary(general.decide(shape, mirrors, default_limits))
+  expect settled.map(found => summary_of(found))
+    == summary_of(general.decide(shape, mirrors, default_limits))
 }
 
 // These are settled by a second ring, by a third, and by a board that comes after the bans.
@@ -165,7 +154,7 @@ test "running out can leave a shape undecided, but never changes its verdict or 
     if found is :undecided(progress) {
       expect progress.stop == :out_of_effort and power < 24
     } else {
-      expect summary(found) == summary(expected)
+      expect summary_of(found) == summary_of(expected)
     }
 
     expect shortcuts.decide(small, :allowed, default_limits) == expected
