@@ -86,3 +86,82 @@ test "a shape of exactly 1,000 is the largest that's drawn, whatever its verdict
       == ["The shape is too large to draw.", ""]
   })
 }
+
+const drawing_of_packing = """
+  ...#./.####/##.../#....  tiles by packing, in a patch of 4 copies
+  ┌───┬───────────────┬───┬───┬───────────────┬───────┬───────┬───────┬───┬───┐
+  │   │               │   │   │               │       │       │       │   │   │
+  ├───┘   ┌───────┬───┴───┘   └───┐   ┌───┬───┴───────┘   ┌───┘   ┌───┘   ├───┤
+  │       │       │               │   │   │               │       │       │   │
+  │   ┌───┘   ┌───┘   ┌───────┬───┴───┘   └───┐   ┌───┬───┴───────┘   ┌───┘   │
+  │   │       │       │       │               │   │███│               │       │
+  ├───┤   ┌───┤   ┌───┘   ┌───┘   ┌───────┬───┴───┘███└───┐   ┌───┬───┴───────┤
+  │   │   │   │   │       │       │       │███████████████│   │   │           │
+  ├───┘   │   └───┤   ┌───┤   ┌───┘   ┌───┘███┌───────┬───┴───┘   └───┐   ┌───┤
+  │       │       │   │   │   │       │███████│░░░░░░░│               │   │   │
+  ├───┐   │   ┌───┘   │   └───┤   ┌───┤███┌───┘░░░┌───┘   ┌───────┬───┴───┘   │
+  │   │   │   │       │       │   │░░░│███│░░░░░░░│       │       │           │
+  │   ├───┘   ├───┐   │   ┌───┘   │░░░└───┤░░░┌───┤   ┌───┘   ┌───┘   ┌───────┤
+  │   │       │   │   │   │       │░░░░░░░│░░░│   │   │       │       │       │
+  ├───┘   ┌───┘   ├───┘   ├───┐   │░░░┌───┘░░░│   └───┤   ┌───┤   ┌───┘   ┌───┤
+  │       │       │       │   │   │░░░│░░░░░░░│       │   │   │   │       │   │
+  ├───────┘   ┌───┘   ┌───┘   ├───┘░░░├───┐░░░│   ┌───┘   │   └───┤   ┌───┤   │
+  │           │       │       │░░░░░░░│░░░│░░░│   │       │       │   │   │   │
+  │   ┌───┬───┴───────┘   ┌───┘░░░┌───┘░░░├───┘   ├───┐   │   ┌───┘   │   └───┤
+  │   │   │               │░░░░░░░│░░░░░░░│       │   │   │   │       │       │
+  ├───┘   └───┐   ┌───┬───┴───────┘░░░┌───┘   ┌───┘   ├───┘   ├───┐   │   ┌───┤
+  │           │   │   │░░░░░░░░░░░░░░░│       │       │       │   │   │   │   │
+  ├───────┬───┴───┘   └───┐░░░┌───┬───┴───────┘   ┌───┘   ┌───┘   ├───┘   ├───┤
+  │       │               │░░░│   │               │       │       │       │   │
+  │   ┌───┘   ┌───────┬───┴───┘   └───┐   ┌───┬───┴───────┘   ┌───┘   ┌───┘   │
+  │   │       │       │               │   │   │               │       │       │
+  ├───┤   ┌───┘   ┌───┘   ┌───────┬───┴───┘   └───┐   ┌───┬───┴───────┘   ┌───┤
+  │   │   │       │       │       │               │   │   │               │   │
+  └───┴───┴───────┴───────┴───────┴───────────────┴───┴───┴───────────────┴───┘
+  The shaded patch repeats every 3 right and 1 down, and every 2 right and 10 up.
+  """
+
+test "draw shows a patch that's found by packing, and its repeats" with scenarios {
+  with_tool(() => {
+    expect run_command("draw -m -", input: "...#./.####/##.../#....\n")
+      == CommandResult { stdout: "{drawing_of_packing}\n\n" }
+  })
+}
+
+const drawing_of_one_ring = """
+  ...#./.####/##.../#....  undecided: found 1 ring, and no patch of up to 1 copy
+                      ┌───────┐
+                      │░░░░░░░│
+              ┌───────┼───┐░░░└───┐   ┌───┐
+              │░░░░░░░│   │░░░░░░░│   │░░░│
+              └───┐░░░└───┼───┐░░░│   │░░░└───┐
+                  │░░░░░░░│   │░░░│   │░░░░░░░│
+                  └───┐░░░│   │░░░└───┤░░░┌───┘
+                      │░░░│   │░░░░░░░│░░░│
+                      │░░░└───┤░░░┌───┘░░░│
+                      │░░░░░░░│░░░│░░░░░░░│
+              ┌───────┤░░░┌───┼───┘░░░┌───┤
+              │░░░░░░░│░░░│███│░░░░░░░│░░░│
+          ┌───┘░░░┌───┴───┘███└───┬───┘░░░│
+          │░░░░░░░│███████████████│░░░░░░░│
+          │░░░┌───┘███┌───────────┘░░░┌───┘
+          │░░░│███████│░░░░░░░░░░░░░░░│
+      ┌───┘░░░│███┌───┼───┐░░░┌───────┘
+      │░░░░░░░│███│░░░│░░░│░░░│
+      └───┐░░░├───┘░░░│░░░└───┤
+          │░░░│░░░░░░░│░░░░░░░│
+  ┌───────┴───┘░░░┌───┤░░░┌───┘
+  │░░░░░░░░░░░░░░░│   │░░░│
+  └───┐░░░┌───────┼───┘░░░│
+      │░░░│       │░░░░░░░│
+      └───┘   ┌───┘░░░┌───┘
+              │░░░░░░░│
+              └───────┘
+  """
+
+test "draw shows the ring that it found around an undecided shape" with scenarios {
+  with_tool(() => {
+    expect run_command("draw -m --copies 1 --rings 1", input: "...#./.####/##.../#....\n")
+      == CommandResult { stdout: "{drawing_of_one_ring}\n\n" }
+  })
+}

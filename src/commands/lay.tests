@@ -134,3 +134,11 @@ test "lay uses the general search's patch, as draw does" with scenarios {
     })
   })
 }
+
+test "a room such as 3x2 is a rectangle, even if a file has that name" with scenarios {
+  with_tool(() => {
+    scenarios.write_file("3x2", "#\n")
+    expect printed("lay 3x2", "##/\n")
+      == ["##/\t3 tiles (3 whole, 0 cut), 0 flipped", "\t1\t1\t#/#", "\t2\t1\t#/#", "\t3\t1\t#/#"]
+  })
+}

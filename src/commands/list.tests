@@ -9,3 +9,14 @@ test "list counts a mirror image as another shape, unless mirrors are allowed" w
     expect run_command("list 0").exit_code == 2
   })
 }
+
+test "list prints the shapes in a fixed order" with scenarios {
+  with_tool(() => {
+    expect printed("list 4")
+      == ["###/#..", "##/##", ".##/##.", "###/.#.", "####/", "###/..#", "##./.##"]
+    expect printed("list 5 --mirrors") == [
+      "###/##.", "###/#../#..", ".###/##..", "####/#...", "###/#.#", ".##/##./#..", "####/.#..",
+      "#####/", ".#./###/.#.", "#../###/#..", ".#./###/#..", "..#/###/#..",
+    ]
+  })
+}

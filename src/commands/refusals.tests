@@ -12,6 +12,13 @@ test "bad input is refused before anything is printed" with scenarios {
   })
 }
 
+test "of several bad shapes, the first is named by the line where it starts" with scenarios {
+  with_tool(() => {
+    expect run_command("screen", input: "##/\n\n#.\n.#\n\n#x\n")
+      == refusal("line 3: the shape's squares aren't all joined edge to edge")
+  })
+}
+
 test "a shape whose box is too large is refused, but margins don't count" with scenarios {
   message = "the shape's box has more than 100000000 places"
   with_tool(() => {

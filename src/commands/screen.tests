@@ -77,3 +77,28 @@ test "a shape with a hole stays undecided with no effort or no rings" with scena
       == [verdict, verdict]
   })
 }
+
+test "screen names each kind of verdict, for a file as Windows would save it" with scenarios {
+  file = "\u{feff}  .####\r\n  ###..\r\n  ##...\r\n\r\n"
+    + ".####/.#.##/##...\r\n####/#..#/##../.#..\r\n.####/####./.#...\r\n"
+    + ".####/###../..#../..#..\r\n#####/##..#/.#...\r\n####/##.#/.##.\r\n"
+    + ".####/.#.#./.#.../##...\r\n..###/####./..#../..#..\r\n"
+  with_tool(() => {
+    scenarios.write_file("shapes.txt", file)
+    result = run_command("screen -m shapes.txt")
+    expect result.stdout.lines() == [
+      ".####/###../##...\ttiles by slides, in a patch of 1 copy",
+      ".####/.#.##/##...\ttiles by quarter turns, in a patch of 4 copies",
+      "####/#..#/##../.#..\ttiles by packing, in a patch of 4 copies",
+      ".####/####./.#...\ttiles by half turns, in a patch of 2 copies",
+      ".####/###../..#../..#..\ttiles by flips and half turns, in a patch of 4 copies",
+      "#####/##..#/.#...\ttiles by flips, in a patch of 2 copies",
+      "####/##.#/.##.\tcannot tile: no ring fits",
+      ".####/.#.#./.#.../##...\tcannot tile: it takes 2 rings and no more",
+      "..###/####./..#../..#..\tcannot tile: it takes 1 ring and no more",
+    ]
+    expect result.stderr
+      == "9 screened: 6 can tile (5 by outline, 1 by packing), 3 cannot, 0 undecided\n"
+    expect result.exit_code == 0
+  })
+}
