@@ -1,12 +1,8 @@
 #!/bin/sh
-# Checks that $PROGRAM gives up on a hard shape in about the time that README.md says.
+# Checks that $PROGRAM gives up on a hard shape in a time that's in step with the effort.
+# slow/effort.sh does the same at the default, which is five times as much.
 set -eu
+. "$(dirname "$0")/helpers.sh"
 
-# It takes under 30 seconds. This counts the processor's time, so a busy machine doesn't matter.
-ulimit -t 120
-
-# Neither ring search can finish this shape's second ring.
-verdict=$(echo '#########################/##########..#############' |
-  "$PROGRAM" screen --mirrors --copies 0 | cut -f2)
-echo "$verdict"
-test "$verdict" = "undecided: found 1 ring (out of effort)"
+# It takes about 15 seconds.
+expect_to_give_up_within 30 --effort 2000

@@ -1,13 +1,10 @@
 #!/bin/sh
 # Lays the largest rooms with $PROGRAM, and a small one with every shape of 10 squares.
 set -eu
+. "$(dirname "$0")/helpers.sh"
 
 # Each run takes a few seconds of the processor's time at most.
 ulimit -t 60
-
-expect() {
-  test "$1" = "$2" || { echo "expected '$2', but got '$1'"; exit 1; }
-}
 
 # Takes a room's drawing and lay's answers. Puts each tile back where its line says, and checks the
 # cover, the cuts and the totals. Prints how many layouts there were.
@@ -51,7 +48,6 @@ pillared() {
   }'
 }
 
-row() { head -c "$1" /dev/zero | tr '\0' '#'; }
 totals() { "$PROGRAM" lay "$@" > out; head -n 1 out | cut -f2; }
 
 expect "$(echo '#' | totals 1000x1000)" "1000000 tiles (1000000 whole, 0 cut), 0 flipped"
