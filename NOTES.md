@@ -12,7 +12,6 @@
 
 ## Other rules
 ### Input and output
-- A shape's squares have to be joined edge to edge. It may have holes.
 - A line with a slash is a whole shape, so a shape of one row is written `###/` in a list.
 - A shape's name keeps the periods at the end of its rows.
 - One bad shape refuses the whole input, with its line number, before any verdict is printed. Of several, the first is named.
