@@ -71,6 +71,12 @@ fn pieces_of(shape: Shape, members: [Member]) -> List<Piece> {
   var pieces = List<Piece>()
   pieces.reserve(members.size * shape.squares.size)
   for member_index, member in members {
+    // Without this, only the prover's longest search finds the proof.
+    invariant pieces.map(piece => (piece.square.spot(), piece.ring))
+      == members[..member_index].flat_map(
+        done => shape.image(done.move).map(square => (square, done.ring))
+      )
+
     shape.each_placed(member.move, square => pieces.push(Piece {
       square,
       ring: member.ring,

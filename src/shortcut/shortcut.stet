@@ -60,6 +60,10 @@ spec fn keeps_findings(progress: Progress, small: Bitmap, mirrors: Mirrors) -> B
     }
 }
 
+spec fn has_packed_at_most(most: Int) -> Bool {
+  every Packer.fill(_, _, copy_count, _) returned _ { copy_count <= most }
+}
+
 // The shortcut for outlines counts no steps, so it would settle shapes with no effort at all.
 inline fn has_shortcuts(square_count: Size, limits: Limits) -> Bool {
   square_count <= fits.max_squares and limits.budget.steps_left > 0
@@ -127,6 +131,8 @@ inline fn Searches.search_with_spare(
   edit progress: Progress,
   edit spare: fits.Memory,
 ) -> Verdict? {
+  proved require fits.word_count(small.square_count(), mirrors) == words
+
   @table.swap_memory(edit spare)
 
   // Why it stopped isn't kept. The general searches go on, and only their stops are reported.
@@ -211,6 +217,9 @@ simd fn Searches.search_past_two_rings(
   var packer: Packer<words> = Packer.new()
   packer.load(@table)
   for copy_count in 1..=min(copies_before_bans, limits.copies) {
+    // Every board that's been tried is counted. The prover takes minutes to find this by itself.
+    invariant has_packed_at_most(min(progress.copies, min(copy_count - 1, limits.copies)))
+
     if @pack(edit packer, shape, mirrors, copy_count, edit budget) is some(patch) {
       return :tiles_by_board(patch)
     }
@@ -230,6 +239,9 @@ simd fn Searches.search_past_two_rings(
   }
 
   for copy_count in copies_before_bans + 1..=limits.copies {
+    // The same holds for the larger boards.
+    invariant has_packed_at_most(min(progress.copies, min(copy_count - 1, limits.copies)))
+
     if copy_count == copies_before_bans + 1 and not @survives_bans(edit packer, 2, edit budget) {
       break
     }
