@@ -197,6 +197,7 @@ inline fn RingSearch.begin(
   @make_room(2 * end, 1)
   var total = 0, fewest = 64 * words
   for i, cell in table.halo {
+    // The halo's cells are listed above the stack first, and then sorted into it.
     invariant @open.size >= 2 * end and is_halo(table, @open[end..end + i * (words + 1)])
     invariant fewest > 0 or any near in table.halo {
       every word in 0..words { table.beside(near, word) == 0 }
@@ -221,9 +222,8 @@ inline fn RingSearch.begin(
     proof {
       spec listed = @open[end + i * (words + 1)..end + (i + 1) * (words + 1)]
       need_keeps_its_parts(cell, u8(i % 128), 1, u64(fit_count << 32))
-      prove is_halo_cell(table, listed) by { unfold is_halo_cell(table, listed) }
+      prove is_halo_cell(table, listed)
       one_more_is_halo(table, done, listed)
-      prove @open[end..end + (i + 1) * (words + 1)] == done + listed
     }
 
     total += fit_count
@@ -244,7 +244,6 @@ inline fn RingSearch.begin(
       and easy_start - hard_end == (size - i) * (words + 1)
 
     spec (hard, easy) = (@open[..hard_end], @open[easy_start..end])
-    spec stack = @open
     from = end + i * (words + 1)
     need = @open[from]
     is_hard = Int(Int(need >> 32) <= limit)
@@ -252,11 +251,7 @@ inline fn RingSearch.begin(
     to = easy_start + (hard_end - easy_start) * is_hard
     hard_end += is_hard * (words + 1)
     @open[to] = need & ~all_culprits
-    for word in 1..words + 1 {
-      invariant @open.size == stack.size and @open[to] == need & ~all_culprits
-
-      @open[to + word] = @open[from + word]
-    }
+    for word in 1..words + 1 { @open[to + word] = @open[from + word] }
 
     proof {
       spec moved = @open[to..to + words + 1]

@@ -230,9 +230,6 @@ proof fn narrowing_stops<words>(
     each_is_open<words>(target, before, from)
     copies_are_clear(target.surround, table, view, cell)
     prove before[from] & target.strays == 0 and target.strays & own == 0
-    prove every word in 0..words {
-      before[from + 1 + word] & target.surround.over(cell, word) == 0
-    }
   }
 }
 
