@@ -132,6 +132,7 @@ inline fn Searches.search_with_spare(
   edit spare: fits.Memory,
 ) -> Verdict? {
   proved require fits.word_count(small.square_count(), mirrors) == words
+  proved require progress.is_sound(small.shape(), mirrors)
 
   @table.swap_memory(edit spare)
 
