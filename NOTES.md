@@ -17,7 +17,7 @@
 - One bad shape refuses the whole input, with its line number, before any verdict is printed. Of several, the first is named.
 - A shape is refused for its size only if nothing else is wrong with it, and by `lay` whether or not it tiles. Its line is the first of its drawing, even if that's all periods.
 - The exit code is 0 whatever the verdicts are, 2 for bad input or a bad option, 101 if the output can't be written, and 141 if its pipe is closed.
-- Verdicts come in the input's order. `screen` puts a tab between a shape and its verdict, and prints its totals on standard error.
+- `screen` puts a tab between a shape and its verdict, and prints its totals on standard error.
 - `list` takes 1 to 20 squares. It lists a shape and its mirror image as two, unless mirrors are allowed.
 
 ### Verdicts
